@@ -1,0 +1,94 @@
+// The supplier's items, and how they're read from CSV.
+import csv
+import unicode
+
+// An item's position in the supplier's list.
+pub type ItemId = Size
+
+pub data Item { sku: Text, name: Text = "", price: Text = "", values: Map<Text, Text> = Map() }
+
+pub data Stock { attributes: List<Text>, items: List<Item> }
+
+// An attribute that the supplier left blank, such as a pan's sleeve length, has the value "".
+pub fn Item.value(self, attribute: Str) -> Str { @values.get(attribute) else "" }
+
+pub type Problem =
+  | no_sku_column
+  | repeated_column(name: Text)
+  | blank_sku(line: Size)
+  | repeated_sku(sku: Text, line: Size, first_line: Size)
+
+pub Problem is Shown {
+  fn text(self) -> LogLine {
+    match self {
+      :no_sku_column => "the first row has to name the columns, and one of them has to be sku"
+      :repeated_column(name) => "two columns are named {name}"
+      :blank_sku(line) => "line {line} has no SKU"
+      :repeated_sku(sku, line, first_line) =>
+        "lines {first_line} and {line} both have the SKU {sku}"
+    }
+  }
+}
+
+// Every column is an attribute, apart from sku, name and price.
+pub fn Stock.from_csv(text: Str) -> Stock {
+  separator = csv.guess_separator(text)
+
+  // Suppliers write sizes such as 12" without quoting the cell.
+  repaired = csv.repair(text, separator, csv.Leniency { quotes: :allow_bare, allow_lone_cr: true })
+  var reader = csv.named_reader(repaired, separator)
+  columns = column_names(reader.names)
+  if not columns.has("sku") { fail Problem.no_sku_column }
+
+  var items = List<Item>(), sku_lines = Map<Text, Size>(), spellings = Spellings {}
+  while reader.next() {
+    if reader.row.all(cell => tidy(cell).is_empty()) { continue }
+
+    item = read_item(columns, reader.row, edit spellings)
+    if item.sku.is_empty() { fail Problem.blank_sku(reader.line) }
+    if sku_lines.get(item.sku) is some(first_line) {
+      fail Problem.repeated_sku(item.sku, reader.line, first_line)
+    }
+
+    sku_lines[item.sku] = reader.line
+    items.push(item)
+  }
+
+  Stock { attributes: columns.filter(column => column is not "sku" | "name" | "price"), items }
+}
+
+fn column_names(header: [Text]) -> List<Text> {
+  var names = List<Text>()
+  for index, heading in header {
+    key = unicode.name_key(tidy(heading))
+    name = if key.is_empty() { "column {index + 1}" } else { key }
+    if names.has(name) { fail Problem.repeated_column(name) }
+    names.push(name)
+  }
+
+  names
+}
+
+fn read_item(columns: [Text], row: [Text], edit spellings: Spellings) -> Item {
+  var item = Item { sku: "" }
+  for index, cell in row {
+    match columns[index] {
+      "sku" => item.sku = unicode.trim(cell)
+      "name" => item.name = tidy(cell)
+      "price" => item.price = tidy(cell)
+      attribute => item.values[attribute] = spellings.first_of(attribute, tidy(cell))
+    }
+  }
+
+  item
+}
+
+// Trims the text, and turns each run of whitespace into one space.
+pub fn tidy(text: Str) -> Text { unicode.words(text).join(" ") }
+
+// A shopper would take "Navy" and "NAVY" for one color, so each value keeps its first spelling.
+type Spellings { by_key: Map<(Text, Text), Text> = Map() }
+
+fn Spellings.first_of(edit self, attribute: Str, value: Str) -> Text {
+  @by_key.get_or_insert((attribute, unicode.name_key(value)), value)
+}
