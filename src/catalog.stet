@@ -1,0 +1,83 @@
+// The product pages, and which page each item is on.
+import ./stock { ItemId }
+
+pub data Page { title: Text }
+
+// `homes` has the position of each item's page, or none for an item that isn't on a page. Pages
+// keep no lists of their own, so there's no way to write down an item that's on two.
+pub type Catalog { pub readonly pages: List<Page>, pub readonly homes: List<Size?> }
+  // No item is left on a page that doesn't exist.
+  claim every home in @homes {
+    if home is some(page) { page < @pages.size }
+  }
+
+pub fn Catalog.new(item_count: Size) -> Catalog {
+  Catalog { pages: [], homes: List.filled(item_count, none) }
+}
+
+// Returns the items on a page in the supplier's order, or with none, the items that aren't on one.
+pub fn Catalog.items_on(self, home: Size?) -> List<ItemId> {
+  claim every item in result { item < @homes.size and @homes[item] == home }
+  claim every item in 0..@homes.size {
+    if @homes[item] == home { result.has(item) }
+  }
+
+  claim every i in 0..result.size {
+    every j in 0..i { result[j] < result[i] }
+  }
+
+  var items = List<ItemId>()
+  for item, found in @homes {
+    if found == home { items.push(item) }
+  }
+
+  items
+}
+
+// Adds an empty page, and returns its position.
+pub fn Catalog.add_page(edit self, take page: Page) -> Size {
+  claim result == (old @pages).size and @pages == old @pages + [page]
+  claim @homes == old @homes
+
+  @pages.push(page)
+  @pages.size - 1
+}
+
+pub fn Catalog.set_page(edit self, at: Size, take page: Page) {
+  require at < @pages.size
+  claim @homes == old @homes
+
+  @pages[at] = page
+}
+
+// Puts these items on a page, or with none, takes them off their pages.
+pub fn Catalog.move(edit self, items: [ItemId], home: Size?) {
+  require items.all(item => item < @homes.size)
+  require if home is some(page) { page < @pages.size }
+  claim @pages == old @pages and @homes.size == (old @homes).size
+  claim every item in 0..@homes.size {
+    @homes[item] == if items.has(item) { home } else { (old @homes)[item] }
+  }
+
+  for item in items { @homes[item] = home }
+}
+
+// The page's items are no longer on a page, and every other item stays with the page that it had.
+pub fn Catalog.remove_page(edit self, at: Size) {
+  require at < @pages.size
+  claim @pages == (old @pages).without(at) and @homes.size == (old @homes).size
+  claim every item, before in old @homes {
+    match before {
+      some(page) if page < at => @homes[item] == some(page)
+      some(page) if page > at => @homes[item] == some(page - 1)
+      else => @homes[item] is none
+    }
+  }
+
+  @homes = @homes.map(home => {
+    page = try home
+    if page == at { none } else if page > at { page - 1 } else { page }
+  })
+
+  @pages.remove(at)
+}

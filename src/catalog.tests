@@ -1,0 +1,21 @@
+fn tees_and_pans() -> Catalog {
+  var catalog = Catalog.new(5)
+  catalog.move([0, 1], catalog.add_page(Page { title: "Tee" }))
+  catalog.move([3, 2], catalog.add_page(Page { title: "Pan" }))
+  catalog
+}
+
+test "an item that's moved leaves the page that it was on" {
+  var catalog = tees_and_pans()
+  catalog.move([1], 1)
+  catalog.move([3], none)
+  expect catalog.items_on(0) == [0] and catalog.items_on(1) == [1, 2]
+  expect catalog.items_on(none) == [3, 4]
+}
+
+test "removing a page frees its items, and the later pages keep theirs" {
+  var catalog = tees_and_pans()
+  catalog.remove_page(0)
+  expect catalog.pages.map(page => page.title) == ["Pan"]
+  expect catalog.items_on(0) == [2, 3] and catalog.items_on(none) == [0, 1, 4]
+}
