@@ -1,6 +1,114 @@
 // The state of the interface, and what the worker can do to it. Nothing here uses a port.
-import ./stock { Stock }
+import unicode
+import ./catalog { Catalog, Page }
+import ./stock { ItemId, Stock }
 
-pub data App { stock: Frozen<Stock>, item_row: Size = 0 }
+pub type Dialog = new_page(title: Text) | move(row: Size)
 
-pub fn App.new(take stock: Stock) -> App { App { stock: Frozen.of(stock) } }
+// The state is copied at each key, so its large parts are frozen.
+pub data App {
+  stock: Frozen<Stock>,
+  search_texts: Frozen<List<Text>>,
+  catalog: Frozen<Catalog>,
+  // The page whose items are listed, or none for the items that aren't on a page.
+  page: Size? = none,
+  item_row: Size = 0,
+  marked: Set<ItemId> = Set(),
+  query: Text = "",
+  is_searching: Bool = false,
+  dialog: Dialog? = none,
+  notice: Text = "",
+}
+
+pub fn App.new(take stock: Stock) -> App {
+  App {
+    search_texts: Frozen.of(stock.items.map(item => item.search_text())),
+    catalog: Frozen.of(Catalog.new(stock.items.size)),
+    stock: Frozen.of(stock),
+  }
+}
+
+// Marks don't outlive their list, so that a move never takes items from a page that's out of sight.
+pub fn App.select_page(edit self, page: Size?) {
+  if page == @page { return }
+  @page = page
+  @item_row = 0
+  @marked.clear()
+  @query.clear()
+}
+
+pub fn App.title_of(self, home: Size?) -> Str {
+  if home is some(page) { @catalog.pages[page].title } else { "Not on a page" }
+}
+
+// Returns the selected page's items that have every word of the search. A word only matches the
+// start of another, so that "tee" doesn't find steel.
+pub fn App.listed_items(self) -> List<ItemId> {
+  query = unicode.name_key(@query)
+  words = unicode.words(query).map(word => " {word}")
+  @catalog.items_on(@page).filter(item => words.all(word => @search_texts[item].contains(word)))
+}
+
+pub fn App.toggle_mark(edit self) {
+  item = @listed_items().get(@item_row) else return
+  if not @marked.swap_remove(item) { @marked.add(item) }
+  @item_row += 1
+}
+
+pub fn App.toggle_all_marks(edit self) {
+  listed = Set.of(@listed_items())
+  if @marked.has_all(listed) { @marked.remove_all(listed) } else { @marked.add_all(listed) }
+}
+
+// Returns the marked items, or if none is marked, the one under the cursor.
+pub fn App.items_to_move(self) -> List<ItemId> {
+  if not @marked.is_empty() { return @marked.keys().sorted() }
+  if @listed_items().get(@item_row) is some(item) { [item] } else { [] }
+}
+
+pub fn App.ask_for_new_page(edit self) {
+  items = @items_to_move()
+  if items.is_empty() {
+    @notice = "There's no item to move."
+  } else {
+    @dialog = :new_page(@stock.shared_name(items))
+  }
+}
+
+pub fn App.ask_where_to_move(edit self) {
+  if @items_to_move().is_empty() {
+    @notice = "There's no item to move."
+  } else {
+    @dialog = :move(0)
+  }
+}
+
+pub fn App.move_to_new_page(edit self, title: Str) {
+  var catalog = @catalog.value
+  home = catalog.add_page(Page { title })
+  @move_within(catalog, home)
+}
+
+pub fn App.move_to(edit self, home: Size?) { @move_within(@catalog.value, home) }
+
+fn App.move_within(edit self, take catalog: Catalog, home: Size?) {
+  items = @items_to_move()
+  catalog.move(items, home)
+  @change_to(catalog)
+
+  count = items.size.with_noun("item", "items")
+  @notice = if home is none {
+    "Took {count} off the page."
+  } else {
+    "Moved {count} to {@title_of(home)}."
+  }
+
+  if @listed_items().is_empty() { @query.clear() }
+}
+
+// Every change to the catalog comes through here.
+fn App.change_to(edit self, take catalog: Catalog) {
+  @catalog = Frozen.of(catalog)
+  @marked.clear()
+  @dialog = none
+}

@@ -12,6 +12,31 @@ pub data Stock { attributes: List<Text>, items: List<Item> }
 // An attribute that the supplier left blank, such as a pan's sleeve length, has the value "".
 pub fn Item.value(self, attribute: Str) -> Str { @values.get(attribute) else "" }
 
+// Returns all that a search can find in this item, in lower case and with a space before each word.
+pub fn Item.search_text(self) -> Text {
+  " " + unicode.name_key("{@sku} {@name} {@values.values().join(" ")}")
+}
+
+// Returns the words that all of these items' names begin with, as a title for their page.
+pub fn Stock.shared_name(self, items: [ItemId]) -> Text {
+  first = items.first() else return ""
+  var shared_words = unicode.words(@items[first].name)
+  for item in items {
+    words = unicode.words(@items[item].name)
+    var count = 0
+    while count < min(words.size, shared_words.size)
+        and unicode.equals_no_case(words[count], shared_words[count]) {
+      count += 1
+    }
+
+    shared_words.truncate(count)
+  }
+
+  shared_words.join(" ").trim_chars(name_separators)
+}
+
+const name_separators = ascii_set(" ,-/:")
+
 pub type Problem =
   | no_sku_column
   | repeated_column(name: Text)

@@ -31,3 +31,9 @@ test "any text is either refused or gives each item its own SKU" (rows: Text) {
   stock = Stock.from_csv("sku,color\n{rows}") catch _ { return }
   expect Set.of(stock.items.map(item => item.sku)).size == stock.items.size
 }
+
+test "a title is the words that the names begin with" {
+  stock = Stock.from_csv("sku,name\n1,Oxford Shirt - Red\n2,OXFORD shirt - Rose\n3,Wok\n")
+  expect stock.shared_name([0, 1]) == "Oxford Shirt"
+  expect stock.shared_name([0, 2]) == "" and stock.shared_name([]) == ""
+}

@@ -1,15 +1,31 @@
-// What the screen shows, and what each key does.
+// What's common to every screen: the heading, the notice and the keys that work everywhere.
 import extra/term_ui as ui
 import ./app { App }
+import ./view/dialogs
+import ./view/sorting
+import ./view/styles
 
 pub fn show(edit app: App) {
-  ui.panel("Items", () => {
-    app.item_row = ui.list("items", app.stock.items.size, app.item_row, row => {
-      item = app.stock.items[row]
-      ui.label("{item.sku}  {item.name}  {item.values.values().join("  ")}")
-    })
+  // A notice stays until the next key.
+  ui.intercept_keys(_ => {
+    app.notice.clear()
+    false
   })
 
+  heading(app)
+  sorting.show(edit app)
   if ui.is_pressed(:char('q'), help: "quit") { ui.quit() }
+
+  ui.label(app.notice, style: styles.strong)
   ui.key_help()
+  if app.dialog is some(dialog) { dialogs.show(edit app, dialog) }
+}
+
+fn heading(app: App) {
+  placed = app.catalog.homes.count(home => home is not none)
+  pages = app.catalog.pages.size.with_noun("page", "pages")
+  ui.row(gap: 2, () => {
+    ui.label("Product Page Grouper", style: styles.strong)
+    ui.label("{placed} of {app.stock.items.size} items on {pages}", align: :right, width: :fill)
+  })
 }

@@ -1,8 +1,86 @@
+// A Session runs the view with no terminal.
+import extra/tui { Frame }
 import ./stock { Stock }
 
-test "the supplier's items are listed" {
-  var app = App.new(Stock.from_csv("sku,name,color\nT-1,Tee,Red\n"))
-  var session = ui.Session.new((40, 10))
-  frame = session.render((edit provider) => with ui.View = edit provider { show(edit app) })
-  expect frame.text().contains("T-1  Tee  Red")
+const down = "\x1b[B"
+const right = "\x1b[C"
+const left = "\x1b[D"
+const escape = "\x1b"
+
+const supplier_file = """
+  sku,name,price,color,size,material
+  T-1,Tee Red S,9.00,Red,S,Cotton
+  T-2,Tee Red M,9.00,Red,M,Cotton
+  T-3,Tee Blue M,9.50,Blue,M,Cotton
+  P-1,Pan,30.00,,24 cm,Steel
+  P-2,Pan,35.00,,28 cm,Steel
+  P-3,Pan,36.00,,28 cm,Steel
+  """
+
+// These keys make a page of the three tees, and one of the three pans.
+const group_tees = "/tee\ran\r"
+const group_pans = "/pan\ran\r"
+
+type Worker { app: App, session: ui.Session }
+
+fn Worker.new(keys: Str = "", size: (Int, Int) = (80, 24)) -> Worker {
+  stock = Stock.from_csv(supplier_file) catch _ { panic("the file is valid") }
+  var worker = Worker { app: App.new(stock), session: ui.Session.new(size) }
+  _ = worker.press(keys)
+  worker
+}
+
+fn Worker.render(edit self) -> Frame {
+  @session.render((edit provider) => with ui.View = edit provider { show(edit @app) })
+}
+
+// Types the keys, and returns the text on the screen.
+fn Worker.press(edit self, keys: Str) -> Text {
+  @session.send_keys(keys, uses_alt: false)
+  @render().text()
+}
+
+// Returns each page's title and SKUs.
+fn Worker.pages(self) -> List<Text> {
+  List.filled_by(@app.catalog.pages.size, page => {
+    skus = @app.catalog.items_on(page).map(item => @app.stock.items[item].sku)
+    "{@app.title_of(page)}: {skus.join(" ")}"
+  })
+}
+
+test "the items that a search finds can be put on a page that's named after them" {
+  var worker = Worker(group_tees)
+  expect worker.pages() == ["Tee: T-1 T-2 T-3"]
+
+  screen = worker.press("")
+  expect screen.contains("Moved 3 items to Tee.") and screen.contains("3 of 6 items on 1 page")
+  expect screen.contains("P-1") and not screen.contains("T-1")
+}
+
+test "a search needs every word, in any field, and its letters aren't shortcuts" {
+  var worker = Worker("/STEEL 28")
+  expect worker.app.listed_items() == [4, 5]
+  _ = worker.press("q{escape}")
+  expect worker.app.listed_items().size == 6 and not worker.session.has_quit()
+}
+
+test "marks add up over several searches" {
+  expect Worker("/blue\r {escape}/24\r nMixed\r").pages() == ["Mixed: T-3 P-1"]
+}
+
+test "with nothing marked, the item under the cursor is moved" {
+  var worker = Worker("{group_tees}{down}m\r")
+  expect worker.pages() == ["Tee: T-1 T-2 T-3 P-2"]
+  expect worker.press("{left}{down}{right}m\r").contains("Took 1 item off the page.")
+  expect worker.pages() == ["Tee: T-2 T-3 P-2"]
+}
+
+test "marks are dropped when another page is listed" {
+  expect Worker("{group_tees}a{left}{down}").app.marked.is_empty()
+}
+
+test "a page needs a title and an item" {
+  expect Worker("an \r{escape}").pages() == []
+  expect Worker("/nothing\r").press("n").contains("There's no item to move.")
+  expect Worker().press("m\r").contains("There are no pages yet.")
 }

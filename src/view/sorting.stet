@@ -1,0 +1,116 @@
+// The first screen, where the worker moves items onto pages.
+import extra/term_ui as ui
+import /src/app { App }
+import /src/stock { Item }
+import ./styles
+
+pub fn show(edit app: App) {
+  ui.row(height: :fill, () => {
+    page_list(edit app)
+    item_panel(edit app)
+  })
+
+  ui.autofocus("items")
+  if not app.is_searching { shortcuts(edit app) }
+}
+
+fn shortcuts(edit app: App) {
+  if ui.is_pressed(:left) { ui.focus("pages") }
+  if ui.is_pressed(:right) { ui.focus("items") }
+  if ui.is_pressed(:char('/'), help: "find") { app.is_searching = true }
+  if ui.is_pressed(:char(' '), help: "mark") { app.toggle_mark() }
+  if ui.is_pressed(:char('a'), help: "mark all") { app.toggle_all_marks() }
+  if ui.is_pressed(:char('n'), help: "new page") { app.ask_for_new_page() }
+  if ui.is_pressed(:char('m'), help: "move") { app.ask_where_to_move() }
+  if ui.is_pressed(:escape) {
+    if app.query.is_empty() { app.marked.clear() } else { app.query.clear() }
+  }
+}
+
+// The first row stands for the items that aren't on a page.
+fn home_at(row: Size) -> Size? {
+  if row == 0 { none } else { row - 1 }
+}
+
+fn page_list(edit app: App) {
+  ui.panel("Pages", width: :percent(35), () => {
+    selected = if app.page is some(page) { page + 1 } else { 0 }
+    row = ui.list(
+      "pages",
+      app.catalog.pages.size + 1,
+      selected,
+      takes_focus: not app.is_searching,
+      row => page_row(app, home_at(row)),
+    )
+    app.select_page(home_at(row))
+  })
+}
+
+fn page_row(app: App, home: Size?) {
+  ui.row(gap: 1, () => {
+    ui.label(app.title_of(home), width: :fill)
+    ui.label("{app.catalog.items_on(home).size}")
+  })
+}
+
+fn item_panel(edit app: App) {
+  marks = if app.marked.is_empty() { "" } else { " · {app.marked.size} marked" }
+  ui.panel("{app.title_of(app.page)}{marks}", width: :fill, () => {
+    search_line(edit app)
+    item_table(edit app)
+  })
+}
+
+fn search_line(edit app: App) {
+  if not app.is_searching and app.query.is_empty() { return }
+
+  ui.row(gap: 1, () => {
+    ui.label("Find:", style: styles.strong)
+    if not app.is_searching { return ui.label("{app.query}  (Esc shows all)") }
+
+    ui.autofocus("search")
+    is_accepted = ui.text_input("search", edit app.query)
+    if ui.has_changed("query", app.query) { app.item_row = 0 }
+    is_canceled = ui.is_pressed(:escape, help: "show all")
+    if is_canceled { app.query.clear() }
+    if is_accepted or is_canceled {
+      app.is_searching = false
+      ui.focus("items")
+    }
+  })
+}
+
+const item_columns = [
+  ui.TableColumn { title: "  SKU", width: :at_most(16) },
+  ui.TableColumn { title: "Name", width: :at_most(24) },
+  ui.TableColumn { title: "Attributes" },
+]
+
+fn item_table(edit app: App) {
+  listed = app.listed_items()
+  app.item_row = ui.table_list(
+    "items",
+    item_columns,
+    listed.size,
+    app.item_row,
+    takes_focus: not app.is_searching,
+    (row, column) => {
+      item = app.stock.items[listed[row]]
+      is_marked = app.marked.has(listed[row])
+      text = match column {
+        0 => "{if is_marked { "✓" } else { " " }} {item.sku}"
+        1 => item.name
+        else => describe(item, app.stock.attributes)
+      }
+
+      ui.label(text, style: if is_marked { styles.marked } else { styles.plain })
+    },
+  )
+}
+
+fn describe(item: Item, attributes: [Text]) -> Text {
+  attributes
+    .map(attribute => item.value(attribute))
+    .filter(value => not value.is_empty())
+    .join(" · ")
+}
