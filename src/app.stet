@@ -3,13 +3,17 @@ import unicode
 import ./catalog { Catalog, Page }
 import ./stock { ItemId, Stock }
 
-pub type Dialog = new_page(title: Text) | move(row: Size)
+pub type Dialog = new_page(title: Text) | rename(page: Size, title: Text) | move(row: Size)
+
+// What undo goes back to.
+pub data Version { catalog: Frozen<Catalog>, page: Size? }
 
 // The state is copied at each key, so its large parts are frozen.
 pub data App {
   stock: Frozen<Stock>,
   search_texts: Frozen<List<Text>>,
   catalog: Frozen<Catalog>,
+  history: List<Version> = [],
   // The page whose items are listed, or none for the items that aren't on a page.
   page: Size? = none,
   item_row: Size = 0,
@@ -106,9 +110,44 @@ fn App.move_within(edit self, take catalog: Catalog, home: Size?) {
   if @listed_items().is_empty() { @query.clear() }
 }
 
-// Every change to the catalog comes through here.
+pub fn App.rename(edit self, page: Size, title: Str) {
+  @edit_page(page, (edit changed) => changed.title = title)
+}
+
+pub fn App.remove_page(edit self, page: Size) {
+  @notice = "Removed {@title_of(page)}, and kept its items. Press u to undo that."
+  var catalog = @catalog.value
+  catalog.remove_page(page)
+  @change_to(catalog)
+  @select_page(none)
+}
+
+pub fn App.undo(edit self) {
+  version = @history.pop() else {
+    @notice = "There's nothing to undo."
+    return
+  }
+
+  @show_catalog(version.catalog)
+  @select_page(version.page)
+  @notice = "Undid the last change."
+}
+
+fn App.edit_page(edit self, page: Size, change: fn(edit Page)) {
+  var catalog = @catalog.value, changed = @catalog.pages[page]
+  change(edit changed)
+  catalog.set_page(page, changed)
+  @change_to(catalog)
+}
+
+// Every change to the catalog comes through here, so that it can be undone.
 fn App.change_to(edit self, take catalog: Catalog) {
-  @catalog = Frozen.of(catalog)
+  if catalog != @catalog.value { @history.push(Version { catalog: @catalog, page: @page }) }
+  @show_catalog(Frozen.of(catalog))
+}
+
+fn App.show_catalog(edit self, take catalog: Frozen<Catalog>) {
+  @catalog = catalog
   @marked.clear()
   @dialog = none
 }

@@ -14,6 +14,7 @@ pub fn show(edit app: App) {
 
   heading(app)
   sorting.show(edit app)
+  if ui.is_pressed(:char('u'), help: "undo") { app.undo() }
   if ui.is_pressed(:char('q'), help: "quit") { ui.quit() }
 
   ui.label(app.notice, style: styles.strong)

@@ -84,3 +84,32 @@ test "a page needs a title and an item" {
   expect Worker("/nothing\r").press("n").contains("There's no item to move.")
   expect Worker().press("m\r").contains("There are no pages yet.")
 }
+
+test "a page can be renamed, and removed without losing its items" {
+  var worker = Worker("{group_tees}{group_pans}{left}{down}r  Shirt \r")
+  expect worker.pages() == ["Tee Shirt: T-1 T-2 T-3", "Pan: P-1 P-2 P-3"]
+  expect worker.press("d").contains("Removed Tee Shirt")
+  expect worker.pages() == ["Pan: P-1 P-2 P-3"] and worker.app.listed_items() == [0, 1, 2]
+}
+
+test "undo goes back a change at a time, and shows the page that was changed" {
+  var worker = Worker("{group_tees}{group_pans}{left}{down}r\rdu")
+  expect worker.pages() == ["Tee: T-1 T-2 T-3", "Pan: P-1 P-2 P-3"] and worker.app.page == 0
+
+  // A rename that changed nothing isn't a step.
+  _ = worker.press("u")
+  expect worker.pages() == ["Tee: T-1 T-2 T-3"]
+  expect worker.press("uu").contains("There's nothing to undo.") and worker.pages() == []
+}
+
+test "whatever is pressed, undo can bring back the start" (choices: List<u8>) {
+  var worker = Worker("{group_tees}{group_pans}")
+  for choice in choices {
+    events = worker.session.active_events()
+    worker.session.send_event(events[choice % events.size])
+    _ = worker.render()
+  }
+
+  while not worker.app.history.is_empty() { worker.app.undo() }
+  expect worker.pages() == [] and worker.app.catalog.items_on(none).size == 6
+}

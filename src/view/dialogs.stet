@@ -6,6 +6,7 @@ import /src/stock { tidy }
 pub fn show(edit app: App, dialog: Dialog) {
   match dialog {
     :new_page(title) => new_page(edit app, title)
+    :rename(page, title) => rename(edit app, page, title)
     :move(row) => move(edit app, row)
   }
 }
@@ -16,6 +17,15 @@ fn new_page(edit app: App, take title: Text) {
     is_accepted = title_input(edit title)
     app.dialog = :new_page(title)
     if is_accepted { app.move_to_new_page(tidy(title)) }
+    cancel_key(edit app)
+  })
+}
+
+fn rename(edit app: App, page: Size, take title: Text) {
+  ui.dialog("rename", "Rename the page", () => {
+    is_accepted = title_input(edit title)
+    app.dialog = :rename(page, title)
+    if is_accepted { app.rename(page, tidy(title)) }
     cancel_key(edit app)
   })
 }

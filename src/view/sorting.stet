@@ -25,6 +25,10 @@ fn shortcuts(edit app: App) {
   if ui.is_pressed(:escape) {
     if app.query.is_empty() { app.marked.clear() } else { app.query.clear() }
   }
+
+  page = app.page else return
+  if ui.is_pressed(:char('r'), help: "rename") { app.dialog = :rename(page, app.title_of(page)) }
+  if ui.is_pressed(:char('d'), help: "remove page") { app.remove_page(page) }
 }
 
 // The first row stands for the items that aren't on a page.
