@@ -1,0 +1,41 @@
+// Small stocks for tests. With so few values, generated items often clash and often leave holes.
+import ./stock { Item, Stock }
+import ./survey { Survey }
+
+pub type Value = red | green | blue | blank
+pub type Row = (Value, Value, Value)
+
+pub const attributes: List<Text> = ["body", "trim", "logo"]
+
+pub fn Value.option(self) -> Text {
+  if self is :blank { "" } else { @name }
+}
+
+pub fn stock_of(rows: [Row]) -> Stock {
+  items = List.filled_by(rows.size, index => {
+    (body, trim, logo) = rows[index]
+    values: List<(Text, Text)> = [
+      ("body", body.option()),
+      ("trim", trim.option()),
+      ("logo", logo.option()),
+    ]
+    Item { sku: "S-{index}", values: Map.of_pairs(values) }
+  })
+
+  Stock { attributes, items }
+}
+
+// Surveys a page that has the whole stock.
+pub fn survey_all(stock: Stock) -> Survey {
+  Survey(stock, List.filled_by(stock.items.size, item => Size(item)), stock.attributes)
+}
+
+// Takes a header and rows that have no SKUs, with a space between rows.
+pub fn survey_table(table: Str) -> Survey {
+  var text = ""
+  for index, row in table.words().list() {
+    text.add(if index == 0 { "sku,{row}\n" } else { "{index},{row}\n" })
+  }
+
+  survey_all(Stock.from_csv(text) catch _ { panic("the table is valid") })
+}

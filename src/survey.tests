@@ -1,0 +1,31 @@
+import ./samples { Row, stock_of, survey_all, survey_table }
+
+test "only the attributes that vary are choices, and a blank is an option" {
+  page = survey_table("color,material,size Red,Cotton,L Red,Cotton,S ,Cotton,S")
+  expect page.choices == [
+    Choice { attribute: "color", options: ["Red", ""] },
+    Choice { attribute: "size", options: ["S", "L"] },
+  ]
+}
+
+test "items with the same choices are flagged, even if the page has no choices" {
+  expect survey_table("color Red Blue RED").flagged_items() == [0, 2]
+  expect survey_table("color Red Red").flagged_items() == [0, 1]
+  expect survey_table("color Red").flagged_items() == []
+}
+
+test "an attribute that isn't asked about can't tell items apart" {
+  stock = stock_of([(:red, :red, :red), (:red, :blue, :red), (:green, :red, :red)])
+  expect survey_all(stock).flagged_items() == []
+  expect Survey(stock, [0, 1, 2], ["body", "logo"]).flagged_items() == [0, 1]
+}
+
+test "an item is flagged exactly when another has all of its values" (rows: List<Row>) {
+  page = survey_all(stock_of(rows))
+  flagged = page.flagged_items()
+  for item, row in rows {
+    expect flagged.has(item) == (rows.count(other => other == row) > 1)
+  }
+
+  expect page.item_count() == rows.size
+}
