@@ -1,6 +1,7 @@
 // The state of the interface, and what the worker can do to it. Nothing here uses a port.
 import unicode
 import ./catalog { Catalog, Page }
+import ./report { Report }
 import ./stock { ItemId, Stock }
 
 pub type Dialog = new_page(title: Text) | rename(page: Size, title: Text) | move(row: Size)
@@ -13,6 +14,8 @@ pub data App {
   stock: Frozen<Stock>,
   search_texts: Frozen<List<Text>>,
   catalog: Frozen<Catalog>,
+  // A report on each page of the catalog, kept because drawing needs them many times for each key.
+  reports: List<Frozen<Report>> = [],
   history: List<Version> = [],
   // The page whose items are listed, or none for the items that aren't on a page.
   page: Size? = none,
@@ -147,6 +150,7 @@ fn App.change_to(edit self, take catalog: Catalog) {
 }
 
 fn App.show_catalog(edit self, take catalog: Frozen<Catalog>) {
+  @reports = List.filled_by(catalog.pages.size, page => Frozen.of(Report(@stock, catalog, page)))
   @catalog = catalog
   @marked.clear()
   @dialog = none

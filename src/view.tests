@@ -113,3 +113,20 @@ test "whatever is pressed, undo can bring back the start" (choices: List<u8>) {
   while not worker.app.history.is_empty() { worker.app.undo() }
   expect worker.pages() == [] and worker.app.catalog.items_on(none).size == 6
 }
+
+test "a page shows its choices, its holes and its flagged items" {
+  var worker = Worker("{group_tees}{group_pans}")
+  tees = worker.press("{left}{down}")
+  expect tees.contains("Choices: color (2) › size (2)")
+  expect tees.contains("○ 1 of 4 combinations missing") and not tees.contains("can't tell")
+
+  pans = worker.press(down)
+  expect pans.contains("No combination is missing.") and pans.contains("can't tell 2 items apart")
+  expect pans.contains("!P-2") and pans.contains("!P-3") and not pans.contains("!P-1")
+}
+
+test "moving one of two flagged items away clears the flag, and undo brings it back" {
+  var worker = Worker("{group_pans}{left}{down}{right}{down}")
+  expect not worker.press("m\r").contains("can't tell")
+  expect worker.press("u").contains("can't tell 2 items apart")
+}

@@ -3,6 +3,7 @@ import extra/term_ui as ui
 import /src/app { App }
 import /src/stock { Item }
 import ./styles
+import ./summary
 
 pub fn show(edit app: App) {
   ui.row(height: :fill, () => {
@@ -53,13 +54,19 @@ fn page_list(edit app: App) {
 fn page_row(app: App, home: Size?) {
   ui.row(gap: 1, () => {
     ui.label(app.title_of(home), width: :fill)
-    ui.label("{app.catalog.items_on(home).size}")
+    page = home else return ui.label("{app.catalog.items_on(none).size}")
+    summary.badges(app.reports[page])
   })
 }
 
 fn item_panel(edit app: App) {
   marks = if app.marked.is_empty() { "" } else { " · {app.marked.size} marked" }
   ui.panel("{app.title_of(app.page)}{marks}", width: :fill, () => {
+    if app.page is some(page) {
+      summary.show(app.reports[page])
+      ui.separator()
+    }
+
     search_line(edit app)
     item_table(edit app)
   })
@@ -92,6 +99,7 @@ const item_columns = [
 
 fn item_table(edit app: App) {
   listed = app.listed_items()
+  flagged = Set.of(if app.page is some(page) { app.reports[page].flagged } else { [] })
   app.item_row = ui.table_list(
     "items",
     item_columns,
@@ -101,13 +109,22 @@ fn item_table(edit app: App) {
     (row, column) => {
       item = app.stock.items[listed[row]]
       is_marked = app.marked.has(listed[row])
+      is_flagged = flagged.has(listed[row])
       text = match column {
-        0 => "{if is_marked { "✓" } else { " " }} {item.sku}"
+        0 => "{if is_marked { "✓" } else { " " }}{if is_flagged { "!" } else { " " }}{item.sku}"
         1 => item.name
         else => describe(item, app.stock.attributes)
       }
 
-      ui.label(text, style: if is_marked { styles.marked } else { styles.plain })
+      style = if is_marked {
+        styles.marked
+      } else if is_flagged {
+        styles.flagged
+      } else {
+        styles.plain
+      }
+
+      ui.label(text, style: style)
     },
   )
 }
