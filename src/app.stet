@@ -6,6 +6,9 @@ import ./stock { ItemId, Stock }
 
 pub type Dialog = new_page(title: Text) | rename(page: Size, title: Text) | move(row: Size)
 
+// The screens other than `sorting` are about the selected page.
+pub type Screen = sorting | choices(page: Size, row: Size)
+
 // What undo goes back to.
 pub data Version { catalog: Frozen<Catalog>, page: Size? }
 
@@ -23,6 +26,7 @@ pub data App {
   marked: Set<ItemId> = Set(),
   query: Text = "",
   is_searching: Bool = false,
+  screen: Screen = :sorting,
   dialog: Dialog? = none,
   notice: Text = "",
 }
@@ -92,7 +96,7 @@ pub fn App.ask_where_to_move(edit self) {
 
 pub fn App.move_to_new_page(edit self, title: Str) {
   var catalog = @catalog.value
-  home = catalog.add_page(Page { title })
+  home = catalog.add_page(Page { title, order: @stock.attributes })
   @move_within(catalog, home)
 }
 
@@ -125,12 +129,25 @@ pub fn App.remove_page(edit self, page: Size) {
   @select_page(none)
 }
 
+// Moves the choice in this row up or down by a step, and returns the row that it's then in.
+pub fn App.reorder_choice(edit self, page: Size, row: Size, step: Int) -> Size {
+  varying = copy @reports[page].varying
+  neighbor = varying.get(row + step) else return row
+  @edit_page(page, (edit changed) => changed.swap(varying[row], neighbor))
+  row + step
+}
+
+pub fn App.toggle_choice(edit self, page: Size, attribute: Str) {
+  @edit_page(page, (edit changed) => changed.toggle(attribute))
+}
+
 pub fn App.undo(edit self) {
   version = @history.pop() else {
     @notice = "There's nothing to undo."
     return
   }
 
+  if version.page != @page { @screen = :sorting }
   @show_catalog(version.catalog)
   @select_page(version.page)
   @notice = "Undid the last change."

@@ -1,7 +1,23 @@
 // The product pages, and which page each item is on.
 import ./stock { ItemId }
 
-pub data Page { title: Text }
+// `order` has every attribute, so that one which stops varying keeps its place for when it varies
+// again. Shoppers aren't asked about those that are `switched_off`.
+pub data Page { title: Text, order: List<Text> = [], switched_off: Set<Text> = Set() }
+
+pub fn Page.switched_on(self) -> List<Text> {
+  @order.filter(attribute => not @switched_off.has(attribute))
+}
+
+pub fn Page.toggle(edit self, attribute: Str) {
+  if not @switched_off.swap_remove(attribute) { @switched_off.add(attribute) }
+}
+
+pub fn Page.swap(edit self, first: Str, second: Str) {
+  for edit attribute in @order {
+    if attribute == first { attribute = second } else if attribute == second { attribute = first }
+  }
+}
 
 // `homes` has the position of each item's page, or none for an item that isn't on a page. Pages
 // keep no lists of their own, so there's no way to write down an item that's on two.

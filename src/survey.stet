@@ -50,3 +50,16 @@ pub fn Survey.item_count(self) -> Int { @cells.sum(cell => cell.items.size) }
 pub fn Survey.flagged_items(self) -> List<ItemId> {
   @cells.filter(cell => cell.is_flagged()).flat_map(cell => cell.items)
 }
+
+// Returns each choice that could be dropped, by itself, without flagging any more items.
+pub fn Survey.redundant_choices(self) -> List<Text> {
+  var redundant = List<Text>()
+  for at, choice in @choices {
+    var seen = Set<(List<Text>, List<Text>)>()
+    if @cells.all(cell => seen.put((copy cell.picks[..at], copy cell.picks[at + 1..]))) {
+      redundant.push(choice.attribute)
+    }
+  }
+
+  redundant
+}

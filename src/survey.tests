@@ -29,3 +29,8 @@ test "an item is flagged exactly when another has all of its values" (rows: List
 
   expect page.item_count() == rows.size
 }
+
+test "a choice that follows from the others is redundant" {
+  page = survey_table("color,size,weight Red,S,90 Red,M,110 Blue,S,90 Blue,M,110 Blue,L,110")
+  expect page.redundant_choices() == ["weight"]
+}

@@ -1,6 +1,7 @@
 // What's common to every screen: the heading, the notice and the keys that work everywhere.
 import extra/term_ui as ui
 import ./app { App }
+import ./view/choices
 import ./view/dialogs
 import ./view/sorting
 import ./view/styles
@@ -13,7 +14,11 @@ pub fn show(edit app: App) {
   })
 
   heading(app)
-  sorting.show(edit app)
+  match app.screen {
+    :sorting => sorting.show(edit app)
+    :choices(page, row) => choices.show(edit app, page, row)
+  }
+
   if ui.is_pressed(:char('u'), help: "undo") { app.undo() }
   if ui.is_pressed(:char('q'), help: "quit") { ui.quit() }
 

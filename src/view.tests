@@ -130,3 +130,24 @@ test "moving one of two flagged items away clears the flag, and undo brings it b
   expect not worker.press("m\r").contains("can't tell")
   expect worker.press("u").contains("can't tell 2 items apart")
 }
+
+test "choices can be reordered, past an attribute that doesn't vary" {
+  var worker = Worker("{group_tees}/24\rm\r{escape}{left}{down}\r")
+  expect worker.press("").contains("color (3) › size (3) › material (2)")
+  expect worker.press("]]]").contains("size (3) › material (2) › color (3)")
+
+  worker = Worker("{group_tees}{left}{down}\r")
+  expect worker.press("[]]").contains("size (2) › color (2)")
+  expect worker.press("u").contains("color (2) › size (2)")
+}
+
+test "switching a choice off flags the items that it told apart" {
+  var worker = Worker("{group_tees}{left}{down}\r")
+  screen = worker.press(" ")
+  expect screen.contains("color (off)") and screen.contains("can't tell 2 items apart")
+  expect not worker.press(" ").contains("can't tell")
+}
+
+test "undoing a page's creation leaves its screen" {
+  expect Worker("{group_tees}{left}{down}\ru").app.screen is :sorting
+}

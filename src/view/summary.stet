@@ -35,3 +35,11 @@ pub fn show(report: Report) {
     ui.text("! The choices can't tell {report.flagged.size} items apart", style: styles.flagged)
   }
 }
+
+pub fn option_name(option: Str) -> Str {
+  if option.is_empty() { "(none)" } else { option }
+}
+
+pub fn option_list(options: [Text]) -> Text {
+  options.map(option => option_name(option)).join(", ")
+}

@@ -1,0 +1,45 @@
+// The screen on which the worker orders one page's choices, and sees what that does.
+import extra/term_ui as ui
+import /src/app { App }
+import /src/report { Report }
+import ./styles
+import ./summary
+
+pub fn show(edit app: App, page: Size, selected: Size) {
+  report = app.reports[page]
+  var row = selected
+  ui.row(height: :fill, () => {
+    ui.panel("Choices for {app.title_of(page)}", width: :fill, () => {
+      if report.varying.is_empty() { ui.text("No attribute varies.", style: styles.muted) }
+      row = ui.list(
+        "choices",
+        report.varying.size,
+        selected,
+        at => choice_row(report, report.varying[at]),
+      )
+      ui.separator()
+      summary.show(report)
+    })
+  })
+
+  ui.autofocus("choices")
+  if row < report.varying.size {
+    if ui.is_pressed(:char('['), help: "earlier") { row = app.reorder_choice(page, row, -1) }
+    if ui.is_pressed(:char(']'), help: "later") { row = app.reorder_choice(page, row, 1) }
+    if ui.is_pressed(:char(' '), help: "on/off") { app.toggle_choice(page, report.varying[row]) }
+  }
+
+  app.screen = :choices(page, row)
+  if ui.is_pressed(:escape, help: "back") { app.screen = :sorting }
+}
+
+fn choice_row(report: Report, attribute: Str) {
+  choices = report.survey.choices
+  position = choices.find_where(choice => choice.attribute == attribute)
+    else return ui.label("-  {attribute} (off)", style: styles.muted)
+
+  ui.label(
+    "{position + 1}. {attribute}{if report.redundant.has(attribute) { " (not needed)" } else { "" }}"
+  )
+  ui.label("   {summary.option_list(choices[position].options)}", style: styles.muted)
+}
