@@ -7,7 +7,9 @@ import ./stock { ItemId, Stock }
 pub type Dialog = new_page(title: Text) | rename(page: Size, title: Text) | move(row: Size)
 
 // The screens other than `sorting` are about the selected page.
-pub type Screen = sorting | choices(page: Size, row: Size)
+pub type Screen = sorting | choices(page: Size, row: Size, cursor: GridCursor)
+
+pub data GridCursor { row: Size = 0, first_column: Size = 0 }
 
 // What undo goes back to.
 pub data Version { catalog: Frozen<Catalog>, page: Size? }

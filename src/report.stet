@@ -1,5 +1,6 @@
 // All that the program has worked out about one page of the catalog.
 import ./catalog { Catalog }
+import ./grid { Fork }
 import ./holes { Coverage }
 import ./stock { ItemId, Stock }
 import ./survey { Survey, varies }
@@ -13,6 +14,7 @@ pub data Report {
   redundant: List<Text>,
   survey: Survey,
   coverage: Coverage,
+  forks: List<Fork>,
 }
 
 pub fn Report.new(stock: Stock, catalog: Catalog, page: Size) -> Report {
@@ -24,6 +26,7 @@ pub fn Report.new(stock: Stock, catalog: Catalog, page: Size) -> Report {
     varying: catalog.pages[page].order.filter(attribute => varies(stock, items, attribute)),
     redundant: found.redundant_choices(),
     coverage: Coverage.of(found.cells, found.choices.size),
+    forks: grid.forks(found),
     survey: found,
   }
 }

@@ -16,7 +16,7 @@ pub fn show(edit app: App) {
   heading(app)
   match app.screen {
     :sorting => sorting.show(edit app)
-    :choices(page, row) => choices.show(edit app, page, row)
+    :choices(page, row, cursor) => choices.show(edit app, page, row, cursor)
   }
 
   if ui.is_pressed(:char('u'), help: "undo") { app.undo() }

@@ -133,11 +133,11 @@ test "moving one of two flagged items away clears the flag, and undo brings it b
 
 test "choices can be reordered, past an attribute that doesn't vary" {
   var worker = Worker("{group_tees}/24\rm\r{escape}{left}{down}\r")
-  expect worker.press("").contains("color (3) › size (3) › material (2)")
-  expect worker.press("]]]").contains("size (3) › material (2) › color (3)")
+  expect worker.press("").contains("3. material")
+  expect worker.press("]]]{escape}").contains("size (3) › material (2) › color (3)")
 
   worker = Worker("{group_tees}{left}{down}\r")
-  expect worker.press("[]]").contains("size (2) › color (2)")
+  expect worker.press("[]]{escape}").contains("size (2) › color (2)")
   expect worker.press("u").contains("color (2) › size (2)")
 }
 
@@ -150,4 +150,13 @@ test "switching a choice off flags the items that it told apart" {
 
 test "undoing a page's creation leaves its screen" {
   expect Worker("{group_tees}{left}{down}\ru").app.screen is :sorting
+}
+
+test "the grid shows which combinations are missing, and which items clash" {
+  var worker = Worker("{group_tees}{group_pans}{left}{down}\r")
+  screen = worker.press("\t{down}")
+  expect screen.contains("      S  M") and screen.contains("Red   ●  ●")
+  expect screen.contains("Blue  ·  ●") and screen.contains("Dead end: Blue has no size S")
+  expect worker.press(right).contains("Blue  ●")
+  expect worker.press("{escape}{left}{down}\r").contains("28 cm could be any of P-2, P-3")
 }

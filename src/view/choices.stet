@@ -1,15 +1,16 @@
 // The screen on which the worker orders one page's choices, and sees what that does.
 import extra/term_ui as ui
-import /src/app { App }
+import /src/app { App, GridCursor }
 import /src/report { Report }
+import ./combinations
 import ./styles
 import ./summary
 
-pub fn show(edit app: App, page: Size, selected: Size) {
+pub fn show(edit app: App, page: Size, selected: Size, take cursor: GridCursor) {
   report = app.reports[page]
   var row = selected
   ui.row(height: :fill, () => {
-    ui.panel("Choices for {app.title_of(page)}", width: :fill, () => {
+    ui.panel(app.title_of(page), width: :percent(35), () => {
       if report.varying.is_empty() { ui.text("No attribute varies.", style: styles.muted) }
       row = ui.list(
         "choices",
@@ -17,11 +18,12 @@ pub fn show(edit app: App, page: Size, selected: Size) {
         selected,
         at => choice_row(report, report.varying[at]),
       )
-      ui.separator()
-      summary.show(report)
     })
+
+    ui.panel("Combinations", width: :fill, () => combinations.show(app.stock, report, edit cursor))
   })
 
+  ui.row(gap: 3, () => summary.health(report))
   ui.autofocus("choices")
   if row < report.varying.size {
     if ui.is_pressed(:char('['), help: "earlier") { row = app.reorder_choice(page, row, -1) }
@@ -29,7 +31,7 @@ pub fn show(edit app: App, page: Size, selected: Size) {
     if ui.is_pressed(:char(' '), help: "on/off") { app.toggle_choice(page, report.varying[row]) }
   }
 
-  app.screen = :choices(page, row)
+  app.screen = :choices(page, row, cursor)
   if ui.is_pressed(:escape, help: "back") { app.screen = :sorting }
 }
 

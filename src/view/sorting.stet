@@ -1,6 +1,6 @@
 // The first screen, where the worker moves items onto pages.
 import extra/term_ui as ui
-import /src/app { App }
+import /src/app { App, GridCursor }
 import /src/stock { Item }
 import ./styles
 import ./summary
@@ -28,7 +28,7 @@ fn shortcuts(edit app: App) {
   }
 
   page = app.page else return
-  if ui.is_pressed(:enter, help: "choices") { app.screen = :choices(page, 0) }
+  if ui.is_pressed(:enter, help: "choices") { app.screen = :choices(page, 0, GridCursor {}) }
   if ui.is_pressed(:char('r'), help: "rename") { app.dialog = :rename(page, app.title_of(page)) }
   if ui.is_pressed(:char('d'), help: "remove page") { app.remove_page(page) }
 }

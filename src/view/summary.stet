@@ -1,6 +1,8 @@
 // Says how healthy a page is, in a few signs or in a few lines.
 import extra/term_ui as ui
 import /src/report { Report }
+import /src/stock { Stock }
+import /src/survey { Cell }
 import ./styles
 
 pub fn badges(report: Report) {
@@ -21,7 +23,10 @@ pub fn show(report: Report) {
 
   choices = report.survey.choices.map(choice => "{choice.attribute} ({choice.options.size})")
   ui.text("Choices: {if choices.is_empty() { "none" } else { choices.join(" › ") }}")
+  health(report)
+}
 
+pub fn health(report: Report) {
   coverage = report.coverage
   if coverage.missing.is_zero() {
     ui.label("No combination is missing.", style: styles.good)
@@ -42,4 +47,16 @@ pub fn option_name(option: Str) -> Str {
 
 pub fn option_list(options: [Text]) -> Text {
   options.map(option => option_name(option)).join(", ")
+}
+
+pub fn path_name(picks: [Text]) -> Text { picks.map(option => option_name(option)).join(" › ") }
+
+// Says which items a flagged cell has, and what they have in common.
+pub fn clash(stock: Stock, cell: Cell) -> Text {
+  skus = cell.items.map(item => stock.items[item].sku).join(", ")
+  if cell.picks.is_empty() {
+    "Nothing tells these apart: {skus}"
+  } else {
+    "{path_name(cell.picks)} could be any of {skus}"
+  }
 }
