@@ -1,10 +1,15 @@
 // The state of the interface, and what the worker can do to it. Nothing here uses a port.
 import unicode
-import ./catalog { Catalog, Page }
+import ./catalog { Catalog, Page, Part }
+import ./proposal { Proposal }
 import ./report { Report }
 import ./stock { ItemId, Stock }
 
-pub type Dialog = new_page(title: Text) | rename(page: Size, title: Text) | move(row: Size)
+pub type Dialog =
+  | new_page(title: Text)
+  | rename(page: Size, title: Text)
+  | move(row: Size)
+  | split(page: Size, offer: Frozen<Proposal>)
 
 // The screens other than `sorting` are about the selected page.
 pub type Screen = sorting | choices(page: Size, row: Size, cursor: GridCursor)
@@ -141,6 +146,22 @@ pub fn App.reorder_choice(edit self, page: Size, row: Size, step: Int) -> Size {
 
 pub fn App.toggle_choice(edit self, page: Size, attribute: Str) {
   @edit_page(page, (edit changed) => changed.toggle(attribute))
+}
+
+pub fn App.offer_split(edit self, page: Size) {
+  if proposal.for_page(@stock, @title_of(page), @reports[page]) is some(offer) {
+    @dialog = :split(page, Frozen.of(offer))
+  } else {
+    @notice = "Only a page that's mostly holes is worth splitting."
+  }
+}
+
+pub fn App.accept_split(edit self, page: Size, parts: [Part]) {
+  @notice = "Split {@title_of(page)} into {parts.size} pages."
+  var catalog = @catalog.value
+  catalog.split_page(page, parts)
+  @change_to(catalog)
+  @screen = :sorting
 }
 
 pub fn App.undo(edit self) {

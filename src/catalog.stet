@@ -97,3 +97,25 @@ pub fn Catalog.remove_page(edit self, at: Size) {
 
   @pages.remove(at)
 }
+
+pub data Part { title: Text, items: List<ItemId> }
+
+// Replaces a page by one for each part, in its place and with its choices.
+pub fn Catalog.split_page(edit self, at: Size, parts: [Part]) {
+  require at < @pages.size and not parts.is_empty()
+  require parts.all(part => part.items.all(item => item < @homes.size and @homes[item] == some(at)))
+
+  original = copy @pages[at]
+  pages = parts.map(part => Page { ..original, title: part.title })
+  var homes: List<Size?> = @homes.map(home => {
+    page = home else return none
+    if page > at { page + parts.size - 1 } else { page }
+  })
+
+  for offset, part in parts {
+    for item in part.items { homes[item] = at + offset }
+  }
+
+  @pages.replace_range(at, at + 1, pages)
+  @homes = homes
+}

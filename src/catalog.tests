@@ -19,3 +19,12 @@ test "removing a page frees its items, and the later pages keep theirs" {
   expect catalog.pages.map(page => page.title) == ["Pan"]
   expect catalog.items_on(0) == [2, 3] and catalog.items_on(none) == [0, 1, 4]
 }
+
+test "a split's pages take the place of the original, and the later pages keep their items" {
+  var catalog = tees_and_pans()
+  catalog.set_page(0, Page { title: "Tee", order: ["size", "color"] })
+  catalog.split_page(0, [Part { title: "Blue", items: [1] }, Part { title: "Red", items: [0] }])
+  expect catalog.pages.map(page => page.title) == ["Blue", "Red", "Pan"]
+  expect catalog.homes == [some(1), some(0), some(2), some(2), none]
+  expect catalog.pages[1].order == ["size", "color"]
+}

@@ -31,11 +31,13 @@ pub fn survey_all(stock: Stock) -> Survey {
 }
 
 // Takes a header and rows that have no SKUs, with a space between rows.
-pub fn survey_table(table: Str) -> Survey {
+pub fn stock_from_table(table: Str) -> Stock {
   var text = ""
   for index, row in table.words().list() {
     text.add(if index == 0 { "sku,{row}\n" } else { "{index},{row}\n" })
   }
 
-  survey_all(Stock.from_csv(text) catch _ { panic("the table is valid") })
+  Stock.from_csv(text) catch _ { panic("the table is valid") }
 }
+
+pub fn survey_table(table: Str) -> Survey { survey_all(stock_from_table(table)) }

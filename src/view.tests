@@ -160,3 +160,18 @@ test "the grid shows which combinations are missing, and which items clash" {
   expect worker.press(right).contains("Blue  ●")
   expect worker.press("{escape}{left}{down}\r").contains("28 cm could be any of P-2, P-3")
 }
+
+test "a page that's mostly holes is offered a split, which can be declined, taken and undone" {
+  var worker = Worker("anAll\r{left}{down}")
+  expect worker.press("").contains("Press x to split it.")
+  expect worker.press("x").contains("All 6 items are kept, on 2 pages.")
+  expect worker.press("").contains("from 19 to 1.")
+
+  _ = worker.press("{escape}")
+  expect worker.pages() == ["All: T-1 T-2 T-3 P-1 P-2 P-3"]
+  expect worker.press("x\r").contains("Split All into 2 pages.")
+  expect worker.pages() == ["Tee: T-1 T-2 T-3", "Pan: P-1 P-2 P-3"]
+  expect worker.press("x").contains("Only a page that's mostly holes")
+  _ = worker.press("u")
+  expect worker.pages() == ["All: T-1 T-2 T-3 P-1 P-2 P-3"]
+}

@@ -23,7 +23,7 @@ pub fn show(edit app: App, page: Size, selected: Size, take cursor: GridCursor) 
     ui.panel("Combinations", width: :fill, () => combinations.show(app.stock, report, edit cursor))
   })
 
-  ui.row(gap: 3, () => summary.health(report))
+  summary.health(report)
   ui.autofocus("choices")
   if row < report.varying.size {
     if ui.is_pressed(:char('['), help: "earlier") { row = app.reorder_choice(page, row, -1) }
@@ -32,6 +32,7 @@ pub fn show(edit app: App, page: Size, selected: Size, take cursor: GridCursor) 
   }
 
   app.screen = :choices(page, row, cursor)
+  if ui.is_pressed(:char('x'), help: "split") { app.offer_split(page) }
   if ui.is_pressed(:escape, help: "back") { app.screen = :sorting }
 }
 

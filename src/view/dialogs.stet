@@ -1,13 +1,17 @@
 // The questions that appear over a screen.
 import extra/term_ui as ui
 import /src/app { App, Dialog }
+import /src/proposal { Proposal }
 import /src/stock { tidy }
+
+const max_list_rows = 12
 
 pub fn show(edit app: App, dialog: Dialog) {
   match dialog {
     :new_page(title) => new_page(edit app, title)
     :rename(page, title) => rename(edit app, page, title)
     :move(row) => move(edit app, row)
+    :split(page, offer) => split(edit app, page, offer)
   }
 }
 
@@ -47,13 +51,33 @@ fn move(edit app: App, selected: Size) {
       ui.text("There are no pages yet. Cancel, and press n to make one.")
     }
 
-    height: ui.Length = :fixed(min(homes.size, 12))
+    height: ui.Length = :fixed(min(homes.size, max_list_rows))
     row = ui.list("homes", homes.size, selected, height: height, row => {
       ui.label(app.title_of(homes[row]))
     })
 
     app.dialog = :move(row)
     if row < homes.size and ui.is_pressed(:enter, help: "move") { app.move_to(homes[row]) }
+    cancel_key(edit app)
+  })
+}
+
+fn split(edit app: App, page: Size, offer: Frozen<Proposal>) {
+  ui.dialog("split", "Split {app.title_of(page)}?", width: :fixed(64), gap: 1, () => {
+    before = app.reports[page].coverage.missing.decimal()
+    item_count = offer.parts.sum(part => part.items.size)
+    ui.text(
+      "All {item_count} items are kept, on {offer.parts.size} pages. Missing combinations go from {before} to {offer.missing().decimal()}."
+    )
+
+    height: ui.Length = :fixed(min(offer.parts.size, max_list_rows))
+    ui.scroll_list("parts", offer.parts.size, height: height, at => ui.row(gap: 2, () => {
+      ui.label(offer.parts[at].title, width: :fill)
+      ui.label(offer.parts[at].items.size.with_noun("item", "items"))
+      ui.label("{offer.coverages[at].missing.decimal()} missing", align: :right, width: :fixed(12))
+    }))
+
+    if ui.is_pressed(:enter, help: "split") { app.accept_split(page, offer.parts) }
     cancel_key(edit app)
   })
 }

@@ -29,6 +29,7 @@ fn shortcuts(edit app: App) {
 
   page = app.page else return
   if ui.is_pressed(:enter, help: "choices") { app.screen = :choices(page, 0, GridCursor {}) }
+  if ui.is_pressed(:char('x'), help: "split") { app.offer_split(page) }
   if ui.is_pressed(:char('r'), help: "rename") { app.dialog = :rename(page, app.title_of(page)) }
   if ui.is_pressed(:char('d'), help: "remove page") { app.remove_page(page) }
 }

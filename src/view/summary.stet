@@ -31,9 +31,12 @@ pub fn health(report: Report) {
   if coverage.missing.is_zero() {
     ui.label("No combination is missing.", style: styles.good)
   } else {
-    verdict = if coverage.is_mostly_holes { "○○ Mostly holes:" } else { "○" }
+    sign = if coverage.is_mostly_holes { "○○" } else { "○" }
     count = "{coverage.missing.decimal()} of {coverage.combinations.decimal()}"
-    ui.text("{verdict} {count} combinations missing", style: styles.missing)
+    ui.text("{sign} {count} combinations missing", style: styles.missing)
+    if coverage.is_mostly_holes {
+      ui.label("Mostly holes. Press x to split it.", style: styles.strong)
+    }
   }
 
   if not report.flagged.is_empty() {
