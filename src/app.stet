@@ -12,7 +12,10 @@ pub type Dialog =
   | split(page: Size, offer: Frozen<Proposal>)
 
 // The screens other than `sorting` are about the selected page.
-pub type Screen = sorting | choices(page: Size, row: Size, cursor: GridCursor)
+pub type Screen =
+  | sorting
+  | choices(page: Size, row: Size, cursor: GridCursor)
+  | preview(page: Size, picks: List<Text>)
 
 pub data GridCursor { row: Size = 0, first_column: Size = 0 }
 
@@ -30,6 +33,7 @@ pub data App {
   // The page whose items are listed, or none for the items that aren't on a page.
   page: Size? = none,
   item_row: Size = 0,
+  option_row: Size = 0,
   marked: Set<ItemId> = Set(),
   query: Text = "",
   is_searching: Bool = false,
@@ -162,6 +166,21 @@ pub fn App.accept_split(edit self, page: Size, parts: [Part]) {
   catalog.split_page(page, parts)
   @change_to(catalog)
   @screen = :sorting
+}
+
+pub fn App.show_preview(edit self, page: Size, take picks: List<Text> = []) {
+  @select_page(page)
+  @screen = :preview(page, picks)
+  @option_row = 0
+}
+
+// Takes back the last pick, and leaves the cursor on it.
+pub fn App.unpick(edit self, page: Size, take picks: List<Text>) {
+  last = picks.pop() else return
+  row = @reports[page].survey.choices[picks.size].options.find(last)
+    else panic("a pick is an option")
+  @show_preview(page, picks)
+  @option_row = row
 }
 
 pub fn App.undo(edit self) {

@@ -3,6 +3,7 @@ import extra/term_ui as ui
 import ./app { App }
 import ./view/choices
 import ./view/dialogs
+import ./view/preview
 import ./view/sorting
 import ./view/styles
 
@@ -17,9 +18,11 @@ pub fn show(edit app: App) {
   match app.screen {
     :sorting => sorting.show(edit app)
     :choices(page, row, cursor) => choices.show(edit app, page, row, cursor)
+    :preview(page, picks) => preview.show(edit app, page, picks)
   }
 
-  if ui.is_pressed(:char('u'), help: "undo") { app.undo() }
+  // An undo could take away an option that the preview has picked.
+  if app.screen is not :preview(_, _) and ui.is_pressed(:char('u'), help: "undo") { app.undo() }
   if ui.is_pressed(:char('q'), help: "quit") { ui.quit() }
 
   ui.label(app.notice, style: styles.strong)

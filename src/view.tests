@@ -175,3 +175,26 @@ test "a page that's mostly holes is offered a split, which can be declined, take
   _ = worker.press("u")
   expect worker.pages() == ["All: T-1 T-2 T-3 P-1 P-2 P-3"]
 }
+
+test "the preview stops at a dead end, and sells the item that's chosen" {
+  var worker = Worker("{group_tees}{left}{down}p{down}\r")
+  expect worker.press("").contains("✓ color: Blue") and worker.press("").contains("✗ S")
+  expect worker.press("\r").contains("Dead end: no item is Blue › S.")
+
+  basket = worker.press("{down}\r")
+  expect basket.contains("SKU    T-3") and basket.contains("Price  9.50")
+  _ = worker.press("\x7f\x7f")
+  expect ui.highlighted_text(worker.render()).contains("Blue")
+}
+
+test "the preview goes from page to page, and doesn't sell a flagged item" {
+  var worker = Worker("{group_tees}{group_pans}{left}{down}p]")
+  expect worker.press("{down}\r").contains("Held back: every item that's 28 cm is flagged.")
+  expect worker.press("]").contains("Preview 1 of 2")
+  expect worker.press("[{escape}").contains("P-1")
+}
+
+test "a page with no choices sells its one item, or nothing if it has two" {
+  expect Worker("/24\rn\r{left}{down}p").press("").contains("SKU    P-1")
+  expect Worker("/28\ran\r{left}{down}p").press("").contains("Nothing tells these apart: P-2, P-3")
+}

@@ -32,6 +32,7 @@ pub fn show(edit app: App, page: Size, selected: Size, take cursor: GridCursor) 
   }
 
   app.screen = :choices(page, row, cursor)
+  if ui.is_pressed(:char('p'), help: "preview") { app.show_preview(page) }
   if ui.is_pressed(:char('x'), help: "split") { app.offer_split(page) }
   if ui.is_pressed(:escape, help: "back") { app.screen = :sorting }
 }

@@ -1,7 +1,6 @@
 // The first screen, where the worker moves items onto pages.
 import extra/term_ui as ui
 import /src/app { App, GridCursor }
-import /src/stock { Item }
 import ./styles
 import ./summary
 
@@ -29,6 +28,7 @@ fn shortcuts(edit app: App) {
 
   page = app.page else return
   if ui.is_pressed(:enter, help: "choices") { app.screen = :choices(page, 0, GridCursor {}) }
+  if ui.is_pressed(:char('p'), help: "preview") { app.show_preview(page) }
   if ui.is_pressed(:char('x'), help: "split") { app.offer_split(page) }
   if ui.is_pressed(:char('r'), help: "rename") { app.dialog = :rename(page, app.title_of(page)) }
   if ui.is_pressed(:char('d'), help: "remove page") { app.remove_page(page) }
@@ -115,7 +115,7 @@ fn item_table(edit app: App) {
       text = match column {
         0 => "{if is_marked { "✓" } else { " " }}{if is_flagged { "!" } else { " " }}{item.sku}"
         1 => item.name
-        else => describe(item, app.stock.attributes)
+        else => summary.describe(item, app.stock.attributes)
       }
 
       style = if is_marked {
@@ -129,11 +129,4 @@ fn item_table(edit app: App) {
       ui.label(text, style: style)
     },
   )
-}
-
-fn describe(item: Item, attributes: [Text]) -> Text {
-  attributes
-    .map(attribute => item.value(attribute))
-    .filter(value => not value.is_empty())
-    .join(" · ")
 }

@@ -1,7 +1,7 @@
-// Says how healthy a page is, in a few signs or in a few lines.
+// The words and signs that several screens use for pages and items.
 import extra/term_ui as ui
 import /src/report { Report }
-import /src/stock { Stock }
+import /src/stock { Item, Stock }
 import /src/survey { Cell }
 import ./styles
 
@@ -62,4 +62,11 @@ pub fn clash(stock: Stock, cell: Cell) -> Text {
   } else {
     "{path_name(cell.picks)} could be any of {skus}"
   }
+}
+
+pub fn describe(item: Item, attributes: [Text]) -> Text {
+  attributes
+    .map(attribute => item.value(attribute))
+    .filter(value => not value.is_empty())
+    .join(" · ")
 }
