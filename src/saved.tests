@@ -1,0 +1,56 @@
+import ./samples { Row, attributes, stock_of }
+
+const first_delivery =
+  "sku,name,price,color,size\nA,Tee,9,Red,S\nB,Tee,9,Red,M\nC,Tee,8,Red,M\nD,Pan,,,\n"
+
+fn saved_tees() -> Text {
+  stock = Stock.from_csv(first_delivery)
+  var catalog = Catalog.new(4)
+  catalog.move([0, 1, 2], catalog.add_page(Page { title: "Tee", order: ["size", "color"] }))
+  encode(stock, catalog)
+}
+
+test "the file lists what's for sale, what's flagged and what's left" {
+  expected = """
+    \{"pages":[\{"title":"Tee","choices":[\{"attribute":"size","options":["S","M"]}],
+    "for_sale":[\{"sku":"A","name":"Tee","price":"9","picks":["S"]}],
+    "flagged":[\{"sku":"B","name":"Tee","price":"9","picks":["M"]},
+    \{"sku":"C","name":"Tee","price":"8","picks":["M"]}],
+    "attribute_order":["size","color"],"switched_off":[]}],"not_on_a_page":["D"]}
+    """
+  expect saved_tees().words().list().join("") == expected.replace("\n", "")
+}
+
+test "pages keep their items when the supplier sends a changed list" {
+  stock = Stock.from_csv("sku,fit,color,size\nE,Slim,Red,L\nC,Wide,Red,M\nB,Slim,Red,M\n")
+  opened = decode(stock, saved_tees())
+  expect opened.lost_skus == ["A"] and opened.catalog.homes == [none, some(0), some(0)]
+  expect opened.catalog.pages[0].order == ["size", "color", "fit"]
+}
+
+test "a file that has an item twice, or isn't a catalog, is refused" {
+  stock = Stock.from_csv(first_delivery)
+  expect decode(stock, saved_tees().replace(`"C"`, `"A"`)) fails RepeatedSku { sku: "A" }
+  expect decode(stock, saved_tees().replace("title", "label")) fails json.Error { .. }
+  expect decode(stock, first_delivery) fails json.Error { .. }
+}
+
+type Place = Int where 0 <= it <= 2
+
+test "any catalog reads back the same" (
+  placed: List<(Row, Place?)>,
+  title: Text,
+  swapped: (Place, Place),
+  off: Place,
+) {
+  stock = stock_of(placed.map(entry => entry.0))
+  var catalog = Catalog.new(placed.size), page = Page { title, order: attributes }
+  _ = catalog.add_page(page)
+  page.swap(attributes[swapped.0], attributes[swapped.1])
+  _ = catalog.add_page(page)
+  page.toggle(attributes[off])
+  _ = catalog.add_page(page)
+  for item, (_, place) in placed { catalog.move([item], place) }
+
+  expect decode(stock, encode(stock, catalog)) == Opened { catalog, lost_skus: [] }
+}
