@@ -10,6 +10,12 @@ pub type Dialog =
   | rename(page: Size, title: Text)
   | move(row: Size)
   | split(page: Size, offer: Frozen<Proposal>)
+  | lost_items(skus: List<Text>)
+  | unsaved_changes
+  | changed_elsewhere(then_quits: Bool)
+
+// The view only asks for a save, and main carries it out.
+pub data SaveRequest { then_quits: Bool = false, overwrites_others: Bool = false }
 
 // The screens other than `sorting` are about the selected page.
 pub type Screen =
@@ -29,6 +35,9 @@ pub data App {
   catalog: Frozen<Catalog>,
   // A report on each page of the catalog, kept because drawing needs them many times for each key.
   reports: List<Frozen<Report>> = [],
+  // The catalog that the file holds, or none if the file is out of date.
+  saved: Frozen<Catalog>?,
+  save_request: SaveRequest? = none,
   history: List<Version> = [],
   // The page whose items are listed, or none for the items that aren't on a page.
   page: Size? = none,
@@ -42,11 +51,27 @@ pub data App {
   notice: Text = "",
 }
 
-pub fn App.new(take stock: Stock) -> App {
-  App {
+pub fn App.new(take stock: Stock, take catalog: Catalog) -> App {
+  start = Frozen.of(catalog)
+  var app = App {
     search_texts: Frozen.of(stock.items.map(item => item.search_text())),
-    catalog: Frozen.of(Catalog.new(stock.items.size)),
     stock: Frozen.of(stock),
+    catalog: copy start,
+    saved: copy start,
+  }
+
+  app.show_catalog(start)
+  app
+}
+
+pub fn App.has_unsaved_changes(self) -> Bool { @saved != some(@catalog) }
+
+pub fn App.note_saved(edit self) {
+  @saved = @catalog
+  flagged = @reports.sum(report => report.flagged.size)
+  @notice = "Saved {@catalog.pages.size.with_noun("page", "pages")}."
+  if flagged > 0 {
+    @notice.add(" {flagged} flagged items are held back from sale.")
   }
 }
 

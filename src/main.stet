@@ -1,4 +1,4 @@
-// grouper ITEMS
+// grouper ITEMS CATALOG
 //
 // Gathers a supplier's items into product pages, on a full screen.
 import cli
@@ -7,18 +7,23 @@ import screen_io { ScreenIo }
 import terminal
 import extra/term_ui as ui
 import ./app { App }
+import ./catalog_file { CatalogFile, ChangedElsewhere }
+import ./saved
 import ./stock { Stock }
 import ./view
 
-// Gathers the items in the CSV file ITEMS into product pages.
-data Options { items: cli.File }
+// Gathers the items in the CSV file ITEMS into product pages, and saves them as JSON in CATALOG.
+// If CATALOG is already there, the work carries on from it.
+data Options { items: cli.File, catalog: cli.File }
 
-Options is cli.Cli { items as "ITEMS" }
+Options is cli.Cli { items as "ITEMS", catalog as "CATALOG" }
 
 // How long the program has to finish after a signal such as SIGTERM.
 const time_to_stop = 5s
 
 type Failure { message: LogLine }
+
+type State { app: App, file: CatalogFile }
 
 fn read_stock(path: Path) -> Stock {
   Stock.from_csv(io.read_text(path)) catch e {
@@ -26,13 +31,50 @@ fn read_stock(path: Path) -> Stock {
   }
 }
 
+fn open_catalog(take stock: Stock, path: Path) -> State {
+  file = CatalogFile.open(path)
+  opened = file.decode(stock)
+  var app = App.new(stock, opened.catalog)
+  if file.is_out_of_date(app.stock, app.catalog) { app.saved = none }
+  if not opened.lost_skus.is_empty() { app.dialog = :lost_items(opened.lost_skus) }
+  State { app, file }
+}
+
+// After a failure the work stays on the screen, even if the worker was about to quit.
+fn save_if_asked(edit state: State) {
+  edit app = state.app
+  request = app.save_request.take() else return
+  app.dialog = none
+  state.file.save(app.stock, app.catalog, request.overwrites_others) catch e {
+    match e {
+      ChangedElsewhere(_) => app.dialog = :changed_elsewhere(request.then_quits)
+      io.Error(reason) => app.notice = "Not saved: {reason}"
+    }
+
+    return
+  }
+
+  app.note_saved()
+  if request.then_quits { ui.quit() }
+}
+
+// Nobody can be asked after Ctrl-C or a hangup, so the work is kept without replacing the catalog.
+fn rescue(app: App) {
+  io.save("unsaved-catalog.json", saved.encode(app.stock, app.catalog)) catch e {
+    fail Failure { message: "your unsaved changes are lost: {e}" }
+  }
+
+  Log.line("grouper: the catalog with your unsaved changes is in unsaved-catalog.json")
+}
+
 // Takes over the terminal, runs the view until it ends, and then puts the terminal back.
-fn run_on_screen(edit app: App) -> ui.Ending {
+fn run_on_screen(edit state: State) -> ui.Ending {
   (ending, received) = terminal.full_screen(time_to_stop, screen => with ScreenIo = screen.io() {
     // No shortcut uses Alt, so Esc and a quick second key are two keys.
     options = ui.Options { uses_alt: false }
-    ui.run(edit app, options, (edit draft, edit provider) => with ui.View = edit provider {
-      view.show(edit draft)
+    ui.run(edit state, options, (edit draft, edit provider) => with ui.View = edit provider {
+      view.show(edit draft.app)
+      save_if_asked(edit draft)
     })
   }) catch e {
     fail Failure { message: "can't use the terminal: {e}" }
@@ -44,8 +86,14 @@ fn run_on_screen(edit app: App) -> ui.Ending {
 }
 
 fn run(options: Options) -> ui.Ending {
-  var app = App.new(read_stock(options.items.path()))
-  run_on_screen(edit app)
+  stock = read_stock(options.items.path())
+  var state = open_catalog(stock, options.catalog.path()) catch e {
+    fail Failure { message: "can't open the catalog: {e}" }
+  }
+
+  ending = run_on_screen(edit state)
+  if ending is :interrupted and state.app.has_unsaved_changes() { rescue(state.app) }
+  ending
 }
 
 fn main() -> u8 {

@@ -1,7 +1,10 @@
 // These tests run the real main on a simulated machine.
 import extra/tui
-import server/scenarios { HostProcess, becomes_true, run_command, start_command, write_file }
+import server/scenarios {
+  HostProcess, becomes_true, read_file, run_command, set_disk_fault, start_command, write_file,
+}
 
+const arguments = "items.csv catalog.json"
 const tees = "sku,name,color\nT-1,Tee,Red\nT-2,Tee,Blue\n"
 
 fn screen(program: HostProcess) -> Text {
@@ -19,7 +22,7 @@ fn press(program: HostProcess, keys: Str, expected: Str) {
 test "it shows the items until q is pressed" with scenarios {
   scenarios.run(main, autostart: false, () => {
     write_file("items.csv", tees)
-    program = start_command("items.csv", has_terminal: true)
+    program = start_command(arguments, has_terminal: true)
     press(program, "", "T-2")
     program.type_text("q")
     expect program.wait_for_exit(1s) == 0
@@ -28,14 +31,130 @@ test "it shows the items until q is pressed" with scenarios {
 
 test "it says why it can't start" with scenarios {
   scenarios.run(main, autostart: false, () => {
-    expect run_command("items.csv").stderr.contains("no such file")
+    expect run_command(arguments).stderr.contains("no such file")
 
     write_file("items.csv", tees + "T-1,Tee,Green\n")
-    refused = run_command("items.csv")
+    refused = run_command(arguments)
     expect refused.exit_code == 1
     expect refused.stderr == "grouper: can't read the items: lines 2 and 4 both have the SKU T-1\n"
 
     write_file("items.csv", tees)
-    expect run_command("items.csv").stderr.contains("can't use the terminal")
+    expect run_command(arguments).stderr.contains("can't use the terminal")
+  })
+}
+
+fn open_program() -> HostProcess {
+  program = start_command(arguments, has_terminal: true)
+  press(program, "", "Product Page Grouper")
+  program
+}
+
+fn has_page(path: Str, title: Str) -> Bool {
+  read_file(path) is some(text) and text.contains("\"title\": \"{title}\"")
+}
+
+test "a saved catalog is there at the next start" with scenarios {
+  scenarios.run(main, autostart: false, () => {
+    write_file("items.csv", tees)
+    first = open_program()
+    press(first, "an\r", "not saved")
+    press(first, "s", "Saved 1 page.")
+    first.type_text("q")
+    expect first.wait_for_exit(1s) == 0
+
+    second = open_program()
+    press(second, "", "2 of 2 items on 1 page")
+    second.type_text("q")
+    expect second.wait_for_exit(1s) == 0
+  })
+}
+
+test "quitting with unsaved changes asks first" with scenarios {
+  scenarios.run(main, autostart: false, () => {
+    write_file("items.csv", tees)
+    discarded = open_program()
+    press(discarded, "an\rq", "Save before quitting?")
+    discarded.type_text("n")
+    expect discarded.wait_for_exit(1s) == 0 and read_file("catalog.json") is none
+
+    kept = open_program()
+    kept.type_text("an\rqy")
+    expect kept.wait_for_exit(1s) == 0 and has_page("catalog.json", "Tee")
+  })
+}
+
+test "items that the supplier has dropped are named, and the file waits for a save" with scenarios {
+  scenarios.run(main, autostart: false, () => {
+    write_file("items.csv", tees)
+    first = open_program()
+    first.type_text("an\rqy")
+    expect first.wait_for_exit(1s) == 0
+    before = read_file("catalog.json")
+
+    write_file("items.csv", "sku,name,color\nT-1,Tee,Red\n")
+    second = open_program()
+    press(second, "", "off their pages: T-2")
+    press(second, "\rq", "Save before quitting?")
+    expect read_file("catalog.json") == before
+  })
+}
+
+test "a file that isn't a catalog is left alone, even the supplier's own" with scenarios {
+  scenarios.run(main, autostart: false, () => {
+    write_file("items.csv", tees)
+    refused = run_command("items.csv items.csv", has_terminal: true)
+    expect refused.exit_code == 1 and read_file("items.csv") == tees
+  })
+}
+
+test "a save that fails keeps the old file, and the work stays on the screen" with scenarios {
+  scenarios.run(main, autostart: false, () => {
+    write_file("items.csv", tees)
+    program = open_program()
+    press(program, "n\rs", "Saved 1 page.")
+    before = read_file("catalog.json")
+
+    set_disk_fault(:full)
+    press(program, "n Two\rqy", "Not saved:")
+    expect read_file("catalog.json") == before
+
+    set_disk_fault(:ok)
+    press(program, "s", "Saved 2 pages.")
+    expect has_page("catalog.json", "Tee Two")
+  })
+}
+
+test "of two workers who save at once, one is asked before replacing the other's" with scenarios {
+  scenarios.run(main, autostart: false, () => {
+    write_file("items.csv", tees)
+    (ann, bo) = (open_program(), open_program())
+    ann.type_text("n Ann\rs")
+    bo.type_text("n Bo\rs")
+    expect becomes_true(5s, () => (screen(ann) + screen(bo)).contains("Replace someone else's"))
+
+    (later, title) = if has_page("catalog.json", "Tee Ann") {
+      (bo, "Tee Bo")
+    } else {
+      (ann, "Tee Ann")
+    }
+
+    expect screen(later).contains("Replace someone else's") and not has_page("catalog.json", title)
+    press(later, "r", "Saved 1 page.")
+    expect has_page("catalog.json", title)
+  })
+}
+
+test "Ctrl-C or a hangup keeps unsaved work in a file of its own" with scenarios {
+  scenarios.run(main, autostart: false, () => {
+    write_file("items.csv", tees)
+    first = open_program()
+    first.type_text("an\r\x03")
+    expect first.wait_for_exit(1s) == 130 and has_page("unsaved-catalog.json", "Tee")
+
+    second = open_program()
+    press(second, "an Shirt\r", "not saved")
+    second.signal(:hup)
+    _ = second.wait_for_exit(10s)
+    expect has_page("unsaved-catalog.json", "Tee Shirt") and read_file("catalog.json") is none
   })
 }

@@ -1,6 +1,6 @@
 // What's common to every screen: the heading, the notice and the keys that work everywhere.
 import extra/term_ui as ui
-import ./app { App }
+import ./app { App, SaveRequest }
 import ./view/choices
 import ./view/dialogs
 import ./view/preview
@@ -23,9 +23,12 @@ pub fn show(edit app: App) {
 
   // An undo could take away an option that the preview has picked.
   if app.screen is not :preview(_, _) and ui.is_pressed(:char('u'), help: "undo") { app.undo() }
-  if ui.is_pressed(:char('q'), help: "quit") { ui.quit() }
+  if ui.is_pressed(:char('s'), help: "save") { app.save_request = SaveRequest {} }
+  if ui.is_pressed(:char('q'), help: "quit") {
+    if app.has_unsaved_changes() { app.dialog = :unsaved_changes } else { ui.quit() }
+  }
 
-  ui.label(app.notice, style: styles.strong)
+  ui.text(app.notice, style: styles.strong)
   ui.key_help()
   if app.dialog is some(dialog) { dialogs.show(edit app, dialog) }
 }
@@ -35,6 +38,7 @@ fn heading(app: App) {
   pages = app.catalog.pages.size.with_noun("page", "pages")
   ui.row(gap: 2, () => {
     ui.label("Product Page Grouper", style: styles.strong)
+    if app.has_unsaved_changes() { ui.label("not saved", style: styles.missing) }
     ui.label("{placed} of {app.stock.items.size} items on {pages}", align: :right, width: :fill)
   })
 }

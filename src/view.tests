@@ -1,5 +1,6 @@
 // A Session runs the view with no terminal.
 import extra/tui { Frame }
+import ./catalog { Catalog }
 import ./stock { Stock }
 
 const down = "\x1b[B"
@@ -25,7 +26,11 @@ type Worker { app: App, session: ui.Session }
 
 fn Worker.new(keys: Str = "", size: (Int, Int) = (80, 24)) -> Worker {
   stock = Stock.from_csv(supplier_file) catch _ { panic("the file is valid") }
-  var worker = Worker { app: App.new(stock), session: ui.Session.new(size) }
+  var worker = Worker {
+    app: App.new(stock, Catalog.new(stock.items.size)),
+    session: ui.Session.new(size),
+  }
+
   _ = worker.press(keys)
   worker
 }

@@ -1,6 +1,6 @@
 // The questions that appear over a screen.
 import extra/term_ui as ui
-import /src/app { App, Dialog }
+import /src/app { App, Dialog, SaveRequest }
 import /src/proposal { Proposal }
 import /src/stock { tidy }
 
@@ -12,6 +12,9 @@ pub fn show(edit app: App, dialog: Dialog) {
     :rename(page, title) => rename(edit app, page, title)
     :move(row) => move(edit app, row)
     :split(page, offer) => split(edit app, page, offer)
+    :lost_items(skus) => lost_items(edit app, skus)
+    :unsaved_changes => unsaved_changes(edit app)
+    :changed_elsewhere(then_quits) => changed_elsewhere(edit app, then_quits)
   }
 }
 
@@ -78,6 +81,38 @@ fn split(edit app: App, page: Size, offer: Frozen<Proposal>) {
     }))
 
     if ui.is_pressed(:enter, help: "split") { app.accept_split(page, offer.parts) }
+    cancel_key(edit app)
+  })
+}
+
+fn lost_items(edit app: App, skus: [Text]) {
+  ui.dialog("lost items", "Items that the supplier no longer lists", () => {
+    ui.text("Saving will take these off their pages: {skus.join(", ")}")
+    if ui.is_pressed(:enter, help: "go on") or ui.is_pressed(:escape) { app.dialog = none }
+  })
+}
+
+fn unsaved_changes(edit app: App) {
+  ui.dialog("unsaved changes", "Save before quitting?", () => {
+    ui.text("The catalog has changes that aren't saved.")
+    if ui.is_pressed(:char('y'), help: "save and quit") {
+      app.save_request = SaveRequest { then_quits: true }
+    }
+
+    if ui.is_pressed(:char('n'), help: "quit without saving") { ui.quit() }
+    cancel_key(edit app)
+  })
+}
+
+fn changed_elsewhere(edit app: App, then_quits: Bool) {
+  ui.dialog("changed elsewhere", "Replace someone else's changes?", () => {
+    ui.text("The catalog's file has changed since you opened or saved it.")
+
+    // This isn't y, which may be pressed twice at the question before it.
+    if ui.is_pressed(:char('r'), help: "replace them") {
+      app.save_request = SaveRequest { then_quits, overwrites_others: true }
+    }
+
     cancel_key(edit app)
   })
 }
