@@ -104,6 +104,24 @@ pub data Part { title: Text, items: List<ItemId> }
 pub fn Catalog.split_page(edit self, at: Size, parts: [Part]) {
   require at < @pages.size and not parts.is_empty()
   require parts.all(part => part.items.all(item => item < @homes.size and @homes[item] == some(at)))
+  claim @pages.size == (old @pages).size + parts.size - 1 and @homes.size == (old @homes).size
+
+  // The page's items are all on the new pages, and every other item stays with the page that it
+  // had.
+  claim every item, before in old @homes {
+    match before {
+      some(page) if page == at => @homes[item] is some(now) and at <= now < at + parts.size
+      some(page) if page > at => @homes[item] is some(now) and now == page + parts.size - 1
+      else => @homes[item] == before
+    }
+  }
+
+  // An item that's in a part is on the page of a part that has it.
+  claim every part in parts {
+    every item in part.items {
+      @homes[item] is some(now) and at <= now < at + parts.size and parts[now - at].items.has(item)
+    }
+  }
 
   original = copy @pages[at]
   pages = parts.map(part => Page { ..original, title: part.title })

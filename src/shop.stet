@@ -1,11 +1,26 @@
 // What a shopper can buy. The preview and the saved catalog both ask here, so they agree.
-import ./stock { ItemId }
-import ./survey { Cell, Survey }
+import ./stock { ItemId, Stock }
+import ./survey { Cell, Survey, description }
 
 pub data Offer { picks: List<Text>, item: ItemId }
 
+spec fn sells(page: Survey, picks: [Text], item: ItemId) -> Bool {
+  any cell in page.cells { cell.picks == picks and cell.items == [item] }
+}
+
 // Flagged items are held back, since a shopper who ordered one might be sent another.
 pub fn offers(page: Survey) -> List<Offer> {
+  claim every i in 0..result.size {
+    every j in 0..i { result[i].picks != result[j].picks }
+  }
+
+  claim every offer in result { sells(page, offer.picks, offer.item) }
+  claim every cell in page.cells {
+    if cell.items.size == 1 {
+      any offer in result { offer.picks == cell.picks }
+    }
+  }
+
   page.cells
     .filter(cell => not cell.is_flagged())
     .map(cell => Offer { picks: cell.picks, item: cell.items[0] })
@@ -22,6 +37,24 @@ pub fn prospect(page: Survey, picks: [Text]) -> Prospect {
 
 // Returns the item that a complete set of choices buys.
 pub fn item_for(page: Survey, picks: [Text]) -> ItemId? {
+  claim every item: ItemId { (result == some(item)) == sells(page, picks, item) }
+
   cell = try page.cells.first_where(cell => cell.picks == picks)
   if cell.is_flagged() { none } else { cell.items[0] }
+}
+
+// A set of choices buys an item exactly when it describes that item and no other on the page.
+pub proof fn choices_identify_one_item(
+  stock: Stock,
+  items: [ItemId],
+  attributes: [Text],
+  page: Survey,
+  picks: [Text],
+  item: ItemId,
+) {
+  require items.all(each => each < stock.items.size)
+
+  require identical(page, Survey(stock, items, attributes))
+  claim sells(page, picks, item)
+    == (items.filter(each => description(stock, each, page.choices) == picks) == [item])
 }

@@ -18,37 +18,136 @@ pub type Survey { pub readonly choices: List<Choice>, pub readonly cells: List<C
     every j in 0..i { @cells[i].picks != @cells[j].picks }
   }
 
+pub spec fn value_of(stock: Stock, item: Int, attribute: Str) -> Str {
+  if 0 <= item < stock.items.size { stock.items[item].values.get(attribute) else "" } else { "" }
+}
+
+// Two of these items have different values for the attribute.
+pub spec fn differ(stock: Stock, items: [ItemId], attribute: Str) -> Bool {
+  any a in items {
+    any b in items {
+      value_of(stock, a, attribute) != value_of(stock, b, attribute)
+    }
+  }
+}
+
+// The picks that describe an item, which are its own values for the choices.
+pub spec fn description(stock: Stock, item: Int, choices: [Choice]) -> [Text] {
+  choices.map(choice => copy value_of(stock, item, choice.attribute))
+}
+
 // Surveys a page that has these items, and may ask about these attributes, in this order.
 pub fn Survey.new(stock: Stock, items: [ItemId], attributes: [Text]) -> Survey {
   require items.all(item => item < stock.items.size)
 
+  // The choices are exactly the attributes that vary.
+  claim result.choices.map(choice => choice.attribute)
+    == attributes.filter(attribute => differ(stock, items, attribute))
+
+  // A cell has exactly the items that its picks describe, and every item is in a cell.
+  claim every cell in result.cells {
+    cell.items == items.filter(item => description(stock, item, result.choices) == cell.picks)
+  }
+
+  claim every item in items {
+    any cell in result.cells { description(stock, item, result.choices) == cell.picks }
+  }
+
+  choices = choices_for(stock, items, attributes)
+  Survey { cells: cells_for(stock, items, choices), choices }
+}
+
+fn choices_for(stock: Stock, items: [ItemId], attributes: [Text]) -> List<Choice> {
+  require items.all(item => item < stock.items.size)
+  claim result.map(choice => choice.attribute)
+    == attributes.filter(attribute => differ(stock, items, attribute))
+
   asked = attributes.filter(attribute => varies(stock, items, attribute))
-  choices =
-    asked.map(attribute => Choice { attribute, options: options_of(stock, items, attribute) })
-  groups = items.group_by(item => picks_of(stock, item, asked))
-  Survey { choices, cells: groups.map((picks, group) => Cell { picks, items: group }) }
+  asked.map(attribute => Choice { attribute, options: options_of(stock, items, attribute) })
 }
 
 pub fn varies(stock: Stock, items: [ItemId], attribute: Str) -> Bool {
   require items.all(item => item < stock.items.size)
+  claim result == differ(stock, items, attribute)
 
   items.any(item => stock.items[item].value(attribute) != stock.items[items[0]].value(attribute))
 }
 
-pub fn options_of(stock: Stock, items: [ItemId], attribute: Str) -> List<Text> {
+fn options_of(stock: Stock, items: [ItemId], attribute: Str) -> List<Text> {
   var values = Set<Text>()
   for item in items { values.add(stock.items[item].value(attribute)) }
   option_order.sorted(values.into_list())
 }
 
-fn picks_of(stock: Stock, item: ItemId, attributes: [Text]) -> List<Text> {
-  attributes.map(attribute => copy stock.items[item].value(attribute))
+fn cells_for(stock: Stock, items: [ItemId], choices: [Choice]) -> List<Cell> {
+  require items.all(item => item < stock.items.size)
+  claim every cell in result { cell.picks.size == choices.size and cell.items.size > 0 }
+  claim every i in 0..result.size {
+    every j in 0..i { result[i].picks != result[j].picks }
+  }
+
+  claim every cell in result {
+    cell.items == items.filter(item => description(stock, item, choices) == cell.picks)
+  }
+
+  claim every item in items {
+    any cell in result { description(stock, item, choices) == cell.picks }
+  }
+
+  var groups = Map<List<Text>, List<ItemId>>()
+  for at, item in items {
+    invariant every picks, group in groups {
+      group.size > 0
+        and picks.size == choices.size
+        and group == items[..at].filter(done => description(stock, done, choices) == picks)
+    }
+
+    invariant every done in items[..at] { groups.has(description(stock, done, choices)) }
+
+    groups.get_or_insert(picks_of(stock, item, choices), []).push(item)
+  }
+
+  groups.map((picks, group) => Cell { picks, items: group })
+}
+
+fn picks_of(stock: Stock, item: ItemId, choices: [Choice]) -> List<Text> {
+  require item < stock.items.size
+  claim description(stock, item, choices) == result
+
+  choices.map(choice => copy stock.items[item].value(choice.attribute))
 }
 
 pub fn Survey.item_count(self) -> Int { @cells.sum(cell => cell.items.size) }
 
 pub fn Survey.flagged_items(self) -> List<ItemId> {
+  claim every item in result {
+    any cell in @cells { cell.items.size > 1 and cell.items.has(item) }
+  }
+
+  claim every cell in @cells {
+    if cell.items.size > 1 {
+      every item in cell.items { result.has(item) }
+    }
+  }
+
   @cells.filter(cell => cell.is_flagged()).flat_map(cell => cell.items)
+}
+
+// An item is flagged exactly when it isn't the only one on its page with its picks.
+pub proof fn flags_are_exact(
+  stock: Stock,
+  items: [ItemId],
+  attributes: [Text],
+  page: Survey,
+  item: ItemId,
+) {
+  require items.all(each => each < stock.items.size) and items.has(item)
+
+  require identical(page, Survey(stock, items, attributes))
+  claim page.flagged_items().has(item)
+    == (items.count(
+      other => description(stock, other, page.choices) == description(stock, item, page.choices)
+    ) > 1)
 }
 
 // Returns each choice that could be dropped, by itself, without flagging any more items.
