@@ -2,48 +2,85 @@
 import big { Integer }
 import unicode
 import ./catalog { Part }
-import ./holes { Coverage }
-import ./report { Report }
+import ./holes { Coverage, hole_count }
 import ./split
-import ./stock { Stock }
-import ./survey { Cell, Choice }
+import ./stock { ItemId, Stock }
+import ./survey { Cell, Choice, Survey }
 
 // A title names a part's options only if it has this few.
 const max_options_in_title = 3
 
-pub data Proposal { parts: List<Part>, coverages: List<Coverage> }
+// `coverages` has one for each part, and `missing` is their total.
+pub data Proposal { parts: List<Part>, coverages: List<Coverage>, missing: Integer }
 
-pub fn Proposal.missing(self) -> Integer {
-  var total = Integer.from_int(0)
-  for coverage in @coverages { total = total.add(coverage.missing) }
-  total
-}
+pub fn for_page(stock: Stock, title: Str, page: Survey) -> Proposal? {
+  // A page gets a proposal exactly when it's mostly holes.
+  claim (result is not none) == (hole_count(page.cells, page.choices.size) > page.cells.size)
 
-// Returns none unless the page is mostly holes.
-pub fn for_page(stock: Stock, title: Str, report: Report) -> Proposal? {
-  if not report.coverage.is_mostly_holes { return none }
-
-  choices = report.survey.choices
-  groups = split.divide(report.survey.cells, choices.size)
-  var parts =
-    groups.map(cells => Part { title, items: cells.flat_map(cell => cell.items).sorted() })
-
-  // A part whose items have a name of their own goes by that.
-  page_name = stock.shared_name(report.items)
-  for edit part in parts {
-    name = stock.shared_name(part.items)
-    if not unicode.equals_no_case(name, page_name) { part.title = name }
+  // The proposal has each of the page's items once, and fewer holes.
+  claim if result is some(offer) {
+    is_permutation(offer.parts.flat_map(part => part.items), items_in(page.cells))
   }
 
-  namesakes = List.filled_by(parts.size, at => at).group_by(at => parts[at].title)
+  claim if result is some(offer) {
+    offer.missing.value() < hole_count(page.cells, page.choices.size)
+  }
+
+  choice_count = page.choices.size
+  if not Coverage.of(page.cells, choice_count).is_mostly_holes { return none }
+
+  groups = split.divide(page.cells, choice_count)
+  titles = titles_for(stock, title, page, groups)
+  var offer = Proposal { parts: [], coverages: [], missing: Integer.from_int(0) }
+  for at, cells in groups {
+    invariant offer.parts.flat_map(part => part.items)
+      == items_in(groups[..at].flat_map(group => group))
+    invariant offer.missing.value() == groups[..at].sum(group => hole_count(group, choice_count))
+
+    coverage = Coverage.of(cells, choice_count)
+    offer.parts.push(Part { title: titles[at], items: cells.flat_map(cell => cell.items) })
+    offer.missing = offer.missing.add(coverage.missing)
+    offer.coverages.push(coverage)
+  }
+
+  proof same_cells_have_same_items(groups.flat_map(group => group), page.cells)
+  offer
+}
+
+spec fn items_in(cells: [Cell]) -> [ItemId] { cells.flat_map(cell => cell.items) }
+
+proof fn same_cells_have_same_items(a: [Cell], b: [Cell]) {
+  require is_permutation(a, b)
+  claim is_permutation(items_in(a), items_in(b))
+
+  prove every item: ItemId { items_in(a).count_of(item) == items_in(b).count_of(item) } by {
+    count_by_cell(a, item)
+    count_by_cell(b, item)
+    permutation_sum(a, b, cell => cell.items.count_of(item))
+  }
+}
+
+proof fn count_by_cell(cells: [Cell], item: ItemId) {
+  claim items_in(cells).count_of(item) == cells.sum(cell => cell.items.count_of(item))
+}
+
+// A part whose items have a name of their own goes by that, and any other by the page's title.
+fn titles_for(stock: Stock, title: Str, page: Survey, groups: [List<Cell>]) -> List<Text> {
+  page_name = stock.shared_name(page.cells.flat_map(cell => cell.items))
+  var titles = groups.map(cells => {
+    name = stock.shared_name(cells.flat_map(cell => cell.items))
+    if unicode.equals_no_case(name, page_name) { copy title } else { name }
+  })
+
+  namesakes = List.filled_by(titles.size, at => at).group_by(at => titles[at])
   for _, positions in namesakes {
     if positions.size == 1 { continue }
-    for index, ending in endings(positions.map(at => groups[at]), choices) {
-      parts[positions[index]].title.add(" - {ending}")
+    for index, ending in endings(positions.map(at => groups[at]), page.choices) {
+      titles[positions[index]].add(" - {ending}")
     }
   }
 
-  Proposal { parts, coverages: groups.map(cells => Coverage.of(cells, choices.size)) }
+  titles
 }
 
 // Returns words that tell these groups apart. They're the options of the choice that does it with

@@ -1,12 +1,10 @@
 import ./catalog { Catalog, Page }
-import ./samples { stock_from_table }
+import ./report { Report }
+import ./samples { Row, stock_from_table, stock_of, survey_all }
 
 fn titles(table: Str) -> List<Text>? {
   stock = stock_from_table(table)
-  var catalog = Catalog.new(stock.items.size)
-  page = catalog.add_page(Page { title: "Mine", order: stock.attributes })
-  catalog.move(catalog.items_on(none), page)
-  proposal = try for_page(stock, "Mine", Report(stock, catalog, page))
+  proposal = try for_page(stock, "Mine", survey_all(stock))
   proposal.parts.map(part => part.title)
 }
 
@@ -19,4 +17,20 @@ test "a part is titled by its items' name, or else by what sets it apart" {
     == some(["Tee", "Pan"])
   expect titles("name,size,cloth,fit Tee,S,Wool,Slim Tee,M,Wool,Slim Tee,L,Silk,Wide")
     == some(["Mine - Wool", "Mine - Silk"])
+}
+
+test "the pages that a split makes are the ones that it promised" (rows: List<Row>) {
+  stock = stock_of(rows)
+  offer = for_page(stock, "Mine", survey_all(stock)) else return
+  var catalog = Catalog.new(rows.size)
+  page = catalog.add_page(Page { title: "Mine", order: stock.attributes })
+  catalog.move(catalog.items_on(none), page)
+  catalog.split_page(page, offer.parts)
+
+  expect catalog.items_on(none) == []
+  expect Set.of(catalog.pages.map(each => each.title)).size == offer.parts.size
+  for at, part in offer.parts {
+    report = Report(stock, catalog, at)
+    expect report.items == part.items.sorted() and report.coverage == offer.coverages[at]
+  }
 }

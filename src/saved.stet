@@ -34,6 +34,11 @@ pub fn encode(stock: Stock, catalog: Catalog) -> Text {
 }
 
 fn saved_page(stock: Stock, page: Page, report: Report) -> SavedPage {
+  // In the file, no two items for sale on a page have the same picks.
+  claim every i in 0..result.for_sale.size {
+    every j in 0..i { result.for_sale[i].picks != result.for_sale[j].picks }
+  }
+
   flagged_cells = report.survey.cells.filter(cell => cell.is_flagged())
   SavedPage {
     title: page.title,

@@ -70,7 +70,7 @@ fn split(edit app: App, page: Size, offer: Frozen<Proposal>) {
     before = app.reports[page].coverage.missing.decimal()
     item_count = offer.parts.sum(part => part.items.size)
     ui.text(
-      "All {item_count} items are kept, on {offer.parts.size} pages. Missing combinations go from {before} to {offer.missing().decimal()}."
+      "All {item_count} items are kept, on {offer.parts.size} pages. Missing combinations go from {before} to {offer.missing.decimal()}."
     )
 
     height: ui.Length = :fixed(min(offer.parts.size, max_list_rows))
