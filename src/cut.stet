@@ -23,13 +23,13 @@ pub fn find(cells: [Cell], choice_count: Size) -> Cut? {
 
   everything.add(rows, 1)
 
-  var best: Cut? = none, fewest = F64.infinity()
+  var best: Cut? = none, smallest = F64.infinity()
   for choice, known in options {
     if known.size < 2 { continue }
 
     halves = search(everything, rows.group_by(row => row[choice]).values())
-    if best is none or halves.combinations() < fewest {
-      fewest = halves.combinations()
+    if best is none or halves.share() < smallest {
+      smallest = halves.share()
       best = Cut {
         choice,
         options: known.filter(
@@ -56,22 +56,22 @@ fn search(everything: Tally, groups: [List<Row>]) -> Halves {
   var halves = Halves.new(everything, groups.size), scores = List<F64>()
   for at, group in groups {
     halves.flip(at, group)
-    scores.push(halves.combinations())
+    scores.push(halves.share())
     halves.flip(at, group)
   }
 
   start = scores.find_min_by(score => score) else panic("there are two groups or more")
   halves.flip(start, groups[start])
 
-  var fewest = scores[start], has_improved = true
+  var smallest = scores[start], has_improved = true
   while has_improved {
     has_improved = false
     for at, group in groups {
       halves.flip(at, group)
       if not halves.first.is_empty()
           and not halves.second.is_empty()
-          and halves.combinations() < fewest {
-        (fewest, has_improved) = (halves.combinations(), true)
+          and halves.share() < smallest {
+        (smallest, has_improved) = (halves.share(), true)
       } else {
         halves.flip(at, group)
       }
@@ -99,7 +99,7 @@ fn Halves.flip(edit self, at: Size, group: [Row]) {
   @is_second[at] = not @is_second[at]
 }
 
-fn Halves.combinations(self) -> F64 { @first.combinations() + @second.combinations() }
+fn Halves.share(self) -> F64 { @first.share() + @second.share() }
 
 // For each choice, how many rows have each option, and how many options have any row.
 type Tally { counts: List<List<Int>>, distinct: List<Int> }
@@ -118,9 +118,10 @@ fn Tally.add(edit self, rows: [Row], step: Int) {
 
 fn Tally.is_empty(self) -> Bool { @distinct.has(0) }
 
-// This only ranks cuts, so it needn't be exact.
-fn Tally.combinations(self) -> F64 {
+// This only ranks cuts, so it needn't be exact. It's a share of the whole page's combinations,
+// because their number can be too large for a float, and then every cut would look as bad.
+fn Tally.share(self) -> F64 {
   var product = 1.0
-  for count in @distinct { product *= F64(count) }
+  for choice, count in @distinct { product *= F64(count) / F64(@counts[choice].size) }
   product
 }

@@ -40,3 +40,10 @@ test "as pages of their own, the parts have every item once and fewer holes" (ro
   before = Coverage.of(page.cells, page.choices.size)
   expect missing.compare(before.missing) == if before.is_mostly_holes { -1 } else { 0 }
 }
+
+test "a page with more combinations than a float holds is still cut near the middle" {
+  var table = List.filled_by(250, column => "c{column}").join(",")
+  for row in 0..20 { table.add(" " + List.filled_by(250, _ => "{row}").join(",")) }
+  page = survey_table(table)
+  expect cut.find(page.cells, page.choices.size)?.options.size == 10
+}
