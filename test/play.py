@@ -1,0 +1,121 @@
+#!/usr/bin/env python3
+"""Types into the built program, $PROGRAM, on a pseudo-terminal, and checks what it saves.
+
+The checks know only the supplier's rows and the saved file, so they share no code with the program.
+"""
+import csv
+import fcntl
+import itertools
+import json
+import math
+import os
+import pty
+import random
+import select
+import struct
+import subprocess
+import termios
+import time
+
+ATTRIBUTES = ["color", "size", "material", "fit", "finish"]
+GROUP_EVERYTHING = "an\x15All\r"
+SPLIT_THE_FIRST_PAGE = "\x1b[D\x1b[Bx\r"
+
+
+def write_items(count):
+    """Writes products that each have most of their combinations, with a few listed twice."""
+    rng = random.Random(count)
+    rows = []
+    while len(rows) < count:
+        name = f"Product{len(rows)}"
+        options = [[f"{a}{n}" for n in rng.sample(range(30), rng.randint(1, 3))] for a in ATTRIBUTES]
+        for values in itertools.product(*options):
+            for _ in range(rng.choices([0, 1, 2], [8, 90, 2])[0]):
+                rows.append({"sku": f"S{len(rows)}", "name": name, **dict(zip(ATTRIBUTES, values))})
+
+    with open("items.csv", "w", newline="") as file:
+        writer = csv.DictWriter(file, rows[0].keys())
+        writer.writeheader()
+        writer.writerows(rows[:count])
+    return {row["sku"]: row for row in rows[:count]}
+
+
+def start(catalog):
+    keyboard, terminal = pty.openpty()
+    fcntl.ioctl(terminal, termios.TIOCSWINSZ, struct.pack("4H", 24, 80, 0, 0))
+    command = [os.environ["PROGRAM"], "items.csv", catalog]
+    program = subprocess.Popen(command, stdin=terminal, stdout=terminal)
+    os.close(terminal)
+    wait_for(keyboard, b"Grouper")
+    return program, keyboard
+
+
+def read(keyboard):
+    assert select.select([keyboard], [], [], 60)[0], "the program went quiet"
+    try:
+        return os.read(keyboard, 65536)
+    except OSError:
+        return b""  # On Linux, this is how a read says that the program has closed the terminal.
+
+
+def wait_for(keyboard, text):
+    output = b""
+    while text not in output:
+        more = read(keyboard)
+        assert more, f"it ended without showing {text}"
+        output += more
+
+
+def play(catalog, keys):
+    program, keyboard = start(catalog)
+    os.write(keyboard, keys.encode())
+    while read(keyboard):
+        pass
+    assert program.wait() == 0
+    os.close(keyboard)
+    with open(catalog) as file:
+        return json.load(file)["pages"]
+
+
+def check(pages, items):
+    """Checks the spec's rules, and returns the number of missing combinations."""
+    listed = [item["sku"] for page in pages for item in page["for_sale"] + page["flagged"]]
+    assert sorted(listed) == sorted(items), "an item is lost, or on two pages"
+
+    missing = 0
+    for page in pages:
+        entries = page["for_sale"] + page["flagged"]
+        values = {a: {items[entry["sku"]][a] for entry in entries} for a in ATTRIBUTES}
+        varying = [a for a in ATTRIBUTES if len(values[a]) > 1]
+        assert [(c["attribute"], sorted(c["options"])) for c in page["choices"]] == [
+            (a, sorted(values[a])) for a in varying
+        ]
+
+        by_picks = {}
+        for entry in entries:
+            assert entry["picks"] == [items[entry["sku"]][a] for a in varying]
+            by_picks.setdefault(tuple(entry["picks"]), []).append(entry)
+        assert all(len(by_picks[tuple(entry["picks"])]) == 1 for entry in page["for_sale"])
+        assert all(len(by_picks[tuple(entry["picks"])]) > 1 for entry in page["flagged"])
+        missing += math.prod(len(values[a]) for a in varying) - len(by_picks)
+    return missing
+
+
+for count in [400, 10_000]:
+    items = write_items(count)
+    began = time.monotonic()
+    whole = play(f"{count}.json", GROUP_EVERYTHING + "sq")
+    parts = play(f"{count}.json", SPLIT_THE_FIRST_PAGE + "p\r\r\rsq")
+    assert len(whole) == 1 and check(parts, items) < check(whole, items)
+    print(f"{count} items were split into {len(parts)} pages in {time.monotonic() - began:.1f} s")
+
+# Closing the terminal mustn't lose work that wasn't saved.
+items = write_items(400)
+program, keyboard = start("closed.json")
+os.write(keyboard, GROUP_EVERYTHING.encode())
+wait_for(keyboard, b"Moved")
+os.close(keyboard)
+program.wait(30)
+assert not os.path.exists("closed.json")
+with open("unsaved-catalog.json") as file:
+    check(json.load(file)["pages"], items)
