@@ -61,6 +61,10 @@ pub fn App.new(take stock: Stock, take catalog: Catalog) -> App {
   }
 
   app.show_catalog(start)
+  if app.catalog.pages.is_empty() {
+    app.notice = "Find a product's items with /, mark them with a, and press n to make its page."
+  }
+
   app
 }
 

@@ -21,16 +21,19 @@ pub fn show(edit app: App) {
     :preview(page, picks) => preview.show(edit app, page, picks)
   }
 
+  if not app.is_searching { shortcuts(edit app) }
+  ui.text(app.notice, style: styles.strong)
+  ui.key_help()
+  if app.dialog is some(dialog) { dialogs.show(edit app, dialog) }
+}
+
+fn shortcuts(edit app: App) {
   // An undo could take away an option that the preview has picked.
   if app.screen is not :preview(_, _) and ui.is_pressed(:char('u'), help: "undo") { app.undo() }
   if ui.is_pressed(:char('s'), help: "save") { app.save_request = SaveRequest {} }
   if ui.is_pressed(:char('q'), help: "quit") {
     if app.has_unsaved_changes() { app.dialog = :unsaved_changes } else { ui.quit() }
   }
-
-  ui.text(app.notice, style: styles.strong)
-  ui.key_help()
-  if app.dialog is some(dialog) { dialogs.show(edit app, dialog) }
 }
 
 fn heading(app: App) {

@@ -1,6 +1,7 @@
 // A Session runs the view with no terminal.
 import extra/tui { Frame }
 import ./catalog { Catalog }
+import ./report { Report }
 import ./stock { Stock }
 
 const down = "\x1b[B"
@@ -161,7 +162,7 @@ test "the grid shows which combinations are missing, and which items clash" {
   var worker = Worker("{group_tees}{group_pans}{left}{down}\r")
   screen = worker.press("\t{down}")
   expect screen.contains("      S  M") and screen.contains("Red   ●  ●")
-  expect screen.contains("Blue  ·  ●") and screen.contains("Dead end: Blue has no size S")
+  expect screen.contains("Blue  ·  ●") and screen.contains("Dead end after Blue, at size: S")
   expect worker.press(right).contains("Blue  ●")
   expect worker.press("{escape}{left}{down}\r").contains("28 cm could be any of P-2, P-3")
 }
@@ -202,4 +203,31 @@ test "the preview goes from page to page, and doesn't sell a flagged item" {
 test "a page with no choices sells its one item, or nothing if it has two" {
   expect Worker("/24\rn\r{left}{down}p").press("").contains("SKU    P-1")
   expect Worker("/28\ran\r{left}{down}p").press("").contains("Nothing tells these apart: P-2, P-3")
+}
+
+test "no keys on any screen, at any size, leave a report out of date" (
+  choices: List<u8>,
+  screen: (Bool, Bool),
+  size: (u8, u8),
+) {
+  keys = if screen.0 { "anAll\r" } else { group_tees + group_pans }
+  var worker = Worker("{keys}{left}{down}{if screen.1 { "\r" } else { "p" }}")
+  worker.session.resize((size.0 % 100, size.1 % 30))
+  _ = worker.render()
+  for choice in choices {
+    events = worker.session.active_events()
+    worker.session.send_event(events[choice % events.size])
+    _ = worker.render()
+
+    app = worker.app
+    fresh = List.filled_by(app.catalog.pages.size, page => Report(app.stock, app.catalog, page))
+    expect app.reports.map(report => report.value) == fresh
+    expect app.marked.all(item => app.catalog.homes[item] == app.page)
+  }
+}
+
+test "a supplier's file with no items can be browsed" {
+  app = App.new(Stock.from_csv("sku\n"), Catalog.new(0))
+  var worker = Worker { app, session: ui.Session.new((80, 24)) }
+  expect worker.press(" a\r{down}m").contains("There's no item to move.")
 }

@@ -28,7 +28,9 @@ pub fn show(edit app: App, page: Size, selected: Size, take cursor: GridCursor) 
   if row < report.varying.size {
     if ui.is_pressed(:char('['), help: "earlier") { row = app.reorder_choice(page, row, -1) }
     if ui.is_pressed(:char(']'), help: "later") { row = app.reorder_choice(page, row, 1) }
-    if ui.is_pressed(:char(' '), help: "on/off") { app.toggle_choice(page, report.varying[row]) }
+    if ui.is_pressed(:char(' '), help: "switch on/off") {
+      app.toggle_choice(page, report.varying[row])
+    }
   }
 
   app.screen = :choices(page, row, cursor)

@@ -27,10 +27,13 @@ pub fn show(stock: Stock, report: Report, edit cursor: GridCursor) {
   ui.with_size((width, _) => {
     // No column is narrower than one cell, so this many fill the panel.
     columns = last.options[cursor.first_column..].first_items(width)
-    label_width = min(widest_label(report), width / 2)
+    titles = columns.map(option => column_text(option, option_name(option))).join("")
+
+    // The labels get half of the room, or all that the columns and the scrollbar leave.
+    room = max(width / 2, width - unicode.display_width(titles) - 1)
+    label_width = min(widest_label(report), room)
     corner = unicode.fit(if cursor.first_column > 0 { "‹" } else { "" }, label_width)
-    titles = columns.map(option => column_text(option, option_name(option)))
-    ui.label(corner + titles.join(""), style: styles.strong)
+    ui.label(corner + titles, style: styles.strong)
 
     cursor.row = ui.list("grid", report.forks.size, cursor.row, row => {
       grid_row(report, report.forks[row], label_width, columns)
@@ -89,7 +92,7 @@ fn explain(stock: Stock, report: Report, fork: Fork) {
   } else {
     next = choices[fork.picks.size].attribute
     ui.text(
-      "Dead end: {path_name(fork.picks)} has no {next} {option_list(dead_ends)}",
+      "Dead end after {path_name(fork.picks)}, at {next}: {option_list(dead_ends)}",
       style: styles.missing,
     )
   }
