@@ -17,7 +17,7 @@ pub type Dialog =
 // The view only asks for a save, and main carries it out.
 pub data SaveRequest { then_quits: Bool = false, overwrites_others: Bool = false }
 
-// The screens other than `sorting` are about the selected page.
+// The screens other than `sorting` are about one page, which is also the selected one.
 pub type Screen =
   | sorting
   | choices(page: Size, row: Size, cursor: GridCursor)

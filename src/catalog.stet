@@ -105,6 +105,7 @@ pub fn Catalog.split_page(edit self, at: Size, parts: [Part]) {
   require at < @pages.size and not parts.is_empty()
   require parts.all(part => part.items.all(item => item < @homes.size and @homes[item] == some(at)))
   claim @pages.size == (old @pages).size + parts.size - 1 and @homes.size == (old @homes).size
+  claim @pages[..at] == (old @pages)[..at] and @pages[at + parts.size..] == (old @pages)[at + 1..]
 
   // The page's items are all on the new pages, and every other item stays with the page that it
   // had.

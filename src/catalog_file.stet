@@ -1,4 +1,4 @@
-// The catalog's file, and whether the work on the screen is in it.
+// Opens and saves the catalog's file, and notices if someone else has changed it.
 import io
 import ./catalog { Catalog }
 import ./saved { Opened }

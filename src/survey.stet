@@ -117,8 +117,6 @@ fn picks_of(stock: Stock, item: ItemId, choices: [Choice]) -> List<Text> {
   choices.map(choice => copy stock.items[item].value(choice.attribute))
 }
 
-pub fn Survey.item_count(self) -> Int { @cells.sum(cell => cell.items.size) }
-
 pub fn Survey.flagged_items(self) -> List<ItemId> {
   claim every item in result {
     any cell in @cells { cell.items.size > 1 and cell.items.has(item) }

@@ -27,7 +27,7 @@ test "an item is flagged exactly when another has all of its values" (rows: List
     expect flagged.has(item) == (rows.count(other => other == row) > 1)
   }
 
-  expect page.item_count() == rows.size
+  expect page.cells.sum(cell => cell.items.size) == rows.size
 }
 
 test "a choice that follows from the others is redundant" {
