@@ -15,3 +15,21 @@
 4. An item is flagged exactly when another on its page has the same choices.
 5. A proposed split keeps every item, and leaves fewer missing combinations.
 6. The catalog that I saved is the one that I get back, and a failed save doesn't damage it.
+
+## Other rules
+- Values that differ only in case or spacing are one option, spelled as it first appears. SKUs are
+  compared exactly, apart from spaces at their ends.
+- A blank value is an option of its own, shown as "(none)" and saved as "".
+- Options are ordered as clothing sizes, then by a leading number whatever its unit, and then as the
+  supplier lists them. A new page asks its choices in the order of the file's columns.
+- A choice is marked "not needed" if switching off just that one would flag no more items.
+- A combination that has only flagged items doesn't count as missing.
+- A split's pages keep the original's order of choices, and those that it had switched off.
+- A search finds the items that have a word starting with each word typed. Marks last from one
+  search to the next, but not to another page. With nothing marked, the item under the cursor moves.
+- Two pages may have one title, and a page stays when its last item leaves.
+- Opening a catalog matches its items to the supplier's by SKU. New items start on no page. Those
+  that are gone are named at the start, and leave the file at the next save.
+- A catalog that can't be read, or has an item twice, is refused and left alone.
+- If the catalog's file has changed since it was opened or saved, a save asks before replacing it.
+- Each interruption with unsaved work replaces the earlier unsaved-catalog.json.
