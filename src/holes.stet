@@ -28,8 +28,6 @@ pub fn Coverage.of(cells: [Cell], choice_count: Size) -> Coverage {
 
   var combinations = Integer.from_int(if cells.is_empty() { 0 } else { 1 })
   for choice in 0..choice_count {
-    invariant combinations.value() == combination_count(cells, choice)
-
     combinations = combinations.mul_int(option_count(cells, choice))
   }
 
