@@ -39,7 +39,7 @@ attribute. If one such as a barcode shouldn't be a choice, switch it off on the 
 and aren't for sale. `not_on_a_page` has the SKUs that are left.
 
 After Ctrl-C or a closed terminal, unsaved work goes to unsaved-catalog.json in the working folder.
-Open that as the catalog to carry on.
+To keep that work, rename the file to your catalog's name.
 
 ## What's proved
 An item can't be on two pages, because the catalog stores one page for each item. These are proved
