@@ -7,6 +7,8 @@
 - **What are the files?** The spec names no format. The supplier's items are read from CSV, and the
   grouped catalog is saved as JSON.
 - **When is a page "mostly holes"?** When more than half of its combinations have no item.
+- **Can the choices tell `24cm` from `24 cm`?** No, since a shopper couldn't. They're one option, so
+  two pans that differ only so are flagged.
 
 ## Rules that must always hold
 1. No item is on two pages, and moving some items never moves or loses another.
@@ -17,8 +19,9 @@
 6. The catalog that I saved is the one that I get back, and a failed save doesn't damage it.
 
 ## Other rules
-- Values that differ only in case or spacing are one option, spelled as it first appears. SKUs are
-  compared exactly, apart from spaces at their ends.
+- Values that differ only in case or spacing, as `24cm` and `24 CM` do, are one option, spelled as
+  it first appears. Only a space between two digits counts, so `1 1/2` isn't `11/2`.
+- SKUs are compared exactly, apart from spaces at their ends.
 - A blank value is an option of its own, shown as "(none)" and saved as "".
 - Options are ordered as clothing sizes, then by a leading number whatever its unit, and then as the
   supplier lists them. A new page asks its choices in the order of the file's columns.

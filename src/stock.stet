@@ -115,5 +115,18 @@ pub fn tidy(text: Str) -> Text { unicode.words(text).join(" ") }
 type Spellings { by_key: Map<(Text, Text), Text> = Map() }
 
 fn Spellings.first_of(edit self, attribute: Str, value: Str) -> Text {
-  @by_key.get_or_insert((attribute, unicode.name_key(value)), value)
+  @by_key.get_or_insert((attribute, option_key(value)), value)
+}
+
+// Values with the same key are one option. It leaves out case and spaces, apart from a space
+// between two digits, since someone who picks "1 1/2" mustn't be sent "11/2".
+fn option_key(value: Str) -> Text {
+  lowered = unicode.name_key(value)
+  var key = ""
+  for word in unicode.words(lowered) {
+    if key.bytes.last() is some(last) and last.is_digit() and word[0].is_digit() { key.push(' ') }
+    key.add(word)
+  }
+
+  key
 }

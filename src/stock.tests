@@ -12,6 +12,58 @@ test "values that differ only in case or spacing are one value" {
   expect stock.items.all(item => item.value("trim") == "NAVY BLUE")
 }
 
+fn options_read(values: [Text]) -> List<Text> {
+  rows = List.filled_by(values.size, at => "{at},{values[at]}\n").join("")
+  stock = Stock.from_csv("sku,size\n{rows}") catch _ { panic("the file is valid") }
+  stock.items.map(item => copy item.value("size"))
+}
+
+test "a space that's left out makes no new option, unless it was between two digits" {
+  expect options_read(["24cm", "24 cm", "24\u{a0}CM"]) == ["24cm", "24cm", "24cm"]
+  expect options_read(["10 x 20", "10x20", "Off White", "offwhite"])
+    == ["10 x 20", "10 x 20", "Off White", "Off White"]
+  expect options_read(["1 1/2", "11/2", "1  1 / 2"]) == ["1 1/2", "11/2", "1 1/2"]
+}
+
+// The pieces of a value, apart from its case and spacing. With a gap between them, two numbers
+// aren't one number.
+type Piece = letter | other_letter | one | eleven | slash
+type Gap = nothing | space | spaces | no_break_space
+type Spelling { before: Gap, is_upper: Bool }
+
+fn spelled(pieces: [(Piece, Spelling)]) -> Text {
+  var text = ""
+  for at, (piece, spelling) in pieces {
+    follows_number = at > 0 and pieces[at - 1].0 is :one | :eleven
+    text.add(match spelling.before {
+      :nothing => if follows_number and piece is :one | :eleven { " " } else { "" }
+      :space => " "
+      :spaces => " \t "
+      :no_break_space => "\u{a0}"
+    })
+
+    text.add(match piece {
+      :letter => if spelling.is_upper { "X" } else { "x" }
+      :other_letter => if spelling.is_upper { "É" } else { "é" }
+      :one => "1"
+      :eleven => "11"
+      :slash => "/"
+    })
+  }
+
+  text
+}
+
+test "two values are one option exactly when they differ only in case or spacing" (
+  pieces: List<(Piece, Spelling, Spelling)>,
+  other: List<(Piece, Spelling)>,
+) {
+  first = spelled(pieces.map(each => (each.0, each.1)))
+  options = options_read([first, spelled(pieces.map(each => (each.0, each.2))), spelled(other)])
+  expect options[0] == tidy(first) and options[1] == options[0]
+  expect (options[2] == options[0]) == (other.map(each => each.0) == pieces.map(each => each.0))
+}
+
 test "a spreadsheet's export is read, with its mark, semicolons, inches and empty rows" {
   stock = Stock.from_csv("\u{feff}sku;size;\r\nP-1;12\";new\r\n;;\r\n")
   expect stock.attributes == ["size", "column 3"]

@@ -14,6 +14,11 @@ test "items with the same choices are flagged, even if the page has no choices" 
   expect survey_table("color Red").flagged_items() == []
 }
 
+test "pans that differ only in the spacing of their size are flagged" {
+  page = survey_all(Stock.from_csv("sku,size\nA,24 cm\nB,28cm\nC,24cm\n"))
+  expect page.choices[0].options == ["24 cm", "28cm"] and page.flagged_items() == [0, 2]
+}
+
 test "an attribute that isn't asked about can't tell items apart" {
   stock = stock_of([(:red, :red, :red), (:red, :blue, :red), (:green, :red, :red)])
   expect survey_all(stock).flagged_items() == []
