@@ -1,7 +1,11 @@
 // The order in which a shopper expects to see a choice's options.
 
 // Clothing sizes come first, then numbers, then words in the supplier's order, and last a blank.
-pub fn sorted(take options: List<Text>) -> List<Text> { options.sorted_by(option => rank(option)) }
+pub fn sorted(take options: List<Text>) -> List<Text> {
+  claim is_permutation(result, old options)
+
+  options.sorted_by(option => rank(option))
+}
 
 fn rank(option: Str) -> (Int, F64) {
   if clothing_size(option.lower_ascii()) is some(step) { return (0, step) }

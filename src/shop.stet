@@ -30,6 +30,12 @@ pub fn offers(page: Survey) -> List<Offer> {
 pub type Prospect = open(item_count: Size) | held_back | dead_end
 
 pub fn prospect(page: Survey, picks: [Text]) -> Prospect {
+  // A path is open exactly when it leads to an item that's for sale, and is a dead end exactly when
+  // it leads to no item at all.
+  claim (result is :open(_))
+    == page.cells.any(cell => picks.is_prefix_of(cell.picks) and cell.items.size == 1)
+  claim (result is :dead_end) == not page.cells.any(cell => picks.is_prefix_of(cell.picks))
+
   item_count = page.cells.count(cell => cell.picks.starts_with(picks) and not cell.is_flagged())
   if item_count > 0 { return :open(item_count) }
   if page.cells.any(cell => cell.picks.starts_with(picks)) { :held_back } else { :dead_end }
@@ -57,4 +63,22 @@ pub proof fn choices_identify_one_item(
   require identical(page, Survey(stock, items, attributes))
   claim sells(page, picks, item)
     == (items.filter(each => description(stock, each, page.choices) == picks) == [item])
+}
+
+// A shopper can get to each item that's for sale. At each choice, the item's own value is listed
+// exactly once, and picking it leaves the path open.
+pub proof fn items_can_be_reached(
+  stock: Stock,
+  items: [ItemId],
+  attributes: [Text],
+  page: Survey,
+  picks: [Text],
+  item: ItemId,
+  step: Size,
+) {
+  require items.all(each => each < stock.items.size)
+  require identical(page, Survey(stock, items, attributes))
+  require sells(page, picks, item) and step < page.choices.size
+  claim page.choices[step].options.count_of(picks[step]) == 1
+  claim prospect(page, picks[..step + 1]) is :open(_)
 }

@@ -36,6 +36,17 @@ pub spec fn description(stock: Stock, item: Int, choices: [Choice]) -> [Text] {
   choices.map(choice => copy value_of(stock, item, choice.attribute))
 }
 
+// The choice lists each value that one of these items has, once, and nothing else.
+pub spec fn has_exact_options(stock: Stock, items: [ItemId], choice: Choice) -> Bool {
+  choice.options.all_distinct(option => option)
+    and items.all(
+      item => choice.options.any(option => option == value_of(stock, item, choice.attribute))
+    )
+    and choice.options.all(
+      option => items.any(item => option == value_of(stock, item, choice.attribute))
+    )
+}
+
 // Surveys a page that has these items, and may ask about these attributes, in this order.
 pub fn Survey.new(stock: Stock, items: [ItemId], attributes: [Text]) -> Survey {
   require items.all(item => item < stock.items.size)
@@ -43,6 +54,8 @@ pub fn Survey.new(stock: Stock, items: [ItemId], attributes: [Text]) -> Survey {
   // The choices are exactly the attributes that vary.
   claim result.choices.map(choice => choice.attribute)
     == attributes.filter(attribute => differ(stock, items, attribute))
+
+  claim every choice in result.choices { has_exact_options(stock, items, choice) }
 
   // A cell has exactly the items that its picks describe, and every item is in a cell.
   claim every cell in result.cells {
@@ -61,9 +74,10 @@ fn choices_for(stock: Stock, items: [ItemId], attributes: [Text]) -> List<Choice
   require items.all(item => item < stock.items.size)
   claim result.map(choice => choice.attribute)
     == attributes.filter(attribute => differ(stock, items, attribute))
+  claim every choice in result { has_exact_options(stock, items, choice) }
 
   asked = attributes.filter(attribute => varies(stock, items, attribute))
-  asked.map(attribute => Choice { attribute, options: options_of(stock, items, attribute) })
+  asked.map(attribute => choice_of(stock, items, attribute))
 }
 
 pub fn varies(stock: Stock, items: [ItemId], attribute: Str) -> Bool {
@@ -73,10 +87,33 @@ pub fn varies(stock: Stock, items: [ItemId], attribute: Str) -> Bool {
   items.any(item => stock.items[item].value(attribute) != stock.items[items[0]].value(attribute))
 }
 
-fn options_of(stock: Stock, items: [ItemId], attribute: Str) -> List<Text> {
+fn choice_of(stock: Stock, items: [ItemId], attribute: Str) -> Choice {
+  claim result.attribute == attribute and has_exact_options(stock, items, result)
+
   var values = Set<Text>()
-  for item in items { values.add(stock.items[item].value(attribute)) }
-  option_order.sorted(values.into_list())
+  for at, item in items {
+    invariant every option: Text {
+      values.has(option) == items[..at].any(done => option == value_of(stock, done, attribute))
+    }
+
+    values.add(stock.items[item].value(attribute))
+  }
+
+  prove every item in items { values.has(value_of(stock, item, attribute)) }
+  found = values.into_list()
+  prove every item in items { found.has(value_of(stock, item, attribute)) }
+  prove every item in items {
+    any option in found { option == value_of(stock, item, attribute) }
+  }
+
+  prove every option in found {
+    any item in items { option == value_of(stock, item, attribute) }
+  }
+
+  spec unsorted = found
+  options = option_order.sorted(found)
+  proof permutation_has_same_items(options, unsorted)
+  Choice { attribute, options }
 }
 
 fn cells_for(stock: Stock, items: [ItemId], choices: [Choice]) -> List<Cell> {
