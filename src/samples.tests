@@ -1,5 +1,5 @@
 // Small stocks for tests. With so few values, generated items often clash and often leave holes.
-import ./stock { Item, Stock }
+import ./stock { Stock }
 import ./survey { Survey }
 
 pub type Value = red | green | blue | blank
@@ -12,17 +12,12 @@ pub fn Value.option(self) -> Text {
 }
 
 pub fn stock_of(rows: [Row]) -> Stock {
-  items = List.filled_by(rows.size, index => {
-    (body, trim, logo) = rows[index]
-    values: List<(Text, Text)> = [
-      ("body", body.option()),
-      ("trim", trim.option()),
-      ("logo", logo.option()),
-    ]
-    Item { sku: "S-{index}", values: Map.of_pairs(values) }
-  })
+  var text = "sku,{attributes.join(",")}\n"
+  for index, (body, trim, logo) in rows {
+    text.add("S-{index},{body.option()},{trim.option()},{logo.option()}\n")
+  }
 
-  Stock { attributes, items }
+  Stock.from_csv(text) catch _ { panic("the file is valid") }
 }
 
 // Surveys a page that has the whole stock.

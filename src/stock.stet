@@ -7,7 +7,10 @@ pub type ItemId = Size
 
 pub data Item { sku: Text, name: Text = "", price: Text = "", values: Map<Text, Text> = Map() }
 
-pub data Stock { attributes: List<Text>, items: List<Item> }
+pub type Stock { pub readonly attributes: List<Text>, pub readonly items: List<Item> }
+  // No attribute is named twice, and a SKU identifies one item.
+  claim @attributes.all_distinct(attribute => attribute)
+  claim @items.all_distinct(item => item.sku)
 
 // An attribute that the supplier left blank, such as a pan's sleeve length, has the value "".
 pub fn Item.value(self, attribute: Str) -> Str { @values.get(attribute) else "" }
@@ -67,6 +70,9 @@ pub fn Stock.from_csv(text: Str) -> Stock {
 
   var items = List<Item>(), sku_lines = Map<Text, Size>(), spellings = Spellings {}
   while reader.next() {
+    invariant items.all_distinct(item => item.sku)
+    invariant every item in items { sku_lines.has(item.sku) }
+
     if reader.row.all(cell => tidy(cell).is_empty()) { continue }
 
     item = read_item(columns, reader.row, edit spellings)
@@ -83,6 +89,8 @@ pub fn Stock.from_csv(text: Str) -> Stock {
 }
 
 fn column_names(header: [Text]) -> List<Text> {
+  claim if succeeds { result.all_distinct(name => name) }
+
   var names = List<Text>()
   for index, heading in header {
     key = unicode.name_key(tidy(heading))
