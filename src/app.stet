@@ -136,7 +136,7 @@ pub fn App.ask_where_to_move(edit self) {
 
 pub fn App.move_to_new_page(edit self, title: Str) {
   var catalog = @catalog.value
-  home = catalog.add_page(Page { title, order: @stock.attributes })
+  home = catalog.add_page(Page(@stock, title))
   @move_within(catalog, home)
 }
 

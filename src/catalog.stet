@@ -1,22 +1,87 @@
 // The product pages, and which page each item is on.
-import ./stock { ItemId }
+import ./stock { ItemId, Stock }
 
 // `order` has every attribute, so that one which stops varying keeps its place for when it varies
 // again. Shoppers aren't asked about those that are `switched_off`.
-pub data Page { title: Text, order: List<Text> = [], switched_off: Set<Text> = Set() }
+pub type Page {
+  pub title: Text,
+  pub readonly order: List<Text>,
+  pub readonly switched_off: Set<Text>,
+}
+  // A page has no attribute twice, and keeps those that it began with.
+  claim @order.all_distinct(attribute => attribute)
+  claim every method { is_permutation(@order, old @order) }
+
+pub fn Page.new(stock: Stock, title: Str) -> Page {
+  claim result.title == title and result.order == stock.attributes
+  claim result.switched_off.is_empty()
+
+  Page { title, order: stock.attributes, switched_off: Set() }
+}
+
+// Makes a page from what was saved. An attribute that the supplier has dropped since is forgotten,
+// and a new one comes last.
+pub fn Page.restored(stock: Stock, title: Str, order: [Text], switched_off: [Text]) -> Page {
+  claim result.title == title and is_permutation(result.order, stock.attributes)
+  claim if is_permutation(order, stock.attributes) { result.order == order }
+  claim every attribute: Text {
+    result.switched_off.has(attribute)
+      == (switched_off.has(attribute) and stock.attributes.has(attribute))
+  }
+
+  Page {
+    title,
+    order: arranged(stock.attributes, order),
+    switched_off: Set.of(switched_off).intersection(Set.of(stock.attributes)),
+  }
+}
+
+// Returns the attributes, with those that `order` names first, and in its order.
+fn arranged(attributes: [Text], order: [Text]) -> List<Text> {
+  proved require attributes.all_distinct(attribute => attribute)
+  claim is_permutation(result, attributes)
+  claim if is_permutation(order, attributes) { result == order }
+
+  var named = List<Text>(), left = Set.of(attributes)
+  for at, attribute in order {
+    invariant named.all_distinct(each => each)
+    invariant every each: Text {
+      left.has(each) == (attributes.has(each) and not named.has(each))
+    }
+
+    invariant every each in named { attributes.has(each) }
+    invariant if is_permutation(order, attributes) { named == order[..at] }
+
+    if left.swap_remove(attribute) { named.push(attribute) }
+  }
+
+  named + attributes.filter(attribute => left.has(attribute))
+}
 
 pub fn Page.switched_on(self) -> List<Text> {
   @order.filter(attribute => not @switched_off.has(attribute))
 }
 
 pub fn Page.toggle(edit self, attribute: Str) {
+  claim @title == old @title and @order == old @order
+  claim every other: Text {
+    @switched_off.has(other) == ((old @switched_off).has(other) != (other == attribute))
+  }
+
   if not @switched_off.swap_remove(attribute) { @switched_off.add(attribute) }
 }
 
 pub fn Page.swap(edit self, first: Str, second: Str) {
-  for edit attribute in @order {
-    if attribute == first { attribute = second } else if attribute == second { attribute = first }
+  claim @title == old @title and identical(@switched_off, old @switched_off)
+  claim every at, before in old @order {
+    @order[at] == if before == first { second } else if before == second { first } else { before }
   }
+
+  @order.swap(@position_of(first), @position_of(second))
+}
+
+fn Page.position_of(self, attribute: Str) -> Size {
+  @order.find(attribute) else panic("a page has every attribute")
 }
 
 // `homes` has the position of each item's page, or none for an item that isn't on a page. Pages
@@ -61,7 +126,7 @@ pub fn Catalog.add_page(edit self, take page: Page) -> Size {
 
 pub fn Catalog.set_page(edit self, at: Size, take page: Page) {
   require at < @pages.size
-  claim @homes == old @homes
+  claim identical(@pages, (old @pages).with_item_at(at, old page)) and @homes == old @homes
 
   @pages[at] = page
 }
@@ -106,6 +171,13 @@ pub fn Catalog.split_page(edit self, at: Size, parts: [Part]) {
   require parts.all(part => part.items.all(item => item < @homes.size and @homes[item] == some(at)))
   claim @pages.size == (old @pages).size + parts.size - 1 and @homes.size == (old @homes).size
   claim @pages[..at] == (old @pages)[..at] and @pages[at + parts.size..] == (old @pages)[at + 1..]
+
+  // Each new page has its part's title, and the original's order and switches.
+  claim every offset, part in parts {
+    @pages[at + offset].title == part.title
+      and @pages[at + offset].order == (old @pages)[at].order
+      and identical(@pages[at + offset].switched_off, (old @pages)[at].switched_off)
+  }
 
   // The page's items are all on the new pages, and every other item stays with the page that it
   // had.

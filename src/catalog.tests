@@ -1,7 +1,11 @@
+import ./samples { stock_from_table }
+
+fn page_named(title: Str) -> Page { Page(stock_from_table("color,size"), title) }
+
 fn tees_and_pans() -> Catalog {
   var catalog = Catalog.new(5)
-  catalog.move([0, 1], catalog.add_page(Page { title: "Tee" }))
-  catalog.move([3, 2], catalog.add_page(Page { title: "Pan" }))
+  catalog.move([0, 1], catalog.add_page(page_named("Tee")))
+  catalog.move([3, 2], catalog.add_page(page_named("Pan")))
   catalog
 }
 
@@ -22,9 +26,18 @@ test "removing a page frees its items, and the later pages keep theirs" {
 
 test "a split's pages take the place of the original, and the later pages keep their items" {
   var catalog = tees_and_pans()
-  catalog.set_page(0, Page { title: "Tee", order: ["size", "color"] })
+  var tee = page_named("Tee")
+  tee.swap("color", "size")
+  tee.toggle("color")
+  catalog.set_page(0, tee)
   catalog.split_page(0, [Part { title: "Blue", items: [1] }, Part { title: "Red", items: [0] }])
   expect catalog.pages.map(page => page.title) == ["Blue", "Red", "Pan"]
   expect catalog.homes == [some(1), some(0), some(2), some(2), none]
-  expect catalog.pages[1].order == ["size", "color"]
+  expect catalog.pages[1].order == ["size", "color"] and catalog.pages[1].switched_on() == ["size"]
+}
+
+test "a restored page has each attribute once, whatever the file says" {
+  stock = stock_from_table("color,size,fit,lid")
+  page = Page.restored(stock, "Tee", ["lid", "gone", "size", "lid"], ["gone", "fit", "fit"])
+  expect page.order == ["lid", "size", "color", "fit"] and page.switched_off.keys() == ["fit"]
 }

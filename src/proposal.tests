@@ -23,7 +23,7 @@ test "the pages that a split makes are the ones that it promised" (rows: List<Ro
   stock = stock_of(rows)
   offer = for_page(stock, "Mine", survey_all(stock)) else return
   var catalog = Catalog.new(rows.size)
-  page = catalog.add_page(Page { title: "Mine", order: stock.attributes })
+  page = catalog.add_page(Page(stock, "Mine"))
   catalog.move(catalog.items_on(none), page)
   catalog.split_page(page, offer.parts)
 

@@ -74,7 +74,8 @@ pub fn decode(stock: Stock, bytes: [u8]) -> Opened {
 
   var catalog = Catalog.new(stock.items.size), seen = Set<Text>(), lost_skus = List<Text>()
   for page in document.pages {
-    home = catalog.add_page(restored_page(stock, page))
+    home =
+      catalog.add_page(Page.restored(stock, page.title, page.attribute_order, page.switched_off))
     for item in page.for_sale + page.flagged {
       if not seen.add(item.sku) { fail RepeatedSku { sku: item.sku } }
       if ids.get(item.sku) is some(id) {
@@ -86,14 +87,4 @@ pub fn decode(stock: Stock, bytes: [u8]) -> Opened {
   }
 
   Opened { catalog, lost_skus }
-}
-
-// An attribute that the supplier has dropped is forgotten, and a new one comes last.
-fn restored_page(stock: Stock, page: SavedPage) -> Page {
-  known = Set.of(stock.attributes)
-  Page {
-    title: page.title,
-    order: Set.of(page.attribute_order).intersection(known).union(known).into_list(),
-    switched_off: Set.of(page.switched_off).intersection(known),
-  }
 }

@@ -6,7 +6,7 @@ const first_delivery =
 fn saved_tees() -> Text {
   stock = Stock.from_csv(first_delivery)
   var catalog = Catalog.new(4)
-  catalog.move([0, 1, 2], catalog.add_page(Page { title: "Tee", order: ["size", "color"] }))
+  catalog.move([0, 1, 2], catalog.add_page(Page.restored(stock, "Tee", ["size", "color"], [])))
   encode(stock, catalog)
 }
 
@@ -44,7 +44,7 @@ test "any catalog reads back the same" (
   off: Place,
 ) {
   stock = stock_of(placed.map(entry => entry.0))
-  var catalog = Catalog.new(placed.size), page = Page { title, order: attributes }
+  var catalog = Catalog.new(placed.size), page = Page(stock, title)
   _ = catalog.add_page(page)
   page.swap(attributes[swapped.0], attributes[swapped.1])
   _ = catalog.add_page(page)
