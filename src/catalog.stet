@@ -58,7 +58,14 @@ fn arranged(attributes: [Text], order: [Text]) -> List<Text> {
   named + attributes.filter(attribute => left.has(attribute))
 }
 
+// The attributes that shoppers may be asked about.
+pub spec fn Page.asked(self) -> [Text] {
+  @order.filter(attribute => not @switched_off.has(attribute))
+}
+
 pub fn Page.switched_on(self) -> List<Text> {
+  claim result == @asked()
+
   @order.filter(attribute => not @switched_off.has(attribute))
 }
 
@@ -96,16 +103,20 @@ pub fn Catalog.new(item_count: Size) -> Catalog {
   Catalog { pages: [], homes: List.filled(item_count, none) }
 }
 
+// The list has exactly the items whose home this is, each once and in the supplier's order.
+pub spec fn Catalog.has_exactly(self, home: Size?, items: [ItemId]) -> Bool {
+  (every item in items { item < @homes.size and @homes[item] == home })
+    and (every item in 0..@homes.size {
+      if @homes[item] == home { items.has(item) }
+    })
+    and (every i in 0..items.size {
+      every j in 0..i { items[j] < items[i] }
+    })
+}
+
 // Returns the items on a page in the supplier's order, or with none, the items that aren't on one.
 pub fn Catalog.items_on(self, home: Size?) -> List<ItemId> {
-  claim every item in result { item < @homes.size and @homes[item] == home }
-  claim every item in 0..@homes.size {
-    if @homes[item] == home { result.has(item) }
-  }
-
-  claim every i in 0..result.size {
-    every j in 0..i { result[j] < result[i] }
-  }
+  claim @has_exactly(home, result)
 
   var items = List<ItemId>()
   for item, found in @homes {

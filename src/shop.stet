@@ -1,6 +1,6 @@
 // What a shopper can buy. The preview and the saved catalog both ask here, so they agree.
 import ./stock { ItemId, Stock }
-import ./survey { Cell, Survey, description }
+import ./survey { Cell, Survey, description, has_exact_cells, has_exact_options }
 
 pub data Offer { picks: List<Text>, item: ItemId }
 
@@ -51,16 +51,13 @@ pub fn item_for(page: Survey, picks: [Text]) -> ItemId? {
 
 // A set of choices buys an item exactly when it describes that item and no other on the page.
 pub proof fn choices_identify_one_item(
+  page: Survey,
   stock: Stock,
   items: [ItemId],
-  attributes: [Text],
-  page: Survey,
   picks: [Text],
   item: ItemId,
 ) {
-  require items.all(each => each < stock.items.size)
-
-  require identical(page, Survey(stock, items, attributes))
+  require has_exact_cells(page, stock, items)
   claim sells(page, picks, item)
     == (items.filter(each => description(stock, each, page.choices) == picks) == [item])
 }
@@ -68,16 +65,15 @@ pub proof fn choices_identify_one_item(
 // A shopper can get to each item that's for sale. At each choice, the item's own value is listed
 // exactly once, and picking it leaves the path open.
 pub proof fn items_can_be_reached(
+  page: Survey,
   stock: Stock,
   items: [ItemId],
-  attributes: [Text],
-  page: Survey,
   picks: [Text],
   item: ItemId,
   step: Size,
 ) {
-  require items.all(each => each < stock.items.size)
-  require identical(page, Survey(stock, items, attributes))
+  require has_exact_cells(page, stock, items)
+  require every choice in page.choices { has_exact_options(stock, items, choice) }
   require sells(page, picks, item) and step < page.choices.size
   claim page.choices[step].options.count_of(picks[step]) == 1
   claim prospect(page, picks[..step + 1]) is :open(_)

@@ -47,24 +47,38 @@ pub spec fn has_exact_options(stock: Stock, items: [ItemId], choice: Choice) -> 
     )
 }
 
+// The choices are exactly those of the attributes that vary, each with the items' own options.
+pub spec fn has_exact_choices(
+  page: Survey,
+  stock: Stock,
+  items: [ItemId],
+  attributes: [Text],
+) -> Bool {
+  page.choices.map(choice => choice.attribute)
+      == attributes.filter(attribute => differ(stock, items, attribute))
+    and page.choices.all(choice => has_exact_options(stock, items, choice))
+}
+
+// A cell has exactly the items that its picks describe, and every item is in a cell.
+pub spec fn has_exact_cells(page: Survey, stock: Stock, items: [ItemId]) -> Bool {
+  page.cells.all(
+    cell => cell.items == items.filter(item => description(stock, item, page.choices) == cell.picks)
+  )
+    and items.all(
+      item => page.cells.any(cell => description(stock, item, page.choices) == cell.picks)
+    )
+}
+
+// Another of these items has the same picks as this one.
+pub spec fn has_twin(stock: Stock, items: [ItemId], choices: [Choice], item: Int) -> Bool {
+  items.count(other => description(stock, other, choices) == description(stock, item, choices)) > 1
+}
+
 // Surveys a page that has these items, and may ask about these attributes, in this order.
 pub fn Survey.new(stock: Stock, items: [ItemId], attributes: [Text]) -> Survey {
   require items.all(item => item < stock.items.size)
-
-  // The choices are exactly the attributes that vary.
-  claim result.choices.map(choice => choice.attribute)
-    == attributes.filter(attribute => differ(stock, items, attribute))
-
-  claim every choice in result.choices { has_exact_options(stock, items, choice) }
-
-  // A cell has exactly the items that its picks describe, and every item is in a cell.
-  claim every cell in result.cells {
-    cell.items == items.filter(item => description(stock, item, result.choices) == cell.picks)
-  }
-
-  claim every item in items {
-    any cell in result.cells { description(stock, item, result.choices) == cell.picks }
-  }
+  claim has_exact_choices(result, stock, items, attributes)
+  claim has_exact_cells(result, stock, items)
 
   choices = choices_for(stock, items, attributes)
   Survey { cells: cells_for(stock, items, choices), choices }
@@ -169,20 +183,21 @@ pub fn Survey.flagged_items(self) -> List<ItemId> {
 }
 
 // An item is flagged exactly when it isn't the only one on its page with its picks.
-pub proof fn flags_are_exact(
-  stock: Stock,
-  items: [ItemId],
-  attributes: [Text],
-  page: Survey,
-  item: ItemId,
-) {
-  require items.all(each => each < stock.items.size) and items.has(item)
+pub proof fn flags_are_exact(page: Survey, stock: Stock, items: [ItemId], item: ItemId) {
+  require has_exact_cells(page, stock, items)
+  claim page.cells.any(cell => cell.items.size > 1 and cell.items.has(item))
+    == (items.has(item) and has_twin(stock, items, page.choices, item))
 
-  require identical(page, Survey(stock, items, attributes))
-  claim page.flagged_items().has(item)
-    == (items.count(
-      other => description(stock, other, page.choices) == description(stock, item, page.choices)
-    ) > 1)
+  prove every cell in page.cells {
+    cell.items.has(item)
+      == (items.has(item) and description(stock, item, page.choices) == cell.picks)
+  }
+
+  prove every cell in page.cells {
+    if cell.items.has(item) {
+      (cell.items.size > 1) == has_twin(stock, items, page.choices, item)
+    }
+  }
 }
 
 // Returns each choice that could be dropped, by itself, without flagging any more items.
