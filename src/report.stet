@@ -31,6 +31,8 @@ pub fn Report.new(stock: Stock, catalog: Catalog, page: Size) -> Report {
       == (result.items.has(item) and has_twin(stock, result.items, result.survey.choices, item))
   }
 
+  claim result.coverage.is_right_for(stock, result.items, catalog.pages[page].asked())
+
   // The worker can switch on any attribute that varies.
   claim result.varying
     == catalog.pages[page].order.filter(attribute => differ(stock, result.items, attribute))
@@ -44,12 +46,22 @@ pub fn Report.new(stock: Stock, catalog: Catalog, page: Size) -> Report {
     survey.flags_are_exact(found, stock, items, item)
   }
 
+  coverage = Coverage.of(found.cells, found.choices.size)
+  proof holes.cells_stand_for_items(
+    coverage,
+    found,
+    stock,
+    items,
+    catalog.pages[page].asked(),
+    found.cells,
+    items,
+  )
   Report {
     items,
     flagged: found.flagged_items(),
     varying: catalog.pages[page].order.filter(attribute => varies(stock, items, attribute)),
     redundant: found.redundant_choices(),
-    coverage: Coverage.of(found.cells, found.choices.size),
+    coverage,
     forks: grid.forks(found),
     survey: found,
   }
