@@ -29,38 +29,52 @@ pub data GridCursor { row: Size = 0, first_column: Size = 0 }
 pub data Version { catalog: Frozen<Catalog>, page: Size? }
 
 // The state is copied at each key, so its large parts are frozen.
-pub data App {
-  stock: Frozen<Stock>,
-  search_texts: Frozen<List<Text>>,
-  catalog: Frozen<Catalog>,
+pub type App {
+  pub readonly stock: Frozen<Stock>,
+  pub readonly search_texts: Frozen<List<Text>>,
+  pub readonly catalog: Frozen<Catalog>,
   // A report on each page of the catalog, kept because drawing needs them many times for each key.
-  reports: List<Frozen<Report>> = [],
+  pub readonly reports: List<Frozen<Report>>,
   // The catalog that the file holds, or none if the file is out of date.
-  saved: Frozen<Catalog>?,
-  save_request: SaveRequest? = none,
-  history: List<Version> = [],
+  pub saved: Frozen<Catalog>?,
+  pub save_request: SaveRequest? = none,
+  pub readonly history: List<Version> = [],
   // The page whose items are listed, or none for the items that aren't on a page.
-  page: Size? = none,
-  item_row: Size = 0,
-  option_row: Size = 0,
-  marked: Set<ItemId> = Set(),
-  query: Text = "",
-  is_searching: Bool = false,
-  screen: Screen = :sorting,
-  dialog: Dialog? = none,
-  notice: Text = "",
+  pub page: Size? = none,
+  pub item_row: Size = 0,
+  pub option_row: Size = 0,
+  pub marked: Set<ItemId> = Set(),
+  pub query: Text = "",
+  pub is_searching: Bool = false,
+  pub screen: Screen = :sorting,
+  pub dialog: Dialog? = none,
+  pub notice: Text = "",
+}
+  // The screens never show a report that's wrong or out of date.
+  claim are_right_for(@reports, @stock, @catalog)
+
+spec fn are_right_for(reports: [Frozen<Report>], stock: Stock, catalog: Catalog) -> Bool {
+  opaque
+  reports.size == catalog.pages.size
+    and every page, report in reports { report.is_right_for(stock, catalog, page) }
+}
+
+fn reports_on(stock: Stock, catalog: Catalog) -> List<Frozen<Report>> {
+  claim are_right_for(result, stock, catalog)
+
+  List.filled_by(catalog.pages.size, page => Frozen.of(Report(stock, catalog, page)))
 }
 
 pub fn App.new(take stock: Stock, take catalog: Catalog) -> App {
   start = Frozen.of(catalog)
   var app = App {
     search_texts: Frozen.of(stock.items.map(item => item.search_text())),
+    reports: reports_on(stock, start),
     stock: Frozen.of(stock),
     catalog: copy start,
-    saved: copy start,
+    saved: start,
   }
 
-  app.show_catalog(start)
   if app.catalog.pages.is_empty() {
     app.notice = "Find a product's items with /, mark them with a, and press n to make its page."
   }
@@ -238,7 +252,7 @@ fn App.change_to(edit self, take catalog: Catalog) {
 }
 
 fn App.show_catalog(edit self, take catalog: Frozen<Catalog>) {
-  @reports = List.filled_by(catalog.pages.size, page => Frozen.of(Report(@stock, catalog, page)))
+  @reports = reports_on(@stock, catalog)
   @catalog = catalog
   @marked.clear()
   @dialog = none

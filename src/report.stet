@@ -17,25 +17,26 @@ pub data Report {
   forks: List<Fork>,
 }
 
-pub fn Report.new(stock: Stock, catalog: Catalog, page: Size) -> Report {
-  require page < catalog.pages.size
+// The report is about the page's own items, and exactly the attributes that are switched on.
+pub spec fn Report.is_right_for(self, stock: Stock, catalog: Catalog, page: Size) -> Bool {
+  settings = catalog.pages.get(page) else return false
+  catalog.has_exactly(page, @items)
+    and has_exact_choices(@survey, stock, @items, settings.asked())
+    and has_exact_cells(@survey, stock, @items)
+    and @coverage.is_right_for(stock, @items, settings.asked())
+    and @varying == settings.order.filter(attribute => differ(stock, @items, attribute))
+    and @has_exact_flags(stock)
+}
 
-  // It's about the page's own items, and exactly the attributes that are switched on.
-  claim catalog.has_exactly(page, result.items)
-  claim has_exact_choices(result.survey, stock, result.items, catalog.pages[page].asked())
-  claim has_exact_cells(result.survey, stock, result.items)
-
-  // An item is flagged exactly when it isn't the only one on its page with its picks.
-  claim every item: ItemId {
-    result.flagged.has(item)
-      == (result.items.has(item) and has_twin(stock, result.items, result.survey.choices, item))
+// An item is flagged exactly when it isn't the only one on its page with its picks.
+spec fn Report.has_exact_flags(self, stock: Stock) -> Bool {
+  every item: ItemId {
+    @flagged.has(item) == (@items.has(item) and has_twin(stock, @items, @survey.choices, item))
   }
+}
 
-  claim result.coverage.is_right_for(stock, result.items, catalog.pages[page].asked())
-
-  // The worker can switch on any attribute that varies.
-  claim result.varying
-    == catalog.pages[page].order.filter(attribute => differ(stock, result.items, attribute))
+pub fn Report.new(stock: Stock, catalog: Catalog, page: Size) -> Report {
+  claim result.is_right_for(stock, catalog, page)
 
   items = catalog.items_on(page)
   found = Survey(stock, items, catalog.pages[page].switched_on())
