@@ -196,7 +196,7 @@ pub fn App.toggle_choice(edit self, page: Size, attribute: Str) {
 }
 
 pub fn App.offer_split(edit self, page: Size) {
-  if proposal.for_page(@stock, @title_of(page), @reports[page].survey) is some(offer) {
+  if proposal.for_page(@stock, @catalog, page, @reports[page]) is some(offer) {
     @dialog = :split(page, Frozen.of(offer))
   } else {
     @notice = "Only a page that's mostly holes is worth splitting."

@@ -1,11 +1,14 @@
 // A split as it's offered to the worker, with a title and a count of holes for each new page.
+part proofs/proposal
+
 import big { Integer }
 import unicode
-import ./catalog { Part }
+import ./catalog { Catalog, Part }
 import ./holes { Coverage, hole_count }
+import ./report { Report }
 import ./split
 import ./stock { ItemId, Stock }
-import ./survey { Cell, Choice, Survey }
+import ./survey { Cell, Choice, Survey, has_exact_cells, items_in }
 
 // A title names a part's options only if it has this few.
 const max_options_in_title = 3
@@ -13,56 +16,54 @@ const max_options_in_title = 3
 // `coverages` has one for each part, and `missing` is their total.
 pub data Proposal { parts: List<Part>, coverages: List<Coverage>, missing: Integer }
 
-pub fn for_page(stock: Stock, title: Str, page: Survey) -> Proposal? {
+// The parts have each of these items once. The counts are those that they'd have as pages which may
+// ask about these attributes, and none of them is mostly holes.
+spec fn Proposal.divides(self, stock: Stock, items: [ItemId], attributes: [Text]) -> Bool {
+  is_permutation(@parts.flat_map(part => part.items), items)
+    and @coverages.size == @parts.size
+    and @missing.value() == @coverages.sum(coverage => coverage.missing.value())
+    and every at, coverage in @coverages {
+      coverage.is_right_for(stock, @parts[at].items, attributes) and not coverage.is_mostly_holes
+    }
+}
+
+pub fn for_page(stock: Stock, catalog: Catalog, page: Size, report: Report) -> Proposal? {
+  proved require report.is_right_for(stock, catalog, page)
+
   // A page gets a proposal exactly when it's mostly holes.
-  claim (result is not none) == (hole_count(page.cells, page.choices.size) > page.cells.size)
+  claim (result is not none) == report.coverage.is_mostly_holes
 
   // The proposal has each of the page's items once, and fewer holes.
   claim if result is some(offer) {
-    is_permutation(offer.parts.flat_map(part => part.items), items_in(page.cells))
+    offer.divides(stock, report.items, catalog.pages[page].asked())
   }
 
-  claim if result is some(offer) {
-    offer.missing.value() < hole_count(page.cells, page.choices.size)
-  }
+  claim if result is some(offer) { offer.missing.value() < report.coverage.missing.value() }
 
-  choice_count = page.choices.size
-  if not Coverage.of(page.cells, choice_count).is_mostly_holes { return none }
+  if not report.coverage.is_mostly_holes { return none }
 
-  groups = split.divide(page.cells, choice_count)
-  titles = titles_for(stock, title, page, groups)
+  found = report.survey
+  groups = split.divide(found.cells, found.choices.size)
+  titles = titles_for(stock, catalog.pages[page].title, found, groups)
   var offer = Proposal { parts: [], coverages: [], missing: Integer.from_int(0) }
   for at, cells in groups {
-    invariant offer.parts.flat_map(part => part.items)
-      == items_in(groups[..at].flat_map(group => group))
-    invariant offer.missing.value() == groups[..at].sum(group => hole_count(group, choice_count))
+    invariant offer.lists(groups[..at], found.choices.size)
 
-    coverage = Coverage.of(cells, choice_count)
+    coverage = Coverage.of(cells, found.choices.size)
     offer.parts.push(Part { title: titles[at], items: cells.flat_map(cell => cell.items) })
     offer.missing = offer.missing.add(coverage.missing)
     offer.coverages.push(coverage)
   }
 
-  proof same_cells_have_same_items(groups.flat_map(group => group), page.cells)
+  proof groups_divide_the_page(
+    offer,
+    groups,
+    found,
+    stock,
+    report.items,
+    catalog.pages[page].asked(),
+  )
   offer
-}
-
-spec fn items_in(cells: [Cell]) -> [ItemId] { cells.flat_map(cell => cell.items) }
-
-proof fn same_cells_have_same_items(a: [Cell], b: [Cell]) {
-  require is_permutation(a, b)
-  claim is_permutation(items_in(a), items_in(b))
-
-  // An item's count is a sum over the cells, and reordering them doesn't change a sum.
-  prove every item: ItemId { items_in(a).count_of(item) == items_in(b).count_of(item) } by {
-    count_by_cell(a, item)
-    count_by_cell(b, item)
-    permutation_sum(a, b, cell => cell.items.count_of(item))
-  }
-}
-
-proof fn count_by_cell(cells: [Cell], item: ItemId) {
-  claim items_in(cells).count_of(item) == cells.sum(cell => cell.items.count_of(item))
 }
 
 // A part whose items have a name of their own goes by that, and any other by the page's title.

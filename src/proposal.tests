@@ -1,10 +1,12 @@
-import ./catalog { Catalog, Page }
-import ./report { Report }
-import ./samples { Row, stock_from_table, stock_of, survey_all }
+import ./samples { Row, Shop, one_page, stock_from_table, stock_of }
+
+fn offer_for(stock: Stock, catalog: Catalog, page: Size) -> Proposal? {
+  for_page(stock, catalog, page, Report(stock, catalog, page))
+}
 
 fn titles(table: Str) -> List<Text>? {
   stock = stock_from_table(table)
-  proposal = try for_page(stock, "Mine", survey_all(stock))
+  proposal = try offer_for(stock, one_page(stock, "Mine"), 0)
   proposal.parts.map(part => part.title)
 }
 
@@ -21,11 +23,9 @@ test "a part is titled by its items' name, or else by what sets it apart" {
 
 test "the pages that a split makes are the ones that it promised" (rows: List<Row>) {
   stock = stock_of(rows)
-  offer = for_page(stock, "Mine", survey_all(stock)) else return
-  var catalog = Catalog.new(rows.size)
-  page = catalog.add_page(Page(stock, "Mine"))
-  catalog.move(catalog.items_on(none), page)
-  catalog.split_page(page, offer.parts)
+  var catalog = one_page(stock, "Mine")
+  offer = offer_for(stock, catalog, 0) else return
+  catalog.split_page(0, offer.parts)
 
   expect catalog.items_on(none) == []
   expect Set.of(catalog.pages.map(each => each.title)).size == offer.parts.size
@@ -33,4 +33,38 @@ test "the pages that a split makes are the ones that it promised" (rows: List<Ro
     report = Report(stock, catalog, at)
     expect report.items == part.items.sorted() and report.coverage == offer.coverages[at]
   }
+}
+
+test "a split of any page, with any choice switched off, changes that page alone" (shop: Shop) {
+  (stock, before) = (shop.stock(), shop.catalog())
+  reports = List.filled_by(3, page => Report(stock, before, page))
+  for page in 0..3 {
+    offer = offer_for(stock, before, page) else continue
+    var after = copy before
+    after.split_page(page, offer.parts)
+
+    now = List.filled_by(after.pages.size, at => Report(stock, after, at))
+    made = now[page..page + offer.parts.size]
+    expect now[..page] == reports[..page] and now[page + made.size..] == reports[page + 1..]
+    expect made.map(report => report.items) == offer.parts.map(part => part.items.sorted())
+    expect made.map(report => report.coverage) == offer.coverages
+    expect made.all(report => not report.items.is_empty())
+
+    // It never makes two items harder or easier to tell apart.
+    expect made.flat_map(report => report.flagged).sorted() == reports[page].flagged.sorted()
+  }
+}
+
+test "a choice that's switched off counts neither before a split nor after it" {
+  stock = stock_from_table("barcode,color,size 1,Red,S 2,Red,S 3,Blue,M 4,Green,L")
+  var catalog = one_page(stock, "Mine"), page = catalog.pages[0]
+  page.toggle("barcode")
+  catalog.set_page(0, page)
+  expect Report(stock, catalog, 0).coverage.missing.to_int() == 6
+
+  offer = offer_for(stock, catalog, 0) else panic("it's mostly holes")
+  catalog.split_page(0, offer.parts)
+  reports = List.filled_by(catalog.pages.size, at => Report(stock, catalog, at))
+  expect offer.missing.to_int() == 2 and reports.flat_map(report => report.flagged) == [0, 1]
+  expect reports.map(report => report.coverage.missing.decimal()).sorted() == ["0", "2"]
 }

@@ -24,6 +24,7 @@ pub spec fn Report.is_right_for(self, stock: Stock, catalog: Catalog, page: Size
     and has_exact_choices(@survey, stock, @items, settings.asked())
     and has_exact_cells(@survey, stock, @items)
     and @coverage.is_right_for(stock, @items, settings.asked())
+    and @coverage.counts(@survey.cells, @survey.choices.size)
     and @varying == settings.order.filter(attribute => differ(stock, @items, attribute))
     and @has_exact_flags(stock)
 }

@@ -1,4 +1,5 @@
 // Small stocks for tests. With so few values, generated items often clash and often leave holes.
+import ./catalog { Catalog, Page }
 import ./stock { Stock }
 import ./survey { Survey }
 
@@ -36,3 +37,34 @@ pub fn stock_from_table(table: Str) -> Stock {
 }
 
 pub fn survey_table(table: Str) -> Survey { survey_all(stock_from_table(table)) }
+
+// Makes a catalog of one page, which has the whole stock.
+pub fn one_page(stock: Stock, title: Str) -> Catalog {
+  var catalog = Catalog.new(stock.items.size)
+  page = catalog.add_page(Page(stock, title))
+  catalog.move(catalog.items_on(none), page)
+  catalog
+}
+
+// The position of a page, or of an attribute.
+pub type Place = Int where 0 <= it <= 2
+pub data Setup { title: Text, swaps: List<(Place, Place)>, switched_off: Place? }
+
+// Three pages, each with its own order and switches, and the page that each row is on.
+pub data Shop { setups: [Setup; 3], placed: List<(Row, Place?)> }
+
+pub fn Shop.stock(self) -> Stock { stock_of(@placed.map(entry => entry.0)) }
+
+pub fn Shop.catalog(self) -> Catalog {
+  stock = @stock()
+  var catalog = Catalog.new(@placed.size)
+  for setup in @setups {
+    var page = Page(stock, setup.title)
+    for (first, second) in setup.swaps { page.swap(attributes[first], attributes[second]) }
+    if setup.switched_off is some(at) { page.toggle(attributes[at]) }
+    _ = catalog.add_page(page)
+  }
+
+  for item, (_, place) in @placed { catalog.move([item], place) }
+  catalog
+}

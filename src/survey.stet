@@ -1,5 +1,7 @@
 // What a page's items mean for a shopper: which choices there are, and where each set of them
 // leads.
+part proofs/survey
+
 import ./option_order
 import ./stock { ItemId, Stock }
 
@@ -68,6 +70,8 @@ pub spec fn has_exact_cells(page: Survey, stock: Stock, items: [ItemId]) -> Bool
       item => page.cells.any(cell => description(stock, item, page.choices) == cell.picks)
     )
 }
+
+pub spec fn items_in(cells: [Cell]) -> [ItemId] { cells.flat_map(cell => cell.items) }
 
 // Another of these items has the same picks as this one.
 pub spec fn has_twin(stock: Stock, items: [ItemId], choices: [Choice], item: Int) -> Bool {
@@ -180,24 +184,6 @@ pub fn Survey.flagged_items(self) -> List<ItemId> {
   }
 
   @cells.filter(cell => cell.is_flagged()).flat_map(cell => cell.items)
-}
-
-// An item is flagged exactly when it isn't the only one on its page with its picks.
-pub proof fn flags_are_exact(page: Survey, stock: Stock, items: [ItemId], item: ItemId) {
-  require has_exact_cells(page, stock, items)
-  claim page.cells.any(cell => cell.items.size > 1 and cell.items.has(item))
-    == (items.has(item) and has_twin(stock, items, page.choices, item))
-
-  prove every cell in page.cells {
-    cell.items.has(item)
-      == (items.has(item) and description(stock, item, page.choices) == cell.picks)
-  }
-
-  prove every cell in page.cells {
-    if cell.items.has(item) {
-      (cell.items.size > 1) == has_twin(stock, items, page.choices, item)
-    }
-  }
 }
 
 // Returns each choice that could be dropped, by itself, without flagging any more items.

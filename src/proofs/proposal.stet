@@ -1,0 +1,77 @@
+// Why the groups that a page's cells are divided into make a true proposal.
+part of proposal
+
+// The proposal has a part for each group of cells, with that group's items and counts.
+spec fn Proposal.lists(self, groups: [List<Cell>], choice_count: Int) -> Bool {
+  @parts.size == groups.size
+    and @coverages.size == groups.size
+    and @missing.value() == groups.sum(group => hole_count(group, choice_count))
+    and every at, group in groups {
+      @parts[at].items == items_in(group) and @coverages[at].counts(group, choice_count)
+    }
+}
+
+proof fn groups_divide_the_page(
+  offer: Proposal,
+  groups: [List<Cell>],
+  page: Survey,
+  stock: Stock,
+  items: [ItemId],
+  attributes: [Text],
+) {
+  require survey.has_exact_choices(page, stock, items, attributes)
+    and has_exact_cells(page, stock, items)
+  require is_permutation(groups.flat_map(group => group), page.cells)
+  require every group in groups { hole_count(group, page.choices.size) <= group.size }
+  require offer.lists(groups, page.choices.size)
+  claim offer.divides(stock, items, attributes)
+
+  all_cells = groups.flat_map(group => group)
+  flat_map_same(offer.parts, part => part.items, groups, group => copy items_in(group))
+  items_by_group(groups)
+  same_cells_have_same_items(all_cells, page.cells)
+  survey.cells_share_out_items(page, stock, items)
+  permutation_transitive(items_in(all_cells), items_in(page.cells), items)
+  prove is_permutation(offer.parts.flat_map(part => part.items), items)
+  prove offer.missing.value() == offer.coverages.sum(coverage => coverage.missing.value())
+  permutation_distinct(all_cells, page.cells, cell => cell.picks)
+  permutation_has_same_items(all_cells, page.cells)
+  prove every at, group in groups {
+    offer.coverages[at].is_right_for(stock, offer.parts[at].items, attributes)
+  } by {
+    group_has_no_repeats(groups, at)
+    prove every cell in group { all_cells.has(cell) }
+    holes.cells_stand_for_items(
+      offer.coverages[at],
+      page,
+      stock,
+      items,
+      attributes,
+      group,
+      items_in(group),
+    )
+  }
+}
+
+proof fn group_has_no_repeats(groups: [List<Cell>], at: Int) {
+  require 0 <= at < groups.size and groups.flat_map(group => group).all_distinct(cell => cell.picks)
+  claim groups[at].all_distinct(cell => cell.picks)
+
+  if at < groups.size - 1 { group_has_no_repeats(groups[..groups.size - 1], at) }
+}
+
+proof fn items_by_group(groups: [List<Cell>]) {
+  claim groups.flat_map(group => copy items_in(group)) == items_in(groups.flat_map(group => group))
+}
+
+proof fn same_cells_have_same_items(a: [Cell], b: [Cell]) {
+  require is_permutation(a, b)
+  claim is_permutation(items_in(a), items_in(b))
+
+  // An item's count is a sum over the cells, and reordering them doesn't change a sum.
+  prove every item: ItemId { items_in(a).count_of(item) == items_in(b).count_of(item) } by {
+    survey.count_by_cell(a, item)
+    survey.count_by_cell(b, item)
+    permutation_sum(a, b, cell => cell.items.count_of(item))
+  }
+}

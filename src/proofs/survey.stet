@@ -1,0 +1,58 @@
+// What follows from a survey's cells being exact.
+part of survey
+
+// An item is flagged exactly when it isn't the only one on its page with its picks.
+pub proof fn flags_are_exact(page: Survey, stock: Stock, items: [ItemId], item: ItemId) {
+  require has_exact_cells(page, stock, items)
+  claim page.cells.any(cell => cell.items.size > 1 and cell.items.has(item))
+    == (items.has(item) and has_twin(stock, items, page.choices, item))
+
+  prove every cell in page.cells {
+    cell.items.has(item)
+      == (items.has(item) and description(stock, item, page.choices) == cell.picks)
+  }
+
+  prove every cell in page.cells {
+    if cell.items.has(item) {
+      (cell.items.size > 1) == has_twin(stock, items, page.choices, item)
+    }
+  }
+}
+
+// No item is lost or repeated.
+pub proof fn cells_share_out_items(page: Survey, stock: Stock, items: [ItemId]) {
+  require has_exact_cells(page, stock, items)
+  claim is_permutation(items_in(page.cells), items)
+
+  prove every item: ItemId { items_in(page.cells).count_of(item) == items.count_of(item) } by {
+    count_in_cells(page.cells, stock, items, page.choices, item)
+  }
+}
+
+proof fn count_in_cells(
+  cells: [Cell],
+  stock: Stock,
+  items: [ItemId],
+  choices: [Choice],
+  item: ItemId,
+) {
+  require cells.all_distinct(cell => cell.picks)
+  require every cell in cells {
+    cell.items == items.filter(each => description(stock, each, choices) == cell.picks)
+  }
+
+  claim items_in(cells).count_of(item)
+    == if cells.any(cell => description(stock, item, choices) == cell.picks) {
+      items.count_of(item)
+    } else {
+      0
+    }
+
+  if cells.size > 0 {
+    count_in_cells(cells[..cells.size - 1], stock, items, choices, item)
+  }
+}
+
+pub proof fn count_by_cell(cells: [Cell], item: ItemId) {
+  claim items_in(cells).count_of(item) == cells.sum(cell => cell.items.count_of(item))
+}
