@@ -1,7 +1,7 @@
 // The state of the interface, and what the worker can do to it. Nothing here uses a port.
 import unicode
-import ./catalog { Catalog, Page, Part }
-import ./proposal { Proposal }
+import ./catalog { Catalog, Page }
+import ./proposal { Proposal, missing_on }
 import ./report { Report }
 import ./stock { ItemId, Stock }
 
@@ -195,7 +195,19 @@ pub fn App.toggle_choice(edit self, page: Size, attribute: Str) {
   @edit_page(page, (edit changed) => changed.toggle(attribute))
 }
 
+// The offer keeps every item of this page, and truly has fewer missing combinations.
+spec fn App.can_trust(self, page: Size, offer: Proposal) -> Bool {
+  report = @reports.get(page) else return false
+  settings = @catalog.pages.get(page) else return false
+  offer.divides(@stock, report.items, settings.asked())
+    and offer.missing.value() < report.coverage.missing.value()
+}
+
 pub fn App.offer_split(edit self, page: Size) {
+  claim if (old @reports)[page].coverage.is_mostly_holes {
+    @dialog is some(:split(offered, offer)) and offered == page and @can_trust(page, offer)
+  }
+
   if proposal.for_page(@stock, @catalog, page, @reports[page]) is some(offer) {
     @dialog = :split(page, Frozen.of(offer))
   } else {
@@ -203,12 +215,34 @@ pub fn App.offer_split(edit self, page: Size) {
   }
 }
 
-pub fn App.accept_split(edit self, page: Size, parts: [Part]) {
-  @notice = "Split {@title_of(page)} into {parts.size} pages."
+pub fn App.accept_split(edit self, page: Size, offer: Proposal) {
+  // Each new page has the items and the holes that were promised, so there are fewer in all.
+  claim if (old self).can_trust(page, offer) {
+    offer.came_true(@reports[page..page + offer.parts.size])
+      and missing_on(@reports[page..page + offer.parts.size])
+        < (old @reports)[page].coverage.missing.value()
+  }
+
+  spec before = self
+  @notice = "Split {@title_of(page)} into {offer.parts.size} pages."
   var catalog = @catalog.value
-  catalog.split_page(page, parts)
+  catalog.split_page(page, offer.parts)
   @change_to(catalog)
   @screen = :sorting
+  prove if before.can_trust(page, offer) {
+    offer.came_true(@reports[page..page + offer.parts.size])
+      and missing_on(@reports[page..page + offer.parts.size]) == offer.missing.value()
+  } by {
+    proposal.split_comes_true(
+      offer,
+      @stock,
+      before.catalog,
+      page,
+      before.reports[page].items,
+      @catalog,
+      @reports[page..page + offer.parts.size],
+    )
+  }
 }
 
 pub fn App.show_preview(edit self, page: Size, take picks: List<Text> = []) {
@@ -247,6 +281,8 @@ fn App.edit_page(edit self, page: Size, change: fn(edit Page)) {
 
 // Every change to the catalog comes through here, so that it can be undone.
 fn App.change_to(edit self, take catalog: Catalog) {
+  claim identical(@catalog.value, old catalog) and identical(@stock, old @stock)
+
   if catalog != @catalog.value { @history.push(Version { catalog: @catalog, page: @page }) }
   @show_catalog(Frozen.of(catalog))
 }

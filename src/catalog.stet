@@ -176,36 +176,43 @@ pub fn Catalog.remove_page(edit self, at: Size) {
 
 pub data Part { title: Text, items: List<ItemId> }
 
+// The page of `before` at this position has been replaced by one for each part.
+pub spec fn Catalog.is_split_of(self, before: Catalog, at: Size, parts: [Part]) -> Bool {
+  at < before.pages.size
+    and @pages.size == before.pages.size + parts.size - 1
+    and @homes.size == before.homes.size
+    and @pages[..at] == before.pages[..at]
+    and @pages[at + parts.size..] == before.pages[at + 1..]
+    // Each new page has its part's title, and the original's order and switches.
+    and (every offset, part in parts {
+      @pages[at + offset].title == part.title
+        and @pages[at + offset].order == before.pages[at].order
+        and identical(@pages[at + offset].switched_off, before.pages[at].switched_off)
+    })
+    // The page's items are all on the new pages, and every other item stays with the page that it
+    // had.
+    and (every item, home in before.homes {
+      match home {
+        some(page) if page == at => @homes[item] is some(now) and at <= now < at + parts.size
+        some(page) if page > at => @homes[item] is some(now) and now == page + parts.size - 1
+        else => @homes[item] == home
+      }
+    })
+    // An item that's in a part is on the page of a part that has it.
+    and every part in parts {
+      every item in part.items {
+        @homes.get(item) is some(some(now))
+          and at <= now < at + parts.size
+          and parts[now - at].items.has(item)
+      }
+    }
+}
+
 // Replaces a page by one for each part, in its place and with its choices.
 pub fn Catalog.split_page(edit self, at: Size, parts: [Part]) {
   require at < @pages.size and not parts.is_empty()
   require parts.all(part => part.items.all(item => item < @homes.size and @homes[item] == some(at)))
-  claim @pages.size == (old @pages).size + parts.size - 1 and @homes.size == (old @homes).size
-  claim @pages[..at] == (old @pages)[..at] and @pages[at + parts.size..] == (old @pages)[at + 1..]
-
-  // Each new page has its part's title, and the original's order and switches.
-  claim every offset, part in parts {
-    @pages[at + offset].title == part.title
-      and @pages[at + offset].order == (old @pages)[at].order
-      and identical(@pages[at + offset].switched_off, (old @pages)[at].switched_off)
-  }
-
-  // The page's items are all on the new pages, and every other item stays with the page that it
-  // had.
-  claim every item, before in old @homes {
-    match before {
-      some(page) if page == at => @homes[item] is some(now) and at <= now < at + parts.size
-      some(page) if page > at => @homes[item] is some(now) and now == page + parts.size - 1
-      else => @homes[item] == before
-    }
-  }
-
-  // An item that's in a part is on the page of a part that has it.
-  claim every part in parts {
-    every item in part.items {
-      @homes[item] is some(now) and at <= now < at + parts.size and parts[now - at].items.has(item)
-    }
-  }
+  claim @is_split_of(old self, at, parts)
 
   original = copy @pages[at]
   pages = parts.map(part => Page { ..original, title: part.title })

@@ -37,6 +37,10 @@ spec fn row(stock: Stock, item: Int, attributes: [Text]) -> [Text] {
   attributes.map(attribute => copy value_of(stock, item, attribute))
 }
 
+pub spec fn have_same_items(a: [ItemId], b: [ItemId]) -> Bool {
+  a.all(item => b.has(item)) and b.all(item => a.has(item))
+}
+
 // The list without its repeats.
 spec fn distinct<T: Exact>(list: [T]) -> [T] {
   claim result.all_distinct(each => each)

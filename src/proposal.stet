@@ -4,7 +4,7 @@ part proofs/proposal
 import big { Integer }
 import unicode
 import ./catalog { Catalog, Part }
-import ./holes { Coverage, hole_count }
+import ./holes { Coverage, have_same_items, hole_count }
 import ./report { Report }
 import ./split
 import ./stock { ItemId, Stock }
@@ -18,13 +18,26 @@ pub data Proposal { parts: List<Part>, coverages: List<Coverage>, missing: Integ
 
 // The parts have each of these items once. The counts are those that they'd have as pages which may
 // ask about these attributes, and none of them is mostly holes.
-spec fn Proposal.divides(self, stock: Stock, items: [ItemId], attributes: [Text]) -> Bool {
+pub spec fn Proposal.divides(self, stock: Stock, items: [ItemId], attributes: [Text]) -> Bool {
   is_permutation(@parts.flat_map(part => part.items), items)
     and @coverages.size == @parts.size
     and @missing.value() == @coverages.sum(coverage => coverage.missing.value())
     and every at, coverage in @coverages {
       coverage.is_right_for(stock, @parts[at].items, attributes) and not coverage.is_mostly_holes
     }
+}
+
+// Each of these pages has its part's items and count of holes, and none is mostly holes.
+pub spec fn Proposal.came_true(self, pages: [Frozen<Report>]) -> Bool {
+  pages.size == @parts.size and pages.size == @coverages.size and every at, report in pages {
+    have_same_items(report.items, @parts[at].items)
+      and report.coverage.missing.value() == @coverages[at].missing.value()
+      and not report.coverage.is_mostly_holes
+  }
+}
+
+pub spec fn missing_on(pages: [Frozen<Report>]) -> Int {
+  pages.sum(report => report.coverage.missing.value())
 }
 
 pub fn for_page(stock: Stock, catalog: Catalog, page: Size, report: Report) -> Proposal? {

@@ -166,3 +166,36 @@ proof fn same_repeats<T: Exact>(a: [T], b: [T]) {
 
   if a.size > 0 { same_repeats(a[..a.size - 1], b[..b.size - 1]) }
 }
+
+// The counts don't depend on the order of the items.
+pub proof fn same_items_have_same_counts(
+  coverage: Coverage,
+  stock: Stock,
+  a: [ItemId],
+  b: [ItemId],
+  attributes: [Text],
+) {
+  require have_same_items(a, b) and coverage.is_right_for(stock, a, attributes)
+  claim coverage.is_right_for(stock, b, attributes)
+
+  same_items_have_same_possible_count(stock, a, b, attributes)
+  same_members(
+    a.map(item => row(stock, item, attributes)),
+    b.map(item => row(stock, item, attributes)),
+  )
+}
+
+proof fn same_items_have_same_possible_count(
+  stock: Stock,
+  a: [ItemId],
+  b: [ItemId],
+  attributes: [Text],
+) {
+  require have_same_items(a, b)
+  claim possible_count(stock, a, attributes) == possible_count(stock, b, attributes)
+
+  if attributes.last() is some(last) {
+    same_items_have_same_possible_count(stock, a, b, attributes[..attributes.size - 1])
+    same_members(column(stock, a, last), column(stock, b, last))
+  }
+}

@@ -75,3 +75,77 @@ proof fn same_cells_have_same_items(a: [Cell], b: [Cell]) {
     permutation_sum(a, b, cell => cell.items.count_of(item))
   }
 }
+
+// Once a page has been split as proposed, the reports on the new pages say what the proposal did.
+pub proof fn split_comes_true(
+  offer: Proposal,
+  stock: Stock,
+  before: Catalog,
+  page: Size,
+  items: [ItemId],
+  after: Catalog,
+  reports: [Frozen<Report>],
+) {
+  require after.is_split_of(before, page, offer.parts) and before.has_exactly(page, items)
+  require offer.divides(stock, items, before.pages[page].asked())
+  require reports.size == offer.parts.size
+  require every at, report in reports { report.is_right_for(stock, after, page + at) }
+  claim offer.came_true(reports) and missing_on(reports) == offer.missing.value()
+
+  asked = before.pages[page].asked()
+  prove every at, report in reports { have_same_items(report.items, offer.parts[at].items) } by {
+    part_becomes_page(offer.parts, before, page, items, after, at, report.items)
+  }
+
+  prove every at, _ in reports { after.pages[page + at].asked() == asked }
+  prove every at, report in reports {
+    report.coverage.is_right_for(stock, offer.parts[at].items, asked)
+  } by {
+    holes.same_items_have_same_counts(
+      report.coverage,
+      stock,
+      report.items,
+      offer.parts[at].items,
+      asked,
+    )
+  }
+
+  prove every at, report in reports {
+    report.coverage.missing.value() == offer.coverages[at].missing.value()
+  }
+}
+
+proof fn part_becomes_page(
+  parts: [Part],
+  before: Catalog,
+  page: Size,
+  items: [ItemId],
+  after: Catalog,
+  at: Size,
+  own_items: [ItemId],
+) {
+  require after.is_split_of(before, page, parts) and before.has_exactly(page, items)
+  require is_permutation(parts.flat_map(part => part.items), items)
+  require at < parts.size and after.has_exactly(page + at, own_items)
+  claim have_same_items(own_items, parts[at].items)
+
+  listed = parts.flat_map(part => part.items)
+  permutation_distinct(listed, items, item => item)
+  permutation_has_same_items(listed, items)
+  parts_share_no_item(parts)
+  prove every item in own_items { items.has(item) }
+  prove every item in own_items {
+    any part in parts { part.items.has(item) }
+  }
+}
+
+proof fn parts_share_no_item(parts: [Part]) {
+  require parts.flat_map(part => part.items).all_distinct(item => item)
+  claim every i in 0..parts.size {
+    every j in 0..i {
+      every item in parts[i].items { not parts[j].items.has(item) }
+    }
+  }
+
+  if parts.size > 0 { parts_share_no_item(parts[..parts.size - 1]) }
+}

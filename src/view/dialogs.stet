@@ -80,7 +80,7 @@ fn split(edit app: App, page: Size, offer: Frozen<Proposal>) {
       ui.label("{offer.coverages[at].missing.decimal()} missing", align: :right, width: :fixed(12))
     }))
 
-    if ui.is_pressed(:enter, help: "split") { app.accept_split(page, offer.parts) }
+    if ui.is_pressed(:enter, help: "split") { app.accept_split(page, offer) }
     cancel_key(edit app)
   })
 }
