@@ -86,5 +86,9 @@ pub fn decode(stock: Stock, bytes: [u8]) -> Opened {
     }
   }
 
+  for sku in document.not_on_a_page {
+    if not seen.add(sku) { fail RepeatedSku { sku } }
+  }
+
   Opened { catalog, lost_skus }
 }

@@ -31,6 +31,7 @@ test "pages keep their items when the supplier sends a changed list" {
 test "a file that has an item twice, or isn't a catalog, is refused" {
   stock = Stock.from_csv(first_delivery)
   expect decode(stock, saved_tees().replace(`"C"`, `"A"`)) fails RepeatedSku { sku: "A" }
+  expect decode(stock, saved_tees().replace(`"D"`, `"B"`)) fails RepeatedSku { sku: "B" }
   expect decode(stock, saved_tees().replace("title", "label")) fails json.Error { .. }
   expect decode(stock, first_delivery) fails json.Error { .. }
 }
