@@ -29,7 +29,7 @@ proof fn groups_divide_the_page(
   all_cells = groups.flat_map(group => group)
   flat_map_same(offer.parts, part => part.items, groups, group => copy items_in(group))
   items_by_group(groups)
-  same_cells_have_same_items(all_cells, page.cells)
+  survey.same_cells_have_same_items(all_cells, page.cells)
   survey.cells_share_out_items(page, stock, items)
   permutation_transitive(items_in(all_cells), items_in(page.cells), items)
   prove is_permutation(offer.parts.flat_map(part => part.items), items)
@@ -62,18 +62,6 @@ proof fn group_has_no_repeats(groups: [List<Cell>], at: Int) {
 
 proof fn items_by_group(groups: [List<Cell>]) {
   claim groups.flat_map(group => copy items_in(group)) == items_in(groups.flat_map(group => group))
-}
-
-proof fn same_cells_have_same_items(a: [Cell], b: [Cell]) {
-  require is_permutation(a, b)
-  claim is_permutation(items_in(a), items_in(b))
-
-  // An item's count is a sum over the cells, and reordering them doesn't change a sum.
-  prove every item: ItemId { items_in(a).count_of(item) == items_in(b).count_of(item) } by {
-    survey.count_by_cell(a, item)
-    survey.count_by_cell(b, item)
-    permutation_sum(a, b, cell => cell.items.count_of(item))
-  }
 }
 
 // Once a page has been split as proposed, the reports on the new pages say what the proposal did.

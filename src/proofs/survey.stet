@@ -16,7 +16,29 @@ pub proof fn flags_are_exact(page: Survey, stock: Stock, items: [ItemId], item: 
     if cell.items.has(item) {
       (cell.items.size > 1) == has_twin(stock, items, page.choices, item)
     }
+  } by {
+    twins_share_a_cell(page, stock, items, cell, item)
   }
+}
+
+pub proof fn twins_share_a_cell(
+  page: Survey,
+  stock: Stock,
+  items: [ItemId],
+  cell: Cell,
+  item: ItemId,
+) {
+  require cell.items == items.filter(each => description(stock, each, page.choices) == cell.picks)
+  require cell.items.has(item)
+  claim items.has(item) and has_twin(stock, items, page.choices, item) == (cell.items.size > 1)
+
+  prove cell.picks == description(stock, item, page.choices)
+
+  count_same(
+    items,
+    each => description(stock, each, page.choices) == cell.picks,
+    each => description(stock, each, page.choices) == description(stock, item, page.choices),
+  )
 }
 
 // No item is lost or repeated.
@@ -53,6 +75,18 @@ proof fn count_in_cells(
   }
 }
 
-pub proof fn count_by_cell(cells: [Cell], item: ItemId) {
+pub proof fn same_cells_have_same_items(a: [Cell], b: [Cell]) {
+  require is_permutation(a, b)
+  claim is_permutation(items_in(a), items_in(b))
+
+  // An item's count is a sum over the cells, and reordering them doesn't change a sum.
+  prove every item: ItemId { items_in(a).count_of(item) == items_in(b).count_of(item) } by {
+    count_by_cell(a, item)
+    count_by_cell(b, item)
+    permutation_sum(a, b, cell => cell.items.count_of(item))
+  }
+}
+
+proof fn count_by_cell(cells: [Cell], item: ItemId) {
   claim items_in(cells).count_of(item) == cells.sum(cell => cell.items.count_of(item))
 }
