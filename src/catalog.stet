@@ -10,6 +10,7 @@ pub type Page {
 }
   // A page has no attribute twice, and keeps those that it began with.
   claim @order.all_distinct(attribute => attribute)
+  claim every attribute in @switched_off { @order.has(attribute) }
   claim every method { is_permutation(@order, old @order) }
 
 pub fn Page.new(stock: Stock, title: Str) -> Page {
@@ -19,15 +20,27 @@ pub fn Page.new(stock: Stock, title: Str) -> Page {
   Page { title, order: stock.attributes, switched_off: Set() }
 }
 
+// The page has the supplier's attributes, and as much of this order and these switches as applies.
+pub spec fn Page.restores(
+  self,
+  stock: Stock,
+  title: Str,
+  order: [Text],
+  switched_off: [Text],
+) -> Bool {
+  @title == title
+    and is_permutation(@order, stock.attributes)
+    and (if is_permutation(order, stock.attributes) { @order == order })
+    and every attribute: Text {
+      @switched_off.has(attribute)
+        == (switched_off.has(attribute) and stock.attributes.has(attribute))
+    }
+}
+
 // Makes a page from what was saved. An attribute that the supplier has dropped since is forgotten,
 // and a new one comes last.
 pub fn Page.restored(stock: Stock, title: Str, order: [Text], switched_off: [Text]) -> Page {
-  claim result.title == title and is_permutation(result.order, stock.attributes)
-  claim if is_permutation(order, stock.attributes) { result.order == order }
-  claim every attribute: Text {
-    result.switched_off.has(attribute)
-      == (switched_off.has(attribute) and stock.attributes.has(attribute))
-  }
+  claim result.restores(stock, title, order, switched_off)
 
   Page {
     title,
@@ -70,6 +83,7 @@ pub fn Page.switched_on(self) -> List<Text> {
 }
 
 pub fn Page.toggle(edit self, attribute: Str) {
+  require @order.has(attribute)
   claim @title == old @title and @order == old @order
   claim every other: Text {
     @switched_off.has(other) == ((old @switched_off).has(other) != (other == attribute))
@@ -98,6 +112,12 @@ pub type Catalog { pub readonly pages: List<Page>, pub readonly homes: List<Size
   claim every home in @homes {
     if home is some(page) { page < @pages.size }
   }
+
+// The catalog is for these items, and each page has each of their attributes once.
+pub spec fn Catalog.fits(self, stock: Stock) -> Bool {
+  @homes.size == stock.items.size
+    and @pages.all(page => is_permutation(page.order, stock.attributes))
+}
 
 pub fn Catalog.new(item_count: Size) -> Catalog {
   Catalog { pages: [], homes: List.filled(item_count, none) }

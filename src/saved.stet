@@ -25,7 +25,9 @@ data SavedItem { sku: Text, name: Text, price: Text, picks: List<Text> }
 
 spec fn SavedPage.skus(self) -> [Text] { (@for_sale + @flagged).map(entry => entry.sku) }
 
-spec fn Document.skus(self) -> [Text] { @pages.flat_map(page => copy page.skus()) + @not_on_a_page }
+spec fn Document.placed_skus(self) -> [Text] { @pages.flat_map(page => copy page.skus()) }
+
+spec fn Document.skus(self) -> [Text] { @placed_skus() + @not_on_a_page }
 
 // The file has every item exactly once and no others, and each page as the catalog has it.
 spec fn Document.records(self, stock: Stock, catalog: Catalog) -> Bool {
@@ -76,12 +78,9 @@ spec fn SavedItem.is_for(self, stock: Stock, id: ItemId, choices: [Choice]) -> B
 
 pub fn encode(stock: Stock, catalog: Catalog) -> Text {
   require catalog.homes.size == stock.items.size
-  claim any document: Document {
-    json.means_as_saved(result, document) and document.records(stock, catalog)
-  }
+  claim json.decode_saved<Document>(result) returns document and document.records(stock, catalog)
 
-  document = document_of(stock, catalog)
-  json.pretty(json.encode(document)) + "\n"
+  json.pretty(json.encode(document_of(stock, catalog))) + "\n"
 }
 
 fn document_of(stock: Stock, catalog: Catalog) -> Document {
@@ -159,29 +158,106 @@ pub RepeatedSku is Shown {
 // `lost_skus` were on a page, but aren't among the supplier's items any more.
 pub data Opened { catalog: Catalog, lost_skus: List<Text> }
 
+// The catalog has the file's pages, and each of the supplier's items is on the page that lists it.
+spec fn Document.opens_as(self, stock: Stock, catalog: Catalog) -> Bool {
+  catalog.homes.size == stock.items.size
+    and catalog.pages.size == @pages.size
+    and (every at, page in @pages { page.opens_as(stock, catalog.pages[at]) })
+    and every id, item in stock.items {
+      every at, page in @pages { (catalog.homes[id] == some(at)) == page.skus().has(item.sku) }
+    }
+}
+
+spec fn SavedPage.opens_as(self, stock: Stock, page: Page) -> Bool {
+  page.restores(stock, @title, @attribute_order, @switched_off)
+}
+
 // Only the grouping is read. The items may have changed since, so the rest is worked out again.
 pub fn decode(stock: Stock, bytes: [u8]) -> Opened {
-  document = json.decode_saved<Document>(bytes)
-  var ids = Map<Text, Size>()
-  for id, item in stock.items { ids[item.sku] = id }
+  restore(stock, json.decode_saved<Document>(bytes))
+}
 
-  var catalog = Catalog.new(stock.items.size), seen = Set<Text>(), lost_skus = List<Text>()
-  for page in document.pages {
-    home =
-      catalog.add_page(Page.restored(stock, page.title, page.attribute_order, page.switched_off))
-    for item in page.for_sale + page.flagged {
-      if not seen.add(item.sku) { fail RepeatedSku { sku: item.sku } }
-      if ids.get(item.sku) is some(id) {
-        catalog.move([id], home)
-      } else {
-        lost_skus.push(item.sku)
-      }
+fn restore(stock: Stock, document: Document) -> Opened {
+  // A file is refused exactly when it has an item twice.
+  claim succeeds == document.skus().all_distinct(sku => sku)
+  claim if succeeds { document.opens_as(stock, result.catalog) }
+  claim if succeeds {
+    result.lost_skus
+      == document.placed_skus().filter(sku => not stock.items.any(item => item.sku == sku))
+  }
+
+  claim every original: Catalog {
+    if original.fits(stock) and document.records(stock, original) {
+      succeeds and result.catalog == original and result.lost_skus.is_empty()
     }
   }
 
-  for sku in document.not_on_a_page {
-    if not seen.add(sku) { fail RepeatedSku { sku } }
+  prove every original: Catalog {
+    if document.records(stock, original) { document.skus().all_distinct(sku => sku) }
+  } by {
+    has_no_repeats(document, stock, original)
   }
 
-  Opened { catalog, lost_skus }
+  placed = document.pages.flat_map(page => skus_on(page))
+  refuse_repeats(placed + document.not_on_a_page)
+
+  ids = ids_by_sku(stock)
+  var catalog = Catalog.new(stock.items.size)
+  proof pages_share_no_sku(document.pages)
+  for done, page in document.pages {
+    invariant catalog.homes.size == stock.items.size and catalog.pages.size == done
+    invariant every at in 0..done { document.pages[at].opens_as(stock, catalog.pages[at]) }
+    invariant every id, item in stock.items {
+      every at in 0..done {
+        (catalog.homes[id] == some(at)) == document.pages[at].skus().has(item.sku)
+      }
+    }
+
+    home =
+      catalog.add_page(Page.restored(stock, page.title, page.attribute_order, page.switched_off))
+    items = skus_on(page).filter_map(sku => ids.get(sku))
+    prove every id, item in stock.items { items.has(id) == page.skus().has(item.sku) }
+    catalog.move(items, home)
+  }
+
+  prove every original: Catalog {
+    if original.fits(stock) and document.records(stock, original) { catalog == original }
+  } by {
+    opens_as_recorded(document, stock, original, catalog)
+  }
+
+  prove every sku in placed { ids.has(sku) == stock.items.any(item => item.sku == sku) }
+  Opened { catalog, lost_skus: placed.filter(sku => not ids.has(sku)) }
+}
+
+fn skus_on(page: SavedPage) -> List<Text> {
+  claim result == page.skus()
+
+  page.for_sale.map(entry => entry.sku) + page.flagged.map(entry => entry.sku)
+}
+
+fn refuse_repeats(skus: [Text]) {
+  claim succeeds == skus.all_distinct(sku => sku)
+
+  var seen = Set<Text>()
+  for sku in skus {
+    if not seen.add(sku) { fail RepeatedSku { sku } }
+  }
+}
+
+fn ids_by_sku(stock: Stock) -> Map<Text, ItemId> {
+  claim every id, item in stock.items { result.get(item.sku) == some(id) }
+  claim every sku, id in result { id < stock.items.size and stock.items[id].sku == sku }
+
+  var ids = Map<Text, ItemId>()
+  for id, item in stock.items { ids[item.sku] = id }
+  ids
+}
+
+// The catalog that's saved is the one that's read back. Only tests call this, and it's here for its
+// claim.
+pub fn reads_back(stock: Stock, catalog: Catalog) -> Bool {
+  claim if catalog.fits(stock) { succeeds and result }
+
+  decode(stock, encode(stock, catalog)) == Opened { catalog, lost_skus: [] }
 }

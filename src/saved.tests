@@ -1,4 +1,4 @@
-import ./samples { Row, attributes, stock_of }
+import ./samples { Place, Row, Shop, attributes, stock_of }
 
 const first_delivery =
   "sku,name,price,color,size\nA,Tee,9,Red,S\nB,Tee,9,Red,M\nC,Tee,8,Red,M\nD,Pan,,,\n"
@@ -36,8 +36,6 @@ test "a file that has an item twice, or isn't a catalog, is refused" {
   expect decode(stock, first_delivery) fails json.Error { .. }
 }
 
-type Place = Int where 0 <= it <= 2
-
 test "any catalog reads back the same" (
   placed: List<(Row, Place?)>,
   title: Text,
@@ -54,4 +52,8 @@ test "any catalog reads back the same" (
   for item, (_, place) in placed { catalog.move([item], place) }
 
   expect decode(stock, encode(stock, catalog)) == Opened { catalog, lost_skus: [] }
+}
+
+test "pages with their own titles, orders and switches read back the same" (shop: Shop) {
+  expect reads_back(shop.stock(), shop.catalog())
 }

@@ -132,3 +132,51 @@ proof fn count_on_pages(pages: [SavedPage], stock: Stock, catalog: Catalog, id: 
 
   if pages.size > 0 { count_on_pages(pages[..pages.size - 1], stock, catalog, id) }
 }
+
+proof fn pages_share_no_sku(pages: [SavedPage]) {
+  require pages.flat_map(page => copy page.skus()).all_distinct(sku => sku)
+  claim every i in 0..pages.size {
+    every j in 0..i {
+      every sku in pages[i].skus() { not pages[j].skus().has(sku) }
+    }
+  }
+
+  if pages.size > 0 { pages_share_no_sku(pages[..pages.size - 1]) }
+}
+
+proof fn opens_as_recorded(document: Document, stock: Stock, catalog: Catalog, opened: Catalog) {
+  require catalog.fits(stock)
+    and document.records(stock, catalog)
+    and document.opens_as(stock, opened)
+  claim opened == catalog
+
+  prove every id, item in stock.items {
+    every at, page in document.pages {
+      (catalog.homes[id] == some(at)) == page.skus().has(item.sku)
+    }
+  } by {
+    count_of_positive(page.skus(), item.sku)
+  }
+
+  prove every id, _ in stock.items { opened.homes[id] == catalog.homes[id] } by {
+    prove if opened.homes[id] is some(at) { document.pages[at].skus().has(stock.items[id].sku) }
+    prove if catalog.homes[id] is some(at) { document.pages[at].skus().has(stock.items[id].sku) }
+  }
+
+  prove opened.homes == catalog.homes
+  prove every at, page in catalog.pages { opened.pages[at] == page } by {
+    permutation_has_same_items(page.order, stock.attributes)
+    prove opened.pages[at].order == page.order
+    prove every attribute: Text {
+      opened.pages[at].switched_off.has(attribute) == page.switched_off.has(attribute)
+    }
+  }
+}
+
+proof fn has_no_repeats(document: Document, stock: Stock, catalog: Catalog) {
+  require document.records(stock, catalog)
+  claim document.skus().all_distinct(sku => sku)
+  claim document.placed_skus().all(sku => stock.items.any(item => item.sku == sku))
+
+  prove every sku in document.skus() { document.skus().count_of(sku) == 1 }
+}
