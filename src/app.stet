@@ -52,6 +52,9 @@ pub type App {
 }
   // The screens never show a report that's wrong or out of date.
   claim are_right_for(@reports, @stock, @catalog)
+  // Every page has each of the supplier's attributes once, even after an undo.
+  claim @catalog.fits(@stock)
+  claim every version in @history { version.catalog.fits(@stock) }
 
 spec fn are_right_for(reports: [Frozen<Report>], stock: Stock, catalog: Catalog) -> Bool {
   opaque
@@ -66,6 +69,8 @@ fn reports_on(stock: Stock, catalog: Catalog) -> List<Frozen<Report>> {
 }
 
 pub fn App.new(take stock: Stock, take catalog: Catalog) -> App {
+  proved require catalog.fits(stock)
+
   start = Frozen.of(catalog)
   var app = App {
     search_texts: Frozen.of(stock.items.map(item => item.search_text())),
@@ -157,6 +162,8 @@ pub fn App.move_to_new_page(edit self, title: Str) {
 pub fn App.move_to(edit self, home: Size?) { @move_within(@catalog.value, home) }
 
 fn App.move_within(edit self, take catalog: Catalog, home: Size?) {
+  proved require catalog.fits(@stock)
+
   items = @items_to_move()
   catalog.move(items, home)
   @change_to(catalog)
@@ -281,6 +288,7 @@ fn App.edit_page(edit self, page: Size, change: fn(edit Page)) {
 
 // Every change to the catalog comes through here, so that it can be undone.
 fn App.change_to(edit self, take catalog: Catalog) {
+  proved require catalog.fits(@stock)
   claim identical(@catalog.value, old catalog) and identical(@stock, old @stock)
 
   if catalog != @catalog.value { @history.push(Version { catalog: @catalog, page: @page }) }
@@ -288,6 +296,8 @@ fn App.change_to(edit self, take catalog: Catalog) {
 }
 
 fn App.show_catalog(edit self, take catalog: Frozen<Catalog>) {
+  proved require catalog.fits(@stock)
+
   @reports = reports_on(@stock, catalog)
   @catalog = catalog
   @marked.clear()

@@ -174,6 +174,8 @@ spec fn SavedPage.opens_as(self, stock: Stock, page: Page) -> Bool {
 
 // Only the grouping is read. The items may have changed since, so the rest is worked out again.
 pub fn decode(stock: Stock, bytes: [u8]) -> Opened {
+  claim if succeeds { result.catalog.fits(stock) }
+
   restore(stock, json.decode_saved<Document>(bytes))
 }
 
