@@ -268,6 +268,14 @@ pub fn App.unpick(edit self, page: Size, take picks: List<Text>) {
 }
 
 pub fn App.undo(edit self) {
+  claim if (old @history).last() is some(version) {
+    identical(@catalog, version.catalog)
+      and identical(@history, (old @history)[..@history.size])
+      and @history.size == old @history.size - 1
+  } else {
+    identical(@catalog, old @catalog)
+  }
+
   version = @history.pop() else {
     @notice = "There's nothing to undo."
     return
@@ -290,6 +298,11 @@ fn App.edit_page(edit self, page: Size, change: fn(edit Page)) {
 fn App.change_to(edit self, take catalog: Catalog) {
   proved require catalog.fits(@stock)
   claim identical(@catalog.value, old catalog) and identical(@stock, old @stock)
+  claim if old catalog == old @catalog.value {
+    identical(@history, old @history)
+  } else {
+    identical(@history, old @history + [Version { catalog: old @catalog, page: old @page }])
+  }
 
   if catalog != @catalog.value { @history.push(Version { catalog: @catalog, page: @page }) }
   @show_catalog(Frozen.of(catalog))
