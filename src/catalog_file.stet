@@ -30,6 +30,9 @@ pub fn CatalogFile.is_out_of_date(self, stock: Stock, catalog: Catalog) -> Bool 
 
 // Replaces the file in one step, so a crash or a full disk leaves the earlier catalog whole.
 pub fn CatalogFile.save(edit self, stock: Stock, catalog: Catalog, overwrites_others: Bool) {
+  claim never uses files except [io.update]
+  claim if fails { identical(self, old self) }
+
   bytes = saved.encode(stock, catalog).into_bytes()
   io.update(@path, wait: 5s, found => {
     if found is some(current) and current != bytes and not overwrites_others {

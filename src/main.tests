@@ -1,7 +1,8 @@
 // These tests run the real main on a simulated machine.
 import extra/tui
 import server/scenarios {
-  HostProcess, becomes_true, read_file, run_command, set_disk_fault, start_command, write_file,
+  HostProcess, becomes_true, power_loss, read_file, run_command, set_disk_fault, start_command,
+  write_file,
 }
 
 const arguments = "items.csv catalog.json"
@@ -121,6 +122,33 @@ test "a save that fails keeps the old file, and the work stays on the screen" wi
     set_disk_fault(:ok)
     press(program, "s", "Saved 2 pages.")
     expect has_page("catalog.json", "Tee Two")
+  })
+}
+
+// Makes a second page and saves it, and returns whether the program then quit as asked.
+fn add_page_and_quit() -> Bool {
+  program = start_command(arguments, has_terminal: true)
+  program.type_text("n Two\rqy")
+  exit_code = program.wait_for_exit(1m)
+  if exit_code is none { program.signal(:kill) }
+  exit_code == 0
+}
+
+test "a kill, a power cut or a bad disk leaves the old catalog or the new one" with scenarios {
+  scenarios.run(main, autostart: false, () => {
+    write_file("items.csv", tees)
+    first = open_program()
+    first.type_text("n\rqy")
+    expect first.wait_for_exit(1s) == 0
+    before = read_file("catalog.json")
+
+    was_saved = simulate(add_page_and_quit)
+    power_loss()
+    if not was_saved and read_file("catalog.json") == before { expect add_page_and_quit() }
+
+    last = open_program()
+    press(last, "", "2 of 2 items on 2 pages")
+    expect has_page("catalog.json", "Tee Two") and not screen(last).contains("not saved")
   })
 }
 
