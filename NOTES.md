@@ -25,7 +25,8 @@
 - A blank value is an option of its own, shown as "(none)" and saved as "".
 - Options are ordered as clothing sizes, then by a leading number whatever its unit, and then as the
   supplier lists them. A new page asks its choices in the order of the file's columns.
-- A choice is marked "not needed" if switching off just that one would flag no more items.
+- A choice is marked "not needed" if the others would tell the same items apart without it. So
+  switching off just that one flags no more items.
 - A combination that has only flagged items doesn't count as missing.
 - A split's pages keep the original's order of choices, and those that it had switched off.
 - A search finds the items that have a word starting with each word typed. Marks last from one

@@ -186,7 +186,7 @@ pub fn Survey.flagged_items(self) -> List<ItemId> {
   @cells.filter(cell => cell.is_flagged()).flat_map(cell => cell.items)
 }
 
-// Returns each choice that could be dropped, by itself, without flagging any more items.
+// Returns each choice without which the others would still tell the same items apart.
 pub fn Survey.redundant_choices(self) -> List<Text> {
   var redundant = List<Text>()
   for at, choice in @choices {

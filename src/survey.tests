@@ -1,4 +1,4 @@
-import ./samples { Row, stock_of, survey_all, survey_table }
+import ./samples { Row, attributes, stock_of, survey_all, survey_table }
 
 test "only the attributes that vary are choices, and a blank is an option" {
   page = survey_table("color,material,size Red,Cotton,L Red,Cotton,S ,Cotton,S")
@@ -38,4 +38,26 @@ test "an item is flagged exactly when another has all of its values" (rows: List
 test "a choice that follows from the others is redundant" {
   page = survey_table("color,size,weight Red,S,90 Red,M,110 Blue,S,90 Blue,M,110 Blue,L,110")
   expect page.redundant_choices() == ["weight"]
+}
+
+test "a choice that only separates flagged items is still needed" {
+  expect survey_table("color Red Red Blue Blue").redundant_choices() == []
+}
+
+test "a choice is redundant exactly when no two items differ in it alone" (rows: List<Row>) {
+  stock = stock_of(rows)
+  page = survey_all(stock)
+  for choice in page.choices {
+    others = attributes.filter(attribute => attribute != choice.attribute)
+    is_needed = stock.items.any(a => stock.items.any(b => {
+      a.value(choice.attribute) != b.value(choice.attribute)
+        and others.all(other => a.value(other) == b.value(other))
+    }))
+
+    expect page.redundant_choices().has(choice.attribute) == not is_needed
+    if not is_needed {
+      without = Survey(stock, List.filled_by(rows.size, item => Size(item)), others)
+      expect without.flagged_items() == page.flagged_items()
+    }
+  }
 }
