@@ -84,6 +84,42 @@ test "any text is either refused or gives each item its own SKU" (rows: Text) {
   expect Set.of(stock.items.map(item => item.sku)).size == stock.items.size
 }
 
+test "SKUs that differ in case or inner spacing are different items" {
+  stock = Stock.from_csv("sku\n a 1\nA 1\na  1\na1\n")
+  expect stock.items.map(item => item.sku) == ["a 1", "A 1", "a  1", "a1"]
+}
+
+table Awkward | cell: Str {
+  blank       | ""
+  word        | "Red"
+  comma       | "1,5 l"
+  semicolon   | "a;b"
+  inches      | `12"`
+  quoted      | `"Max"`
+  accented    | "Écru"
+}
+
+test "each row that a spreadsheet writes is an item, with its own values" (
+  rows: List<(Awkward, Awkward, Awkward, Awkward)>,
+  uses_semicolons: Bool,
+  uses_crlf: Bool,
+) {
+  separator = if uses_semicolons { ";" } else { "," }
+  var lines: List<Text> = [["name", "size", "sku", "price", "color"].join(separator)]
+  for at, (name, size, price, color) in rows {
+    cells: List<Text> = [name.cell, size.cell, "S-{at}", price.cell, color.cell]
+    lines.push(cells.map(cell => "\"{cell.replace(`"`, `""`)}\"").join(separator))
+  }
+
+  stock = Stock.from_csv(lines.join(if uses_crlf { "\r\n" } else { "\n" }))
+  expect stock.attributes == ["size", "color"] and stock.items.size == rows.size
+  for at, (name, size, price, color) in rows {
+    item = stock.items[at]
+    expect item.sku == "S-{at}" and item.name == name.cell and item.price == price.cell
+    expect item.value("size") == size.cell and item.value("color") == color.cell
+  }
+}
+
 test "a title is the words that the names begin with" {
   stock = Stock.from_csv("sku,name\n1,Oxford Shirt - Red\n2,OXFORD shirt - Rose\n3,Wok\n")
   expect stock.shared_name([0, 1]) == "Oxford Shirt"
