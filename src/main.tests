@@ -100,6 +100,30 @@ test "items that the supplier has dropped are named, and the file waits for a sa
   })
 }
 
+test "a changed price makes the catalog unsaved, and a save writes it" with scenarios {
+  scenarios.run(main, autostart: false, () => {
+    write_file("items.csv", "sku,name,price\nT-1,Tee,9.00\n")
+    first = open_program()
+    first.type_text("n\rqy")
+    expect first.wait_for_exit(1s) == 0
+
+    write_file("items.csv", "sku,name,price\nT-1,Tee,12.00\n")
+    second = open_program()
+    press(second, "", "not saved")
+    press(second, "s", "Saved 1 page.")
+    expect read_file("catalog.json") is some(text) and text.contains(`"price": "12.00"`)
+  })
+}
+
+test "a catalog that can't be read isn't taken for a new one" with scenarios {
+  scenarios.run(main, autostart: false, () => {
+    write_file("items.csv", tees)
+    write_file("catalog.json/notes.txt", "It's a folder.")
+    refused = run_command(arguments, has_terminal: true)
+    expect refused.exit_code == 1
+  })
+}
+
 test "a file that isn't a catalog is left alone, even the supplier's own" with scenarios {
   scenarios.run(main, autostart: false, () => {
     write_file("items.csv", tees)
@@ -184,5 +208,48 @@ test "Ctrl-C or a hangup keeps unsaved work in a file of its own" with scenarios
     second.signal(:hup)
     _ = second.wait_for_exit(10s)
     expect has_page("unsaved-catalog.json", "Tee Shirt") and read_file("catalog.json") is none
+  })
+}
+
+test "rescued work opens as a catalog, and only unsaved work replaces it" with scenarios {
+  scenarios.run(main, autostart: false, () => {
+    write_file("items.csv", tees)
+    first = open_program()
+    first.type_text("an\r\x03")
+    expect first.wait_for_exit(1s) == 130
+    rescued = read_file("unsaved-catalog.json") else panic("the work wasn't saved")
+
+    write_file("catalog.json", rescued)
+    second = open_program()
+    press(second, "", "2 of 2 items on 1 page")
+    press(second, "\x1b[D\x1b[Bds", "Saved 0 pages.")
+    second.type_text("\x03")
+    expect second.wait_for_exit(1s) == 130 and read_file("unsaved-catalog.json") == rescued
+  })
+}
+
+test "a change can be undone after a save, and that leaves work to save" with scenarios {
+  scenarios.run(main, autostart: false, () => {
+    write_file("items.csv", tees)
+    program = open_program()
+    press(program, "an\rs", "Saved 1 page.")
+    press(program, "u", "0 of 2 items on 0 pages")
+    press(program, "q", "Save before quitting?")
+    expect has_page("catalog.json", "Tee")
+  })
+}
+
+test "a worker who's quitting can keep someone else's changes, or replace them" with scenarios {
+  scenarios.run(main, autostart: false, () => {
+    write_file("items.csv", tees)
+    program = open_program()
+    write_file("catalog.json", "theirs")
+    press(program, "an\rqyy", "Replace someone else's")
+    program.type_text("\x1b")
+    expect becomes_true(1s, () => not screen(program).contains("Replace someone else's"))
+    expect screen(program).contains("not saved") and read_file("catalog.json") == "theirs"
+
+    program.type_text("qyr")
+    expect program.wait_for_exit(1s) == 0 and has_page("catalog.json", "Tee")
   })
 }
