@@ -1,10 +1,13 @@
 // A Session runs the view with no terminal.
 import extra/tui { Frame }
 import ./catalog { Catalog }
+import ./proposal
 import ./report { Report }
+import ./samples { Place, Shop, attributes }
 import ./stock { Stock }
 
 const down = "\x1b[B"
+const home_key = "\x1b[H"
 const right = "\x1b[C"
 const left = "\x1b[D"
 const escape = "\x1b"
@@ -223,6 +226,11 @@ test "no keys on any screen, at any size, leave a report out of date" (
     fresh = List.filled_by(app.catalog.pages.size, page => Report(app.stock, app.catalog, page))
     expect app.reports.map(report => report.value) == fresh
     expect app.marked.all(item => app.catalog.homes[item] == app.page)
+
+    // An offer is only on the screen while it's the one for the page as it stands.
+    if app.dialog is some(:split(page, offer)) {
+      expect proposal.for_page(app.stock, app.catalog, page, fresh[page]) == offer.value
+    }
   }
 }
 
@@ -230,4 +238,71 @@ test "a supplier's file with no items can be browsed" {
   app = App.new(Stock.from_csv("sku\n"), Catalog.new(0))
   var worker = Worker { app, session: ui.Session.new((80, 24)) }
   expect worker.press(" a\r{down}m").contains("There's no item to move.")
+}
+
+fn Worker.in_shop(shop: Shop) -> Worker {
+  var worker = Worker {
+    app: App.new(shop.stock(), shop.catalog()),
+    session: ui.Session.new((100, 30)),
+  }
+
+  _ = worker.render()
+  worker
+}
+
+// The keys that list a page's items, or with none, those that aren't on a page.
+fn select(page: Size?) -> Text {
+  "{left}{home_key}{down.repeat(if page is some(at) { at + 1 } else { 0 })}{right}"
+}
+
+data Move { from: Place?, rows: Set<Place>, to: Place? }
+
+test "the keys move the items that were marked to the page that was chosen, and no others" (
+  shop: Shop,
+  moves: List<Move>,
+) {
+  var worker = Worker.in_shop(shop), homes = shop.placed.map(entry => entry.1)
+  for move in moves {
+    listed = List.filled_by(homes.size, item => item).filter(item => homes[item] == move.from)
+    rows = move.rows.keys().filter(row => row < listed.size)
+    if rows.is_empty() or move.from == move.to { continue }
+
+    marks = rows.map(row => "{home_key}{down.repeat(row)} ").join("")
+    places: List<Place?> = [0, 1, 2, none]
+    target = places.filter(place => place != move.from).find(move.to) else panic("it's a place")
+    _ = worker.press("{select(move.from)}{marks}m{down.repeat(target)}\r")
+
+    for row in rows { homes[listed[row]] = move.to }
+    expect worker.app.catalog.homes == homes.map(home => home.map(page => Size(page)))
+  }
+}
+
+test "picking an item's own values in the preview buys it, unless it has a twin" (shop: Shop) {
+  var worker = Worker.in_shop(shop)
+  stock = shop.stock()
+  for id, (_, place) in shop.placed {
+    page = place else continue
+    item = stock.items[id]
+    _ = worker.press("{select(page)}p")
+    for choice in copy worker.app.reports[page].survey.choices {
+      row = choice.options.find(item.value(choice.attribute)) else panic("it's an option")
+      _ = worker.press("{home_key}{down.repeat(row)}\r")
+    }
+
+    off = shop.setups[page].switched_off
+    twins = List.filled_by(stock.items.size, other => other).count(other => {
+      other != id and shop.placed[other].1 == place and [0, 1, 2].all(at => {
+        off == at or stock.items[other].value(attributes[at]) == item.value(attributes[at])
+      })
+    })
+
+    screen = worker.press("")
+    if twins == 0 {
+      expect screen.contains("SKU    {item.sku} ")
+    } else {
+      expect not screen.contains("SKU    ")
+    }
+
+    _ = worker.press(escape)
+  }
 }
