@@ -29,3 +29,18 @@ test "each missing combination is behind exactly one dead end" (rows: List<Row>)
 
   expect Coverage.of(page.cells, page.choices.size).missing.to_int() == hidden
 }
+
+test "each option at a fork counts the items behind it, and no item is left out" (rows: List<Row>) {
+  stock = stock_of(rows)
+  page = survey_all(stock)
+  paths = stock.items.map(item => page.choices.map(choice => copy item.value(choice.attribute)))
+  var reached = 0
+  for fork in forks(page) {
+    for option, count in fork.offered {
+      expect count == paths.count(path => path.starts_with(fork.picks + [option]))
+      if fork.picks.size + 1 == page.choices.size { reached += count }
+    }
+  }
+
+  expect page.choices.is_empty() or reached == rows.size
+}

@@ -3,7 +3,7 @@ import extra/tui { Frame }
 import ./catalog { Catalog }
 import ./proposal
 import ./report { Report }
-import ./samples { Place, Shop, attributes }
+import ./samples { Place, Shop, attributes, one_page, stock_from_table }
 import ./stock { Stock }
 
 const down = "\x1b[B"
@@ -75,6 +75,10 @@ test "a search needs every word, in any field, and its letters aren't shortcuts"
 
 test "marks add up over several searches" {
   expect Worker("/blue\r {escape}/24\r nMixed\r").pages() == ["Mixed: T-3 P-1"]
+}
+
+test "unmarking all that a search lists keeps the other marks" {
+  expect Worker("a/pan\ran\r").pages() == ["Tee: T-1 T-2 T-3"]
 }
 
 test "with nothing marked, the item under the cursor is moved" {
@@ -157,6 +161,27 @@ test "switching a choice off flags the items that it told apart" {
   expect not worker.press(" ").contains("can't tell")
 }
 
+test "the choice under the cursor is the one that's switched off, and a spare one is named" {
+  var worker = Worker("anAll\r{left}{down}\r", size: (100, 30))
+  screen = worker.press("")
+  expect screen.contains("material (not needed)") and screen.contains("Red, Blue, (none)")
+  expect not screen.contains("color (not needed)") and not screen.contains("size (not needed)")
+
+  _ = worker.press("{down}{down} ")
+  expect worker.app.catalog.pages[0].switched_on() == ["color", "size"]
+}
+
+test "the list of pages marks those that have holes or flagged items" {
+  words = Worker("{group_tees}{group_pans}").press("").words().list().join(" ")
+  expect words.contains("Tee ○ 3") and words.contains("Pan ! 3")
+  expect Worker("anAll\r").press("").words().list().join(" ").contains("All ! ○○ 6")
+}
+
+test "the grid marks a flagged combination apart from one that's for sale" {
+  screen = Worker("{group_pans}{left}{down}\r").press("")
+  expect screen.contains("24 cm  28 cm") and screen.contains("  ●      !")
+}
+
 test "undoing a page's creation leaves its screen" {
   expect Worker("{group_tees}{left}{down}\ru").app.screen is :sorting
 }
@@ -183,6 +208,12 @@ test "a page that's mostly holes is offered a split, which can be declined, take
   expect worker.press("x").contains("Only a page that's mostly holes")
   _ = worker.press("u")
   expect worker.pages() == ["All: T-1 T-2 T-3 P-1 P-2 P-3"]
+}
+
+test "a split's offer gives the missing combinations of all of its pages together" {
+  stock = stock_from_table("color,size Red,S Red,M Blue,M Gray,20 Gray,24 Tan,24")
+  var worker = Worker.of(stock, one_page(stock, "All"))
+  expect worker.press("{select(0)}x").contains("from 10 to 2.")
 }
 
 test "the preview stops at a dead end, and sells the item that's chosen" {
@@ -240,12 +271,8 @@ test "a supplier's file with no items can be browsed" {
   expect worker.press(" a\r{down}m").contains("There's no item to move.")
 }
 
-fn Worker.in_shop(shop: Shop) -> Worker {
-  var worker = Worker {
-    app: App.new(shop.stock(), shop.catalog()),
-    session: ui.Session.new((100, 30)),
-  }
-
+fn Worker.of(take stock: Stock, take catalog: Catalog) -> Worker {
+  var worker = Worker { app: App.new(stock, catalog), session: ui.Session.new((100, 30)) }
   _ = worker.render()
   worker
 }
@@ -261,7 +288,7 @@ test "the keys move the items that were marked to the page that was chosen, and 
   shop: Shop,
   moves: List<Move>,
 ) {
-  var worker = Worker.in_shop(shop), homes = shop.placed.map(entry => entry.1)
+  var worker = Worker.of(shop.stock(), shop.catalog()), homes = shop.placed.map(entry => entry.1)
   for move in moves {
     listed = List.filled_by(homes.size, item => item).filter(item => homes[item] == move.from)
     rows = move.rows.keys().filter(row => row < listed.size)
@@ -278,7 +305,7 @@ test "the keys move the items that were marked to the page that was chosen, and 
 }
 
 test "picking an item's own values in the preview buys it, unless it has a twin" (shop: Shop) {
-  var worker = Worker.in_shop(shop)
+  var worker = Worker.of(shop.stock(), shop.catalog())
   stock = shop.stock()
   for id, (_, place) in shop.placed {
     page = place else continue
