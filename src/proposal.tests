@@ -35,7 +35,7 @@ test "the pages that a split makes are the ones that it promised" (rows: List<Ro
   }
 }
 
-test "a split of any page, with any choice switched off, changes that page alone" (shop: Shop) {
+fn check_splits(shop: Shop) {
   (stock, before) = (shop.stock(), shop.catalog())
   reports = List.filled_by(3, page => Report(stock, before, page))
   for page in 0..3 {
@@ -53,6 +53,14 @@ test "a split of any page, with any choice switched off, changes that page alone
     // It never makes two items harder or easier to tell apart.
     expect made.flat_map(report => report.flagged).sorted() == reports[page].flagged.sorted()
   }
+}
+
+test "a split of any page, with any choice switched off, changes that page alone" (
+  shop: Shop,
+  seed: u64,
+) {
+  check_splits(shop)
+  check_splits(Shop.crowded(seed))
 }
 
 test "a choice that's switched off counts neither before a split nor after it" {

@@ -1,4 +1,5 @@
 // Small stocks for tests. With so few values, generated items often clash and often leave holes.
+import random
 import ./catalog { Catalog, Page }
 import ./stock { Stock }
 import ./survey { Survey }
@@ -67,4 +68,21 @@ pub fn Shop.catalog(self) -> Catalog {
 
   for item, (_, place) in @placed { catalog.move([item], place) }
   catalog
+}
+
+// Generated shops are often nearly empty, so this one has 48 items, which are scattered by the
+// seed.
+pub fn Shop.crowded(seed: u64) -> Shop {
+  var rng = random.new(seed)
+  placed = List.filled_by(48, _ => {
+    row = (Value.all[rng.below(4)], Value.all[rng.below(4)], Value.all[rng.below(4)])
+    (row, Place.of(rng.below(4)))
+  })
+
+  setups = [
+    Setup { title: "Plain", swaps: [], switched_off: none },
+    Setup { title: "Reordered", swaps: [(0, 2)], switched_off: none },
+    Setup { title: "Simpler", swaps: [(0, 1)], switched_off: 1 },
+  ]
+  Shop { setups, placed }
 }

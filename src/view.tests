@@ -284,10 +284,7 @@ fn select(page: Size?) -> Text {
 
 data Move { from: Place?, rows: Set<Place>, to: Place? }
 
-test "the keys move the items that were marked to the page that was chosen, and no others" (
-  shop: Shop,
-  moves: List<Move>,
-) {
+fn check_moves(shop: Shop, moves: [Move]) {
   var worker = Worker.of(shop.stock(), shop.catalog()), homes = shop.placed.map(entry => entry.1)
   for move in moves {
     listed = List.filled_by(homes.size, item => item).filter(item => homes[item] == move.from)
@@ -304,7 +301,20 @@ test "the keys move the items that were marked to the page that was chosen, and 
   }
 }
 
-test "picking an item's own values in the preview buys it, unless it has a twin" (shop: Shop) {
+test "the keys move the items that were marked to the page that was chosen, and no others" (
+  shop: Shop,
+  moves: List<Move>,
+) {
+  check_moves(shop, moves)
+}
+
+test "items can be moved from any list to any other" {
+  places: List<Place?> = [0, 1, 2, none]
+  moves = places.flat_map(from => places.map(to => Move { from, rows: Set.of([Place(2), 0]), to }))
+  check_moves(Shop.crowded(1), moves)
+}
+
+fn check_shopping(shop: Shop) {
   var worker = Worker.of(shop.stock(), shop.catalog())
   stock = shop.stock()
   for id, (_, place) in shop.placed {
@@ -333,3 +343,9 @@ test "picking an item's own values in the preview buys it, unless it has a twin"
     _ = worker.press(escape)
   }
 }
+
+test "picking an item's own values in the preview buys it, unless it has a twin" (shop: Shop) {
+  check_shopping(shop)
+}
+
+test "every item of a crowded shop is bought or held back" { check_shopping(Shop.crowded(1)) }
