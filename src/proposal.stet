@@ -60,6 +60,7 @@ pub fn for_page(stock: Stock, catalog: Catalog, page: Size, report: Report) -> P
   titles = titles_for(stock, catalog.pages[page].title, found, groups)
   var offer = Proposal { parts: [], coverages: [], missing: Integer.from_int(0) }
   for at, cells in groups {
+    // The groups so far each have their part.
     invariant offer.lists(groups[..at], found.choices.size)
 
     coverage = Coverage.of(cells, found.choices.size)

@@ -96,6 +96,7 @@ fn document_of(stock: Stock, catalog: Catalog) -> Document {
     not_on_a_page: left.map(item => stock.items[item].sku),
   }
 
+  // The items that are left are listed just as a page's are.
   proof items_give_skus(document.not_on_a_page, stock, catalog, none, left)
   proof has_each_item_once(document, stock, catalog)
   document

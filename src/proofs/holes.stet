@@ -39,7 +39,6 @@ pub proof fn cells_stand_for_items(
       and cell.picks == row(stock, cell.items[0], asked)
   }
 
-  prove have_same_picks(cells, stock, own_items, asked)
   cells_have_possible_count(cells, stock, own_items, asked, asked.size)
   cells_have_filled_count(cells, stock, own_items, asked)
   constants_add_no_combinations(stock, items, own_items, attributes)
@@ -93,19 +92,11 @@ proof fn constants_add_no_combinations(
 
   if attributes.last() is some(last) {
     constants_add_no_combinations(stock, items, own_items, attributes[..attributes.size - 1])
-    if own_items.is_empty() {
-      no_items_no_combinations(stock, own_items, attributes[..attributes.size - 1])
-    } else if not differ(stock, items, last) {
+    if not own_items.is_empty() and not differ(stock, items, last) {
       values = column(stock, own_items, last)
       same_members(values, values[..1])
-      no_repeats(values[..1])
     }
   }
-}
-
-proof fn no_items_no_combinations(stock: Stock, items: [ItemId], attributes: [Text]) {
-  require items.is_empty()
-  claim possible_count(stock, items, attributes) == 0
 }
 
 proof fn constants_tell_no_items_apart(
@@ -122,25 +113,11 @@ proof fn constants_tell_no_items_apart(
   ) == filled_count(stock, own_items, attributes)
 
   asked = attributes.filter(attribute => differ(stock, items, attribute))
-  prove every a in own_items {
-    every b in own_items {
-      (row(stock, a, asked) == row(stock, b, asked))
-        == (row(stock, a, attributes) == row(stock, b, attributes))
-    }
-  } by {
-    rows_agree(stock, a, b, asked)
-    rows_agree(stock, a, b, attributes)
-  }
 
   same_repeats(
     own_items.map(item => row(stock, item, asked)),
     own_items.map(item => row(stock, item, attributes)),
   )
-}
-
-proof fn rows_agree(stock: Stock, a: Int, b: Int, attributes: [Text]) {
-  claim (row(stock, a, attributes) == row(stock, b, attributes))
-    == attributes.all(attribute => value_of(stock, a, attribute) == value_of(stock, b, attribute))
 }
 
 proof fn no_repeats<T: Exact>(list: [T]) {
@@ -156,6 +133,7 @@ proof fn same_members<T: Exact>(a: [T], b: [T]) {
   pigeonhole(distinct(b), each => each, distinct(a))
 }
 
+// Lists that repeat themselves in the same places have as many different items.
 proof fn same_repeats<T: Exact>(a: [T], b: [T]) {
   require a.size == b.size
   require every i in 0..a.size {

@@ -85,7 +85,6 @@ pub proof fn split_comes_true(
     part_becomes_page(offer.parts, before, page, items, after, at, report.items)
   }
 
-  prove every at, _ in reports { after.pages[page + at].asked() == asked }
   prove every at, report in reports {
     report.coverage.is_right_for(stock, offer.parts[at].items, asked)
   } by {
@@ -117,14 +116,7 @@ proof fn part_becomes_page(
   require at < parts.size and after.has_exactly(page + at, own_items)
   claim have_same_items(own_items, parts[at].items)
 
-  listed = parts.flat_map(part => part.items)
-  permutation_distinct(listed, items, item => item)
-  permutation_has_same_items(listed, items)
   parts_share_no_item(parts)
-  prove every item in own_items { items.has(item) }
-  prove every item in own_items {
-    any part in parts { part.items.has(item) }
-  }
 }
 
 proof fn parts_share_no_item(parts: [Part]) {

@@ -1,4 +1,4 @@
-// Why the file has each item once.
+// Why the file has each item once, and reads back.
 part of saved
 
 spec fn sku_of(stock: Stock, item: ItemId) -> Text { copy (stock.items.get(item)?.sku else "") }
@@ -40,12 +40,9 @@ proof fn lists_each_item_once(
   claim are_skus_on(saved.skus(), stock, catalog, at)
 
   cells = single_cells(report.survey) + flagged_cells(report.survey)
-  prove items_in(cells)
-    == items_in(single_cells(report.survey)) + items_in(flagged_cells(report.survey))
   prove saved.skus() == skus_of(stock, items_in(cells))
   survey.same_cells_have_same_items(cells, report.survey.cells)
   survey.cells_share_out_items(report.survey, stock, report.items)
-  permutation_map(items_in(cells), report.items, item => sku_of(stock, item))
   items_give_skus(saved.skus(), stock, catalog, at, report.items)
 }
 
@@ -94,12 +91,9 @@ proof fn items_give_skus(
   require is_permutation(skus, skus_of(stock, items))
   claim are_skus_on(skus, stock, catalog, home)
 
-  permutation_has_same_items(skus, skus_of(stock, items))
-  prove skus.all(sku => stock.items.any(item => item.sku == sku))
   prove every id, item in stock.items {
     skus.count_of(item.sku) == if items.has(id) { 1 } else { 0 }
   } by {
-    permutation_count_of(skus, skus_of(stock, items), item.sku)
     count_in_items(stock, items, id)
   }
 }
@@ -154,8 +148,6 @@ proof fn opens_as_recorded(document: Document, stock: Stock, catalog: Catalog, o
     every at, page in document.pages {
       (catalog.homes[id] == some(at)) == page.skus().has(item.sku)
     }
-  } by {
-    count_of_positive(page.skus(), item.sku)
   }
 
   prove every id, _ in stock.items { opened.homes[id] == catalog.homes[id] } by {
@@ -163,13 +155,8 @@ proof fn opens_as_recorded(document: Document, stock: Stock, catalog: Catalog, o
     prove if catalog.homes[id] is some(at) { document.pages[at].skus().has(stock.items[id].sku) }
   }
 
-  prove opened.homes == catalog.homes
   prove every at, page in catalog.pages { opened.pages[at] == page } by {
     permutation_has_same_items(page.order, stock.attributes)
-    prove opened.pages[at].order == page.order
-    prove every attribute: Text {
-      opened.pages[at].switched_off.has(attribute) == page.switched_off.has(attribute)
-    }
   }
 }
 
@@ -177,6 +164,4 @@ proof fn has_no_repeats(document: Document, stock: Stock, catalog: Catalog) {
   require document.records(stock, catalog)
   claim document.skus().all_distinct(sku => sku)
   claim document.placed_skus().all(sku => stock.items.any(item => item.sku == sku))
-
-  prove every sku in document.skus() { document.skus().count_of(sku) == 1 }
 }

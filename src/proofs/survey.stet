@@ -8,11 +8,6 @@ pub proof fn flags_are_exact(page: Survey, stock: Stock, items: [ItemId], item: 
     == (items.has(item) and has_twin(stock, items, page.choices, item))
 
   prove every cell in page.cells {
-    cell.items.has(item)
-      == (items.has(item) and description(stock, item, page.choices) == cell.picks)
-  }
-
-  prove every cell in page.cells {
     if cell.items.has(item) {
       (cell.items.size > 1) == has_twin(stock, items, page.choices, item)
     }
