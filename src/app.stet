@@ -199,6 +199,7 @@ pub fn App.reorder_choice(edit self, page: Size, row: Size, step: Int) -> Size {
 }
 
 pub fn App.toggle_choice(edit self, page: Size, attribute: Str) {
+  // allow(slow-guard): it looks once through one page's attributes.
   @edit_page(page, (edit changed) => changed.toggle(attribute))
 }
 
