@@ -42,23 +42,45 @@ After Ctrl-C or a closed terminal, unsaved work goes to unsaved-catalog.json in 
 To keep that work, rename the file to your catalog's name.
 
 ## What's proved
-An item can't be on two pages, because the catalog stores one page for each item. These are proved
-for every input, of the calls that return:
+An item can't be on two pages, because the catalog stores one page for each item. The rest of this
+list is proved for every input, of the calls that return. Each entry says where its proof stops.
 
-- Moving items changes the page of those items and no others. Removing or splitting a page leaves
-  every other page its items, and a split leaves all of the page's items on the new pages.
-- A page's choices are exactly the attributes that vary among its items, of those that it may ask
-  about.
-- A complete set of choices buys an item exactly when it describes that item and no other on the
-  page. No two items that a saved page has for sale have the same picks.
-- An item is flagged exactly when another on its page has the same picks.
-- A split is proposed exactly when a page is mostly holes, and it has each item once. The parts that
-  it's made from have fewer missing combinations in all, and none of them is mostly holes.
+- **Items.** No two items that were read have one SKU, and no attribute is named twice. That they're
+  the CSV's rows, and which spellings count as one option, is only tested.
+- **Moves.** Moving items changes the page of those items and no others. Removing or splitting a
+  page leaves every other page its items. Undo brings back the last catalog that was recorded. Which
+  items and page the keys pick, and that each change is recorded, is only tested.
+- **Order.** Every page has each of the supplier's attributes once, through any swap, split, undo or
+  reopening. A swap or a switch changes only the attributes that it names, and a split's pages keep
+  the original's order and switches.
+- **Choices.** A page's choices are exactly the attributes that are switched on and vary among its
+  own items, in the page's order. A choice's options are exactly those items' values, each once.
+  The order of the options, and "not needed", are only tested.
+- **Flags and holes.** An item is flagged exactly when another on its page has the same picks. The
+  counts of combinations and of missing ones are exact, and so is "mostly holes". The choices, flags
+  and counts that the screens keep are never out of date. Drawing them, and the grid of dead ends,
+  are only tested.
+- **Shopping.** A complete set of choices buys an item exactly when it describes that item and no
+  other on the page. Each item that's for sale can be reached, a pick at a time, and a path is a
+  dead end exactly when no item is behind it. The preview's screen and keys are only tested.
+- **Splits.** A split is offered exactly when a page is mostly holes, and it has each item once. If
+  it's accepted as it was offered, each new page has the items and the missing combinations that
+  were promised, none is mostly holes, and together they miss fewer than the page did. It's only
+  tested that the search for a split ends, that no new page is empty, and that the dialog accepts
+  the offer for the page as it stands. The cuts come from a heuristic, so there may be more pages
+  than are needed.
+- **The saved catalog.** Its text lists every item exactly once, on its own page or on none. An item
+  on a page has its own name, price and picks, and is for sale exactly when it isn't flagged. With
+  the same supplier's items, that text reads back as the same catalog. With changed ones, each item
+  is on the page that lists its SKU, and those that are gone are found. A well-formed catalog is
+  refused exactly when it has an item twice.
+- **The disk.** A save touches files only through the library's call that replaces one whole. The
+  rest is only tested: that the text gets there, that a kill, a power cut or a failing disk leaves
+  the old catalog or the new one, the question about someone else's changes, and keeping unsaved
+  work after an interruption.
 
-The rest is only tested: reading the CSV, listing and ordering each choice's options, the grid of
-dead ends, that the pages of an accepted split have the holes that were promised, saving and
-opening, undo, and the screens and keys that call the proved code. A split's cuts come from a
-heuristic, so it may not have the fewest pages.
+Nothing is proved never to panic. That a move, a split, a swap or a switch names items, pages and
+attributes that exist is checked at run time. `stet prove --list-claims` prints every claim.
 
 ## The code
 | In src/ | What it has |
@@ -69,5 +91,6 @@ heuristic, so it may not have the fewest pages.
 | shop | What a shopper can buy |
 | saved, catalog_file | The catalog's format and file |
 | app, view, view/, main | The interface |
+| proofs/ | Lemmas for the modules of the same names, which are never built |
 
 test/play.py types into the built program with 400 and 10,000 items, and checks what it saves.
