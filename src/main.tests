@@ -253,3 +253,32 @@ test "a worker who's quitting can keep someone else's changes, or replace them" 
     expect program.wait_for_exit(1s) == 0 and has_page("catalog.json", "Tee")
   })
 }
+
+test "a look at the catalog after a price change doesn't destroy rescued work" with scenarios {
+  scenarios.run(main, autostart: false, () => {
+    write_file("items.csv", "sku,name,price\nT-1,Tee,9.00\nP-1,Pan,30.00\n")
+    first = open_program()
+    press(first, "n\rs", "Saved 1 page.")
+    first.type_text("n\r\x03")
+    expect first.wait_for_exit(1s) == 130 and has_page("unsaved-catalog.json", "Pan")
+
+    write_file("items.csv", "sku,name,price\nT-1,Tee,12.00\nP-1,Pan,30.00\n")
+    second = open_program()
+    second.type_text("\x03")
+    expect second.wait_for_exit(1s) == 130 and has_page("unsaved-catalog.json", "Pan")
+  })
+}
+
+test "Ctrl-C doesn't save over rescued work that was opened where it lay" with scenarios {
+  scenarios.run(main, autostart: false, () => {
+    write_file("items.csv", tees)
+    first = open_program()
+    first.type_text("an\r\x03")
+    expect first.wait_for_exit(1s) == 130
+
+    second = start_command("items.csv unsaved-catalog.json", has_terminal: true)
+    press(second, "\x1b[D\x1b[Bd", "Removed Tee")
+    second.type_text("\x03")
+    expect second.wait_for_exit(1s) == 130 and has_page("unsaved-catalog.json", "Tee")
+  })
+}
