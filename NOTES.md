@@ -17,6 +17,7 @@
 4. An item is flagged exactly when another on its page has the same choices.
 5. A proposed split keeps every item, and leaves fewer missing combinations.
 6. The catalog that I saved is the one that I get back, and a failed save doesn't damage it.
+7. An interruption keeps my unsaved work, and replaces no file to do so.
 
 ## Other rules
 - Values that differ only in case or spacing, as `24cm` and `24 CM` do, are one option, spelled as
@@ -36,4 +37,3 @@
   that are gone are named at the start, and leave the file at the next save.
 - A catalog that can't be read, or has an item twice, is refused and left alone.
 - If the catalog's file has changed since it was opened or saved, a save asks before replacing it.
-- Each interruption with unsaved work replaces the earlier unsaved-catalog.json.

@@ -39,7 +39,8 @@ attribute. If one such as a barcode shouldn't be a choice, switch it off on the 
 and aren't for sale. `not_on_a_page` has the SKUs that are left.
 
 After Ctrl-C or a closed terminal, unsaved work goes to unsaved-catalog.json in the working folder.
-To keep that work, rename the file to your catalog's name.
+If that name is taken, it goes to the first free one of unsaved-catalog-2.json, -3 and so on. To
+keep that work, rename the file to your catalog's name.
 
 ## What's proved
 An item can't be on two pages, because the catalog stores one page for each item. The rest of this
@@ -74,10 +75,10 @@ list is proved for every input, of the calls that return. Each entry says where 
   the same supplier's items, that text reads back as the same catalog. With changed ones, each item
   is on the page that lists its SKU, and those that are gone are found. A well-formed catalog is
   refused exactly when it has an item twice.
-- **The disk.** A save touches files only through the library's call that replaces one whole. The
-  rest is only tested: that the text gets there, that a kill, a power cut or a failing disk leaves
-  the old catalog or the new one, the question about someone else's changes, and keeping unsaved
-  work after an interruption.
+- **The disk.** Nothing but a save replaces a file, and it does so only through the library's call
+  that replaces one whole. The rest is only tested: that the text gets there, that a kill, a power
+  cut or a failing disk leaves the old catalog or the new one, the question about someone else's
+  changes, and keeping unsaved work after an interruption.
 
 Nothing is proved never to panic. That a move, a split, a swap or a switch names items, pages and
 attributes that exist is checked at run time. `stet prove --list-claims` prints every claim.

@@ -60,11 +60,22 @@ fn save_if_asked(edit state: State) {
 
 // Nobody can be asked after Ctrl-C or a hangup, so the work is kept without replacing the catalog.
 fn rescue(app: App) {
-  io.save("unsaved-catalog.json", saved.encode(app.stock, app.catalog)) catch e {
+  name = save_under_free_name(saved.encode(app.stock, app.catalog)) catch e {
     fail Failure { message: "your unsaved changes are lost: {e}" }
   }
 
-  Log.line("grouper: the catalog with your unsaved changes is in unsaved-catalog.json")
+  Log.line("grouper: the catalog with your unsaved changes is in {name}")
+}
+
+// Returns the file's name. One that's taken may hold the only copy of someone's earlier work.
+fn save_under_free_name(text: Str) -> Text {
+  var number = 0
+  loop {
+    number += 1
+    name = if number == 1 { "unsaved-catalog.json" } else { "unsaved-catalog-{number}.json" }
+    io.save_new("./{name}", text) catch io.Error { reason: :exists, .. } { continue }
+    return name
+  }
 }
 
 // Takes over the terminal, runs the view until it ends, and then puts the terminal back.

@@ -207,11 +207,27 @@ test "Ctrl-C or a hangup keeps unsaved work in a file of its own" with scenarios
     press(second, "an Shirt\r", "not saved")
     second.signal(:hup)
     _ = second.wait_for_exit(10s)
-    expect has_page("unsaved-catalog.json", "Tee Shirt") and read_file("catalog.json") is none
+    expect has_page("unsaved-catalog-2.json", "Tee Shirt") and read_file("catalog.json") is none
+    expect has_page("unsaved-catalog.json", "Tee")
   })
 }
 
-test "rescued work opens as a catalog, and only unsaved work replaces it" with scenarios {
+test "workers who are cut off at once each keep their work, and are told where" with scenarios {
+  scenarios.run(main, autostart: false, () => {
+    write_file("items.csv", tees)
+    workers = ["Ann", "Bo", "Cy"].map(name => (name, open_program()))
+    for (name, program) in workers { press(program, "n {name}\r", "not saved") }
+    for (_, program) in workers { program.type_text("\x03") }
+
+    for (name, program) in workers {
+      expect program.wait_for_exit(10s) == 130
+      told = program.stderr().words().list().last() else panic("it says where the work is")
+      expect has_page(told, "Tee {name}")
+    }
+  })
+}
+
+test "rescued work opens as a catalog, and only unsaved work is rescued" with scenarios {
   scenarios.run(main, autostart: false, () => {
     write_file("items.csv", tees)
     first = open_program()
@@ -225,6 +241,7 @@ test "rescued work opens as a catalog, and only unsaved work replaces it" with s
     press(second, "\x1b[D\x1b[Bds", "Saved 0 pages.")
     second.type_text("\x03")
     expect second.wait_for_exit(1s) == 130 and read_file("unsaved-catalog.json") == rescued
+    expect read_file("unsaved-catalog-2.json") is none
   })
 }
 
