@@ -2,7 +2,7 @@
 import extra/tui
 import server/scenarios {
   HostProcess, becomes_true, power_loss, read_file, run_command, set_disk_fault, start_command,
-  write_file,
+  wait, write_file,
 }
 
 const arguments = "items.csv catalog.json"
@@ -297,5 +297,20 @@ test "Ctrl-C doesn't save over rescued work that was opened where it lay" with s
     press(second, "\x1b[D\x1b[Bd", "Removed Tee")
     second.type_text("\x03")
     expect second.wait_for_exit(1s) == 130 and has_page("unsaved-catalog.json", "Tee")
+  })
+}
+
+test "pressing Ctrl-C again while the disk is slow doesn't lose the work" with scenarios {
+  scenarios.run(main, autostart: false, () => {
+    write_file("items.csv", tees)
+    program = open_program()
+    press(program, "an\r", "not saved")
+    set_disk_fault(:slow(300ms))
+    program.type_text("\x03")
+    wait(250ms)
+
+    // The terminal is back in its usual mode, in which Ctrl-C sends a signal.
+    program.signal(:int)
+    expect program.wait_for_exit(1m) == 130 and has_page("unsaved-catalog.json", "Tee")
   })
 }
