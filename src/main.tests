@@ -1,4 +1,5 @@
 // These tests run the real main on a simulated machine.
+import unix { SignalKind }
 import extra/tui
 import server/scenarios {
   HostProcess, becomes_true, power_loss, read_file, run_command, set_disk_fault, start_command,
@@ -312,5 +313,28 @@ test "pressing Ctrl-C again while the disk is slow doesn't lose the work" with s
     // The terminal is back in its usual mode, in which Ctrl-C sends a signal.
     program.signal(:int)
     expect program.wait_for_exit(1m) == 130 and has_page("unsaved-catalog.json", "Tee")
+  })
+}
+
+// With none, it's the key Ctrl-C.
+fn interrupt(program: HostProcess, signal: SignalKind?) {
+  if signal is some(kind) { program.signal(kind) } else { program.type_text("\x03") }
+}
+
+test "however it's interrupted, no later request to stop loses the work" with scenarios {
+  first = each<SignalKind?>(none, :int, :term, :hup, :quit)
+  later = each<SignalKind>(:int, :term, :hup, :quit)
+  scenarios.run(main, autostart: false, () => {
+    write_file("items.csv", tees)
+    program = open_program()
+    press(program, "an\r", "not saved")
+    set_disk_fault(:slow(300ms))
+    interrupt(program, first)
+    for _ in 0..100 {
+      if program.wait_for_exit(70ms) is not none { break }
+      program.signal(later)
+    }
+
+    expect program.exit_code() is not none and has_page("unsaved-catalog.json", "Tee")
   })
 }
