@@ -4,6 +4,7 @@
 import cli
 import io
 import screen_io { ScreenIo }
+import sockets
 import terminal
 import extra/term_ui as ui
 import ./app { App }
@@ -105,9 +106,12 @@ fn run(options: Options) -> ui.Ending {
     fail Failure { message: "can't open the catalog: {e}" }
   }
 
-  ending = run_on_screen(edit state)
-  if ending is :interrupted and state.app.has_unsaved_changes() { rescue(state.app) }
-  ending
+  // The screen still gets these signals. Once it has closed, another mustn't cut the rescue short.
+  sockets.ignore_signals([:int, :term, :hup, :quit], () => {
+    ending = run_on_screen(edit state)
+    if ending is :interrupted and state.app.has_unsaved_changes() { rescue(state.app) }
+    ending
+  })
 }
 
 fn main() -> u8 {
