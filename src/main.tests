@@ -338,3 +338,17 @@ test "however it's interrupted, no later request to stop loses the work" with sc
     expect program.exit_code() is not none and has_page("unsaved-catalog.json", "Tee")
   })
 }
+
+test "undoing a change whose save failed at the last step leaves work to save" with scenarios {
+  scenarios.run(main, autostart: false, () => {
+    write_file("items.csv", tees)
+    program = open_program()
+    press(program, "n\rs", "Saved 1 page.")
+
+    // The new file gets its name, and then its folder can't be synced.
+    set_disk_fault(:error_after(1))
+    press(program, "n Two\rs", "Not saved:")
+    expect has_page("catalog.json", "Tee Two")
+    press(program, "uq", "Save before quitting?")
+  })
+}
