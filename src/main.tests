@@ -352,3 +352,31 @@ test "undoing a change whose save failed at the last step leaves work to save" w
     press(program, "uq", "Save before quitting?")
   })
 }
+
+type Trouble = full_disk | failed_sync(good_syncs: Int) | other_worker
+
+test "after any trouble with a save, the screen says so if the file differs" with scenarios {
+  trouble = each<Trouble>(:full_disk, :failed_sync(0), :failed_sync(1), :other_worker)
+  (change, afterward) = (each("", "n Two\r", "u"), each("", "u", "uu", "n\r"))
+  scenarios.run(main, autostart: false, () => {
+    write_file("items.csv", tees + "T-3,Tee,Green\n")
+    program = open_program()
+    press(program, "n\rs", "Saved 1 page.")
+    match trouble {
+      :full_disk => set_disk_fault(:full, optional: true)
+      :failed_sync(good_syncs) => set_disk_fault(:error_after(good_syncs), optional: true)
+      :other_worker => write_file("catalog.json", `{"pages": [], "not_on_a_page": []}`)
+    }
+
+    for keys in [change, "s", "\x1b", afterward] {
+      program.type_text(keys)
+      wait(1s)
+    }
+
+    set_disk_fault(:ok)
+    if not screen(program).contains("not saved") {
+      text = read_file("catalog.json") else panic("it was saved")
+      expect screen(program).contains("items on {text.count(`"title"`)} page")
+    }
+  })
+}
