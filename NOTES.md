@@ -37,3 +37,5 @@
   that are gone are named at the start, and leave the file at the next save.
 - A catalog that can't be read, or has an item twice, is refused and left alone.
 - If the catalog's file has changed since it was opened or saved, a save asks before replacing it.
+  It also asks after a save of its own that replaced the file and then failed.
+- After a save that fails or is called off, the catalog is "not saved" until one succeeds.

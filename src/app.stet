@@ -35,7 +35,7 @@ pub type App {
   pub readonly catalog: Frozen<Catalog>,
   // A report on each page of the catalog, kept because drawing needs them many times for each key.
   pub readonly reports: List<Frozen<Report>>,
-  // The catalog that the file holds, or none if the file is out of date.
+  // The catalog that the file holds, or none if the file may be out of date.
   pub saved: Frozen<Catalog>?,
   pub save_request: SaveRequest? = none,
   pub readonly history: List<Version> = [],

@@ -47,6 +47,8 @@ fn save_if_asked(edit state: State) {
   request = app.save_request.take() else return
   app.dialog = none
   state.file.save(app.stock, app.catalog, request.overwrites_others) catch e {
+    // The file may be someone else's, or the new one, since a save can fail at its last step.
+    app.saved = none
     match e {
       ChangedElsewhere(_) => app.dialog = :changed_elsewhere(request.then_quits)
       io.Error(reason) => app.notice = "Not saved: {reason}"
