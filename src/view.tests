@@ -349,3 +349,21 @@ test "picking an item's own values in the preview buys it, unless it has a twin"
 }
 
 test "every item of a crowded shop is bought or held back" { check_shopping(Shop.crowded(1)) }
+
+// Makes a page of pans with these lids, and opens its preview.
+fn Worker.previewing(lids: [Text]) -> Worker {
+  rows = List.filled_by(lids.size, at => "P-{at},Pan,{lids[at]}\n").join("")
+  stock = Stock.from_csv("sku,name,lid\n{rows}") catch _ { panic("the file is valid") }
+  var worker = Worker.of(stock, one_page(stock, "Pan"))
+  _ = worker.press("{select(0)}p")
+  worker
+}
+
+test "pans whose lids look the same to a shopper are flagged" {
+  lids = each<List<Text>>(
+    ["Steel", "(none)", ""],
+    ["Steel", "Gla\u{200b}ss", "Glass"],
+    ["Steel", "\u{feff}", ""],
+  )
+  expect Worker.previewing(lids).app.reports[0].flagged == [1, 2]
+}
