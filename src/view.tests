@@ -367,3 +367,38 @@ test "pans whose lids look the same to a shopper are flagged" {
   )
   expect Worker.previewing(lids).app.reports[0].flagged == [1, 2]
 }
+
+table Piece        | written: Str | seen: Str {
+  nothing          | ""           | ""
+  word             | "Glass"      | "glass"
+  capitals         | "GLASS"      | "glass"
+  space            | " "          | ""
+  zero_width_space | "\u{200b}"   | ""
+  soft_hyphen      | "\u{ad}"     | ""
+  direction_mark   | "\u{200e}"   | ""
+  control          | "\x1f"       | ""
+  blank_label      | "(none)"     | "(none)"
+  opening          | "( No"       | "(no"
+  closing          | "ne )"       | "ne)"
+}
+
+// What a shopper can read in the preview's selected row, apart from its remark.
+fn Worker.option_seen(edit self) -> Text {
+  row = ui.highlighted_text(@render()).replace("held back", "").replace("1 item", "").lower_ascii()
+  row.bytes.filter(byte => byte.is_letter() or byte is '(' | ')').utf8_lossy()
+}
+
+test "the preview has one option for each value that a shopper can tell from the others" {
+  pairs = Piece.all.flat_map(first => Piece.all.map(second => (first, second)))
+  values = if each(false, true) { pairs.reversed() } else { pairs }
+  var worker = Worker.previewing(values.map(((first, second)) => "{first.written}{second.written}"))
+  var shown = List<Text>()
+  for _ in 0..worker.app.reports[0].survey.choices[0].options.size {
+    shown.push(worker.option_seen())
+    _ = worker.press(down)
+  }
+
+  readable = values.map(((first, second)) => "{first.seen}{second.seen}")
+  expected = Set.of(readable.filter(value => not value.is_empty())).keys()
+  expect shown.size == expected.size and shown.sorted() == expected.sorted()
+}
