@@ -20,10 +20,12 @@
 7. An interruption keeps my unsaved work, and replaces no file to do so.
 
 ## Other rules
-- Values that differ only in case or spacing, as `24cm` and `24 CM` do, are one option, spelled as
-  it first appears. Only a space between two digits counts, so `1 1/2` isn't `11/2`.
+- Values that differ only in case, spacing or invisible characters, as `24cm` and `24 CM` do, are
+  one option, spelled as it first appears. Only a space between two digits counts, so `1 1/2` isn't
+  `11/2`.
 - SKUs are compared exactly, apart from spaces at their ends.
-- A blank value is an option of its own, shown as "(none)" and saved as "".
+- A blank value is an option of its own, shown as "(none)" and saved as "". A value that reads
+  "(none)", or that can't be seen at all, is a blank.
 - Options are ordered as clothing sizes, then by a leading number whatever its unit, and then as the
   supplier lists them. A new page asks its choices in the order of the file's columns.
 - A choice is marked "not needed" if the others would tell the same items apart without it. So

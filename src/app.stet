@@ -3,7 +3,7 @@ import unicode
 import ./catalog { Catalog, Page }
 import ./proposal { Proposal, missing_on }
 import ./report { Report }
-import ./stock { ItemId, Stock }
+import ./stock { ItemId, Stock, visible_key }
 
 pub type Dialog =
   | new_page(title: Text)
@@ -114,7 +114,7 @@ pub fn App.title_of(self, home: Size?) -> Str {
 // Returns the selected page's items that have every word of the search. A word only matches the
 // start of another, so that "tee" doesn't find steel.
 pub fn App.listed_items(self) -> List<ItemId> {
-  query = unicode.name_key(@query)
+  query = visible_key(@query)
   words = unicode.words(query).map(word => " {word}")
   @catalog.items_on(@page).filter(item => words.all(word => @search_texts[item].contains(word)))
 }

@@ -15,9 +15,12 @@ pub type Stock { pub readonly attributes: List<Text>, pub readonly items: List<I
 // An attribute that the supplier left blank, such as a pan's sleeve length, has the value "".
 pub fn Item.value(self, attribute: Str) -> Str { @values.get(attribute) else "" }
 
+// What a shopper sees for a blank value.
+pub const blank_label = "(none)"
+
 // Returns all that a search can find in this item, in lower case and with a space before each word.
 pub fn Item.search_text(self) -> Text {
-  " " + unicode.name_key("{@sku} {@name} {@values.values().join(" ")}")
+  " " + visible_key("{@sku} {@name} {@values.values().join(" ")}")
 }
 
 // Returns the words that all of these items' names begin with, as a title for their page.
@@ -119,17 +122,31 @@ fn read_item(columns: [Text], row: [Text], edit spellings: Spellings) -> Item {
 // Trims the text, and turns each run of whitespace into one space.
 pub fn tidy(text: Str) -> Text { unicode.words(text).join(" ") }
 
+// Returns the text in lower case, and without characters that nobody can see, such as a soft
+// hyphen.
+pub fn visible_key(text: Str) -> Text {
+  var visible = ""
+  for c in text.chars {
+    is_control = unicode.category(c) is :control and not c.is_space()
+    if not is_control and not unicode.is_default_ignorable(c) { visible.push_char(c) }
+  }
+
+  unicode.name_key(visible)
+}
+
 // A shopper would take "Navy" and "NAVY" for one color, so each value keeps its first spelling.
 type Spellings { by_key: Map<(Text, Text), Text> = Map() }
 
 fn Spellings.first_of(edit self, attribute: Str, value: Str) -> Text {
-  @by_key.get_or_insert((attribute, option_key(value)), value)
+  key = option_key(value)
+  if key.is_empty() or key == blank_label { return "" }
+  @by_key.get_or_insert((attribute, key), value)
 }
 
 // Values with the same key are one option. It leaves out case and spaces, apart from a space
 // between two digits, since someone who picks "1 1/2" mustn't be sent "11/2".
 fn option_key(value: Str) -> Text {
-  lowered = unicode.name_key(value)
+  lowered = visible_key(value)
   var key = ""
   for word in unicode.words(lowered) {
     if key.bytes.last() is some(last) and last.is_digit() and word[0].is_digit() { key.push(' ') }

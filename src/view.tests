@@ -368,6 +368,12 @@ test "pans whose lids look the same to a shopper are flagged" {
   expect Worker.previewing(lids).app.reports[0].flagged == [1, 2]
 }
 
+test "a search finds an option whose first spelling has an invisible character" {
+  var worker = Worker.previewing(["Gla\u{ad}ss", "Glass", "Steel"])
+  _ = worker.press("{escape}/glass")
+  expect worker.app.listed_items() == [0, 1]
+}
+
 table Piece        | written: Str | seen: Str {
   nothing          | ""           | ""
   word             | "Glass"      | "glass"

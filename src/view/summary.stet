@@ -1,7 +1,7 @@
 // The words and signs that several screens use for pages and items.
 import extra/term_ui as ui
 import /src/report { Report }
-import /src/stock { Item, Stock }
+import /src/stock { Item, Stock, blank_label }
 import /src/survey { Cell }
 import ./styles
 
@@ -45,7 +45,7 @@ pub fn health(report: Report) {
 }
 
 pub fn option_name(option: Str) -> Str {
-  if option.is_empty() { "(none)" } else { option }
+  if option.is_empty() { blank_label } else { option }
 }
 
 pub fn option_list(options: [Text]) -> Text {
