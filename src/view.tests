@@ -408,3 +408,9 @@ test "the preview has one option for each value that a shopper can tell from the
   expected = Set.of(readable.filter(value => not value.is_empty())).keys()
   expect shown.size == expected.size and shown.sorted() == expected.sorted()
 }
+
+test "the preview shows where two long options differ" {
+  start = "Tempered glass with a steam vent and a stay-cool knob in"
+  screen = Worker.previewing(["{start} black", "{start} white"]).press("")
+  expect screen.contains("black") and screen.contains("white")
+}
