@@ -374,18 +374,19 @@ test "a search finds an option whose first spelling has an invisible character" 
   expect worker.app.listed_items() == [0, 1]
 }
 
-table Piece        | written: Str | seen: Str {
-  nothing          | ""           | ""
-  word             | "Glass"      | "glass"
-  capitals         | "GLASS"      | "glass"
-  space            | " "          | ""
-  zero_width_space | "\u{200b}"   | ""
-  soft_hyphen      | "\u{ad}"     | ""
-  direction_mark   | "\u{200e}"   | ""
-  control          | "\x1f"       | ""
-  blank_label      | "(none)"     | "(none)"
-  opening          | "( No"       | "(no"
-  closing          | "ne )"       | "ne)"
+table Piece        | written: Str                            | seen: Str {
+  nothing          | ""                                      | ""
+  word             | "Glass"                                 | "glass"
+  capitals         | "GLASS"                                 | "glass"
+  space            | " "                                     | ""
+  zero_width_space | "\u{200b}"                              | ""
+  soft_hyphen      | "\u{ad}"                                | ""
+  direction_mark   | "\u{200e}"                              | ""
+  control          | "\x1f"                                  | ""
+  blank_label      | "(none)"                                | "(none)"
+  opening          | "( No"                                  | "(no"
+  closing          | "ne )"                                  | "ne)"
+  long             | "Tempered with a steam vent and a knob" | "temperedwithasteamventandaknob"
 }
 
 // What a shopper can read in the preview's selected row, apart from its remark.
