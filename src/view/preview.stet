@@ -85,7 +85,8 @@ fn option_row(report: Report, picks: [Text], option: Str) {
   }
 
   ui.row(gap: 1, style: style, () => {
-    ui.label("{sign} {option_name(option)}", width: :fill)
+    ui.label(sign)
+    ui.text(option_name(option), width: :fill)
     ui.label(remark)
   })
 }
