@@ -122,8 +122,7 @@ fn read_item(columns: [Text], row: [Text], edit spellings: Spellings) -> Item {
 // Trims the text, and turns each run of whitespace into one space.
 pub fn tidy(text: Str) -> Text { unicode.words(text).join(" ") }
 
-// Returns the text in lower case, and without characters that nobody can see, such as a soft
-// hyphen.
+// Returns the text in lower case, and without invisible characters, such as a soft hyphen.
 pub fn visible_key(text: Str) -> Text {
   var visible = ""
   for c in text.chars {
