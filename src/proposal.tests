@@ -21,6 +21,11 @@ test "a part is titled by its items' name, or else by what sets it apart" {
     == some(["Mine - Wool", "Mine - Silk"])
 }
 
+test "a blank and the word for it don't give two parts one title" {
+  expect titles("lid,size,metal ,20,Iron other,24,Steel other,24,Tin other,28,Steel other,28,Tin")
+    == some(["Mine - 20", "Mine - 24/28"])
+}
+
 test "the pages that a split makes are the ones that it promised" (rows: List<Row>) {
   stock = stock_of(rows)
   var catalog = one_page(stock, "Mine")
