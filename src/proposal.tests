@@ -26,6 +26,18 @@ test "a blank and the word for it don't give two parts one title" {
     == some(["Mine - 20", "Mine - 24/28"])
 }
 
+test "a split's pages have different titles, even if the options look like parts of a title" {
+  // Two products, which have no option in common. The first comes with one lid or two.
+  lids = ["", "other", "S", "M", "S/M", "1"]
+  (first, second, third) = (each(lids), each(lids), each(lids))
+  if Set.of([first, second]).has(third) { return }
+
+  ours = [first, second].flat_map(lid => List.filled_by(16, at => "{lid},A{at / 4},A{at % 4}"))
+  theirs = List.filled_by(16, at => "{third},B{at / 4},B{at % 4}")
+  found = titles("lid,size,metal {(ours + theirs).join(" ")}") else panic("it's mostly holes")
+  expect Set.of(found).size == found.size
+}
+
 test "the pages that a split makes are the ones that it promised" (rows: List<Row>) {
   stock = stock_of(rows)
   var catalog = one_page(stock, "Mine")
