@@ -109,9 +109,14 @@ fn endings(groups: [List<Cell>], choices: [Choice]) -> List<Text> {
   usable = candidates.filter(options => {
     options.all(own => own.size <= max_options_in_title)
       and Set.of(options.map(own => own.sorted())).size == groups.size
+      and Set.of(options.map(own => ending_for(own))).size == groups.size
   })
 
   best = usable.min_by(options => options.sum(own => own.size))
     else return List.filled_by(groups.size, at => "{at + 1}")
-  best.map(own => own.map(option => if option.is_empty() { "other" } else { option }).join("/"))
+  best.map(own => ending_for(own))
+}
+
+fn ending_for(options: [Text]) -> Text {
+  options.map(option => if option.is_empty() { "other" } else { option }).join("/")
 }
