@@ -61,3 +61,8 @@ test "a choice is redundant exactly when no two items differ in it alone" (rows:
     }
   }
 }
+
+test "a size keeps its place if the supplier first writes it with a space" {
+  page = survey_all(Stock.from_csv("sku,size\nA,2 XL\nB,XL\nC,2XL\nD,3XL\n"))
+  expect page.choices[0].options == ["XL", "2 XL", "3XL"]
+}
