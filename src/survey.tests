@@ -66,3 +66,20 @@ test "a size keeps its place if the supplier first writes it with a space" {
   page = survey_all(Stock.from_csv("sku,size\nA,2 XL\nB,XL\nC,2XL\nD,3XL\n"))
   expect page.choices[0].options == ["XL", "2 XL", "3XL"]
 }
+
+// Returns the rows of a stock that has these sizes, in the order that shoppers see them.
+fn rows_by_option(sizes: [Text]) -> List<Size?> {
+  rows = List.filled_by(sizes.size, at => "{at},{sizes[at]}\n").join("")
+  stock = Stock.from_csv("sku,size\n{rows}") catch _ { panic("the file is valid") }
+  survey_all(stock).choices[0].options
+    .map(option => stock.items.find_where(item => item.value("size") == option))
+}
+
+test "the order of the options doesn't depend on their case, spacing or invisible characters" {
+  sizes: List<Text> = ["Wide", "9cm", "3XL", "8.5cm", "2XL", "Extra Large", "x-small", "Medium"]
+  row = each(0..sizes.size)
+  (at, gap) = (each(0..=sizes[row].size), each("", " ", "\u{a0}", "\u{200b}"))
+  var respelled = copy sizes
+  respelled[row] = "{sizes[row][..at]}{gap}{sizes[row][at..]}".upper_ascii()
+  expect rows_by_option(respelled) == rows_by_option(sizes)
+}
