@@ -144,7 +144,7 @@ fn Spellings.first_of(edit self, attribute: Str, value: Str) -> Text {
 
 // Values with the same key are one option. It leaves out case and spaces, apart from a space
 // between two digits, since someone who picks "1 1/2" mustn't be sent "11/2".
-fn option_key(value: Str) -> Text {
+pub fn option_key(value: Str) -> Text {
   lowered = visible_key(value)
   var key = ""
   for word in unicode.words(lowered) {
