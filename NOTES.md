@@ -36,7 +36,7 @@
   search to the next, but not to another page. With nothing marked, the item under the cursor moves.
 - Two pages may have one title, and a page stays when its last item leaves.
 - Opening a catalog matches its items to the supplier's by SKU. New items start on no page. Those
-  that are gone are named at the start, and leave the file at the next save.
+  that are gone leave the file at the next save, and are named at the start if they were on a page.
 - A catalog that can't be read, or has an item twice, is refused and left alone.
 - If the catalog's file has changed since it was opened or saved, a save asks before replacing it.
   It also asks after a save of its own that replaced the file and then failed.

@@ -73,8 +73,8 @@ list is proved for every input, of the calls that return. Each entry says where 
 - **The saved catalog.** Its text lists every item exactly once, on its own page or on none. An item
   on a page has its own name, price and picks, and is for sale exactly when it isn't flagged. With
   the same supplier's items, that text reads back as the same catalog. With changed ones, each item
-  is on the page that lists its SKU, and those that are gone are found. A well-formed catalog is
-  refused exactly when it has an item twice.
+  is on the page that lists its SKU, and those that are gone from a page are found. A well-formed
+  catalog is refused exactly when it has an item twice, and any other file is refused.
 - **The disk.** Nothing but a save replaces a file, and it does so only through the library's call
   that replaces one whole. The rest is only tested: that the text gets there, that a kill, a power
   cut or a failing disk leaves the old catalog or the new one, the question about someone else's

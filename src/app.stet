@@ -214,6 +214,8 @@ spec fn App.can_trust(self, page: Size, offer: Proposal) -> Bool {
 pub fn App.offer_split(edit self, page: Size) {
   claim if (old @reports)[page].coverage.is_mostly_holes {
     @dialog is some(:split(offered, offer)) and offered == page and @can_trust(page, offer)
+  } else {
+    identical(@dialog, old @dialog)
   }
 
   if proposal.for_page(@stock, @catalog, page, @reports[page]) is some(offer) {

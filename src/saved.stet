@@ -169,6 +169,10 @@ spec fn Document.opens_as(self, stock: Stock, catalog: Catalog) -> Bool {
     }
 }
 
+spec fn Document.lost_skus(self, stock: Stock) -> [Text] {
+  @placed_skus().filter(sku => not stock.items.any(item => item.sku == sku))
+}
+
 spec fn SavedPage.opens_as(self, stock: Stock, page: Page) -> Bool {
   page.restores(stock, @title, @attribute_order, @switched_off)
 }
@@ -176,6 +180,14 @@ spec fn SavedPage.opens_as(self, stock: Stock, page: Page) -> Bool {
 // Only the grouping is read. The items may have changed since, so the rest is worked out again.
 pub fn decode(stock: Stock, bytes: [u8]) -> Opened {
   claim if succeeds { result.catalog.fits(stock) }
+  claim if json.decode_saved<Document>(bytes) returns document {
+    succeeds == document.skus().all_distinct(sku => sku)
+      and if succeeds {
+        document.opens_as(stock, result.catalog) and result.lost_skus == document.lost_skus(stock)
+      }
+  } else {
+    fails
+  }
 
   restore(stock, json.decode_saved<Document>(bytes))
 }
@@ -184,10 +196,7 @@ fn restore(stock: Stock, document: Document) -> Opened {
   // A file is refused exactly when it has an item twice.
   claim succeeds == document.skus().all_distinct(sku => sku)
   claim if succeeds { document.opens_as(stock, result.catalog) }
-  claim if succeeds {
-    result.lost_skus
-      == document.placed_skus().filter(sku => not stock.items.any(item => item.sku == sku))
-  }
+  claim if succeeds { result.lost_skus == document.lost_skus(stock) }
 
   claim every original: Catalog {
     if original.fits(stock) and document.records(stock, original) {
