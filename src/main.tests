@@ -380,3 +380,53 @@ test "after any trouble with a save, the screen says so if the file differs" wit
     }
   })
 }
+
+const sample: [u8] = embed "../examples/supplier.csv"
+
+test "the sample can be grouped, split, shopped and saved as README.md says" with scenarios {
+  scenarios.run(main, autostart: false, () => {
+    write_file("items.csv", sample)
+    program = open_program()
+    press(program, "/resort\ran\r", "21 of 400 items on 1 page")
+    press(program, "\x1b[D\x1b[B\r", "99 of 120 combinations missing")
+    press(program, "x", "from 99 to 0.")
+    press(program, "\rp\r\r", "SKU    RES-001")
+    press(program, "s", "Saved 2 pages.")
+    expect has_page("catalog.json", "Resort Shirt - Linen")
+    expect has_page("catalog.json", "Resort Shirt - Silk")
+  })
+}
+
+// `stet test --thorough` damages the files that a command reads, but not those of a started
+// process.
+test "an export and a catalog that have every part of their formats are read" with scenarios {
+  scenarios.run(main, autostart: false, () => {
+    write_file(
+      "items.csv",
+      """
+        \u{feff}SKU;Name;Price;Size;Lid\r
+        P-1;"Pan; ""Pro""\";9,50;12";\r
+        P-2;Pan;9,50;24 cm;Glass\r
+        P-3;Pan;9,50;24CM;glass\r
+        ;;;;\r
+        T-1;Tee;;2XL;(none)
+        """,
+    )
+    write_file(
+      "catalog.json",
+      """
+        \{"pages": [\{"title": "Pan", "choices": [\{"attribute": "size", "options": ["12", "24"]}],
+          "for_sale": [\{"sku": "P-1", "name": "Pan", "price": "9", "picks": ["12"]}],
+          "flagged": [\{"sku": "P-2", "name": "Pan", "price": "9", "picks": ["24"]},
+            \{"sku": "P-9", "name": "Pan", "price": "9", "picks": ["24"]}],
+          "attribute_order": ["lid", "size"], "switched_off": ["lid"]}], "not_on_a_page": ["T-1"]}
+        """,
+    )
+
+    ended = run_command(arguments, input: "\ram\r\x1b[D\x1b[B\rp\rsq", has_terminal: true)
+    expect ended.exit_code == 0
+      and read_file("catalog.json") is some(text)
+      and text.contains("P-3")
+      and not text.contains("P-9")
+  })
+}
