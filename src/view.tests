@@ -3,7 +3,7 @@ import extra/tui { Frame }
 import ./catalog { Catalog }
 import ./proposal
 import ./report { Report }
-import ./samples { Place, Shop, attributes, one_page, stock_from_table }
+import ./samples { Place, Row, Setup, Shop, attributes, one_page, stock_from_table }
 import ./stock { Stock }
 
 const down = "\x1b[B"
@@ -333,11 +333,15 @@ fn check_shopping(shop: Shop) {
       })
     })
 
-    screen = worker.press("")
+    // The basket is the last panel. The one before it has the title, which could be any text.
+    basket = worker.press("")
+      .lines()
+      .filter_map(line => line.split_text("││").list()[1..].last())
+      .join("\n")
     if twins == 0 {
-      expect screen.contains("SKU    {item.sku} ")
+      expect basket.contains("SKU    {item.sku} ")
     } else {
-      expect not screen.contains("SKU    ")
+      expect not basket.contains("SKU    ")
     }
 
     _ = worker.press(escape)
@@ -346,6 +350,12 @@ fn check_shopping(shop: Shop) {
 
 test "picking an item's own values in the preview buys it, unless it has a twin" (shop: Shop) {
   check_shopping(shop)
+}
+
+test "twins aren't sold on a page whose title looks like the basket" {
+  setups = [Setup { title: "SKU", swaps: [], switched_off: none }; 3]
+  twin: (Row, Place?) = ((:green, :green, :green), 2)
+  check_shopping(Shop { setups, placed: [twin, twin] })
 }
 
 test "every item of a crowded shop is bought or held back" { check_shopping(Shop.crowded(1)) }
