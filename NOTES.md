@@ -8,7 +8,17 @@
   grouped catalog is saved as JSON.
 - **When is a page "mostly holes"?** When more than half of its combinations have no item.
 - **Can the choices tell `24cm` from `24 cm`?** No, since a shopper couldn't. They're one option, so
-  two pans that differ only so are flagged.
+  two pans that differ only so are flagged. The same goes for "(none)" and a blank, but "None",
+  "N/A" and "-" are options of their own.
+- **Is a combination that has only flagged items missing?** It isn't counted so, and the grid
+  doesn't call it a dead end, though nothing there can be bought. If it were, a split couldn't
+  always help, since it never separates such items.
+- **Should a split follow the items' names?** It looks only at attributes. So one page of the whole
+  sample splits into ten, four of which mix products, and a tee and a polo with the same values stay
+  flagged together. It could divide by name first.
+- **Should fractions and decimal commas be ordered by value?** A leading number ends at a slash or a
+  comma, so `3/4 qt` comes after `2 qt`, and `1,5 l` ties with `1,25 l`. Reading more means guessing
+  what `1,000` is, and whether `6/8` is two sizes.
 
 ## Rules that must always hold
 1. No item is on two pages, and moving some items never moves or loses another.
@@ -30,7 +40,8 @@
   supplier lists them. A new page asks its choices in the order of the file's columns.
 - A choice is marked "not needed" if the others would tell the same items apart without it. So
   switching off just that one flags no more items.
-- A combination that has only flagged items doesn't count as missing.
+- The preview shows each option whole. The list of items and the grid cut long text short, and a SKU
+  or a column's heading at 14 characters.
 - A split's pages keep the original's order of choices, and those that it had switched off.
 - A search finds the items that have a word starting with each word typed. Marks last from one
   search to the next, but not to another page. With nothing marked, the item under the cursor moves.
