@@ -100,9 +100,6 @@ fn run_on_screen(edit state: State) -> ui.Ending {
 }
 
 fn run(options: Options) -> ui.Ending {
-  // No file is ever replaced or removed, except by the save that looks for other people's changes.
-  claim never uses files except [files.read, io.save_new, CatalogFile.save]
-
   stock = read_stock(options.items.path())
   var state = open_catalog(stock, options.catalog.path()) catch e {
     fail Failure { message: "can't open the catalog: {e}" }
@@ -117,6 +114,9 @@ fn run(options: Options) -> ui.Ending {
 }
 
 fn main() -> u8 {
+  // No file is ever replaced or removed, except by the save that looks for other people's changes.
+  claim never uses files except [files.read, io.save_new, CatalogFile.save]
+
   options = cli.read<Options>("grouper") catch e { return cli.report(e) }
   ending = run(options) catch failure { return io.report(1, "grouper: {failure.message}") }
   match ending {
