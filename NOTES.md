@@ -1,21 +1,6 @@
 # Notes
 
 ## Open questions about the spec
-- **What is saved for items that the choices can't tell apart?** The spec wants them flagged, and
-  also wants each complete set of choices to identify exactly one item. So they stay on their page,
-  flagged, and none of them is for sale until a choice tells them apart or all but one are moved.
-- **What are the files?** The spec names no format. The supplier's items are read from CSV, and the
-  grouped catalog is saved as JSON.
-- **When is a page "mostly holes"?** When more than half of its combinations have no item.
-- **Can the choices tell `24cm` from `24 cm`?** No, since a shopper couldn't. They're one option, so
-  two pans that differ only so are flagged. The same goes for "(none)" and a blank, but "None",
-  "N/A" and "-" are options of their own.
-- **Is a combination that has only flagged items missing?** It isn't counted so, and the grid
-  doesn't call it a dead end, though nothing there can be bought. If it were, a split couldn't
-  always help, since it never separates such items.
-- **Should a split follow the items' names?** It looks only at attributes. So one page of the whole
-  sample splits into ten, four of which mix products, and a tee and a polo with the same values stay
-  flagged together. It could divide by name first.
 - **Should fractions and decimal commas be ordered by value?** A leading number ends at a slash or a
   comma, so `3/4 qt` comes after `2 qt`, and `1,5 l` ties with `1,25 l`. Reading more means guessing
   what `1,000` is, and whether `6/8` is two sizes.
@@ -30,18 +15,25 @@
 7. An interruption keeps my unsaved work, and replaces no file to do so.
 
 ## Other rules
-- Values that differ only in case, spacing or invisible characters, as `24cm` and `24 CM` do, are
-  one option, spelled as it first appears. Only a space between two digits counts, so `1 1/2` isn't
-  `11/2`.
+- The supplier's file is CSV, and the catalog is JSON.
+- Flagged items stay on their page, and are held back from sale until a choice tells them apart or
+  all but one are moved.
+- A page is "mostly holes" when more than half of its combinations have no item. A combination that
+  has only flagged items isn't counted as missing.
+- Values that a shopper can't tell apart are one option, spelled as it first appears. They're those
+  that differ only in case, spacing or invisible characters, as `24cm` and `24 CM` do. Only a space
+  between two digits counts, so `1 1/2` isn't `11/2`.
 - SKUs are compared exactly, apart from spaces at their ends.
 - A blank value is an option of its own, shown as "(none)" and saved as "". A value that reads
-  "(none)", or that can't be seen at all, is a blank.
+  "(none)", or that can't be seen at all, is a blank. "None", "N/A" and "-" are options of their own.
 - Options are ordered as clothing sizes, then by a leading number whatever its unit, and then as the
   supplier lists them. A new page asks its choices in the order of the file's columns.
 - A choice is marked "not needed" if the others would tell the same items apart without it. So
   switching off just that one flags no more items.
 - The preview shows each option whole. The list of items and the grid cut long text short, and a SKU
   or a column's heading at 14 characters.
+- A split looks only at attributes, so a new page may mix products. Titles that come from the items'
+  names may repeat.
 - A split's pages keep the original's order of choices, and those that it had switched off.
 - A search finds the items that have a word starting with each word typed. Marks last from one
   search to the next, but not to another page. With nothing marked, the item under the cursor moves.
@@ -52,3 +44,4 @@
 - If the catalog's file has changed since it was opened or saved, a save asks before replacing it.
   It also asks after a save of its own that replaced the file and then failed.
 - After a save that fails or is called off, the catalog is "not saved" until one succeeds.
+- Rescued work goes to the first free name of unsaved-catalog.json, unsaved-catalog-2.json and so on.
