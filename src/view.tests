@@ -425,3 +425,47 @@ test "the preview shows where two long options differ" {
   screen = Worker.previewing(["{start} black", "{start} white"]).press("")
   expect screen.contains("black") and screen.contains("white")
 }
+
+// Opens a supplier's file at 80 by 24, with nothing on a page.
+fn Worker.reading(file: Str) -> Worker {
+  stock = Stock.from_csv(file) catch _ { panic("the file is valid") }
+  var worker = Worker {
+    app: App.new(stock, Catalog.new(stock.items.size)),
+    session: ui.Session.new((80, 24)),
+  }
+
+  _ = worker.render()
+  worker
+}
+
+// Returns the SKUs that a search lists, and then ends the search.
+fn Worker.find(edit self, query: Str) -> List<Text> {
+  _ = @press("/{query}")
+  skus = @app.listed_items().map(item => copy @app.stock.items[item].sku)
+  _ = @press(escape)
+  skus
+}
+
+const respelled_file = """
+  sku,name,size,color
+  PAN-024,Pan,24cm,Navy Blue
+  PAN-025,Pan,24 cm,Red
+  PAN-028,Pan,28 cm,NavyBlue
+  PAN-029,Pan,28cm,Red
+  TS_1,V-Neck T-Shirt,M,Black/White
+  """
+
+test "each of the supplier's spellings of an option finds all of its items" {
+  var worker = Worker.reading(respelled_file)
+  for query in ["24 cm", "24cm"] { expect worker.find(query) == ["PAN-024", "PAN-025"] }
+  for query in ["28cm", "28 cm"] { expect worker.find(query) == ["PAN-028", "PAN-029"] }
+  for query in ["navyblue", "navy blue"] { expect worker.find(query) == ["PAN-024", "PAN-028"] }
+  expect worker.find("28cm red") == ["PAN-029"]
+}
+
+test "a word also starts after a hyphen, a slash or an underscore" {
+  var worker = Worker.reading(respelled_file)
+  for query in ["024", "pan-024"] { expect worker.find(query) == ["PAN-024"] }
+  for query in ["shirt", "t-shirt", "white", "1"] { expect worker.find(query) == ["TS_1"] }
+  expect worker.find("hirt") == []
+}
