@@ -469,3 +469,53 @@ test "a word also starts after a hyphen, a slash or an underscore" {
   for query in ["shirt", "t-shirt", "white", "1"] { expect worker.find(query) == ["TS_1"] }
   expect worker.find("hirt") == []
 }
+
+// Values as a supplier might write them. Those with the same `option` are one option.
+table Spelling | written: Str       | readable: Str      | option: Str {
+  closed       | "24cm"             | "24cm"             | "24"
+  spaced       | "24 cm"            | "24 cm"            | "24"
+  odd          | "24\u{a0}C M"      | "24 c m"           | "24"
+  hyphenated   | "Off-White/Red_1"  | "off-white/red_1"  | "white"
+  loose        | "Off- White/Red_1" | "off- white/red_1" | "white"
+  soft         | "Ré\u{ad}d"        | "réd"              | "red"
+  empty        | ""                 | ""                 | ""
+  called_none  | "(None)"           | "(none)"           | ""
+}
+
+fn has_word_starting(text: Str, typed: Str) -> Bool {
+  [" ", "-", "/", "_"].any(before => " {text}".contains("{before}{typed}"))
+}
+
+fn check_searches(rows: [[Spelling; 2]]) {
+  lines =
+    List.filled_by(rows.size, at => "P-{at},Pan/Wok,{rows[at][0].written},{rows[at][1].written}")
+  var worker = Worker.reading("sku,name,size,lid\n{lines.join("\n")}")
+  texts = List.filled_by(rows.size, at => {
+    spellings = [0, 1].flat_map(column => {
+      rows.map(row => row[column]).filter(other => other.option == rows[at][column].option)
+    })
+
+    "p-{at} pan/wok {spellings.map(spelling => spelling.readable).join(" ")}"
+  })
+
+  others = ["wok 1", "p-1", "white/r", "red_1", "off-", "hite", "4cm", "m", "-white", "white-red"]
+  queries = Spelling.all.map(spelling => (spelling.written, spelling.readable))
+    + others.map(query => (query, query))
+  for (typed, readable) in queries {
+    expected = List
+      .filled_by(rows.size, at => at)
+      .filter(at => readable.words().all(word => has_word_starting(texts[at], word)))
+    expect worker.find(typed) == expected.map(at => "P-{at}")
+  }
+}
+
+test "a search lists exactly the items that have its words, however an option was spelled" (
+  rows: List<[Spelling; 2]>,
+) {
+  check_searches(rows)
+}
+
+test "two spellings find each other's items only if they're one option in one column" {
+  (first, second) = (each(Spelling.all), each(Spelling.all))
+  check_searches([[first, :soft], [second, :soft], [:soft, second]])
+}
