@@ -13,6 +13,8 @@
 5. A proposed split keeps every item, and leaves fewer missing combinations.
 6. The catalog that I saved is the one that I get back, and a failed save doesn't damage it.
 7. An interruption keeps my unsaved work, and replaces no file to do so.
+8. A search for any of the supplier's spellings of an option finds every item in the list that has
+   that option.
 
 ## Other rules
 - The supplier's file is CSV, and the catalog is JSON.
@@ -35,8 +37,11 @@
 - A split looks only at attributes, so a new page may mix products. Titles that come from the items'
   names may repeat.
 - A split's pages keep the original's order of choices, and those that it had switched off.
-- A search finds the items that have a word starting with each word typed. Marks last from one
-  search to the next, but not to another page. With nothing marked, the item under the cursor moves.
+- A search finds the items that have a word starting with each word typed. An item's words are those
+  of its SKU, its name and every spelling that the file has for its options. A word also starts
+  after a hyphen, a slash or an underscore.
+- Marks last from one search to the next, but not to another page. With nothing marked, the item
+  under the cursor moves.
 - Two pages may have one title, and a page stays when its last item leaves.
 - Opening a catalog matches its items to the supplier's by SKU. New items start on no page. Those
   that are gone leave the file at the next save, and are named at the start if they were on a page.

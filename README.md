@@ -47,7 +47,7 @@ An item can't be on two pages, because the catalog stores one page for each item
 list is proved for every input, of the calls that return. Each entry says where its proof stops.
 
 - **Items.** No two items that were read have one SKU, and no attribute is named twice. That they're
-  the CSV's rows, and which spellings count as one option, is only tested.
+  the CSV's rows, which spellings count as one option, and what a search finds are only tested.
 - **Moves.** Moving items changes the page of those items and no others. Removing or splitting a
   page leaves every other page its items. Undo brings back the last catalog that was recorded. Which
   items and page the keys pick, and that each change is recorded, is only tested.
@@ -87,6 +87,7 @@ attributes that exist is checked at run time. `stet prove --list-claims` prints 
 | In src/ | What it has |
 |-|-|
 | stock, catalog | The supplier's items, and the page that each is on |
+| search | The words that find an item |
 | survey, option_order, holes, grid, report | A page's choices, flags, missing combinations and dead ends |
 | cut, split, proposal | Finding a split |
 | shop | What a shopper can buy |

@@ -1,9 +1,9 @@
 // The state of the interface, and what the worker can do to it. Nothing here uses a port.
-import unicode
 import ./catalog { Catalog, Page }
 import ./proposal { Proposal, missing_on }
 import ./report { Report }
-import ./stock { ItemId, Stock, visible_key }
+import ./search
+import ./stock { ItemId, Stock }
 
 pub type Dialog =
   | new_page(title: Text)
@@ -73,7 +73,7 @@ pub fn App.new(take stock: Stock, take catalog: Catalog) -> App {
 
   start = Frozen.of(catalog)
   var app = App {
-    search_texts: Frozen.of(stock.items.map(item => item.search_text())),
+    search_texts: Frozen.of(search.item_texts(stock)),
     reports: reports_on(stock, start),
     stock: Frozen.of(stock),
     catalog: copy start,
@@ -114,8 +114,7 @@ pub fn App.title_of(self, home: Size?) -> Str {
 // Returns the selected page's items that have every word of the search. A word only matches the
 // start of another, so that "tee" doesn't find steel.
 pub fn App.listed_items(self) -> List<ItemId> {
-  query = visible_key(@query)
-  words = unicode.words(query).map(word => " {word}")
+  words = search.words(@query)
   @catalog.items_on(@page).filter(item => words.all(word => @search_texts[item].contains(word)))
 }
 

@@ -7,7 +7,12 @@ pub type ItemId = Size
 
 pub data Item { sku: Text, name: Text = "", price: Text = "", values: Map<Text, Text> = Map() }
 
-pub type Stock { pub readonly attributes: List<Text>, pub readonly items: List<Item> }
+pub type Stock {
+  pub readonly attributes: List<Text>,
+  pub readonly items: List<Item>,
+  // For each attribute and option, every way that the supplier's file writes it.
+  pub readonly spellings: Map<(Text, Text), Set<Text>>,
+}
   // No attribute is named twice, and a SKU identifies one item.
   claim @attributes.all_distinct(attribute => attribute)
   claim @items.all_distinct(item => item.sku)
@@ -17,11 +22,6 @@ pub fn Item.value(self, attribute: Str) -> Str { @values.get(attribute) else "" 
 
 // What a shopper sees for a blank value.
 pub const blank_label = "(none)"
-
-// Returns all that a search can find in this item, in lower case and with a space before each word.
-pub fn Item.search_text(self) -> Text {
-  " " + visible_key("{@sku} {@name} {@values.values().join(" ")}")
-}
 
 // Returns the words that all of these items' names begin with, as a title for their page.
 pub fn Stock.shared_name(self, items: [ItemId]) -> Text {
@@ -88,7 +88,8 @@ pub fn Stock.from_csv(text: Str) -> Stock {
     items.push(item)
   }
 
-  Stock { attributes: columns.filter(column => column is not "sku" | "name" | "price"), items }
+  attributes = columns.filter(column => column is not "sku" | "name" | "price")
+  Stock { attributes, items, spellings: spellings.by_option }
 }
 
 fn column_names(header: [Text]) -> List<Text> {
@@ -134,12 +135,17 @@ pub fn visible_key(text: Str) -> Text {
 }
 
 // A shopper would take "Navy" and "NAVY" for one color, so each value keeps its first spelling.
-type Spellings { by_key: Map<(Text, Text), Text> = Map() }
+type Spellings {
+  by_key: Map<(Text, Text), Text> = Map(),
+  by_option: Map<(Text, Text), Set<Text>> = Map(),
+}
 
 fn Spellings.first_of(edit self, attribute: Str, value: Str) -> Text {
   key = option_key(value)
-  if key.is_empty() or key == blank_label { return "" }
-  @by_key.get_or_insert((attribute, key), value)
+  is_blank = key.is_empty() or key == blank_label
+  option: Text = if is_blank { "" } else { @by_key.get_or_insert((attribute, key), value) }
+  @by_option.get_or_insert((attribute, option), Set()).add(value)
+  option
 }
 
 // Values with the same key are one option. It leaves out case and spaces, apart from a space
