@@ -519,3 +519,35 @@ test "two spellings find each other's items only if they're one option in one co
   (first, second) = (each(Spelling.all), each(Spelling.all))
   check_searches([[first, :soft], [second, :soft], [:soft, second]])
 }
+
+// Opens a supplier's file with all of its items on one page, and lists them.
+fn Worker.listing(file: Str, size: (Int, Int) = (80, 24)) -> Worker {
+  stock = Stock.from_csv(file) catch _ { panic("the file is valid") }
+  var worker = Worker.of(stock, one_page(stock, "All"))
+  worker.session.resize(size)
+  _ = worker.press(select(0))
+  worker
+}
+
+const oxford_skus: List<Text> = ["NORTHWIND-OXFORD-NAVY-M-2026", "NORTHWIND-OXFORD-NAVY-M-2027"]
+
+test "two flagged items whose long SKUs differ only at the end can be told apart" {
+  file = "sku,name,color,size\n{oxford_skus.map(sku => "{sku},Oxford Shirt,Navy,M\n").join("")}"
+  var worker = Worker.listing(file)
+  expect worker.press("").contains(oxford_skus[0]) and worker.press(down).contains(oxford_skus[1])
+  expect worker.find("2026") == [oxford_skus[0]]
+
+  wide = Worker.listing(file, (200, 24)).press("")
+  for sku in oxford_skus { expect wide.contains("!{sku} Oxford Shirt Navy · M") }
+}
+
+test "the grid heads two long colors in full" {
+  file = """
+    sku,name,size,color
+    T-1,Tee,S,Heather Charcoal Light
+    T-2,Tee,S,Heather Charcoal Dark
+    T-3,Tee,M,Heather Charcoal Dark
+    """
+  screen = Worker.listing(file, (each(80, 200), 24)).press("\r")
+  expect screen.contains("Heather Charcoal Light  Heather Charcoal Dark")
+}
