@@ -8,6 +8,7 @@ import ./stock { Stock }
 
 const down = "\x1b[B"
 const home_key = "\x1b[H"
+const page_down = "\x1b[6~"
 const right = "\x1b[C"
 const left = "\x1b[D"
 const escape = "\x1b"
@@ -537,8 +538,8 @@ test "two flagged items whose long SKUs differ only at the end can be told apart
   expect worker.press("").contains(oxford_skus[0]) and worker.press(down).contains(oxford_skus[1])
   expect worker.find("2026") == [oxford_skus[0]]
 
-  wide = Worker.listing(file, (200, 24)).press("")
-  for sku in oxford_skus { expect wide.contains("!{sku} Oxford Shirt Navy · M") }
+  screen = Worker.listing(file, (200, 24)).press("")
+  for sku in oxford_skus { expect screen.contains("!{sku} Oxford Shirt Navy · M") }
 }
 
 test "the grid heads two long colors in full" {
@@ -550,4 +551,87 @@ test "the grid heads two long colors in full" {
     """
   screen = Worker.listing(file, (each(80, 200), 24)).press("\r")
   expect screen.contains("Heather Charcoal Light  Heather Charcoal Dark")
+}
+
+// Returns what's on the screen, and all that the keys at the bottom bring up in the way of details.
+fn Worker.read_all(edit self) -> Text {
+  var seen = @press("")
+  if not @listed_keys().contains("  i ") { return seen }
+
+  var screen = @press("i")
+  expect @listed_keys().contains("page down")
+  while not seen.ends_with(screen) {
+    seen.add(screen)
+    screen = @press(page_down)
+  }
+
+  _ = @press(escape)
+  seen
+}
+
+fn Worker.listed_keys(edit self) -> Text { "  " + @press("").lines().last_items(2).join("  ") }
+
+// No character is in two places, so it's plain whether each one was shown, however the text wraps.
+fn distinct_text(first: Int, length: Int) -> Text {
+  var text = ""
+  for code in first..first + length { text.push_char(Char.of(u32(code)) else panic("it's valid")) }
+  text
+}
+
+// Where runs of letters begin that are one column wide, and two.
+const narrow = 0x1401
+const wide = 0x4e00
+
+test "at 80 by 24, all of the item under the cursor can be read, however long it is" {
+  sku = distinct_text(narrow, each(5, 28, 200))
+  name = distinct_text(narrow + 200, each(0, 30, 200))
+  color = distinct_text(wide, each(2, 30, 1500))
+  var worker = Worker.listing("sku,name,color,size\nA,Tee,Red,S\n{sku},{name},{color},Petite\n")
+  _ = worker.press(down)
+  seen = worker.read_all()
+  expect Set.of(seen.char_list()).has_all(Set.of((sku + name + color).char_list()))
+  expect seen.contains("Petite")
+}
+
+// The columns inside the panel on the right.
+fn Worker.panel_width(edit self) -> Int {
+  top = @press("").lines()[1].cut_text("╮").1 else panic("there are two panels")
+  top.char_count() - 2
+}
+
+test "the list cuts a row only if it has no room for it" (
+  lengths: (u8, u8, u8),
+  width: u8,
+  has_seen_longer: Bool,
+) {
+  (sku, name, color) =
+    ("S".repeat(lengths.0 % 60 + 1), "n".repeat(lengths.1 % 60), "c".repeat(lengths.2 % 60))
+  file = "sku,name,color\n{"X".repeat(90)},{"x".repeat(90)},x\n{sku},{name},{color}\n"
+  var worker = Worker.listing(file, (80 + Int(width), 24))
+  if not has_seen_longer { _ = worker.press("m\r") }
+  _ = worker.press("/s\r")
+
+  // Each column has room for its title too. There's a mark, a flag, two gaps and a scrollbar.
+  needed = max(sku.size, 3) + max(name.size, 4) + color.size + 5
+  if needed <= worker.panel_width() {
+    expect ui.highlighted_text(worker.render()).words().list()
+      == "{sku} {name} {color}".words().list()
+  }
+}
+
+test "the grid cuts a heading only if its column alone wouldn't fit" {
+  label = "r".repeat(each(1, 20, 70))
+  lengths = each<List<Int>>([15, 15, 15, 15], [30, 2, 47], [48, 10, 90])
+  colors = List.filled_by(lengths.size, at => "{"c".repeat(lengths[at] - 1)}{at}")
+  rows = colors.map(color => "{color},{label},{color}\n").join("")
+  var worker = Worker.listing("sku,size,color\n{rows}other,S,{colors[0]}\n", (each(80, 120), 24))
+  _ = worker.press("\r\t")
+  for color in colors {
+    headings = worker.press("").lines()[2].cut_text("││").1 else panic("there are two panels")
+
+    // A column has a gap of two before it, and the scrollbar is after it.
+    fits = color.size + 3 <= worker.panel_width()
+    expect headings.contains(color) == fits and headings.contains("…") == not fits
+    _ = worker.press(right)
+  }
 }
