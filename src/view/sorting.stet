@@ -1,6 +1,8 @@
 // The first screen, where the worker moves items onto pages.
+import unicode
 import extra/term_ui as ui
 import /src/app { App, GridCursor }
+import /src/stock { ItemId }
 import ./styles
 import ./summary
 
@@ -93,40 +95,63 @@ fn search_line(edit app: App) {
   })
 }
 
-const item_columns = [
-  ui.TableColumn { title: "  SKU", width: :at_most(16) },
-  ui.TableColumn { title: "Name", width: :at_most(24) },
-  ui.TableColumn { title: "Attributes" },
-]
-
 fn item_table(edit app: App) {
   listed = app.listed_items()
   flagged = Set.of(if app.page is some(page) { app.reports[page].flagged } else { [] })
-  app.item_row = ui.table_list(
-    "items",
-    item_columns,
-    listed.size,
-    app.item_row,
-    takes_focus: not app.is_searching,
-    (row, column) => {
-      item = app.stock.items[listed[row]]
-      is_marked = app.marked.has(listed[row])
-      is_flagged = flagged.has(listed[row])
-      text = match column {
-        0 => "{if is_marked { "✓" } else { " " }}{if is_flagged { "!" } else { " " }}{item.sku}"
-        1 => item.name
-        else => summary.describe(item, app.stock.attributes)
-      }
+  ui.with_size((width, _) => {
+    // These rows are from the last layout, when the list may have been longer.
+    (first, end) = ui.visible_items("items")
+    in_view = listed.first_items(end).last_items(end - first)
+    app.item_row = ui.table_list(
+      "items",
+      item_columns(in_view.map(item => cells(app, flagged, item)), width),
+      listed.size,
+      app.item_row,
+      takes_focus: not app.is_searching,
+      (row, column) => {
+        item = listed[row]
+        style = if app.marked.has(item) {
+          styles.marked
+        } else if flagged.has(item) {
+          styles.flagged
+        } else {
+          styles.plain
+        }
 
-      style = if is_marked {
-        styles.marked
-      } else if is_flagged {
-        styles.flagged
-      } else {
-        styles.plain
-      }
+        ui.label(cells(app, flagged, item)[column], style: style)
+      },
+    )
+  })
+}
 
-      ui.label(text, style: style)
-    },
-  )
+fn cells(app: App, flagged: Set<ItemId>, id: ItemId) -> List<Text> {
+  item = app.stock.items[id]
+  signs = "{if app.marked.has(id) { "✓" } else { " " }}{if flagged.has(id) { "!" } else { " " }}"
+  [signs + item.sku, item.name, summary.describe(item, app.stock.attributes)]
+}
+
+fn item_columns(rows: [List<Text>], width: Size) -> List<ui.TableColumn> {
+  (sku_title, name_title) = ("  SKU", "Name")
+  sku = max(widest(rows, 0), sku_title.size)
+  name = max(widest(rows, 1), name_title.size)
+  values = widest(rows, 2)
+
+  // There are two gaps and a scrollbar.
+  room = max(width - 3, 0)
+  sku_width = share(room, sku, name + values)
+  name_width = share(room - sku_width, name, values)
+  [
+    ui.TableColumn { title: sku_title, width: :fixed(sku_width) },
+    ui.TableColumn { title: name_title, width: :fixed(name_width) },
+    ui.TableColumn { title: "Attributes" },
+  ]
+}
+
+fn widest(rows: [List<Text>], column: Size) -> Int {
+  rows.map(row => unicode.display_width(row[column])).max() else 0
+}
+
+// A column gets what it needs. If room runs out, those after it keep up to a third.
+fn share(room: Int, need: Int, later_need: Int) -> Int {
+  min(need, room - min(later_need, room / 3))
 }
