@@ -32,8 +32,9 @@
   supplier lists them. A new page asks its choices in the order of the file's columns.
 - A choice is marked "not needed" if the others would tell the same items apart without it. So
   switching off just that one flags no more items.
-- The preview shows each option whole. The list of items and the grid cut long text short, and a SKU
-  or a column's heading at 14 characters.
+- The preview shows each option whole. The list of items cuts text only when the rows in view don't
+  fit. The item under the cursor is written out below it, in up to four lines, and `i` shows it all.
+- The grid cuts a column's heading at 14 characters.
 - A split looks only at attributes, so a new page may mix products. Titles that come from the items'
   names may repeat.
 - A split's pages keep the original's order of choices, and those that it had switched off.

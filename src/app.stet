@@ -10,6 +10,7 @@ pub type Dialog =
   | rename(page: Size, title: Text)
   | move(row: Size)
   | split(page: Size, offer: Frozen<Proposal>)
+  | details(title: Text, lines: Frozen<List<Text>>)
   | lost_items(skus: List<Text>)
   | unsaved_changes
   | changed_elsewhere(then_quits: Bool)

@@ -559,7 +559,7 @@ fn Worker.read_all(edit self) -> Text {
   if not @listed_keys().contains("  i ") { return seen }
 
   var screen = @press("i")
-  expect @listed_keys().contains("page down")
+  expect @listed_keys().contains("pagedown")
   while not seen.ends_with(screen) {
     seen.add(screen)
     screen = @press(page_down)

@@ -12,6 +12,7 @@ pub fn show(edit app: App, dialog: Dialog) {
     :rename(page, title) => rename(edit app, page, title)
     :move(row) => move(edit app, row)
     :split(page, offer) => split(edit app, page, offer)
+    :details(title, lines) => details(edit app, title, lines)
     :lost_items(skus) => lost_items(edit app, skus)
     :unsaved_changes => unsaved_changes(edit app)
     :changed_elsewhere(then_quits) => changed_elsewhere(edit app, then_quits)
@@ -82,6 +83,22 @@ fn split(edit app: App, page: Size, offer: Frozen<Proposal>) {
 
     if ui.is_pressed(:enter, help: "split") { app.accept_split(page, offer) }
     cancel_key(edit app)
+  })
+}
+
+// Shows text of any length, and leaves the keys at the bottom in sight.
+fn details(edit app: App, title: Str, lines: [Text]) {
+  ui.dialog("details", title, width: :fill, height: :percent(80), () => {
+    ui.with_size((_, height) => {
+      // A list that has the focus takes the keys itself, and then they aren't listed.
+      if ui.is_pressed(:down, help: "scroll") { ui.scroll_by("lines", 1) }
+      if ui.is_pressed(:up, help: "scroll") { ui.scroll_by("lines", -1) }
+      if ui.is_pressed(:page_down, help: "next") { ui.scroll_by("lines", height) }
+      if ui.is_pressed(:page_up, help: "previous") { ui.scroll_by("lines", -height) }
+      ui.scroll_list("lines", lines.size, takes_focus: false, at => ui.text(lines[at]))
+    })
+
+    if ui.is_pressed(:escape, help: "close") { app.dialog = none }
   })
 }
 

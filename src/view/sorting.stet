@@ -7,13 +7,30 @@ import ./styles
 import ./summary
 
 pub fn show(edit app: App) {
+  var under_cursor: ItemId? = none
   ui.row(height: :fill, () => {
     page_list(edit app)
-    item_panel(edit app)
+    item_panel(edit app, edit under_cursor)
   })
 
   ui.autofocus("items")
   if not app.is_searching { shortcuts(edit app) }
+  if under_cursor is some(item) { current_item(edit app, item) }
+}
+
+// The list may have had to cut this item short. If it's too long here as well, a key shows it all.
+fn current_item(edit app: App, id: ItemId) {
+  (item, attributes) = (app.stock.items[id], app.stock.attributes)
+  ui.column(height: :at_most(4), () => {
+    ui.text("{item.sku}  {item.name}", style: styles.strong)
+    ui.text(summary.describe(item, attributes))
+  })
+
+  if not app.is_searching and ui.is_pressed(:char('i'), help: "show whole item") {
+    values =
+      attributes.map(attribute => "{attribute}: {summary.option_name(item.value(attribute))}")
+    app.dialog = :details("Item", Frozen.of(["sku: {item.sku}", "name: {item.name}"] + values))
+  }
 }
 
 fn shortcuts(edit app: App) {
@@ -63,7 +80,7 @@ fn page_row(app: App, home: Size?) {
   })
 }
 
-fn item_panel(edit app: App) {
+fn item_panel(edit app: App, edit under_cursor: ItemId?) {
   marks = if app.marked.is_empty() { "" } else { " · {app.marked.size} marked" }
   ui.panel("{app.title_of(app.page)}{marks}", width: :fill, () => {
     if app.page is some(page) {
@@ -72,7 +89,7 @@ fn item_panel(edit app: App) {
     }
 
     search_line(edit app)
-    item_table(edit app)
+    under_cursor = item_table(edit app)
   })
 }
 
@@ -95,7 +112,8 @@ fn search_line(edit app: App) {
   })
 }
 
-fn item_table(edit app: App) {
+// Returns the item under the cursor.
+fn item_table(edit app: App) -> ItemId? {
   listed = app.listed_items()
   flagged = Set.of(if app.page is some(page) { app.reports[page].flagged } else { [] })
   ui.with_size((width, _) => {
@@ -122,6 +140,8 @@ fn item_table(edit app: App) {
       },
     )
   })
+
+  listed.get(app.item_row)
 }
 
 fn cells(app: App, flagged: Set<ItemId>, id: ItemId) -> List<Text> {
