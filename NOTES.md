@@ -34,7 +34,8 @@
   switching off just that one flags no more items.
 - The preview shows each option whole. The list of items cuts text only when the rows in view don't
   fit. The item under the cursor is written out below it, in up to four lines, and `i` shows it all.
-- The grid cuts a column's heading at 14 characters.
+- The grid shows whole columns, with ‹ or › where there are more. Its rows' labels give way to the
+  first heading, which is cut only if its column alone wouldn't fit.
 - A split looks only at attributes, so a new page may mix products. Titles that come from the items'
   names may repeat.
 - A split's pages keep the original's order of choices, and those that it had switched off.

@@ -9,7 +9,11 @@ import /src/stock { Stock }
 import ./styles
 import ./summary { option_list, option_name, path_name }
 
-const max_option_width = 14
+// The blank cells before each column.
+const gap = 2
+
+// The width is the heading's, without the gap.
+type Column { option: Text, width: Int }
 
 pub fn show(stock: Stock, report: Report, edit cursor: GridCursor) {
   choices = report.survey.choices
@@ -25,15 +29,15 @@ pub fn show(stock: Stock, report: Report, edit cursor: GridCursor) {
   }
 
   ui.with_size((width, _) => {
-    // No column is narrower than one cell, so this many fill the panel.
-    columns = last.options[cursor.first_column..].first_items(width)
-    titles = columns.map(option => column_text(option, option_name(option))).join("")
-
-    // The labels get half of the room, or all that the columns and the scrollbar leave.
-    room = max(width / 2, width - unicode.display_width(titles) - 1)
-    label_width = min(widest_label(report), room)
-    corner = unicode.fit(if cursor.first_column > 0 { "‹" } else { "" }, label_width)
-    ui.label(corner + titles, style: styles.strong)
+    // The last cell is for the scrollbar.
+    room = width - 1
+    options = last.options[cursor.first_column..]
+    (label_width, columns) = lay_out(widest_label(report), options, room)
+    titles = columns.map(column => column_text(column, option_name(column.option))).join("")
+    heading = unicode.pad_end(" ".repeat(label_width) + titles, room)
+    before = if cursor.first_column > 0 { "‹" } else { " " }
+    after = if columns.size < options.size { "›" } else { "" }
+    ui.label(before + heading.trim_prefix(" ") + after, style: styles.strong)
 
     cursor.row = ui.list("grid", report.forks.size, cursor.row, row => {
       grid_row(report, report.forks[row], label_width, columns)
@@ -60,25 +64,50 @@ fn widest_label(report: Report) -> Int {
     else panic("a page with a choice has a fork")
 }
 
-fn column_text(option: Str, content: Str) -> Text {
-  width = min(unicode.display_width(option_name(option)), max_option_width)
-  "  " + unicode.center(unicode.truncate(content, width), width)
+// Returns the labels' width, and the columns that fit beside them. There's always a first one.
+fn lay_out(label_need: Int, options: [Text], room: Int) -> (Int, List<Column>) {
+  // No column is narrower than one cell, so this many fill the panel.
+  columns = options.first_items(max(room, 1)).map(option => {
+    Column { option, width: unicode.display_width(option_name(option)) }
+  })
+
+  // The labels may take half of the room, or less if that lets the first heading be whole.
+  var label_width = min(label_need, (room + 1) / 2)
+  first_need = gap + columns[0].width
+  if first_need <= room { label_width = min(label_width, room - first_need) }
+
+  var left = room - label_width, count = 0
+  while count < columns.size and gap + columns[count].width <= left {
+    left -= gap + columns[count].width
+    count += 1
+  }
+
+  if count == 0 {
+    return (label_width, [Column { ..columns[0], width: max(left - gap, 0) }])
+  }
+
+  // They also get all that the columns leave.
+  (min(label_need, label_width + left), copy columns[..count])
 }
 
-fn grid_row(report: Report, fork: Fork, label_width: Int, columns: [Text]) {
+fn column_text(column: Column, content: Str) -> Text {
+  " ".repeat(gap) + unicode.center(unicode.truncate(content, column.width), column.width)
+}
+
+fn grid_row(report: Report, fork: Fork, label_width: Int, columns: [Column]) {
   is_last = fork.picks.size + 1 == report.survey.choices.size
   label_style = if is_last { styles.plain } else { styles.missing }
   var runs: List<Run> = [
     Run { text: unicode.fit(row_label(report, fork), label_width), style: label_style },
   ]
-  for option in columns {
-    (sign, style) = match if is_last { fork.offered.get(option) } else { none } {
+  for column in columns {
+    (sign, style) = match if is_last { fork.offered.get(column.option) } else { none } {
       none => ("·", styles.missing)
       some(1) => ("●", styles.good)
       some(_) => ("!", styles.flagged)
     }
 
-    runs.push(Run { text: column_text(option, sign), style })
+    runs.push(Run { text: column_text(column, sign), style })
   }
 
   ui.styled_text(runs, wraps: false)
