@@ -635,3 +635,18 @@ test "the grid cuts a heading only if its column alone wouldn't fit" {
     _ = worker.press(right)
   }
 }
+
+test "a row whose sizes are all flagged says so, and names all of its items" {
+  sizes = ["XS", "S", "M", "L", "XL", "XXL"]
+  reds = sizes.flat_map(size => [1, 2].map(number => ("RED-{size}-{number}", size)))
+  rows = reds.map(((sku, size)) => "{sku},Red,{size}") + sizes.map(size => "B-{size},Blue,{size}")
+  var worker = Worker.listing("sku,color,size\n{rows.join("\n")}")
+  _ = worker.press("\r")
+  red = worker.read_all()
+  expect red.contains("6 combinations are held back from sale") and not red.contains("No dead end")
+  expect reds.all(((sku, _)) => red.contains(sku))
+
+  blue = worker.press("\t{down}")
+  expect blue.contains("No dead end in this row.") and not blue.contains("held back")
+  expect blue.contains("No combination is missing.")
+}
