@@ -650,3 +650,64 @@ test "a row whose sizes are all flagged says so, and names all of its items" {
   expect blue.contains("No dead end in this row.") and not blue.contains("held back")
   expect blue.contains("No combination is missing.")
 }
+
+// How many items a combination has.
+table Crowd | count: Int {
+  missing   | 0
+  single    | 1
+  pair      | 2
+  crowd     | 30
+}
+
+fn skus_in(color: Int, size: Int, crowd: Crowd) -> List<Text> {
+  List.filled_by(crowd.count, at => "NORTHWIND-OXFORD-C{color}-S{size}-{at}-2027")
+}
+
+// The table has a row for each color, and a column for each size.
+fn check_grid(table: [[Crowd; 3]]) {
+  var file = "sku,color,size\n"
+  for color, row in table {
+    for size, crowd in row {
+      for sku in skus_in(color, size, crowd) { file.add("{sku},Color {color},{size} cm\n") }
+    }
+  }
+
+  sizes = [0, 1, 2].filter(size => table.any(row => row[size] != :missing))
+  if sizes.size < 2 { return }
+
+  var worker = Worker.listing(file)
+  _ = worker.press("\r\t")
+  for color, row in table {
+    if row.all(crowd => crowd == :missing) { continue }
+
+    screen = worker.press("")
+    held_back = row.count(crowd => crowd.count > 1)
+    is_sound = sizes.all(size => row[size] == :single)
+    expect screen.contains("No dead end") == is_sound
+    expect screen.contains("held back") == (held_back > 0)
+    expect held_back == 0 or screen.contains("! {held_back} combination")
+
+    seen = worker.read_all()
+    for size, crowd in row {
+      expect skus_in(color, size, crowd).all(sku => seen.contains(sku) == (crowd.count > 1))
+    }
+
+    _ = worker.press(down)
+  }
+}
+
+test "each row of the grid says what's held back, and lets each SKU that clashes be read" (
+  table: [[Crowd; 3]; 3],
+) {
+  check_grid(table)
+}
+
+test "all that clash can be read on a page that has one choice, or none" {
+  check_grid([[:crowd, :single, :crowd]])
+
+  skus = [0, 1, 2].flat_map(size => skus_in(0, size, :crowd))
+  var worker = Worker.listing("sku\n{skus.join("\n")}")
+  _ = worker.press("\r")
+  seen = worker.read_all()
+  expect skus.all(sku => seen.contains(sku))
+}
