@@ -15,6 +15,7 @@
 7. An interruption keeps my unsaved work, and replaces no file to do so.
 8. A search for any of the supplier's spellings of an option finds every item in the list that has
    that option.
+9. I can read in full which item I'm about to move, and which items clash.
 
 ## Other rules
 - The supplier's file is CSV, and the catalog is JSON.
@@ -36,6 +37,8 @@
   fit. The item under the cursor is written out below it, in up to four lines, and `i` shows it all.
 - The grid shows whole columns, with ‹ or › where there are more. Its rows' labels give way to the
   first heading, which is cut only if its column alone wouldn't fit.
+- A row of the grid that has flagged combinations says how many are held back from sale, and never
+  that it has no dead end. `i` shows each of its clashes with all of their SKUs.
 - A split looks only at attributes, so a new page may mix products. Titles that come from the items'
   names may repeat.
 - A split's pages keep the original's order of choices, and those that it had switched off.

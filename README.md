@@ -23,7 +23,7 @@ change, `s` saves and `q` quits.
 | Screen | Keys |
 |-|-|
 | Pages and items | `/` find, `i` show the whole item, Space mark, `a` mark all that are listed, `n` move to a new page, `m` move to another page or off this one, `r` rename, `d` remove the page and keep its items, `x` split |
-| Choices (Enter) | `[` and `]` ask earlier or later, Space switch a choice off or on, Tab go to the grid of combinations |
+| Choices (Enter) | `[` and `]` ask earlier or later, Space switch a choice off or on, Tab go to the grid of combinations, `i` show its row in full, with every clash |
 | Preview (`p`) | Enter pick, Backspace unpick, `[` and `]` previous or next page |
 
 Beside a page, ○ means that some combinations are missing, ○○ that most are, and ! that it has

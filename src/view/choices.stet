@@ -34,6 +34,17 @@ pub fn show(edit app: App, page: Size, selected: Size, take cursor: GridCursor) 
   }
 
   app.screen = :choices(page, row, cursor)
+
+  // Tab would move the focus anyway, but it wouldn't be listed.
+  if not report.forks.is_empty() and ui.has_focus("choices") and ui.is_pressed(:tab, help: "grid") {
+    ui.focus("grid")
+  }
+
+  if ui.is_pressed(:char('i'), help: "row and clashes") {
+    lines = combinations.details(app.stock, report, cursor.row)
+    app.dialog = :details("Combinations", Frozen.of(lines))
+  }
+
   if ui.is_pressed(:char('p'), help: "preview") { app.show_preview(page) }
   if ui.is_pressed(:char('x'), help: "split") { app.offer_split(page) }
   if ui.is_pressed(:escape, help: "back") { app.screen = :sorting }

@@ -6,8 +6,11 @@ import /src/app { GridCursor }
 import /src/grid { Fork }
 import /src/report { Report }
 import /src/stock { Stock }
+import /src/survey { Cell }
 import ./styles
 import ./summary { option_list, option_name, path_name }
+
+const no_choices = "Shoppers have no choices to make on this page."
 
 // The blank cells before each column.
 const gap = 2
@@ -18,8 +21,8 @@ type Column { option: Text, width: Int }
 pub fn show(stock: Stock, report: Report, edit cursor: GridCursor) {
   choices = report.survey.choices
   last = choices.last() else {
-    ui.text("Shoppers have no choices to make on this page.", style: styles.muted)
-    return explain_flags(stock, report, [])
+    ui.text(no_choices, style: styles.muted)
+    return explain_flags(stock, flagged_cells(report))
   }
 
   cursor.first_column = min(cursor.first_column, last.options.size - 1)
@@ -114,25 +117,61 @@ fn grid_row(report: Report, fork: Fork, label_width: Int, columns: [Column]) {
 }
 
 fn explain(stock: Stock, report: Report, fork: Fork) {
-  choices = report.survey.choices
-  dead_ends = fork.dead_ends(choices)
-  if dead_ends.is_empty() {
-    ui.label("No dead end in this row.", style: styles.good)
-  } else {
-    next = choices[fork.picks.size].attribute
-    ui.text(
-      "Dead end after {path_name(fork.picks)}, at {next}: {option_list(dead_ends)}",
-      style: styles.missing,
-    )
-  }
-
-  if fork.picks.size + 1 == choices.size { explain_flags(stock, report, fork.picks) }
+  for verdict in verdicts(report, fork) { ui.styled_text([verdict]) }
+  explain_flags(stock, clashes(report, fork))
 }
 
-fn explain_flags(stock: Stock, report: Report, picks: [Text]) {
-  for cell in report.survey.cells {
-    if cell.is_flagged() and cell.picks.starts_with(picks) {
-      ui.text("! {summary.clash(stock, cell)}", style: styles.flagged)
-    }
+fn explain_flags(stock: Stock, cells: [Cell]) {
+  for cell in cells {
+    ui.text("! {summary.clash(stock, cell)}", style: styles.flagged)
   }
+}
+
+// The flagged combinations in this row. One for a fork before the last choice has no items.
+fn clashes(report: Report, fork: Fork) -> List<Cell> {
+  report.survey.cells.filter(cell => {
+    cell.is_flagged()
+      and cell.picks.size == fork.picks.size + 1
+      and cell.picks.starts_with(fork.picks)
+  })
+}
+
+// What's held back comes first, since a long list of dead ends could push it out of sight.
+fn verdicts(report: Report, fork: Fork) -> List<Run> {
+  var found = List<Run>()
+  held_back = clashes(report, fork).size
+  if held_back > 0 {
+    count = held_back.with_noun("combination is", "combinations are")
+    found.push(Run { text: "! {count} held back from sale.", style: styles.flagged })
+  }
+
+  choices = report.survey.choices
+  dead_ends = fork.dead_ends(choices)
+  if not dead_ends.is_empty() {
+    next = choices[fork.picks.size].attribute
+    text = "Dead end after {path_name(fork.picks)}, at {next}: {option_list(dead_ends)}"
+    found.push(Run { text, style: styles.missing })
+  }
+
+  if found.is_empty() {
+    [Run { text: "No dead end in this row.", style: styles.good }]
+  } else {
+    found
+  }
+}
+
+// Returns all that there is to say of this row, or of the page if it has no choices and so no rows.
+pub fn details(stock: Stock, report: Report, row: Size) -> List<Text> {
+  if report.forks.is_empty() {
+    return [no_choices] + flagged_cells(report).flat_map(cell => summary.clash_lines(stock, cell))
+  }
+
+  fork = report.forks[row]
+  [row_label(report, fork)]
+    + verdicts(report, fork).map(verdict => copy verdict.text)
+    + clashes(report, fork).flat_map(cell => summary.clash_lines(stock, cell))
+}
+
+fn flagged_cells(report: Report) -> List<Cell> {
+  report.survey.cells.filter(cell => cell.is_flagged())
 }

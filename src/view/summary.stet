@@ -1,4 +1,5 @@
 // The words and signs that several screens use for pages and items.
+import unicode
 import extra/term_ui as ui
 import /src/report { Report }
 import /src/stock { Item, Stock, blank_label }
@@ -55,13 +56,31 @@ pub fn option_list(options: [Text]) -> Text {
 pub fn path_name(picks: [Text]) -> Text { picks.map(option => option_name(option)).join(" › ") }
 
 // Says which items a flagged cell has, and what they have in common.
-pub fn clash(stock: Stock, cell: Cell) -> Text {
-  skus = cell.items.map(item => stock.items[item].sku).join(", ")
-  if cell.picks.is_empty() {
-    "Nothing tells these apart: {skus}"
+pub fn clash(stock: Stock, cell: Cell) -> Text { clash_lines(stock, cell).join(" ") }
+
+// The room in a dialog that fills a terminal of 80 columns.
+const line_width = 75
+
+// The same words, in lines that end between SKUs. Wrapping would break a SKU at a hyphen.
+pub fn clash_lines(stock: Stock, cell: Cell) -> List<Text> {
+  var lines = List<Text>()
+  var line = if cell.picks.is_empty() {
+    "Nothing tells these apart:"
   } else {
-    "{path_name(cell.picks)} could be any of {skus}"
+    "{path_name(cell.picks)} could be any of"
   }
+
+  for at, item in cell.items {
+    sku = "{stock.items[item].sku}{if at + 1 < cell.items.size { "," } else { "" }}"
+    if unicode.display_width(line) + 1 + unicode.display_width(sku) <= line_width {
+      line.add(" {sku}")
+    } else {
+      lines.push(replace(edit line, sku))
+    }
+  }
+
+  lines.push(line)
+  lines
 }
 
 pub fn describe(item: Item, attributes: [Text]) -> Text {
