@@ -4,6 +4,7 @@ import ./catalog { Catalog }
 import ./proposal
 import ./report { Report }
 import ./samples { Place, Row, Setup, Shop, attributes, one_page, stock_from_table }
+import ./saved
 import ./stock { Stock }
 
 const down = "\x1b[B"
@@ -710,4 +711,39 @@ test "all that clash can be read on a page that has one choice, or none" {
   _ = worker.press("\r")
   seen = worker.read_all()
   expect skus.all(sku => seen.contains(sku))
+}
+
+// Checks a page's sizes as the preview shows them, and as the catalog saves them.
+fn check_sizes(supplied: [Str], expected: [Str]) {
+  rows = List.filled_by(supplied.size, at => "P-{at},\"{supplied[at]}\"\n").join("")
+  var worker = Worker.listing("sku,size\n{rows}")
+  _ = worker.press("p")
+  for size in expected {
+    expect ui.highlighted_text(worker.render()).trim().trim_suffix("1 item").trim() == size
+    _ = worker.press(down)
+  }
+
+  text = saved.encode(worker.app.stock, worker.app.catalog).words().list().join(" ")
+  expect text.contains("\"options\": [ \"{expected.join("\", \"")}\" ]")
+}
+
+test "fractions and commas are ordered by their value" {
+  check_sizes(
+    ["1 1/2 qt", "1 qt", "3/4 qt", "2 qt", "1-1/4 qt"],
+    ["3/4 qt", "1 qt", "1-1/4 qt", "1 1/2 qt", "2 qt"],
+  )
+  check_sizes(["15½", "16", "15", "15 3/4"], ["15", "15½", "15 3/4", "16"])
+  check_sizes(["1,5 l", "1,25 l", "1 l", "0,75 l"], ["0,75 l", "1 l", "1,25 l", "1,5 l"])
+  check_sizes(["1,000 ml", "750 ml"], ["750 ml", "1,000 ml"])
+}
+
+test "any other slash ends a number, and equal numbers keep the supplier's order" {
+  check_sizes(["11/2", "6/8", "6", "1/25", "1"], ["1/25", "1", "6/8", "6", "11/2"])
+}
+
+test "the smallest and largest clothing sizes are in order" {
+  check_sizes(
+    ["XX-Large", "6XL", "X-Large", "Small", "XXX-Large", "XX-Small"],
+    ["XX-Small", "Small", "X-Large", "XX-Large", "XXX-Large", "6XL"],
+  )
 }
