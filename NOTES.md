@@ -1,9 +1,9 @@
 # Notes
 
 ## Open questions about the spec
-- **Should fractions and decimal commas be ordered by value?** A leading number ends at a slash or a
-  comma, so `3/4 qt` comes after `2 qt`, and `1,5 l` ties with `1,25 l`. Reading more means guessing
-  what `1,000` is, and whether `6/8` is two sizes.
+- **Is a comma that has a space after it "between digits"?** It's taken as punctuation, so
+  `6, 250 ml` is ordered as 6. But an option that's first mistyped as `1, 5 l` is then ordered as 1,
+  even if later rows have `1,5 l`.
 
 ## Rules that must always hold
 1. No item is on two pages, and moving some items never moves or loses another.
@@ -30,7 +30,9 @@
 - A blank value is an option of its own, shown as "(none)" and saved as "". A value that reads
   "(none)", or that can't be seen at all, is a blank. "None", "N/A" and "-" are options of their own.
 - Options are ordered as clothing sizes, then by a leading number whatever its unit, and then as the
-  supplier lists them. A new page asks its choices in the order of the file's columns.
+  supplier lists them. Equal numbers keep the supplier's order. A number may have quarters or a
+  half, a decimal comma, and commas that group thousands, within the limits in README.md.
+- A new page asks its choices in the order of the file's columns.
 - A choice is marked "not needed" if the others would tell the same items apart without it. So
   switching off just that one flags no more items.
 - The preview shows each option whole. The list of items cuts text only when the rows in view don't

@@ -42,6 +42,19 @@ After Ctrl-C or a closed terminal, unsaved work goes to unsaved-catalog.json in 
 If that name is taken, it goes to the first free one of unsaved-catalog-2.json, -3 and so on. To
 keep that work, rename the file to your catalog's name.
 
+## The order of options
+Clothing sizes from XXS to 6XL come first, and XX-Small to XXX-Large rank as their letters do. Then
+come options that start with a number, by its value, and then the rest. Ties keep the supplier's
+order.
+
+- `1/4`, `1/2`, `3/4`, `¼`, `½` and `¾` are fractions, alone or after a whole number and a space or a
+  hyphen. The three signs need no space.
+- No other fraction is read. Any other slash ends the number, so `1/3` is 1, `6/8` is 6 and `11/2`
+  is 11. `1 ⅓` is 1, and `⅓` alone isn't a number.
+- A comma between digits is a decimal point, unless exactly three digits follow it, when it groups
+  thousands. So `1,25` is 1.25, but `0,125` is 125. A comma with a space after it ends the number.
+- A point never groups thousands, so `1.000` is 1. Units are ignored, so `1 l` comes before `750 ml`.
+
 ## What's proved
 An item can't be on two pages, because the catalog stores one page for each item. The rest of this
 list is proved for every input, of the calls that return. Each entry says where its proof stops.
