@@ -353,6 +353,37 @@ test "undoing a change whose save failed at the last step leaves work to save" w
   })
 }
 
+// Makes a page and saves it. The new file gets its name, and then its folder can't be synced.
+fn fail_after_replacing(program: HostProcess) {
+  set_disk_fault(:error_after(1))
+  press(program, "n One\rs", "Not saved:")
+  expect has_page("catalog.json", "Tee One")
+  set_disk_fault(:ok)
+}
+
+test "a save doesn't take what a failed one wrote for someone else's changes" with scenarios {
+  scenarios.run(main, autostart: false, () => {
+    write_file("items.csv", tees)
+    program = open_program()
+    fail_after_replacing(program)
+    press(program, "n Two\rs", "Saved 2 pages.")
+    expect has_page("catalog.json", "Tee One") and has_page("catalog.json", "Tee Two")
+  })
+}
+
+test "someone else's changes after a failed save are still asked about" with scenarios {
+  scenarios.run(main, autostart: false, () => {
+    write_file("items.csv", tees)
+    program = open_program()
+    fail_after_replacing(program)
+    write_file("catalog.json", "theirs")
+    press(program, "n Two\rs", "Replace someone else's")
+    program.type_text("\x1b")
+    expect becomes_true(1s, () => not screen(program).contains("Replace someone else's"))
+    expect read_file("catalog.json") == "theirs"
+  })
+}
+
 type Trouble = full_disk | failed_sync(good_syncs: Int) | other_worker
 
 test "after any trouble with a save, the screen says so if the file differs" with scenarios {
