@@ -16,6 +16,7 @@
 8. A search for any of the supplier's spellings of an option finds every item in the list that has
    that option.
 9. I can read in full which item I'm about to move, and which items clash.
+10. No save replaces someone else's changes without asking.
 
 ## Other rules
 - The supplier's file is CSV, and the catalog is JSON.
@@ -54,6 +55,7 @@
   that are gone leave the file at the next save, and are named at the start if they were on a page.
 - A catalog that can't be read, or has an item twice, is refused and left alone.
 - If the catalog's file has changed since it was opened or saved, a save asks before replacing it.
-  It also asks after a save of its own that replaced the file and then failed.
+  It doesn't ask if the file holds exactly what a failed save of its own wrote. If the disk couldn't
+  even be read after that failure, it doesn't ask about the version from before it either.
 - After a save that fails or is called off, the catalog is "not saved" until one succeeds.
 - Rescued work goes to the first free name of unsaved-catalog.json, unsaved-catalog-2.json and so on.

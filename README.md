@@ -89,9 +89,10 @@ list is proved for every input, of the calls that return. Each entry says where 
   is on the page that lists its SKU, and those that are gone from a page are found. A well-formed
   catalog is refused exactly when it has an item twice, and any other file is refused.
 - **The disk.** Nothing but a save replaces a file, and it does so only through the library's call
-  that replaces one whole. The rest is only tested: that the text gets there, that a kill, a power
-  cut or a failing disk leaves the old catalog or the new one, the question about someone else's
-  changes, and keeping unsaved work after an interruption.
+  that replaces one whole. Whether it works or fails, a save adds nothing but its own text to what
+  the program takes for its own. The rest is only tested: that the text gets there, that a kill, a
+  power cut or a failing disk leaves the old catalog or the new one, when it asks about someone
+  else's changes, and keeping unsaved work after an interruption.
 
 Nothing is proved never to panic. That a move, a split, a swap or a switch names items, pages and
 attributes that exist is checked at run time. `stet prove --list-claims` prints every claim.

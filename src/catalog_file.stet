@@ -4,8 +4,13 @@ import ./catalog { Catalog }
 import ./saved { Opened }
 import ./stock { Stock }
 
-// `contents` is what this program last read or wrote there, or none if there was no file.
-pub type CatalogFile { path: Path, contents: Frozen<List<u8>>? }
+pub type CatalogFile {
+  path: Path,
+  // What this program last read or wrote there, or none if there was no file.
+  contents: Frozen<List<u8>>?,
+  // What later saves may have written, if they failed and the file couldn't be read to find out.
+  unconfirmed: List<Frozen<List<u8>>> = [],
+}
 
 // Another program, or another copy of this one, has saved the file since.
 pub data ChangedElsewhere {}
@@ -28,19 +33,57 @@ pub fn CatalogFile.is_out_of_date(self, stock: Stock, catalog: Catalog) -> Bool 
   @contents is some(bytes) and bytes.value != saved.encode(stock, catalog).bytes
 }
 
+// Returns true if a file that holds these bytes has nobody else's changes.
+fn CatalogFile.is_own(self, bytes: [u8]) -> Bool {
+  (@contents is some(known) and known.value == bytes)
+    or @unconfirmed.any(tried => tried.value == bytes)
+}
+
 // Replaces the file in one step, so a crash or a full disk leaves the earlier catalog whole.
 pub fn CatalogFile.save(edit self, stock: Stock, catalog: Catalog, overwrites_others: Bool) {
-  claim never uses files except [io.update]
-  claim if fails { identical(self, old self) }
+  claim never uses files except [files.read, io.update]
+
+  claim if fails ChangedElsewhere {} { identical(self, old self) }
+
+  // However it ends, nothing but this catalog newly counts as the program's own.
+  claim every found: List<u8> {
+    if @is_own(found) {
+      (old self).is_own(found) or found == saved.encode(stock, catalog).bytes
+    }
+  }
 
   bytes = saved.encode(stock, catalog).into_bytes()
   io.update(@path, wait: 5s, found => {
     if found is some(current) and current != bytes and not overwrites_others {
-      if not (@contents is some(known) and known.value == current) { fail ChangedElsewhere {} }
+      if not @is_own(current) { fail ChangedElsewhere {} }
     }
 
     copy bytes
-  })
+  }) catch io.Error(e) {
+    @note_failed_save(bytes)
+    fail e
+  }
+
+  @note_contents(bytes)
+}
+
+// A save can fail after it has replaced the file, so this looks at what's there.
+fn CatalogFile.note_failed_save(edit self, take bytes: List<u8>) {
+  claim every other: List<u8> {
+    if @is_own(other) { (old self).is_own(other) or other == old bytes }
+  }
+
+  found = io.read(@path) catch e {
+    if e.reason is not :missing and not @is_own(bytes) { @unconfirmed.push(Frozen.of(bytes)) }
+    return
+  }
+
+  if found == bytes or @is_own(found) { @note_contents(found) }
+}
+
+fn CatalogFile.note_contents(edit self, take bytes: List<u8>) {
+  claim every other: List<u8> { @is_own(other) == (other == old bytes) }
 
   @contents = Frozen.of(bytes)
+  @unconfirmed.clear()
 }
