@@ -12,6 +12,8 @@ import ./summary { option_list, option_name, path_name }
 
 const no_choices = "Shoppers have no choices to make on this page."
 
+const explanation_rows = 4
+
 // The blank cells before each column.
 const gap = 2
 
@@ -48,7 +50,10 @@ pub fn show(stock: Stock, report: Report, edit cursor: GridCursor) {
   })
 
   ui.separator()
-  ui.column(height: :fixed(4), () => explain(stock, report, report.forks[cursor.row]))
+  ui.column(
+    height: :fixed(explanation_rows),
+    () => explain(stock, report, report.forks[cursor.row]),
+  )
   ui.label("● for sale   · missing   ! flagged   ←→ scroll", style: styles.muted)
 }
 
@@ -117,8 +122,9 @@ fn grid_row(report: Report, fork: Fork, label_width: Int, columns: [Column]) {
 }
 
 fn explain(stock: Stock, report: Report, fork: Fork) {
-  for verdict in verdicts(report, fork) { ui.styled_text([verdict]) }
-  explain_flags(stock, clashes(report, fork))
+  flagged = clashes(report, fork)
+  for verdict in verdicts(report, fork, flagged.size) { ui.styled_text([verdict]) }
+  explain_flags(stock, flagged.first_items(explanation_rows))
 }
 
 fn explain_flags(stock: Stock, cells: [Cell]) {
@@ -137,9 +143,8 @@ fn clashes(report: Report, fork: Fork) -> List<Cell> {
 }
 
 // What's held back comes first, since a long list of dead ends could push it out of sight.
-fn verdicts(report: Report, fork: Fork) -> List<Run> {
+fn verdicts(report: Report, fork: Fork, held_back: Size) -> List<Run> {
   var found = List<Run>()
-  held_back = clashes(report, fork).size
   if held_back > 0 {
     count = held_back.with_noun("combination is", "combinations are")
     found.push(Run { text: "! {count} held back from sale.", style: styles.flagged })
@@ -167,9 +172,10 @@ pub fn details(stock: Stock, report: Report, row: Size) -> List<Text> {
   }
 
   fork = report.forks[row]
+  flagged = clashes(report, fork)
   [row_label(report, fork)]
-    + verdicts(report, fork).map(verdict => copy verdict.text)
-    + clashes(report, fork).flat_map(cell => summary.clash_lines(stock, cell))
+    + verdicts(report, fork, flagged.size).map(verdict => copy verdict.text)
+    + flagged.flat_map(cell => summary.clash_lines(stock, cell))
 }
 
 fn flagged_cells(report: Report) -> List<Cell> {

@@ -56,20 +56,24 @@ pub fn option_list(options: [Text]) -> Text {
 pub fn path_name(picks: [Text]) -> Text { picks.map(option => option_name(option)).join(" › ") }
 
 // Says which items a flagged cell has, and what they have in common.
-pub fn clash(stock: Stock, cell: Cell) -> Text { clash_lines(stock, cell).join(" ") }
+pub fn clash(stock: Stock, cell: Cell) -> Text {
+  "{clash_start(cell)} {cell.items.map(item => stock.items[item].sku).join(", ")}"
+}
+
+fn clash_start(cell: Cell) -> Text {
+  if cell.picks.is_empty() {
+    "Nothing tells these apart:"
+  } else {
+    "{path_name(cell.picks)} could be any of"
+  }
+}
 
 // The room in a dialog that fills a terminal of 80 columns.
 const line_width = 75
 
 // The same words, in lines that end between SKUs. Wrapping would break a SKU at a hyphen.
 pub fn clash_lines(stock: Stock, cell: Cell) -> List<Text> {
-  var lines = List<Text>()
-  var line = if cell.picks.is_empty() {
-    "Nothing tells these apart:"
-  } else {
-    "{path_name(cell.picks)} could be any of"
-  }
-
+  var lines = List<Text>(), line = clash_start(cell)
   for at, item in cell.items {
     sku = "{stock.items[item].sku}{if at + 1 < cell.items.size { "," } else { "" }}"
     if unicode.display_width(line) + 1 + unicode.display_width(sku) <= line_width {
