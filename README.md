@@ -109,4 +109,5 @@ attributes that exist is checked at run time. `stet prove --list-claims` prints 
 | app, view, view/, main | The interface |
 | proofs/ | Lemmas for the modules of the same names, which are never built |
 
-test/play.py types into the built program with 400 and 10,000 items, and checks what it saves.
+test/play.py types into the built program with 400 and 10,000 items. It checks what's saved, and
+that the longest clash can be read to its end.

@@ -109,6 +109,20 @@ for count in [400, 10_000]:
     assert len(whole) == 1 and check(parts, items) < check(whole, items)
     print(f"{count} items were split into {len(parts)} pages in {time.monotonic() - began:.1f} s")
 
+# The last of 10,000 items that all clash can be reached in the clash, and by a part of its SKU.
+with open("items.csv", "w") as file:
+    file.write("sku,name\n" + "".join(f"TEE-{n},Tee\n" for n in range(10_000)))
+program, keyboard = start("clash.json")
+os.write(keyboard, (GROUP_EVERYTHING + "\x1b[D\x1b[B\ri" + "\x1b[6~" * 100).encode())
+wait_for(keyboard, b"TEE-9999")
+os.write(keyboard, b"\x1b\x1b/9999\ri")
+wait_for(keyboard, b"sku: TEE-9999")
+os.write(keyboard, b"\x1bqn")
+while read(keyboard):
+    pass
+assert program.wait() == 0
+os.close(keyboard)
+
 # Closing the terminal mustn't lose work that wasn't saved.
 items = write_items(400)
 program, keyboard = start("closed.json")
