@@ -1,9 +1,11 @@
 # Notes
 
 ## Open questions about the spec
-- **Is a comma that has a space after it "between digits"?** It's taken as punctuation, so
-  `6, 250 ml` is ordered as 6. But an option that's first mistyped as `1, 5 l` is then ordered as 1,
-  even if later rows have `1,5 l`.
+- **Should gathering leave out an item that matches one on another page of its product?** It's only
+  compared with the page that it would join. So if an earlier page also has all of its options, in
+  other combinations, that page wins the tie, and the two items are for sale on different pages.
+- **Should a short name lose the same option twice?** It does, so a red "Big Red - Red" is "Big",
+  while a blue "Big Red - Blue" is "Big Red". Grouping by an attribute gets around that.
 
 ## Rules that must always hold
 1. No item is on two pages, and moving some items never moves or loses another.
@@ -17,6 +19,9 @@
    that option.
 9. I can read in full which item I'm about to move, and which items clash.
 10. No save replaces someone else's changes without asking.
+11. Gathering never moves an item that's already on a page, and never takes one off sale.
+12. What I accept is what I get: each page has exactly the items, missing combinations and flagged
+    items that the gathering's proposal showed.
 
 ## Other rules
 - The supplier's file is CSV, and the catalog is JSON.
@@ -33,6 +38,8 @@
 - Options are ordered as clothing sizes, then by a leading number whatever its unit, and then as the
   supplier lists them. Equal numbers keep the supplier's order. A number may have quarters or a
   half, a decimal comma, and commas that group thousands, within the limits in README.md.
+- A comma followed by a space is punctuation. An option that's first spelled `1, 5 l` is ordered as
+  1, even if later rows have `1,5 l`.
 - A new page asks its choices in the order of the file's columns.
 - A choice is marked "not needed" if the others would tell the same items apart without it. So
   switching off just that one flags no more items.
@@ -50,6 +57,22 @@
   after a hyphen, a slash or an underscore.
 - Marks last from one search to the next, but not to another page. With nothing marked, the item
   under the cursor moves.
+- Gathering takes the marked items that are on no page, or all that are on none if none of those is
+  marked. A search alone doesn't narrow it. It never splits a page or saves.
+- Its settings last until I quit, through Esc and undo. A change makes a fresh proposal, in which no
+  line is skipped. Only new pages take its switches.
+- Items are one product if they have the same short name, or the same option of the attribute that I
+  group by. An item for which that's blank is left out. A name is blank when an option would be.
+- A short name keeps a bracket that closes one of its own, so "Tee (Kids, Navy)" is "Tee (Kids)". If
+  the longest option at its end is the whole name, a shorter one may still be dropped.
+- A product that no page has gets a new page. Those go last, in the supplier's order of their first
+  items, and are titled by that item's short name, or by the option if it has no name.
+- Any other item joins the page of its product where the fewest of its options are new, among the
+  attributes that the page has on, and the first wins a tie. It's left out if it matches an item
+  there in all of those. Pages are judged by the items that they had before the proposal.
+- The proposal lists the pages that are joined, in their order, and then the new ones. Skipping a
+  line changes no other, and its items are counted apart from those placed and those left out.
+- One undo takes back a whole gathering. Undo and save aren't offered while its proposal is open.
 - Two pages may have one title, and a page stays when its last item leaves.
 - Opening a catalog matches its items to the supplier's by SKU. New items start on no page. Those
   that are gone leave the file at the next save, and are named at the start if they were on a page.
