@@ -123,12 +123,16 @@ fn read_item(columns: [Text], row: [Text], edit spellings: Spellings) -> Item {
 // Trims the text, and turns each run of whitespace into one space.
 pub fn tidy(text: Str) -> Text { unicode.words(text).join(" ") }
 
-// Returns the text in lower case, and without invisible characters, such as a soft hyphen.
+// A soft hyphen is one such character.
+pub fn is_invisible(c: Char) -> Bool {
+  (unicode.category(c) is :control and not c.is_space()) or unicode.is_default_ignorable(c)
+}
+
+// Returns the text in lower case, and without invisible characters.
 pub fn visible_key(text: Str) -> Text {
   var visible = ""
   for c in text.chars {
-    is_control = unicode.category(c) is :control and not c.is_space()
-    if not is_control and not unicode.is_default_ignorable(c) { visible.push_char(c) }
+    if not is_invisible(c) { visible.push_char(c) }
   }
 
   unicode.name_key(visible)
@@ -153,10 +157,12 @@ fn Spellings.first_of(edit self, attribute: Str, value: Str) -> Text {
 pub fn option_key(value: Str) -> Text {
   lowered = visible_key(value)
   var key = ""
-  for word in unicode.words(lowered) {
-    if key.bytes.last() is some(last) and last.is_digit() and word[0].is_digit() { key.push(' ') }
-    key.add(word)
-  }
-
+  for word in unicode.words(lowered) { add_to_key(edit key, word) }
   key
+}
+
+// The word is in lower case, and isn't empty.
+pub fn add_to_key(edit key: Text, word: Str) {
+  if key.bytes.last() is some(last) and last.is_digit() and word[0].is_digit() { key.push(' ') }
+  key.add(word)
 }
