@@ -1,0 +1,45 @@
+fn stock_from(rows: Str) -> Stock {
+  Stock.from_csv("sku,name,style,size\n{rows}") catch _ { panic("the file is valid") }
+}
+
+// Returns the SKUs of each product, and of the items that have none.
+fn products(settings: Settings, stock: Stock) -> List<Text> {
+  stock.items.group_by(item => settings.product_of(item)).map((product, items) => {
+    "{if product is none { "blank: " } else { "" }}{items.map(item => item.sku).join(" ")}"
+  })
+}
+
+const jackets = """
+  J1,Jacket - S,ST-1,S
+  J2,Rain Jacket - M,st-1,M
+  J3,Jacket - S,ST-2,S
+  J4,,ST-3,S
+  J5,Jacket - L,,L
+  """
+
+test "items are one product by their short name, or by an option" {
+  stock = stock_from(jackets)
+  expect products(Settings {}, stock) == ["J1 J3 J5", "J2", "blank: J4"]
+  expect products(Settings { by: "style" }, stock) == ["J1 J2", "J3", "J4", "blank: J5"]
+}
+
+test "short names are compared as options are, and are blank when those would be" {
+  stock = stock_from("1,Rain Hat S,,S\n2,RAIN\u{ad}HAT,,M\n3,(None),,S\n4,\u{200b},,S\n5,-,,S")
+  expect products(Settings {}, stock) == ["1 2", "blank: 3 4", "5"]
+}
+
+test "an option stays in the name if its attribute is switched off" {
+  settings = Settings { switched_off: Set.of<Text>(["size"]) }
+  stock = stock_from(jackets)
+  expect products(settings, stock) == ["J1 J3", "J2", "blank: J4", "J5"]
+
+  page = settings.new_page(stock, stock.items[0])
+  expect page.title == "Jacket - S" and page.order == ["style", "size"]
+  expect page.switched_on() == ["style"]
+}
+
+test "a page is titled by its first item's short name, or else by the option" {
+  stock = stock_from("{jackets}\nJ6,\u{200b},ST-4,S")
+  titles = [0, 1, 3, 5].map(at => Settings { by: "style" }.new_page(stock, stock.items[at]).title)
+  expect titles == ["Jacket", "Rain Jacket", "ST-3", "ST-4"]
+}
