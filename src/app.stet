@@ -66,7 +66,11 @@ spec fn are_right_for(reports: [Frozen<Report>], stock: Stock, catalog: Catalog)
 fn reports_on(stock: Stock, catalog: Catalog) -> List<Frozen<Report>> {
   claim are_right_for(result, stock, catalog)
 
-  List.filled_by(catalog.pages.size, page => Frozen.of(Report(stock, catalog, page)))
+  items = catalog.items_by_page()
+  List.filled_by(
+    items.size,
+    page => Frozen.of(Report.with_items(stock, catalog, page, items[page])),
+  )
 }
 
 pub fn App.new(take stock: Stock, take catalog: Catalog) -> App {

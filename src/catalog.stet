@@ -146,6 +146,18 @@ pub fn Catalog.items_on(self, home: Size?) -> List<ItemId> {
   items
 }
 
+// Returns the items of every page, for the cost of finding those of one.
+pub fn Catalog.items_by_page(self) -> List<List<ItemId>> {
+  claim result.size == @pages.size and every page, items in result { @has_exactly(page, items) }
+
+  var lists = List.filled(@pages.size, List<ItemId>())
+  for item, home in @homes {
+    if home is some(page) { lists[page].push(item) }
+  }
+
+  lists
+}
+
 // Adds an empty page, and returns its position.
 pub fn Catalog.add_page(edit self, take page: Page) -> Size {
   claim result == (old @pages).size and @pages == old @pages + [page]

@@ -1,4 +1,4 @@
-import ./samples { stock_from_table }
+import ./samples { Shop, stock_from_table }
 
 fn page_named(title: Str) -> Page { Page(stock_from_table("color,size"), title) }
 
@@ -40,4 +40,9 @@ test "a restored page has each attribute once, whatever the file says" {
   stock = stock_from_table("color,size,fit,lid")
   page = Page.restored(stock, "Tee", ["lid", "gone", "size", "lid"], ["gone", "fit", "fit"])
   expect page.order == ["lid", "size", "color", "fit"] and page.switched_off.keys() == ["fit"]
+}
+
+test "the items of all pages at once are those of each page" (shop: Shop) {
+  catalog = shop.catalog()
+  expect catalog.items_by_page() == List.filled_by(3, page => catalog.items_on(page))
 }

@@ -39,7 +39,14 @@ spec fn Report.has_exact_flags(self, stock: Stock) -> Bool {
 pub fn Report.new(stock: Stock, catalog: Catalog, page: Size) -> Report {
   claim result.is_right_for(stock, catalog, page)
 
-  items = catalog.items_on(page)
+  Report.with_items(stock, catalog, page, catalog.items_on(page))
+}
+
+// This saves a search of the whole catalog, which adds up over thousands of pages.
+pub fn Report.with_items(stock: Stock, catalog: Catalog, page: Size, items: [ItemId]) -> Report {
+  proved require catalog.has_exactly(page, items)
+  claim result.is_right_for(stock, catalog, page)
+
   found = Survey(stock, items, catalog.pages[page].switched_on())
   prove every item: ItemId {
     found.cells.any(cell => cell.items.size > 1 and cell.items.has(item))

@@ -87,11 +87,11 @@ fn document_of(stock: Stock, catalog: Catalog) -> Document {
   require catalog.homes.size == stock.items.size
   claim result.records(stock, catalog)
 
-  left = catalog.items_on(none)
+  (placed, left) = (catalog.items_by_page(), catalog.items_on(none))
   document = Document {
     pages: List.filled_by(
       catalog.pages.size,
-      at => saved_page(stock, catalog, at, Report(stock, catalog, at)),
+      at => saved_page(stock, catalog, at, Report.with_items(stock, catalog, at, placed[at])),
     ),
     not_on_a_page: left.map(item => stock.items[item].sku),
   }
