@@ -1,6 +1,6 @@
-fn stock_from(rows: Str) -> Stock {
-  Stock.from_csv("sku,name,style,size\n{rows}") catch _ { panic("the file is valid") }
-}
+import ./samples { stock_from_csv }
+
+fn stock_from(rows: Str) -> Stock { stock_from_csv("sku,name,style,size\n{rows}") }
 
 // Returns the SKUs of each product, and of the items that have none.
 fn products(settings: Settings, stock: Stock) -> List<Text> {

@@ -22,6 +22,13 @@ pub fn stock_of(rows: [Row]) -> Stock {
   Stock.from_csv(text) catch _ { panic("the file is valid") }
 }
 
+// The 400 shirts and pans.
+pub const sample_file: Str = embed "../examples/supplier.csv"
+
+pub fn stock_from_csv(file: Str) -> Stock {
+  Stock.from_csv(file) catch _ { panic("the file is valid") }
+}
+
 // Surveys a page that has the whole stock.
 pub fn survey_all(stock: Stock) -> Survey {
   Survey(stock, List.filled_by(stock.items.size, item => Size(item)), stock.attributes)
