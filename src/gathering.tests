@@ -1,4 +1,5 @@
-import ./samples { sample_file, stock_from_csv }
+import ./catalog { Page }
+import ./samples { sample_file, stock_from_csv, stock_from_table }
 
 fn gather_all(stock: Stock, catalog: Catalog, settings: Settings = Settings {}) -> Gathering {
   Gathering(stock, catalog, catalog.items_on(none), settings)
@@ -71,4 +72,47 @@ test "grouping by an attribute gives other pages than grouping by name" {
   by_name = gather_new(stock)
   expect by_name.gains(stock) == ["Jacket: J1 J3 J5", "Rain Jacket: J2"]
   expect skus(stock, by_name.blank) == "J4"
+}
+
+// Makes a page of each list of items, with these attributes switched off.
+fn catalog_of(stock: Stock, pages: [List<ItemId>], switched_off: [Text] = []) -> Catalog {
+  var catalog = Catalog.new(stock.items.size)
+  for at, items in pages {
+    catalog.move(items, catalog.add_page(Page.restored(stock, "Page {at}", [], switched_off)))
+  }
+
+  catalog
+}
+
+test "an item that matches one on its page is left out, and two that match each other are flagged" {
+  stock = stock_from_csv("""
+    sku,name,color,size,barcode
+    T1,Tee,Red,S,1
+    T2,Tee,Red,M,2
+    T3,Tee,Red,S,3
+    T4,Tee,Red,L,4
+    T5,Tee,Red,L,5
+    T6,Tee,Blue,S,6
+    """)
+  before = catalog_of(stock, [[0, 1]], ["barcode"])
+  found = gather_all(stock, before)
+  expect found.repeats == [Repeat { page: 0, items: [2], matched: [0] }]
+  expect found.gains(stock) == ["Page 0: T4 T5 T6"] and found.counts() == ["Page 0 3 2 2"]
+
+  after = found.accepted(before, Set())
+  expect after.pages == before.pages and skus(stock, Report(stock, after, 0).flagged) == "T4 T5"
+}
+
+test "an item joins the first page of its product where the fewest of its options are new" {
+  stock = stock_from_table(
+    "name,color,size Pan,Red,L Tee,Blue,S Tee,Red,M Tee,Red,L Tee,Blue,M Tee,Tan,XL"
+  )
+  found = gather_all(stock, catalog_of(stock, [[0], [1], [2]]))
+  expect found.gains(stock) == ["Page 1: 5 6", "Page 2: 4"]
+}
+
+test "a page is judged by the items that it had, and not by its title or by those that it gains" {
+  stock = stock_from_table("name,color,size Tee,Blue,S Tee,Red,M Tee,Red,L Tee,Tan,L Page0,Red,M")
+  found = gather_all(stock, catalog_of(stock, [[0], [1]]))
+  expect found.gains(stock) == ["Page 0: 4", "Page 1: 3", "Page0: 5"]
 }
