@@ -1,5 +1,6 @@
+import random
 import ./catalog { Page }
-import ./samples { sample_file, stock_from_csv, stock_from_table }
+import ./samples { Place, Row, Value, attributes, sample_file, stock_from_csv, stock_from_table }
 
 fn gather_all(stock: Stock, catalog: Catalog, settings: Settings = Settings {}) -> Gathering {
   Gathering(stock, catalog, catalog.items_on(none), settings)
@@ -115,4 +116,202 @@ test "a page is judged by the items that it had, and not by its title or by thos
   stock = stock_from_table("name,color,size Tee,Blue,S Tee,Red,M Tee,Red,L Tee,Tan,L Page0,Red,M")
   found = gather_all(stock, catalog_of(stock, [[0], [1]]))
   expect found.gains(stock) == ["Page 0: 4", "Page 1: 3", "Page0: 5"]
+}
+
+// The rest compares gathering with a slow model of the ticket's words.
+table Name | base: Str | product: Str {
+  tee      | "Tee"     | "tee"
+  loud_tee | "TEE"     | "tee"
+  pan      | "Pan"     | "pan"
+  cap      | "Cap"     | "cap"
+  unnamed  | ""        | ""
+}
+
+// A name may end in the item's own body color.
+data Entry { name: Name, names_body: Bool, row: Row, home: Place?, is_incoming: Bool }
+
+// Three pages, each with the attributes that it has off, and the settings.
+data Delivery { entries: List<Entry>, pages: [Set<Place>; 3], by: Place?, off: Set<Place> }
+
+fn Entry.option(self, at: Place) -> Text { [@row.0, @row.1, @row.2][at].option() }
+
+fn Entry.ending(self) -> Text {
+  if @names_body and @name != :unnamed and @row.0 != :blank { " - {@option(0)}" } else { "" }
+}
+
+fn Delivery.kept_ending(self, entry: Entry) -> Text {
+  is_dropped = places_on(@off).any(at => entry.option(at) == entry.option(0))
+  if is_dropped { "" } else { entry.ending() }
+}
+
+fn Delivery.product(self, entry: Entry) -> Text {
+  if @by is some(at) { entry.option(at) } else { entry.name.product + @kept_ending(entry) }
+}
+
+fn Delivery.title(self, entry: Entry) -> Text {
+  if entry.name == :unnamed { @product(entry) } else { entry.name.base + @kept_ending(entry) }
+}
+
+fn Delivery.items_on(self, page: Size) -> List<ItemId> {
+  List.filled_by(@entries.size, id => Size(id)).filter(id => @entries[id].home == Place.of(page))
+}
+
+fn places_on(off: Set<Place>) -> List<Place> { [Place(0), 1, 2].filter(at => not off.has(at)) }
+
+fn Delivery.agree(self, a: ItemId, b: ItemId, on: [Place]) -> Bool {
+  on.all(at => @entries[a].option(at) == @entries[b].option(at))
+}
+
+type Fate = blank | repeats(page: Size, matched: List<ItemId>) | joins(page: Size) | starts
+
+fn Delivery.fate(self, id: ItemId) -> Fate {
+  product = @product(@entries[id])
+  if product.is_empty() { return :blank }
+
+  var best: Size? = none, fewest = 4
+  for page in 0..3 {
+    items = @items_on(page)
+    new = places_on(@pages[page]).count(at => not items.any(other => @agree(id, other, [at])))
+    if items.any(other => @product(@entries[other]) == product) and new < fewest {
+      (best, fewest) = (page, new)
+    }
+  }
+
+  page = best else return :starts
+  matched = @items_on(page).filter(other => @agree(id, other, places_on(@pages[page])))
+  if matched.is_empty() { :joins(page) } else { :repeats(page, matched) }
+}
+
+data ModelPage { title: Text, off: Set<Place>, had: List<ItemId>, gained: List<ItemId> = [] }
+
+fn Delivery.model_pages(self, incoming: [ItemId]) -> List<ModelPage> {
+  var pages = List.filled_by(3, at => {
+    ModelPage { title: "Page {at}", off: @pages[at], had: @items_on(at) }
+  })
+
+  for page in 0..3 {
+    pages[page].gained = incoming.filter(id => @fate(id) == :joins(page))
+  }
+
+  starters = incoming.filter(id => @fate(id) is :starts)
+  for id in starters {
+    gained = starters.filter(other => @product(@entries[other]) == @product(@entries[id]))
+    if gained[0] == id {
+      pages.push(ModelPage { title: @title(@entries[id]), off: @off, had: [], gained })
+    }
+  }
+
+  pages
+}
+
+// Checks what a report says of the page, by trying all 64 combinations.
+fn Delivery.check_report(self, page: ModelPage, report: Report) {
+  (items, on) = ((page.had + page.gained).sorted(), places_on(page.off))
+  expect report.items == items
+  expect report.flagged.sorted() == items.filter(a => items.any(b => a != b and @agree(a, b, on)))
+
+  missing = List.filled_by(64, code => [code % 4, code / 4 % 4, code / 16]).count(picks => {
+    page.off.all(at => picks[at] == 0)
+      and on.all(at => items.any(id => @entries[id].option(at) == Value.all[picks[at]].option()))
+      and not items.any(
+        id => on.all(at => @entries[id].option(at) == Value.all[picks[at]].option())
+      )
+  })
+
+  expect items.is_empty() or report.coverage.missing.to_int() == missing
+}
+
+fn names_of(places: Set<Place>) -> List<Text> { places.map(at => attributes[at]) }
+
+fn Delivery.open(self) -> (Stock, Catalog) {
+  var file = "sku,name,{attributes.join(",")}\n"
+  for id, entry in @entries {
+    options = [Place(0), 1, 2].map(at => entry.option(at))
+    file.add("{id},{entry.name.base}{entry.ending()},{options.join(",")}\n")
+  }
+
+  stock = stock_from_csv(file)
+  var catalog = Catalog.new(@entries.size)
+  for at, off in @pages {
+    page = Page.restored(stock, "Page {at}", attributes.reversed(), names_of(off))
+    catalog.move(@items_on(at), catalog.add_page(page))
+  }
+
+  (stock, catalog)
+}
+
+fn check_delivery(delivery: Delivery, skipped: Set<Size>) {
+  (stock, before) = delivery.open()
+  incoming = before.items_on(none).filter(id => delivery.entries[id].is_incoming)
+  settings = Settings {
+    by: delivery.by.map(at => copy attributes[at]),
+    switched_off: Set.of(names_of(delivery.off)),
+  }
+
+  found = Gathering(stock, before, incoming, settings)
+  expect found.blank == incoming.filter(id => delivery.fate(id) is :blank)
+  expect found.repeats.flat_map(repeat => repeat.items).sorted()
+    == incoming.filter(id => delivery.fate(id) is :repeats(_, _))
+  for repeat in found.repeats {
+    expect repeat.items.all(id => delivery.fate(id) == :repeats(repeat.page, repeat.matched))
+  }
+
+  var lines = 0, expected = List<ModelPage>()
+  for at, page in delivery.model_pages(incoming) {
+    var is_skipped = false
+    if not page.gained.is_empty() {
+      line = found.lines[lines]
+      expect (found.title_of(line), line.is_new) == (page.title[..], at >= 3)
+      expect line.gained == page.gained
+      delivery.check_report(page, line.report)
+      is_skipped = skipped.has(lines)
+      lines += 1
+    }
+
+    if not is_skipped {
+      expected.push(page)
+    } else if at < 3 {
+      expected.push(ModelPage { ..page, gained: [] })
+    }
+  }
+
+  after = found.accepted(before, skipped)
+  expect found.lines.size == lines and after.pages.size == expected.size
+  expect after.pages[..3] == before.pages
+  for at, page in expected {
+    expect after.pages[at].title == page.title
+    expect after.pages[at].switched_off == Set.of(names_of(page.off))
+    delivery.check_report(page, Report(stock, after, at))
+  }
+
+  // Whatever the rules are, nothing that was on a page has moved, or gone off sale.
+  for page in 0..3 {
+    (was, now) = (Report(stock, before, page), Report(stock, after, page))
+    expect was.items.all(id => now.items.has(id) and now.flagged.has(id) == was.flagged.has(id))
+  }
+}
+
+test "any delivery is proposed and accepted as the model says" (
+  delivery: Delivery,
+  skipped: Set<Place>,
+) {
+  check_delivery(delivery, Set.of(skipped.map(at => Size(at))))
+}
+
+// Generated deliveries are often too small for a tie or a match.
+test "so is one of 30 items" (seed: u64, pages: [Set<Place>; 3], by: Place?, off: Set<Place>) {
+  var rng = random.new(seed)
+  entries = List.filled_by(30, _ => {
+    home = Place.of(rng.below(8))
+    Entry {
+      name: Name.all[rng.below(5)],
+      names_body: rng.below(2) == 0,
+      row: (Value.all[rng.below(4)], Value.all[rng.below(4)], Value.all[rng.below(4)]),
+      home,
+      is_incoming: rng.below(8) > 0,
+    }
+  })
+
+  skipped = Set.of(List.filled_by(2, _ => Size(rng.below(8))))
+  check_delivery(Delivery { entries, pages, by, off }, skipped)
 }
