@@ -1,5 +1,7 @@
 // The state of the interface, and what the worker can do to it. Nothing here uses a port.
 import ./catalog { Catalog, Page }
+import ./gathering { Gathering }
+import ./product { Settings }
 import ./proposal { Proposal, missing_on }
 import ./report { Report }
 import ./search
@@ -48,6 +50,11 @@ pub type App {
   pub query: Text = "",
   pub is_searching: Bool = false,
   pub screen: Screen = :sorting,
+  // While there's a proposal for gathering items, it's shown in place of the screen.
+  pub readonly gathering: Frozen<Gathering>? = none,
+  pub readonly settings: Settings = Settings {},
+  pub line_row: Size = 0,
+  pub skipped_lines: Set<Size> = Set(),
   pub dialog: Dialog? = none,
   pub notice: Text = "",
 }
@@ -259,6 +266,35 @@ pub fn App.accept_split(edit self, page: Size, offer: Proposal) {
   }
 }
 
+// Proposes pages for the marked items that are on none, or if there are no such, for all that are.
+pub fn App.offer_gathering(edit self) {
+  left = @catalog.items_on(none)
+  if left.is_empty() {
+    @notice = "There's nothing to gather, since every item is on a page."
+    return
+  }
+
+  marked = left.filter(item => @marked.has(item))
+  incoming = if marked.is_empty() { left } else { marked }
+  @gathering = Frozen.of(Gathering(@stock, @catalog, incoming, @settings))
+  @line_row = 0
+  @skipped_lines.clear()
+}
+
+pub fn App.toggle_skip(edit self) {
+  if not @skipped_lines.swap_remove(@line_row) { @skipped_lines.add(@line_row) }
+}
+
+pub fn App.accept_gathering(edit self) {
+  offer = @gathering.take() else return
+  count = offer.placed_count(@skipped_lines)
+  @notice = "Gathered {count.with_noun("item", "items")}."
+  @change_to(offer.accepted(@catalog, @skipped_lines))
+  if @listed_items().is_empty() { @query.clear() }
+}
+
+pub fn App.cancel_gathering(edit self) { @gathering = none }
+
 pub fn App.show_preview(edit self, page: Size, take picks: List<Text> = []) {
   @select_page(page)
   @screen = :preview(page, picks)
@@ -318,6 +354,7 @@ fn App.change_to(edit self, take catalog: Catalog) {
 fn App.show_catalog(edit self, take catalog: Frozen<Catalog>) {
   proved require catalog.fits(@stock)
 
+  @gathering = none
   @reports = reports_on(@stock, catalog)
   @catalog = catalog
   @marked.clear()

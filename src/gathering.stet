@@ -95,6 +95,19 @@ fn lines_for(stock: Stock, before: Catalog, after: Catalog) -> List<Line> {
 
 pub fn Gathering.title_of(self, line: Line) -> Str { @after.pages[line.page].title }
 
+pub fn Gathering.placed_count(self, skipped: Set<Size>) -> Int {
+  var count = 0
+  for at, line in @lines {
+    if not skipped.has(at) { count += line.gained.size }
+  }
+
+  count
+}
+
+pub fn Gathering.left_out_count(self) -> Int {
+  @blank.size + @repeats.sum(repeat => repeat.items.size)
+}
+
 // Returns the catalog with all but the lines at these positions carried out.
 pub fn Gathering.accepted(self, before: Catalog, skipped: Set<Size>) -> Catalog {
   var catalog = copy before

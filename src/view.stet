@@ -3,6 +3,7 @@ import extra/term_ui as ui
 import ./app { App, SaveRequest }
 import ./view/choices
 import ./view/dialogs
+import ./view/gather
 import ./view/preview
 import ./view/sorting
 import ./view/styles
@@ -15,22 +16,29 @@ pub fn show(edit app: App) {
   })
 
   heading(app)
-  match app.screen {
-    :sorting => sorting.show(edit app)
-    :choices(page, row, cursor) => choices.show(edit app, page, row, cursor)
-    :preview(page, picks) => preview.show(edit app, page, picks)
-  }
-
+  if app.gathering is some(offer) { gather.show(edit app, offer) } else { screen(edit app) }
   if not app.is_searching { shortcuts(edit app) }
   ui.text(app.notice, style: styles.strong)
   ui.key_help()
   if app.dialog is some(dialog) { dialogs.show(edit app, dialog) }
 }
 
+fn screen(edit app: App) {
+  match app.screen {
+    :sorting => sorting.show(edit app)
+    :choices(page, row, cursor) => choices.show(edit app, page, row, cursor)
+    :preview(page, picks) => preview.show(edit app, page, picks)
+  }
+}
+
 fn shortcuts(edit app: App) {
-  // An undo could take away an option that the preview has picked.
-  if app.screen is not :preview(_, _) and ui.is_pressed(:char('u'), help: "undo") { app.undo() }
-  if ui.is_pressed(:char('s'), help: "save") { app.save_request = SaveRequest {} }
+  // A proposal isn't in the catalog yet, so these keys wouldn't act on what's on the screen.
+  if app.gathering is none {
+    // An undo could take away an option that the preview has picked.
+    if app.screen is not :preview(_, _) and ui.is_pressed(:char('u'), help: "undo") { app.undo() }
+    if ui.is_pressed(:char('s'), help: "save") { app.save_request = SaveRequest {} }
+  }
+
   if ui.is_pressed(:char('q'), help: "quit") {
     if app.has_unsaved_changes() { app.dialog = :unsaved_changes } else { ui.quit() }
   }

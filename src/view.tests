@@ -3,7 +3,7 @@ import extra/tui { Frame }
 import ./catalog { Catalog }
 import ./proposal
 import ./report { Report }
-import ./samples { Place, Row, Setup, Shop, attributes, one_page, stock_from_table }
+import ./samples { Place, Row, Setup, Shop, attributes, one_page, sample_file, stock_from_table }
 import ./saved
 import ./stock { Stock }
 
@@ -746,4 +746,60 @@ test "the smallest and largest clothing sizes are in order" {
     ["XX-Large", "6XL", "X-Large", "Small", "XXX-Large", "XX-Small"],
     ["XX-Small", "Small", "X-Large", "XX-Large", "XXX-Large", "6XL"],
   )
+}
+
+// Types the keys, and returns the screen's words with one space between them.
+fn Worker.words(edit self, keys: Str = "") -> Text { @press(keys).words().list().join(" ") }
+
+test "g proposes the sample's 13 pages, Enter makes them, and one undo takes them all back" {
+  var worker = Worker.reading(sample_file)
+  screen = worker.words("g")
+  expect screen.contains("13 new pages, 0 joined · 400 items placed, 0 left out")
+  expect screen.contains(
+    "Everyday Tee new 78 6 0 │ │✓ Oxford Shirt new 19 2 2 │ │✓ Resort Shirt new 21 99 0"
+  )
+  expect screen.contains("Crepe Pan new 1 0 0") and worker.pages() == []
+  expect ["space skip", "enter accept", "escape cancel"].all(
+    key => worker.listed_keys().contains(key)
+  )
+
+  expect worker.press("\r").contains("400 of 400 items on 13 pages")
+  expect worker.app.title_of(12) == "Crepe Pan" and worker.app.save_request is none
+  expect worker.press("g").contains("There's nothing to gather")
+  expect worker.press("u").contains("0 of 400 items on 0 pages")
+}
+
+test "a proposal that's canceled, or all skipped, leaves nothing to undo" {
+  var worker = Worker.reading(sample_file)
+  _ = worker.press("g" + each(escape, " {down}".repeat(13) + "\r"))
+  expect worker.press("u").contains("There's nothing to undo.") and worker.pages() == []
+}
+
+test "a skipped line's items stay on no page, and Space takes a skip back" {
+  var worker = Worker.reading(sample_file)
+  screen = worker.words("g {down}{down} {home_key} ")
+  expect screen.contains("12 new pages, 0 joined · 379 items placed, 0 left out, 21 skipped")
+  expect screen.contains("skip Resort Shirt new") and screen.contains("✓ Everyday Tee")
+  expect worker.press("\r").contains("379 of 400 items on 12 pages")
+  expect worker.words("g").contains("✓ Resort Shirt new 21 99 0")
+}
+
+test "only marked items are gathered, if any that's on no page is marked" {
+  var worker = Worker.reading(sample_file)
+  expect worker.press("/wok\rg").contains("400 items placed")
+  screen = worker.words("{escape}ag")
+  expect screen.contains("1 new page, 0 joined") and screen.contains("Wok new 13 0 2")
+  expect worker.press("\r").contains("TEE-001")
+  expect worker.press("{select(0)}ag").contains("387 items placed")
+}
+
+test "a proposal can't be saved, or undone from under the worker" {
+  var worker = Worker("{group_tees}gus")
+  expect worker.pages() == ["Tee: T-1 T-2 T-3"] and worker.app.save_request is none
+  expect worker.press("q").contains("Save before quitting?")
+}
+
+test "every key of a selected page is listed at 80 by 24" {
+  keys = Worker("{group_tees}{select(0)}").press("")
+  expect ["/ find", "g gather", "d remove page", "q quit"].all(key => keys.contains(key))
 }

@@ -41,6 +41,7 @@ fn shortcuts(edit app: App) {
   if ui.is_pressed(:char('a'), help: "mark all") { app.toggle_all_marks() }
   if ui.is_pressed(:char('n'), help: "new page") { app.ask_for_new_page() }
   if ui.is_pressed(:char('m'), help: "move to") { app.ask_where_to_move() }
+  if ui.is_pressed(:char('g'), help: "gather") { app.offer_gathering() }
   if ui.is_pressed(:escape) {
     if app.query.is_empty() { app.marked.clear() } else { app.query.clear() }
   }

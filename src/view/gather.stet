@@ -1,0 +1,67 @@
+// The screen on which the worker reads a gathering's proposal, and accepts it.
+import extra/term_ui as ui
+import /src/app { App }
+import /src/gathering { Gathering, Line }
+import ./styles
+
+pub fn show(edit app: App, offer: Frozen<Gathering>) {
+  ui.panel("Proposal", height: :fill, () => {
+    ui.text(totals(offer, app.skipped_lines), style: styles.strong)
+    line_table(edit app, offer)
+  })
+
+  ui.autofocus("proposal")
+  if app.line_row < offer.lines.size {
+    if ui.is_pressed(:char(' '), help: "skip/take back") { app.toggle_skip() }
+  }
+
+  if ui.is_pressed(:enter, help: "accept") { app.accept_gathering() }
+  if ui.is_pressed(:escape, help: "cancel") { app.cancel_gathering() }
+}
+
+fn totals(offer: Gathering, skipped: Set<Size>) -> Text {
+  kept = List.filled_by(offer.lines.size, at => Size(at)).filter(at => not skipped.has(at))
+  new_count = kept.count(at => offer.lines[at].is_new)
+  pages = "{new_count.with_noun("new page", "new pages")}, {kept.size - new_count} joined"
+
+  placed = offer.placed_count(skipped)
+  items = "{placed.with_noun("item", "items")} placed, {offer.left_out_count()} left out"
+  skips = if skipped.is_empty() { "" } else { ", {offer.placed_count(Set()) - placed} skipped" }
+  "{pages} · {items}{skips}"
+}
+
+// A longer count of missing combinations is cut, to leave room for the titles.
+const max_missing_width = 24
+
+fn line_table(edit app: App, offer: Gathering) {
+  columns: List<ui.TableColumn> = [
+    ui.TableColumn { title: "", width: :fixed(4) },
+    ui.TableColumn { title: "Title" },
+    ui.TableColumn { title: "Page", width: :fixed(8) },
+    ui.TableColumn { title: "Gains", width: :fit },
+    ui.TableColumn { title: "Missing", width: :at_most(max_missing_width) },
+    ui.TableColumn { title: "Flagged", width: :fit },
+  ]
+  app.line_row = ui.table_list(
+    "proposal",
+    columns,
+    offer.lines.size,
+    app.line_row,
+    (row, column) => {
+      is_skipped = app.skipped_lines.has(row)
+      style = if is_skipped { styles.muted } else { styles.plain }
+      ui.label(cells(offer, offer.lines[row], is_skipped)[column], style: style)
+    },
+  )
+}
+
+fn cells(offer: Gathering, line: Line, is_skipped: Bool) -> List<Text> {
+  [
+    if is_skipped { "skip" } else { "✓" },
+    offer.title_of(line),
+    if line.is_new { "new" } else { "existing" },
+    "{line.gained.size}",
+    line.report.coverage.missing.decimal(),
+    "{line.report.flagged.size}",
+  ]
+}
