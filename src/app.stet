@@ -12,6 +12,8 @@ pub type Dialog =
   | rename(page: Size, title: Text)
   | move(row: Size)
   | split(page: Size, offer: Frozen<Proposal>)
+  | group_by(row: Size)
+  | switch_attributes(row: Size)
   | details(title: Text, lines: Frozen<List<Text>>)
   | lost_items(skus: List<Text>)
   | unsaved_changes
@@ -279,6 +281,17 @@ pub fn App.offer_gathering(edit self) {
   @gathering = Frozen.of(Gathering(@stock, @catalog, incoming, @settings))
   @line_row = 0
   @skipped_lines.clear()
+}
+
+pub fn App.group_by(edit self, attribute: Text?) {
+  if attribute == @settings.by { return }
+  @settings.by = attribute
+  @offer_gathering()
+}
+
+pub fn App.toggle_setting(edit self, attribute: Str) {
+  if not @settings.switched_off.swap_remove(attribute) { @settings.switched_off.add(attribute) }
+  @offer_gathering()
 }
 
 pub fn App.toggle_skip(edit self) {

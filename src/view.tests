@@ -803,3 +803,43 @@ test "every key of a selected page is listed at 80 by 24" {
   keys = Worker("{group_tees}{select(0)}").press("")
   expect ["/ find", "g gather", "d remove page", "q quit"].all(key => keys.contains(key))
 }
+
+fn barcoded_tees() -> Text {
+  rows = List.filled_by(9, at => "T{at},Tee,Color {at / 3},{at % 3},{1000 + at}")
+  "sku,name,color,size,barcode\n{rows.join("\n")}"
+}
+
+const switch_barcode = "a{down}{down} {escape}"
+
+test "an attribute that's switched off in the proposal is off on its new pages" {
+  var worker = Worker.reading(barcoded_tees())
+  expect worker.words("g").contains("Tee new 9 72 0")
+  screen = worker.words(switch_barcode)
+  expect screen.contains("Tee new 9 0 0") and screen.contains("switched off: barcode")
+
+  expect worker.press("\r{select(0)}").contains("Choices: color (3) › size (3)  ")
+  expect worker.press("\r{down}{down} ").contains("72 of 81 combinations missing")
+}
+
+test "the settings last through Esc and undo, and only a change of one drops the skips" {
+  var worker = Worker.reading(barcoded_tees())
+  expect worker.press("g {switch_barcode}").contains("9 items placed")
+  expect worker.words("b{down}\r").contains("3 new pages")
+  expect worker.words(" b\rb{down}{escape}").contains("3 skipped")
+
+  for keys in ["{escape}g", "\rug"] {
+    expect worker.press(keys).contains("Grouped by color · switched off: barcode")
+  }
+
+  expect worker.words("b{home_key}\r{switch_barcode}").contains("Tee new 9 72 0")
+}
+
+test "a change of setting proposes pages for the same marked items" {
+  expect Worker("/tee\ragb{down}\r").words().contains("2 new pages, 0 joined · 3 items placed")
+}
+
+test "items that have no attributes can be gathered" {
+  var worker = Worker.reading("sku,name\n1,Tee\n2,Tee\n")
+  expect worker.press("ga ").contains("has no attributes")
+  expect worker.words("\rb{down}\r").contains("Tee new 2 0 2")
+}

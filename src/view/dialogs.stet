@@ -12,6 +12,8 @@ pub fn show(edit app: App, dialog: Dialog) {
     :rename(page, title) => rename(edit app, page, title)
     :move(row) => move(edit app, row)
     :split(page, offer) => split(edit app, page, offer)
+    :group_by(row) => group_by(edit app, row)
+    :switch_attributes(row) => switch_attributes(edit app, row)
     :details(title, lines) => details(edit app, title, lines)
     :lost_items(skus) => lost_items(edit app, skus)
     :unsaved_changes => unsaved_changes(edit app)
@@ -83,6 +85,42 @@ fn split(edit app: App, page: Size, offer: Frozen<Proposal>) {
 
     if ui.is_pressed(:enter, help: "split") { app.accept_split(page, offer) }
     cancel_key(edit app)
+  })
+}
+
+// The first row stands for the name, and each other for an attribute.
+fn group_by(edit app: App, selected: Size) {
+  ui.dialog("group by", "Group by", () => {
+    names = ["name"] + app.stock.attributes
+    height: ui.Length = :fixed(min(names.size, max_list_rows))
+    row = ui.list("columns", names.size, selected, height: height, row => ui.text(names[row]))
+    app.dialog = :group_by(row)
+    if ui.is_pressed(:enter, help: "group by this") {
+      app.group_by(if row == 0 { none } else { names[row] })
+      app.dialog = none
+    }
+
+    cancel_key(edit app)
+  })
+}
+
+fn switch_attributes(edit app: App, selected: Size) {
+  ui.dialog("switch attributes", "Attributes", () => {
+    attributes = app.stock.attributes
+    if attributes.is_empty() { ui.text("The supplier's file has no attributes.") }
+
+    height: ui.Length = :fixed(min(attributes.size, max_list_rows))
+    row = ui.list("attributes", attributes.size, selected, height: height, row => {
+      state = if app.settings.switched_off.has(attributes[row]) { "off" } else { "on " }
+      ui.text("{state} {attributes[row]}")
+    })
+
+    app.dialog = :switch_attributes(row)
+    if row < attributes.size and ui.is_pressed(:char(' '), help: "switch on/off") {
+      app.toggle_setting(attributes[row])
+    }
+
+    if ui.is_pressed(:escape, help: "close") or ui.is_pressed(:enter) { app.dialog = none }
   })
 }
 

@@ -7,6 +7,7 @@ import ./styles
 pub fn show(edit app: App, offer: Frozen<Gathering>) {
   ui.panel("Proposal", height: :fill, () => {
     ui.text(totals(offer, app.skipped_lines), style: styles.strong)
+    ui.label(settings_line(app))
     line_table(edit app, offer)
   })
 
@@ -17,6 +18,12 @@ pub fn show(edit app: App, offer: Frozen<Gathering>) {
 
   if ui.is_pressed(:enter, help: "accept") { app.accept_gathering() }
   if ui.is_pressed(:escape, help: "cancel") { app.cancel_gathering() }
+  if ui.is_pressed(:char('b'), help: "group by") {
+    at = app.stock.attributes.find_where(attribute => app.settings.by == attribute)
+    app.dialog = :group_by(if at is some(row) { row + 1 } else { 0 })
+  }
+
+  if ui.is_pressed(:char('a'), help: "attributes on/off") { app.dialog = :switch_attributes(0) }
 }
 
 fn totals(offer: Gathering, skipped: Set<Size>) -> Text {
@@ -28,6 +35,12 @@ fn totals(offer: Gathering, skipped: Set<Size>) -> Text {
   items = "{placed.with_noun("item", "items")} placed, {offer.left_out_count()} left out"
   skips = if skipped.is_empty() { "" } else { ", {offer.placed_count(Set()) - placed} skipped" }
   "{pages} · {items}{skips}"
+}
+
+fn settings_line(app: App) -> Text {
+  off = app.stock.attributes.filter(attribute => app.settings.switched_off.has(attribute))
+  switches = if off.is_empty() { "all attributes on" } else { "switched off: {off.join(", ")}" }
+  "Grouped by {app.settings.by else "name"} · {switches}"
 }
 
 // A longer count of missing combinations is cut, to leave room for the titles.
