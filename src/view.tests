@@ -555,11 +555,11 @@ test "the grid heads two long colors in full" {
 }
 
 // Returns what's on the screen, and all that the keys at the bottom bring up in the way of details.
-fn Worker.read_all(edit self) -> Text {
+fn Worker.read_all(edit self, key: Str = "i") -> Text {
   var seen = @press("")
-  if not @listed_keys().contains("  i ") { return seen }
+  if not @listed_keys().contains("  {key} ") { return seen }
 
-  var screen = @press("i")
+  var screen = @press(key)
   expect @listed_keys().contains("pagedown")
   while not seen.ends_with(screen) {
     seen.add(screen)
@@ -842,4 +842,93 @@ test "items that have no attributes can be gathered" {
   var worker = Worker.reading("sku,name\n1,Tee\n2,Tee\n")
   expect worker.press("ga ").contains("has no attributes")
   expect worker.words("\rb{down}\r").contains("Tee new 2 0 2")
+}
+
+const next_delivery = """
+  RES-022,Resort Shirt,51.99,Sand,XS,Linen,Short,
+  RES-023,Resort Shirt,78.99,Plum,L,Silk,Long,
+  RES-024,Resort Shirt,49.99,Sand,M,Linen,Short,
+  APR-001,Apron,19.99,Sand,M,Linen,,
+  """
+
+test "the next delivery joins pages that were split and renamed, and a repeat is left out" {
+  var first = Worker.reading(sample_file)
+  _ = first.press("g\r{select(2)}x\r{select(3)}r\x15Evening\r")
+  stock = Stock.from_csv("{sample_file}{next_delivery}")
+  opened = saved.decode(stock, saved.encode(first.app.stock, first.app.catalog))
+  var worker = Worker { app: App.new(stock, opened.catalog), session: ui.Session.new((80, 24)) }
+
+  screen = worker.words("g")
+  expect screen.contains("1 new page, 2 joined · 3 items placed, 1 left out")
+  expect screen.contains(
+    "Resort Shirt - Linen existing 1 2 0 │ │✓ Evening existing 1 2 0 │ │✓ Apron new 1 0 0"
+  )
+  expect screen.contains("Gains RES-022") and worker.press(down).contains("Gains RES-023")
+  items = worker.read_all()
+  expect items.contains("Missing combinations: 2. Flagged items: 0.")
+  expect items.contains("It gains 1 item:") and items.contains("It already has 9 items:")
+
+  left_out = worker.read_all("l")
+  expect left_out.contains("RES-024") and left_out.contains("because it matches RES-002 ")
+
+  _ = worker.press("\r")
+  expect worker.app.catalog.homes[400..] == [some(2), some(3), none, some(14)]
+  expect worker.app.catalog.items_on(none) == [402] and worker.app.reports[2].flagged == []
+}
+
+test "an item that's left out for a blank is shown with what it lacks" {
+  var worker = Worker.reading("sku,name,style\nG1,,ST-1\nJ5,Jacket,\n")
+  expect worker.words("gl").contains("with no name to group by: │ │ G1 ST-1 │")
+  expect worker.words("{escape}b{down}\rl").contains("with no style to group by: │ │ J5 Jacket │")
+  expect Worker("gl").press("").contains("No item is left out.")
+}
+
+test "a proposal that places nothing says why, and accepting it changes nothing" {
+  var worker = Worker.reading("sku\nG1\n")
+  expect worker.press("g i").contains("0 items placed, 1 left out")
+  expect worker.press("\ru").contains("There's nothing to undo.")
+}
+
+test "at 80 by 24, all of a line and all that's left out can be read, however long" {
+  title = distinct_text(narrow, each(5, 400))
+  (kept, gained, repeated) = (skus_in(0, 0, :crowd), skus_in(0, 1, :crowd), skus_in(1, 0, :crowd))
+  rows = (kept + repeated).map(sku => "{sku},Tee,S") + gained.map(sku => "{sku},Tee,M")
+  stock = Stock.from_csv("sku,name,size\n{rows.join("\n")}")
+  var catalog = one_page(stock, title)
+  catalog.move(catalog.items_on(0)[kept.size..], none)
+  var worker = Worker { app: App.new(stock, catalog), session: ui.Session.new((80, 24)) }
+  _ = worker.press("g")
+
+  items = worker.read_all()
+  expect (kept + gained).all(sku => items.contains("! {sku}"))
+  expect Set.of(items.char_list()).has_all(Set.of(title.char_list()))
+
+  left_out = worker.read_all("l")
+  expect (kept + repeated).all(sku => left_out.contains(sku))
+}
+
+test "whatever is pressed in a proposal, at any size, Enter gives the pages that it showed" (
+  choices: List<u8>,
+  size: (u8, u8),
+) {
+  var worker = Worker("/24\rn\rg")
+  worker.session.resize((size.0 % 100, size.1 % 30))
+  _ = worker.render()
+  for choice in choices {
+    offer = copy worker.app.gathering else break
+    skipped = copy worker.app.skipped_lines
+    events = worker.session.active_events()
+    worker.session.send_event(events[choice % events.size])
+    _ = worker.render()
+
+    app = worker.app
+    expect app.catalog.homes[3] == 0 and not app.reports[0].flagged.has(3)
+    if app.history.size == 1 { continue }
+
+    for at, line in offer.lines {
+      home = app.catalog.homes[line.gained[0]]
+      expect (home is none) == skipped.has(at)
+      if home is some(page) { expect app.reports[page].value == line.report }
+    }
+  }
 }

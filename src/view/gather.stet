@@ -2,7 +2,9 @@
 import extra/term_ui as ui
 import /src/app { App }
 import /src/gathering { Gathering, Line }
+import /src/stock { ItemId, Stock }
 import ./styles
+import ./summary
 
 pub fn show(edit app: App, offer: Frozen<Gathering>) {
   ui.panel("Proposal", height: :fill, () => {
@@ -12,12 +14,20 @@ pub fn show(edit app: App, offer: Frozen<Gathering>) {
   })
 
   ui.autofocus("proposal")
-  if app.line_row < offer.lines.size {
+  if offer.lines.get(app.line_row) is some(line) {
+    current_line(app.stock, offer, line)
     if ui.is_pressed(:char(' '), help: "skip/take back") { app.toggle_skip() }
+    if ui.is_pressed(:char('i'), help: "show items") {
+      app.dialog = :details("Items", Frozen.of(line_details(app.stock, offer, line)))
+    }
   }
 
   if ui.is_pressed(:enter, help: "accept") { app.accept_gathering() }
   if ui.is_pressed(:escape, help: "cancel") { app.cancel_gathering() }
+  if ui.is_pressed(:char('l'), help: "show left out") {
+    app.dialog = :details("Left out", Frozen.of(left_out_details(app, offer)))
+  }
+
   if ui.is_pressed(:char('b'), help: "group by") {
     at = app.stock.attributes.find_where(attribute => app.settings.by == attribute)
     app.dialog = :group_by(if at is some(row) { row + 1 } else { 0 })
@@ -77,4 +87,56 @@ fn cells(offer: Gathering, line: Line, is_skipped: Bool) -> List<Text> {
     line.report.coverage.missing.decimal(),
     "{line.report.flagged.size}",
   ]
+}
+
+const max_skus_below = 4
+
+// The table may have cut the title short, and two pages may have the same one.
+fn current_line(stock: Stock, offer: Gathering, line: Line) {
+  skus = line.gained.first_items(max_skus_below).map(item => stock.items[item].sku)
+  more = if line.gained.size > skus.size { " and {line.gained.size - skus.size} more" } else { "" }
+  ui.label(offer.title_of(line), style: styles.strong)
+  ui.label("Gains {skus.join(", ")}{more}")
+}
+
+fn line_details(stock: Stock, offer: Gathering, line: Line) -> List<Text> {
+  report = line.report
+  (gained, flagged) = (Set.of(line.gained), Set.of(report.flagged))
+  kept = report.items.filter(item => not gained.has(item))
+  counts =
+    "Missing combinations: {report.coverage.missing.decimal()}. Flagged items: {flagged.size}."
+  var lines: List<Text> = [offer.title_of(line), counts]
+  for (verb, items) in [("gains", line.gained), ("already has", kept)] {
+    if items.is_empty() { continue }
+
+    lines.append(["", "It {verb} {items.size.with_noun("item", "items")}:"])
+    for item in items {
+      lines.push("{if flagged.has(item) { "!" } else { " " }} {item_line(stock, item)}")
+    }
+  }
+
+  lines
+}
+
+fn left_out_details(app: App, offer: Gathering) -> List<Text> {
+  var lines = List<Text>()
+  if not offer.blank.is_empty() {
+    lines.push("Left out, with no {app.settings.by else "name"} to group by:")
+    for item in offer.blank { lines.push("  {item_line(app.stock, item)}") }
+  }
+
+  for repeat in offer.repeats {
+    if not lines.is_empty() { lines.push("") }
+    lines.push("Left out of {app.title_of(repeat.page)}:")
+    for item in repeat.items { lines.push("  {item_line(app.stock, item)}") }
+    reason = if repeat.items.size == 1 { "because it matches" } else { "because each matches" }
+    lines.append(summary.sku_lines(app.stock, reason, repeat.matched))
+  }
+
+  if lines.is_empty() { ["No item is left out."] } else { lines }
+}
+
+fn item_line(stock: Stock, id: ItemId) -> Text {
+  item = stock.items[id]
+  "{item.sku}  {item.name}  {summary.describe(item, stock.attributes)}"
 }

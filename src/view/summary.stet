@@ -2,7 +2,7 @@
 import unicode
 import extra/term_ui as ui
 import /src/report { Report }
-import /src/stock { Item, Stock, blank_label }
+import /src/stock { Item, ItemId, Stock, blank_label }
 import /src/survey { Cell }
 import ./styles
 
@@ -71,11 +71,17 @@ fn clash_start(cell: Cell) -> Text {
 // The room in a dialog that fills a terminal of 80 columns.
 const line_width = 75
 
-// The same words, in lines that end between SKUs. Wrapping would break a SKU at a hyphen.
+// The same words, in lines for a dialog.
 pub fn clash_lines(stock: Stock, cell: Cell) -> List<Text> {
-  var lines = List<Text>(), line = clash_start(cell)
-  for at, item in cell.items {
-    sku = "{stock.items[item].sku}{if at + 1 < cell.items.size { "," } else { "" }}"
+  sku_lines(stock, clash_start(cell), cell.items)
+}
+
+// Lists SKUs after these words, in lines that end between them. Wrapping would break a SKU at a
+// hyphen.
+pub fn sku_lines(stock: Stock, start: Str, items: [ItemId]) -> List<Text> {
+  var lines = List<Text>(), line: Text = start
+  for at, item in items {
+    sku = "{stock.items[item].sku}{if at + 1 < items.size { "," } else { "" }}"
     if unicode.display_width(line) + 1 + unicode.display_width(sku) <= line_width {
       line.add(" {sku}")
     } else {
