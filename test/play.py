@@ -123,6 +123,53 @@ while read(keyboard):
 assert program.wait() == 0
 os.close(keyboard)
 
+
+def write_tees(colors):
+    with open("items.csv", "w") as file:
+        file.write("sku,name,color,size\n")
+        for n, color, size in itertools.product(range(5000), colors, ["XS", "S", "M", "L", "XL"]):
+            file.write(f"{n}-{color}-{size},Tee No{n} - {color} / {size},{color},{size}\n")
+
+
+def gather_tees(catalog, steps):
+    """Types each step's keys, and times how long its text takes to appear. Then it saves."""
+    program, keyboard = start(catalog)
+    for keys, text in steps:
+        began = time.monotonic()
+        os.write(keyboard, keys.encode())
+        wait_for(keyboard, text.encode())
+        seconds = time.monotonic() - began
+        print(f"{catalog}: {text!r} took {seconds:.2f} s")
+        assert seconds < 5
+    os.write(keyboard, b"sq")
+    while read(keyboard):
+        pass
+    assert program.wait() == 0
+    os.close(keyboard)
+
+    with open(catalog) as file:
+        pages = json.load(file)["pages"]
+    assert [page["title"] for page in pages] == [f"Tee No{n}" for n in range(5000)]
+    for n, page in enumerate(pages):
+        assert [len(choice["options"]) for choice in page["choices"]] == [2, 5]
+        assert len(page["for_sale"]) == 10 and not page["flagged"]
+        assert all(item["sku"].startswith(f"{n}-") for item in page["for_sale"])
+
+
+# 50,000 items are gathered into 5,000 pages, from nothing and with half already on their pages.
+# Grouped by size, each of the other half has all 5,000 pages to choose from.
+SETTINGS = [
+    ("b\x1b[F\r", "Grouped by size"),
+    ("b\x1b[H\r", "Grouped by name"),
+    ("a \r", "switched off: color"),
+    ("a \r", "all attributes on"),
+]
+write_tees(["Navy"])
+assert len(play("half.json", "g\rsq")) == 5000
+write_tees(["Navy", "Red"])
+gather_tees("new.json", [("g", "5,000 new pages, 0 joined"), *SETTINGS, ("\r", "Gathered")])
+gather_tees("half.json", [("g", "0 new pages, 5,000 joined"), *SETTINGS, ("\r", "Gathered")])
+
 # Closing the terminal mustn't lose work that wasn't saved.
 items = write_items(400)
 program, keyboard = start("closed.json")

@@ -39,12 +39,13 @@ pub fn show(edit app: App, offer: Frozen<Gathering>) {
 fn totals(offer: Gathering, skipped: Set<Size>) -> Text {
   kept = List.filled_by(offer.lines.size, at => Size(at)).filter(at => not skipped.has(at))
   new_count = kept.count(at => offer.lines[at].is_new)
-  pages = "{new_count.with_noun("new page", "new pages")}, {kept.size - new_count} joined"
+  joined = (kept.size - new_count).with_commas()
+  pages = "{new_count.with_noun("new page", "new pages")}, {joined} joined"
 
-  placed = offer.placed_count(skipped)
-  items = "{placed.with_noun("item", "items")} placed, {offer.left_out_count()} left out"
-  skips = if skipped.is_empty() { "" } else { ", {offer.placed_count(Set()) - placed} skipped" }
-  "{pages} · {items}{skips}"
+  (placed, left_out) = (offer.placed_count(skipped), offer.left_out_count())
+  items = "{placed.with_noun("item", "items")} placed, {left_out.with_commas()} left out"
+  if skipped.is_empty() { return "{pages} · {items}" }
+  "{pages} · {items}, {(offer.placed_count(Set()) - placed).with_commas()} skipped"
 }
 
 fn settings_line(app: App) -> Text {
