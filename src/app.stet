@@ -1,6 +1,6 @@
 // The state of the interface, and what the worker can do to it. Nothing here uses a port.
 import ./catalog { Catalog, Page }
-import ./gathering { Gathering }
+import ./gathering { Gathering, all_stay_on_sale }
 import ./product { Settings }
 import ./proposal { Proposal, missing_on }
 import ./report { Report }
@@ -65,6 +65,8 @@ pub type App {
   // Every page has each of the supplier's attributes once, even after an undo.
   claim @catalog.fits(@stock)
   claim every version in @history { version.catalog.fits(@stock) }
+  // A proposal that's on the screen is for the catalog as it stands.
+  claim if @gathering is some(offer) { offer.is_right_for(@stock, @catalog) }
 
 spec fn are_right_for(reports: [Frozen<Report>], stock: Stock, catalog: Catalog) -> Bool {
   opaque
@@ -299,10 +301,30 @@ pub fn App.toggle_skip(edit self) {
 }
 
 pub fn App.accept_gathering(edit self) {
+  // No item that's on a page moves, and none is taken off sale.
+  claim every item, home in (old @catalog).homes {
+    if home is not none { @catalog.homes[item] == home }
+  }
+
+  claim all_stay_on_sale(old @reports, @reports)
+
+  // What the worker accepts is what she gets.
+  claim if old @gathering is some(offer) {
+    offer.came_true(old @skipped_lines, @catalog, @reports)
+      and offer.accounts_for(old @catalog, @catalog)
+  }
+
+  spec before = self
   offer = @gathering.take() else return
   count = offer.placed_count(@skipped_lines)
   @notice = "Gathered {count.with_noun("item", "items")}."
-  @change_to(offer.accepted(@catalog, @skipped_lines))
+  @change_to(offer.accepted(@stock, @catalog, @skipped_lines))
+  proof gathering.adding_keeps_items_on_sale(
+    @stock, before.catalog, before.reports, @catalog, @reports,
+  )
+  proof gathering.gathering_comes_true(
+    offer, @stock, before.catalog, before.skipped_lines, @catalog, @reports,
+  )
   if @listed_items().is_empty() { @query.clear() }
 }
 

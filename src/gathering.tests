@@ -31,7 +31,7 @@ test "the sample is gathered into 13 pages, any of which can be skipped" {
   expect counts[..3] == ["Everyday Tee 78 6 0", "Oxford Shirt 19 2 2", "Resort Shirt 21 99 0"]
   expect counts[12..] == ["Crepe Pan 1 0 0"] and found.blank == []
 
-  catalog = found.accepted(Catalog.new(400), Set.of([Size(2)]))
+  catalog = found.accepted(stock, Catalog.new(400), Set.of([Size(2)]))
   expect catalog.pages.size == 12 and catalog.items_on(none) == found.lines[2].gained
   expect catalog.items_on(2) == found.lines[3].gained
 }
@@ -100,7 +100,7 @@ test "an item that matches one on its page is left out, and two that match each 
   expect found.repeats == [Repeat { page: 0, items: [2], matched: [0] }]
   expect found.gains(stock) == ["Page 0: T4 T5 T6"] and found.counts() == ["Page 0 3 2 2"]
 
-  after = found.accepted(before, Set())
+  after = found.accepted(stock, before, Set())
   expect after.pages == before.pages and skus(stock, Report(stock, after, 0).flagged) == "T4 T5"
 }
 
@@ -275,7 +275,7 @@ fn check_delivery(delivery: Delivery, skipped: Set<Size>) {
     }
   }
 
-  after = found.accepted(before, skipped)
+  after = found.accepted(stock, before, skipped)
   expect found.lines.size == lines and after.pages.size == expected.size
   expect after.pages[..3] == before.pages
   for at, page in expected {

@@ -33,6 +33,13 @@ pub spec fn differ(stock: Stock, items: [ItemId], attribute: Str) -> Bool {
   }
 }
 
+// The two items have the same value for each of these attributes.
+pub spec fn agree(stock: Stock, a: Int, b: Int, attributes: [Text]) -> Bool {
+  every attribute in attributes {
+    value_of(stock, a, attribute) == value_of(stock, b, attribute)
+  }
+}
+
 // The picks that describe an item, which are its own values for the choices.
 pub spec fn description(stock: Stock, item: Int, choices: [Choice]) -> [Text] {
   choices.map(choice => copy value_of(stock, item, choice.attribute))

@@ -36,6 +36,25 @@ pub proof fn twins_share_a_cell(
   )
 }
 
+// Two of a page's items have the same picks exactly when they agree on all that it may ask about.
+pub proof fn twins_agree(
+  page: Survey,
+  stock: Stock,
+  items: [ItemId],
+  attributes: [Text],
+  item: ItemId,
+) {
+  require has_exact_choices(page, stock, items, attributes)
+  require items.has(item) and items.all_distinct(each => each)
+  claim has_twin(stock, items, page.choices, item)
+    == any other in items { other != item and agree(stock, other, item, attributes) }
+
+  prove every other in items {
+    (description(stock, other, page.choices) == description(stock, item, page.choices))
+      == agree(stock, other, item, attributes)
+  }
+}
+
 // No item is lost or repeated.
 pub proof fn cells_share_out_items(page: Survey, stock: Stock, items: [ItemId]) {
   require has_exact_cells(page, stock, items)
