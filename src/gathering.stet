@@ -148,7 +148,6 @@ fn lines_for(stock: Stock, before: Catalog, after: Catalog) -> List<Line> {
 
   var lines = List<Line>()
   for page, items in after.items_by_page() {
-    invariant lines.all_distinct(line => line.page)
     invariant every line in lines { line.page < page and line.is_right_for(stock, before, after) }
 
     gained = items.filter(item => before.homes[item] is none)

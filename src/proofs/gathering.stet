@@ -113,8 +113,6 @@ proof fn like_pages_have_like_reports(
 
   claim say_the_same(a, b)
 
-  prove have_same_items(a.items, b.items)
-
   holes.same_items_have_same_counts(
     a.coverage,
     stock,

@@ -93,10 +93,14 @@ pub proof fn same_cells_have_same_items(a: [Cell], b: [Cell]) {
   require is_permutation(a, b)
   claim is_permutation(items_in(a), items_in(b))
 
-  // An item's count is a sum over the cells, and reordering them doesn't change a sum.
   prove every item: ItemId { items_in(a).count_of(item) == items_in(b).count_of(item) } by {
+    // An item's count is a sum over the first list's cells,
     count_by_cell(a, item)
+
+    // and so it is over the second's.
     count_by_cell(b, item)
+
+    // Reordering the cells doesn't change a sum.
     permutation_sum(a, b, cell => cell.items.count_of(item))
   }
 }
