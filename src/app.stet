@@ -308,6 +308,9 @@ pub fn App.accept_gathering(edit self) {
 
   claim all_stay_on_sale(old @reports, @reports)
 
+  // Each page keeps its title, its order and its switches.
+  claim every at, page in (old @catalog).pages { identical(@catalog.pages[at], page) }
+
   // What the worker accepts is what she gets.
   claim if old @gathering is some(offer) {
     offer.came_true(old @skipped_lines, @catalog, @reports)

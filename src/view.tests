@@ -932,3 +932,12 @@ test "whatever is pressed in a proposal, at any size, Enter gives the pages that
     }
   }
 }
+
+test "a count of missing combinations is shown whole, on its line or by i" {
+  columns = each(9, 30)
+  rows = List.filled_by(10, at => "{at},Tee{",{at}".repeat(columns)}")
+  var worker = Worker.reading("sku,name{",".repeat(columns)}\n{rows.join("\n")}")
+  missing = "{"9".repeat(columns - 1)}0"
+  expect worker.words("g").contains("Tee new 10 {missing} 0") == (columns == 9)
+  expect worker.press("i").contains("Missing combinations: {missing}.")
+}
