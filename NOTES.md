@@ -57,22 +57,20 @@
   after a hyphen, a slash or an underscore.
 - Marks last from one search to the next, but not to another page. With nothing marked, the item
   under the cursor moves.
-- Gathering takes the marked items that are on no page, or all that are on none if none of those is
-  marked. A search alone doesn't narrow it. It never splits a page or saves.
+- A search alone doesn't narrow a gathering, and nor do marks on a page's items. Gathering never
+  splits a page or saves, and one undo takes all of it back.
 - Its settings last until I quit, through Esc and undo. A change makes a fresh proposal, in which no
-  line is skipped. Only new pages take its switches.
-- Items are one product if they have the same short name, or the same option of the attribute that I
-  group by. An item for which that's blank is left out. A name is blank when an option would be.
-- A short name keeps a bracket that closes one of its own, so "Tee (Kids, Navy)" is "Tee (Kids)". If
-  the longest option at its end is the whole name, a shorter one may still be dropped.
-- A product that no page has gets a new page. Those go last, in the supplier's order of their first
-  items, and are titled by that item's short name, or by the option if it has no name.
-- Any other item joins the page of its product where the fewest of its options are new, among the
-  attributes that the page has on, and the first wins a tie. It's left out if it matches an item
-  there in all of those. Pages are judged by the items that they had before the proposal.
+  line is skipped.
+- Short names are compared as options are, and a name is blank when an option would be.
+- The longest option at a name's end is dropped first. If that's the whole name, a shorter one may
+  still go. A bracket that closes one of the short name's own stays, so "Tee (Kids, Navy)" is
+  "Tee (Kids)".
+- Gathering judges pages by the items that they had before the proposal, and not by their titles.
+  Only the attributes that a page has on count toward an item's new options.
+- New pages go last, in the supplier's order of their first items. Each is titled by that item's
+  short name, or by the option that I grouped by if it has no name.
 - The proposal lists the pages that are joined, in their order, and then the new ones. Skipping a
   line changes no other, and its items are counted apart from those placed and those left out.
-- One undo takes back a whole gathering. Undo and save aren't offered while its proposal is open.
 - Two pages may have one title, and a page stays when its last item leaves.
 - Opening a catalog matches its items to the supplier's by SKU. New items start on no page. Those
   that are gone leave the file at the next save, and are named at the start if they were on a page.

@@ -9,30 +9,52 @@ a preview before you save.
 
 The sample has 400 shirts and pans. To try it:
 
-1. Type `/resort` and Enter to find one product's items, `a` to mark them, and `n` and Enter to make
-   their page.
-2. Press ← and ↓ to select that page, and Enter to see its choices. 99 of its 120 combinations are
-   missing.
+1. Press `g` to see the 13 pages that it proposes, and Enter to make them. (To make one by hand,
+   type `/resort` and Enter to find its items, `a` to mark them, and `n` and Enter.)
+2. Press ← and ↓ to select Resort Shirt, and Enter to see its choices. 99 of its 120 combinations
+   are missing.
 3. Press `x` and Enter to split it into a linen page and a silk one, with none missing.
 4. Press `p` to shop the page, and `s` to save. The same command opens the catalog again.
 
 ## Keys
 The keys that work are always listed at the bottom. Tab and the arrows move around, `u` undoes a
-change, `s` saves and `q` quits.
+change, `s` saves and `q` quits. A proposal has to be accepted or canceled before an undo or a save.
 
 | Screen | Keys |
 |-|-|
-| Pages and items | `/` find, `i` show the whole item, Space mark, `a` mark all that are listed, `n` move to a new page, `m` move to another page or off this one, `r` rename, `d` remove the page and keep its items, `x` split |
+| Pages and items | `g` gather, `/` find, `i` show the whole item, Space mark, `a` mark all that are listed, `n` move to a new page, `m` move to another page or off this one, `r` rename, `d` remove the page and keep its items, `x` split |
+| Proposal (`g`) | Space skip a line or take it back, `i` show its items, `l` show the items that are left out, `b` group by name or an attribute, `a` switch attributes off or on, Enter accept, Esc cancel |
 | Choices (Enter) | `[` and `]` ask earlier or later, Space switch a choice off or on, Tab go to the grid of combinations, `i` show its row in full, with every clash |
 | Preview (`p`) | Enter pick, Backspace unpick, `[` and `]` previous or next page |
 
 Beside a page, ○ means that some combinations are missing, ○○ that most are, and ! that it has
 flagged items.
 
+## Gathering
+`g` proposes pages for the items that are on none, or for just those of them that are marked. Items
+are one product if they have the same short name, or the same option of an attribute that you pick.
+
+- A product that no page has gets a new page, which has off the attributes that you switched off.
+- Any other item joins a page that has its product. Of several, it takes the first where the fewest
+  of its options are new. That page keeps its title, its switches and its order.
+- An item is left out if what you group by is blank for it, or if it matches an item on that page in
+  every attribute that the page has on. Incoming items that match only each other are flagged.
+
+**A short name** is the name without the item's own options at its end, so "Tee - Navy / M" and
+"TEE (Red, S)" are both Tee. It has these limits, and grouping by a style number avoids them all.
+
+- Options are dropped only from the end, so "Navy Tee" and "Tee" are different products.
+- Only whole words are dropped, and never the whole name. They have to be set off by a space or one
+  of `- / , ( ) [ ] { }`. A colon or a long dash stays in the name.
+- The name has to write the option as its column does, apart from case and spacing. So "Medium"
+  stays in the name of a size M.
+- An option stays if its attribute is switched off in the proposal.
+
 ## Files
 **The supplier's file** is CSV in UTF-8, and is never changed. Its first row names the columns. `sku`
 is required and has to be unique, `name` and `price` are optional, and every other column is an
-attribute. If one such as a barcode shouldn't be a choice, switch it off on the page.
+attribute. If one such as a barcode shouldn't be a choice, switch it off on the page, or in the
+proposal.
 
 **The catalog** is JSON. Each of its `pages` has a `title`, its `choices` in order, and its items
 `for_sale`, whose `picks` have an option for each choice. Items that are `flagged` are listed apart,
@@ -83,6 +105,12 @@ list is proved for every input, of the calls that return. Each entry says where 
   tested that the search for a split ends, that no new page is empty, and that the dialog accepts
   the offer for the page as it stands. The cuts come from a heuristic, so there may be more pages
   than are needed.
+- **Gathering.** Accepting a proposal moves no item that's on a page, takes none off sale, and keeps
+  each page's title, order and switches. Each accepted line's page has exactly the items, the count
+  of missing combinations and the flagged items that the line holds. A skipped line's items stay on
+  no page, and so does any item that's in no line. An open proposal's lines are right for the
+  catalog as it stands. Short names, the settings, which items are placed and on which page, the new
+  pages' titles and switches, the totals and drawing the proposal are only tested.
 - **The saved catalog.** Its text lists every item exactly once, on its own page or on none. An item
   on a page has its own name, price and picks, and is for sale exactly when it isn't flagged. With
   the same supplier's items, that text reads back as the same catalog. With changed ones, each item
@@ -95,7 +123,8 @@ list is proved for every input, of the calls that return. Each entry says where 
   else's changes, and keeping unsaved work after an interruption.
 
 Nothing is proved never to panic. That a move, a split, a swap or a switch names items, pages and
-attributes that exist is checked at run time. `stet prove --list-claims` prints every claim.
+attributes that exist is checked at run time, and so is that the items to gather are on no page.
+`stet prove --list-claims` prints every claim.
 
 ## The code
 | In src/ | What it has |
@@ -104,10 +133,12 @@ attributes that exist is checked at run time. `stet prove --list-claims` prints 
 | search | The words that find an item |
 | survey, option_order, holes, grid, report | A page's choices, flags, missing combinations and dead ends |
 | cut, split, proposal | Finding a split |
+| short_name, product, page_finder, gathering | Proposing pages for a delivery |
 | shop | What a shopper can buy |
 | saved, catalog_file | The catalog's format and file |
 | app, view, view/, main | The interface |
 | proofs/ | Lemmas for the modules of the same names, which are never built |
 
 test/play.py types into the built program with 400 and 10,000 items. It checks what's saved, and
-that the longest clash can be read to its end.
+that the longest clash can be read to its end. It also gathers 50,000 items into 5,000 pages, and
+times each step.
