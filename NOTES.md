@@ -1,11 +1,9 @@
 # Notes
 
 ## Open questions about the spec
-- **Should gathering leave out an item that matches one on another page of its product?** It's only
-  compared with the page that it would join. So if an earlier page also has all of its options, in
-  other combinations, that page wins the tie, and the two items are for sale on different pages.
-- **Should a short name lose the same option twice?** It does, so a red "Big Red - Red" is "Big",
-  while a blue "Big Red - Blue" is "Big Red". Grouping by an attribute gets around that.
+- **Should two options that get one name become one option?** They do, since a shopper couldn't tell
+  them apart, and a later delivery can bring a "Navy" after NVY was given that name. Items that then
+  have the same choices are flagged. A rename says when it has done that, and `u` takes it back.
 
 ## Rules that must always hold
 1. No item is on two pages, and moving some items never moves or loses another.
@@ -22,6 +20,9 @@
 11. Gathering never moves an item that's already on a page, and never takes one off sale.
 12. What I accept is what I get: each page has exactly the items, missing combinations and flagged
     items that the gathering's proposal showed.
+13. The name that I gave an option is the one that shoppers see, also after I save and open the
+    catalog again.
+14. Renaming an option moves no item, and never changes the supplier's file.
 
 ## Other rules
 - The supplier's file is CSV, and the catalog is JSON.
@@ -35,9 +36,18 @@
 - SKUs are compared exactly, apart from spaces at their ends.
 - A blank value is an option of its own, shown as "(none)" and saved as "". A value that reads
   "(none)", or that can't be seen at all, is a blank. "None", "N/A" and "-" are options of their own.
-- Options are ordered as clothing sizes, then by a leading number whatever its unit, and then as the
-  supplier lists them. Equal numbers keep the supplier's order. A number may have quarters or a
-  half, a decimal comma, and commas that group thousands, within the limits in README.md.
+- An option's name holds for that attribute alone, on every page and however the supplier spells the
+  option. It's kept through a delivery that doesn't have the option, or the attribute.
+- A name is tidied as a value is. One that would be a blank value, such as "(none)", puts back the
+  supplier's spelling. Accepting the name that was offered changes nothing.
+- Options whose names a shopper can't tell apart are one, spelled as I last typed it. Renaming that
+  option renames them all, and a blank name gives each the supplier's spelling again.
+- A rename changes no title. One that a later split or gathering makes from an option uses its name.
+- In the preview, `u` works only while the last change is an option's name. After that undo or a
+  rename, picks that no longer lead to an item for sale are taken back.
+- Options are ordered by their names: as clothing sizes, then by a leading number whatever its unit,
+  and then as the supplier lists them. Equal numbers keep the supplier's order. A number may have
+  quarters or a half, a decimal comma, and commas that group thousands, within README.md's limits.
 - A comma followed by a space is punctuation. An option that's first spelled `1, 5 l` is ordered as
   1, even if later rows have `1,5 l`.
 - A new page asks its choices in the order of the file's columns.
@@ -53,8 +63,8 @@
   names may repeat.
 - A split's pages keep the original's order of choices, and those that it had switched off.
 - A search finds the items that have a word starting with each word typed. An item's words are those
-  of its SKU, its name and every spelling that the file has for its options. A word also starts
-  after a hyphen, a slash or an underscore.
+  of its SKU, its name, its options' names and every spelling that the file has for those options.
+  A word also starts after a hyphen, a slash or an underscore.
 - Marks last from one search to the next, but not to another page. With nothing marked, the item
   under the cursor moves.
 - A search alone doesn't narrow a gathering, and nor do marks on a page's items. Gathering never
@@ -62,11 +72,14 @@
 - Its settings last until I quit, through Esc and undo. A change makes a fresh proposal, in which no
   line is skipped.
 - Short names are compared as options are, and a name is blank when an option would be.
+- A short name loses each attribute's option once at most, and only as the supplier writes it.
 - The longest option at a name's end is dropped first. If that's the whole name, a shorter one may
   still go. A bracket that closes one of the short name's own stays, so "Tee (Kids, Navy)" is
   "Tee (Kids)".
 - Gathering judges pages by the items that they had before the proposal, and not by their titles.
   Only the attributes that a page has on count toward an item's new options.
+- An incoming item is left out if it matches an item on any page of its product, in every attribute
+  that's on for that page. The proposal names the first such page.
 - New pages go last, in the supplier's order of their first items. Each is titled by that item's
   short name, or by the option that I grouped by if it has no name.
 - The proposal lists the pages that are joined, in their order, and then the new ones. Skipping a
