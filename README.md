@@ -44,6 +44,7 @@ are one product if they have the same short name, or the same option of an attri
 "TEE (Red, S)" are both Tee. It has these limits, and grouping by a style number avoids them all.
 
 - Options are dropped only from the end, so "Navy Tee" and "Tee" are different products.
+- Each attribute's option is dropped once at most, so a red "Big Red - Red" is Big Red.
 - Only whole words are dropped, and never the whole name. They have to be set off by a space or one
   of `- / , ( ) [ ] { }`. A colon or a long dash stays in the name.
 - The name has to write the option as its column does, apart from case and spacing. So "Medium"

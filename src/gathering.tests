@@ -57,6 +57,16 @@ test "each short name gets a page, in the supplier's order" {
   expect found.counts()[0] == "Tee 3 6 0" and skus(stock, found.blank) == "G1"
 }
 
+test "a name that ends in its own option keeps it, unless two attributes have that option" {
+  stock = stock_from_csv("""
+    sku,name,color,waist,length
+    B1,Big Red - Red,Red,,
+    B2,Big Red - Blue,Blue,,
+    J1,Jeans - 32 / 32,Blue,32,32
+    """)
+  expect gather_new(stock).gains(stock) == ["Big Red: B1 B2", "Jeans: J1"]
+}
+
 test "grouping by an attribute gives other pages than grouping by name" {
   stock = stock_from_csv("""
     sku,name,style,size

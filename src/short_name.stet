@@ -11,17 +11,22 @@ const closing_brackets = ascii_set(")]}")
 // option could start, and where that is in the name.
 type Words { key: Text = "", starts: Map<Int, Size> = Map() }
 
-// Keeps dropping these options from the end of the name, with what sets them off.
+// Drops these options from the end of the name, with what sets them off. Each goes once at most, so
+// one that two attributes have is listed twice.
 pub fn shorten(name: Str, options: [Str]) -> Text {
   words = Words.of(name)
-  keys = options.map(option => {
+  var keys = options.map(option => {
     key = option_key(option)
     if key.is_empty() { copy blank_label } else { key }
   })
 
   // The separators stay until the last, since the next option may end in one, as "A-" does.
   var end = words.key.size
-  while words.last_option_start(end, keys) is some(start) { end = start }
+  while words.last_option(end, keys) is some((start, option)) {
+    end = start
+    _ = keys.remove(option)
+  }
+
   if end == words.key.size { return name }
 
   kept = trim_separators(name[..words.starts[end]])
@@ -50,23 +55,23 @@ fn is_set_off(name: Str, start: Size) -> Bool {
   separators.has(name[start - 1]) or opening_brackets.has(name[start])
 }
 
-// Looks at the key up to `limit`, and returns where the longest option starts that has a word
-// before it and none after it.
-fn Words.last_option_start(self, limit: Int, options: [Text]) -> Int? {
+// Looks at the key up to `limit`, for the longest option that has a word before it and none after
+// it. Returns where it starts, and its position among the options.
+fn Words.last_option(self, limit: Int, options: [Text]) -> (Int, Size)? {
   key = @key.bytes[..limit]
   first_word = key.skip(0, separators)
   last_word = try key.find_last_where(byte => not separators.has(byte))
-  var found = List<Int>()
+  var found = List<(Int, Size)>()
   for end in last_word + 1..=limit {
-    for option in options {
+    for at, option in options {
       start = end - option.size
       if start > first_word and @starts.has(start) and key[start..end] == option.bytes {
-        found.push(start)
+        found.push((start, at))
       }
     }
   }
 
-  found.min()
+  found.min_by(((start, at)) => (start, -options[at].size))
 }
 
 // A closing bracket belongs to the words before it. So does an invisible character that touches

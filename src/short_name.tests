@@ -9,7 +9,15 @@ test short {
   "Navy Tee", "Navy|L"                         => "Navy Tee"
   "Tee - Navy - Sale", "Navy"                  => "Tee - Navy - Sale"
   "Tee -", "Navy"                              => "Tee -"
-  "Big Red - Red", "Red"                       => "Big"
+  "Big Red - Red", "Red"                       => "Big Red"
+}
+
+test "each attribute's option goes once at most" {
+  expect short("Big Red - Blue", "Blue") == "Big Red"
+  expect short("Jeans - 32 / 32", "32|32") == "Jeans"
+  expect short("Jeans 32 - 32 / 32", "32|32") == "Jeans 32"
+  expect short("Big Red S - Red / S", "Red|S") == "Big Red S"
+  expect short("Egg A A-", each("A|A-", "A-|A")) == "Egg"
 }
 
 test "the longest option goes first" {
@@ -98,8 +106,16 @@ test "a name that's built from a base and its own options is shortened to that b
 ) {
   tail = endings.map(((option, setting)) => "{setting.before}{option.written}{setting.after}")
   name = "{base.text}{tail.join("")}"
-  expect shorten(name, Option.all.map(option => option.cell)) == base.text
+  own = endings.map(((option, _)) => option.cell)
+  expect shorten(name, Option.all.map(option => option.cell) + own) == base.text
   expect shorten(name, ["Green"]) == name
+}
+
+test "a name that repeats an option loses it once for each attribute that has it" {
+  (option, repeats, attributes) = (each(Option.all), each(0..4), each(0..4))
+  ending = " - {option.written}"
+  expect shorten("Tee{ending.repeat(repeats)}", List.filled(attributes, option.cell))
+    == "Tee{ending.repeat(max(repeats - attributes, 0))}"
 }
 
 test "no name is shortened to nothing, or to more than it was" (name: Text, ending: Text) {
