@@ -37,8 +37,9 @@ are one product if they have the same short name, or the same option of an attri
 - A product that no page has gets a new page, which has off the attributes that you switched off.
 - Any other item joins a page that has its product. Of several, it takes the first where the fewest
   of its options are new. That page keeps its title, its switches and its order.
-- An item is left out if what you group by is blank for it, or if it matches an item on that page in
-  every attribute that the page has on. Incoming items that match only each other are flagged.
+- An item is left out if what you group by is blank for it, or if it matches an item on any page of
+  its product, in every attribute that's on for that page. Incoming items that match only each other
+  are flagged.
 
 **A short name** is the name without the item's own options at its end, so "Tee - Navy / M" and
 "TEE (Red, S)" are both Tee. It has these limits, and grouping by a style number avoids them all.

@@ -122,6 +122,31 @@ test "an item joins the first page of its product where the fewest of its option
   expect found.gains(stock) == ["Page 1: 5 6", "Page 2: 4"]
 }
 
+test "an item that matches one on any page of its product is left out" {
+  stock = stock_from_csv("""
+    sku,name,color,size
+    T1,Tee,Red,S
+    T2,Tee,Blue,M
+    T3,Tee,Red,M
+    T4,Tee,Red,M
+    T5,Tee,Blue,S
+    """)
+  found = gather_all(stock, catalog_of(stock, [[0, 1], [2]]))
+  expect found.repeats == [Repeat { page: 1, items: [3], matched: [2] }]
+  expect found.gains(stock) == ["Page 0: T5"]
+}
+
+test "a match goes by the attributes that its own page has on, and only on the product's pages" {
+  stock = stock_from_table(
+    "name,color,size Pan,Blue,S Tee,Red,S Tee,Blue,M Tee,Red,L Tee,Red,M Tee,Blue,S"
+  )
+  var catalog = catalog_of(stock, [[0], [1, 2]])
+  catalog.move([3], catalog.add_page(Page.restored(stock, "Any size", [], ["size"])))
+  found = gather_all(stock, catalog)
+  expect found.repeats == [Repeat { page: 2, items: [4], matched: [3] }]
+  expect found.gains(stock) == ["Page 1: 6"]
+}
+
 test "a page is judged by the items that it had, and not by its title or by those that it gains" {
   stock = stock_from_table("name,color,size Tee,Blue,S Tee,Red,M Tee,Red,L Tee,Tan,L Page0,Red,M")
   found = gather_all(stock, catalog_of(stock, [[0], [1]]))
@@ -182,14 +207,14 @@ fn Delivery.fate(self, id: ItemId) -> Fate {
   for page in 0..3 {
     items = @items_on(page)
     new = places_on(@pages[page]).count(at => not items.any(other => @agree(id, other, [at])))
-    if items.any(other => @product(@entries[other]) == product) and new < fewest {
-      (best, fewest) = (page, new)
-    }
+    if not items.any(other => @product(@entries[other]) == product) { continue }
+
+    matched = items.filter(other => @agree(id, other, places_on(@pages[page])))
+    if not matched.is_empty() { return :repeats(page, matched) }
+    if new < fewest { (best, fewest) = (page, new) }
   }
 
-  page = best else return :starts
-  matched = @items_on(page).filter(other => @agree(id, other, places_on(@pages[page])))
-  if matched.is_empty() { :joins(page) } else { :repeats(page, matched) }
+  if best is some(page) { :joins(page) } else { :starts }
 }
 
 data ModelPage { title: Text, off: Set<Place>, had: List<ItemId>, gained: List<ItemId> = [] }
