@@ -23,8 +23,8 @@ pub fn Settings.new_page(self, stock: Stock, first: Item) -> Page {
 }
 
 fn Settings.short_name(self, item: Item) -> Text {
-  options = item.values.filter_map((attribute, option) => {
-    if @switched_off.has(attribute) { none } else { option[..] }
+  options = item.values.filter_map((attribute, _) => {
+    if @switched_off.has(attribute) { none } else { item.supplied(attribute) }
   })
 
   short_name.shorten(item.name, options)

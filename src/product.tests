@@ -43,3 +43,14 @@ test "a page is titled by its first item's short name, or else by the option" {
   titles = [0, 1, 3, 5].map(at => Settings { by: "style" }.new_page(stock, stock.items[at]).title)
   expect titles == ["Jacket", "Rain Jacket", "ST-3", "ST-4"]
 }
+
+test "a rename changes no short name, but an option that's grouped by goes by its name" {
+  supplied = stock_from("1,Polo - LRG,ST-1,LRG\n2,Polo - Large,ST-2,LRG\n3,,ST-3,SML")
+  large = supplied.renamed(supplied.names_after("size", "LRG", "Large"))
+  expect large.items[..2].map(item => Settings {}.new_page(large, item).title)
+    == ["Polo", "Polo - Large"]
+
+  stock = large.renamed(large.names_after("style", "ST-3", "st-1"))
+  expect products(Settings { by: "style" }, stock) == ["1 3", "2"]
+  expect Settings { by: "style" }.new_page(stock, stock.items[2]).title == "st-1"
+}

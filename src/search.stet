@@ -1,5 +1,6 @@
 // An item matches a search if its text contains each of the search's words, in the form made here.
 import unicode
+import ./names { Glossary }
 import ./stock { Stock, visible_key }
 
 // Returns each different word in lower case, with a space at every place where a match may start.
@@ -10,11 +11,14 @@ pub fn words(text: Str) -> List<Text> {
     .map(word => " " + word.replace("-", "- ").replace("/", "/ ").replace("_", "_ "))
 }
 
-// Returns the words of each item's SKU and name, and of every spelling of each of its options.
+// Returns the words of each item's SKU and name, and of its options' names and spellings.
 pub fn item_texts(stock: Stock) -> List<Text> {
+  glossary = Glossary(stock.names)
   var option_texts = Map<(Text, Text), Text>()
-  for option, spellings in stock.spellings {
-    option_texts[option] = words(spellings.keys().join(" ")).join("")
+  for (attribute, option), spellings in stock.spellings {
+    name = glossary.name_of(attribute, option)
+    text = words("{name} {spellings.keys().join(" ")}").join("")
+    option_texts.get_or_insert((attribute, name), "").add(text)
   }
 
   stock.items.map(item => {

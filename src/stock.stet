@@ -1,17 +1,28 @@
 // The supplier's items, and how they're read from CSV.
 import csv
 import unicode
+import ./names { Glossary, Names }
 
 // An item's position in the supplier's list.
 pub type ItemId = Size
 
-pub data Item { sku: Text, name: Text = "", price: Text = "", values: Map<Text, Text> = Map() }
+pub data Item {
+  sku: Text,
+  name: Text = "",
+  price: Text = "",
+  // Each attribute's option, as shoppers see it.
+  values: Map<Text, Text> = Map(),
+  // The supplier's own option, for each attribute where a name has taken its place.
+  replaced: Map<Text, Text> = Map(),
+}
 
 pub type Stock {
   pub readonly attributes: List<Text>,
   pub readonly items: List<Item>,
-  // For each attribute and option, every way that the supplier's file writes it.
+  // For each attribute and each of the supplier's options, every way that the file writes it.
   pub readonly spellings: Map<(Text, Text), Set<Text>>,
+  // The names that the items' options go by.
+  pub readonly names: Names = Names {},
 }
   // No attribute is named twice, and a SKU identifies one item.
   claim @attributes.all_distinct(attribute => attribute)
@@ -20,8 +31,44 @@ pub type Stock {
 // An attribute that the supplier left blank, such as a pan's sleeve length, has the value "".
 pub fn Item.value(self, attribute: Str) -> Str { @values.get(attribute) else "" }
 
+// Returns the option as the supplier has it, whatever name it has been given.
+pub fn Item.supplied(self, attribute: Str) -> Str {
+  @replaced.get(attribute) else @value(attribute)
+}
+
 // What a shopper sees for a blank value.
 pub const blank_label = "(none)"
+
+// Returns the same items, with these names in place of any that their options had.
+pub fn Stock.renamed(self, names: Names) -> Stock {
+  glossary = Glossary(names)
+  Stock { ..self, items: @items.map(item => item.renamed(glossary)), names }
+}
+
+fn Item.renamed(self, glossary: Glossary) -> Item {
+  var item = Item { sku: @sku, name: @name, price: @price }
+  for attribute, _ in @values {
+    option = @supplied(attribute)
+    name = glossary.name_of(attribute, option)
+    if name != option { item.replaced[attribute] = option }
+    item.values[attribute] = name
+  }
+
+  item
+}
+
+// Returns the names as they'd be once the option that shoppers see as `present` was renamed.
+pub fn Stock.names_after(self, attribute: Str, present: Str, typed: Str) -> Names {
+  supplied = @items.filter_map(item => if item.value(attribute) == present {
+    copy item.supplied(attribute)
+  } else {
+    none
+  })
+
+  var names = copy @names
+  names.rename(attribute, present, supplied, typed)
+  names
+}
 
 // Returns the words that all of these items' names begin with, as a title for their page.
 pub fn Stock.shared_name(self, items: [ItemId]) -> Text {
@@ -146,8 +193,7 @@ type Spellings {
 
 fn Spellings.first_of(edit self, attribute: Str, value: Str) -> Text {
   key = option_key(value)
-  is_blank = key.is_empty() or key == blank_label
-  option: Text = if is_blank { "" } else { @by_key.get_or_insert((attribute, key), value) }
+  option: Text = if is_blank_key(key) { "" } else { @by_key.get_or_insert((attribute, key), value) }
   @by_option.get_or_insert((attribute, option), Set()).add(value)
   option
 }
@@ -160,6 +206,8 @@ pub fn option_key(value: Str) -> Text {
   for word in unicode.words(lowered) { add_to_key(edit key, word) }
   key
 }
+
+pub fn is_blank_key(key: Str) -> Bool { key.is_empty() or key == blank_label }
 
 // The word is in lower case, and isn't empty.
 pub fn add_to_key(edit key: Text, word: Str) {
