@@ -87,6 +87,7 @@ fn reports_on(stock: Stock, catalog: Catalog) -> List<Frozen<Report>> {
 pub fn App.new(take stock: Stock, take catalog: Catalog) -> App {
   proved require catalog.fits(stock)
 
+  if stock.names != catalog.names { stock = stock.renamed(catalog.names) }
   start = Frozen.of(catalog)
   var app = App {
     search_texts: Frozen.of(search.item_texts(stock)),

@@ -1,4 +1,5 @@
-// The product pages, and which page each item is on.
+// The product pages, which page each item is on, and the names that options go by.
+import ./names { Names }
 import ./stock { ItemId, Stock }
 
 // `order` has every attribute, so that one which stops varying keeps its place for when it varies
@@ -107,7 +108,11 @@ fn Page.position_of(self, attribute: Str) -> Size {
 
 // `homes` has the position of each item's page, or none for an item that isn't on a page. Pages
 // keep no lists of their own, so there's no way to write down an item that's on two.
-pub type Catalog { pub readonly pages: List<Page>, pub readonly homes: List<Size?> }
+pub type Catalog {
+  pub readonly pages: List<Page>,
+  pub readonly homes: List<Size?>,
+  pub names: Names = Names {},
+}
   // No item is left on a page that doesn't exist.
   claim every home in @homes {
     if home is some(page) { page < @pages.size }

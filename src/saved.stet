@@ -3,12 +3,18 @@ part proofs/saved
 
 import json { Json }
 import ./catalog { Catalog, Page }
+import ./names { Names }
 import ./report { Report }
 import ./shop
 import ./stock { Item, ItemId, Stock }
 import ./survey { Cell, Choice, Survey, description, items_in }
 
-data Document { pages: List<SavedPage>, not_on_a_page: List<Text> }
+data Document {
+  pages: List<SavedPage>,
+  not_on_a_page: List<Text>,
+  // It's left out if there are none, so that a catalog from before names isn't out of date.
+  option_names: Map<Text, Map<Text, Text>>? = none,
+}
 
 Document is Json { is_saved = true }
 
@@ -22,6 +28,8 @@ data SavedPage {
 }
 
 data SavedItem { sku: Text, name: Text, price: Text, picks: List<Text> }
+
+fn Document.names(self) -> Names { Names { given: @option_names else Map() } }
 
 spec fn SavedPage.skus(self) -> [Text] { (@for_sale + @flagged).map(entry => entry.sku) }
 
@@ -78,6 +86,7 @@ spec fn SavedItem.is_for(self, stock: Stock, id: ItemId, choices: [Choice]) -> B
 
 pub fn encode(stock: Stock, catalog: Catalog) -> Text {
   require catalog.homes.size == stock.items.size
+  proved require stock.names == catalog.names
   claim json.decode_saved<Document>(result) returns document and document.records(stock, catalog)
 
   json.pretty(json.encode(document_of(stock, catalog))) + "\n"
@@ -94,6 +103,7 @@ fn document_of(stock: Stock, catalog: Catalog) -> Document {
       at => saved_page(stock, catalog, at, Report.with_items(stock, catalog, at, placed[at])),
     ),
     not_on_a_page: left.map(item => stock.items[item].sku),
+    option_names: if catalog.names.given.is_empty() { none } else { catalog.names.given },
   }
 
   // The items that are left are listed just as a page's are.
@@ -177,7 +187,8 @@ spec fn SavedPage.opens_as(self, stock: Stock, page: Page) -> Bool {
   page.restores(stock, @title, @attribute_order, @switched_off)
 }
 
-// Only the grouping is read. The items may have changed since, so the rest is worked out again.
+// Only the grouping and the names are read. The items may have changed since, so the rest is worked
+// out again.
 pub fn decode(stock: Stock, bytes: [u8]) -> Opened {
   claim if succeeds { result.catalog.fits(stock) }
   claim if json.decode_saved<Document>(bytes) returns document {
@@ -232,6 +243,7 @@ fn restore(stock: Stock, document: Document) -> Opened {
     catalog.move(items, home)
   }
 
+  catalog.names = document.names()
   prove every original: Catalog {
     if original.fits(stock) and document.records(stock, original) { catalog == original }
   } by {
@@ -271,5 +283,5 @@ fn ids_by_sku(stock: Stock) -> Map<Text, ItemId> {
 pub fn reads_back(stock: Stock, catalog: Catalog) -> Bool {
   claim if catalog.fits(stock) { succeeds and result }
 
-  decode(stock, encode(stock, catalog)) == Opened { catalog, lost_skus: [] }
+  decode(stock, encode(stock.renamed(catalog.names), catalog)) == Opened { catalog, lost_skus: [] }
 }

@@ -1,4 +1,4 @@
-import ./samples { Place, Row, Shop, attributes, stock_of }
+import ./samples { Place, Row, Shop, Value, attributes, stock_of }
 
 const first_delivery =
   "sku,name,price,color,size\nA,Tee,9,Red,S\nB,Tee,9,Red,M\nC,Tee,8,Red,M\nD,Pan,,,\n"
@@ -56,4 +56,31 @@ test "any catalog reads back the same" (
 
 test "pages with their own titles, orders and switches read back the same" (shop: Shop) {
   expect reads_back(shop.stock(), shop.catalog())
+}
+
+test "options are saved by their names, and so are the names" {
+  supplied = Stock.from_csv(first_delivery)
+  var catalog = decode(supplied, saved_tees()).catalog
+  catalog.names = supplied.names_after("size", "S", "XL")
+  text = encode(supplied.renamed(catalog.names), catalog).words().list().join("")
+  expect text.contains(`"options":["M","XL"]`) and text.contains(`"price":"9","picks":["XL"]`)
+  expect text.ends_with(`"option_names":{"size":{"s":"XL"}}}`)
+}
+
+test "any names read back the same, even from a delivery that doesn't have their options" (
+  shop: Shop,
+  renames: List<(Place, Value, Text)>,
+) {
+  var stock = shop.stock(), catalog = shop.catalog()
+  for (at, value, name) in renames {
+    stock = stock.renamed(stock.names_after(attributes[at], value.name, name))
+  }
+
+  catalog.names = stock.names
+  expect reads_back(shop.stock(), catalog)
+
+  other = Stock.from_csv("sku\nX\n")
+  between = decode(other, encode(stock, catalog)).catalog
+  expect decode(shop.stock(), encode(other.renamed(between.names), between)).catalog.names
+    == stock.names
 }

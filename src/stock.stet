@@ -42,7 +42,8 @@ pub const blank_label = "(none)"
 // Returns the same items, with these names in place of any that their options had.
 pub fn Stock.renamed(self, names: Names) -> Stock {
   glossary = Glossary(names)
-  Stock { ..self, items: @items.map(item => item.renamed(glossary)), names }
+  items = @items.map(item => item.renamed(glossary))
+  Stock { attributes: @attributes, items, spellings: @spellings, names }
 }
 
 fn Item.renamed(self, glossary: Glossary) -> Item {
