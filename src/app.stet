@@ -5,11 +5,13 @@ import ./product { Settings }
 import ./proposal { Proposal, missing_on }
 import ./report { Report }
 import ./search
-import ./stock { ItemId, Stock }
+import ./shop
+import ./stock { ItemId, Stock, tidy }
 
 pub type Dialog =
   | new_page(title: Text)
   | rename(page: Size, title: Text)
+  | rename_option(attribute: Text, option: Text, name: Text)
   | move(row: Size)
   | split(page: Size, offer: Frozen<Proposal>)
   | group_by(row: Size)
@@ -35,6 +37,7 @@ pub data Version { catalog: Frozen<Catalog>, page: Size? }
 
 // The state is copied at each key, so its large parts are frozen.
 pub type App {
+  // Its options go by the catalog's names.
   pub readonly stock: Frozen<Stock>,
   pub readonly search_texts: Frozen<List<Text>>,
   pub readonly catalog: Frozen<Catalog>,
@@ -106,9 +109,11 @@ pub fn App.new(take stock: Stock, take catalog: Catalog) -> App {
 
 pub fn App.has_unsaved_changes(self) -> Bool { @saved != some(@catalog) }
 
+fn App.flagged_count(self) -> Int { @reports.sum(report => report.flagged.size) }
+
 pub fn App.note_saved(edit self) {
   @saved = @catalog
-  flagged = @reports.sum(report => report.flagged.size)
+  flagged = @flagged_count()
   @notice = "Saved {@catalog.pages.size.with_noun("page", "pages")}."
   if flagged > 0 {
     @notice.add(" {flagged} flagged items are held back from sale.")
@@ -349,6 +354,67 @@ pub fn App.unpick(edit self, page: Size, take picks: List<Text>) {
   @option_row = row
 }
 
+pub fn App.ask_for_option_name(edit self, attribute: Str, option: Str) {
+  if option.is_empty() {
+    @notice = "A blank option can't be renamed."
+  } else {
+    @dialog = :rename_option(attribute, option, option)
+  }
+}
+
+// Renames the option that shoppers see as `present`, on every page.
+pub fn App.rename_option(edit self, attribute: Str, present: Str, typed: Str) {
+  @dialog = none
+  if tidy(typed) == present { return }
+
+  (was, flagged_before) = (copy @stock, @flagged_count())
+  var catalog = @catalog.value
+  catalog.names = @stock.names_after(attribute, present, typed)
+  @change_to(catalog)
+  @follow_option(was, attribute, present)
+
+  if not has_joined_another(was, @stock, attribute, present) { return }
+
+  @notice = "Another {attribute} has that name, so the two are now one option."
+  newly_flagged = @flagged_count() - flagged_before
+  if newly_flagged > 0 {
+    @notice.add(" That flags {newly_flagged.with_noun("more item", "more items")}.")
+  }
+}
+
+// Returns true if an item that had this option now shares one with an item that didn't.
+fn has_joined_another(was: Stock, now: Stock, attribute: Str, option: Str) -> Bool {
+  var ours = Set<Text>(), others = Set<Text>()
+  for id, item in now.items {
+    edit side = if was.items[id].value(attribute) == option { ours } else { others }
+    side.add(item.value(attribute))
+  }
+
+  ours.has_any(others)
+}
+
+// Keeps the preview's cursor on an option, whose name has changed and perhaps its place.
+fn App.follow_option(edit self, was: Stock, attribute: Str, option: Str) {
+  :preview(page, picks) = @screen else return
+  report = @reports[page]
+  choice = report.survey.choices.get(picks.size) else return
+  item = report.items.first_where(item => was.items[item].value(attribute) == option) else return
+  @option_row = if choice.attribute == attribute {
+    choice.options.find(@stock.items[item].value(attribute)) else panic("it's on the page")
+  } else {
+    0
+  }
+}
+
+// A change of names can take away an option that the preview has picked, or flag all behind it.
+fn App.drop_closed_picks(edit self) {
+  while @screen is :preview(page, picks)
+      and not picks.is_empty()
+      and shop.prospect(@reports[page].survey, picks) is not :open(_) {
+    @show_preview(page, copy picks[..picks.size - 1])
+  }
+}
+
 pub fn App.undo(edit self) {
   claim if (old @history).last() is some(version) {
     identical(@catalog, version.catalog)
@@ -379,7 +445,8 @@ fn App.edit_page(edit self, page: Size, change: fn(edit Page)) {
 // Every change to the catalog comes through here, so that it can be undone.
 fn App.change_to(edit self, take catalog: Catalog) {
   proved require catalog.fits(@stock)
-  claim identical(@catalog.value, old catalog) and identical(@stock, old @stock)
+  claim identical(@catalog.value, old catalog)
+  claim if (old catalog).names == (old @stock).names { identical(@stock, old @stock) }
   claim if old catalog == old @catalog.value {
     identical(@history, old @history)
   } else {
@@ -394,8 +461,14 @@ fn App.show_catalog(edit self, take catalog: Frozen<Catalog>) {
   proved require catalog.fits(@stock)
 
   @gathering = none
+  if @stock.names != catalog.names {
+    @stock = Frozen.of(@stock.renamed(catalog.names))
+    @search_texts = Frozen.of(search.item_texts(@stock))
+  }
+
   @reports = reports_on(@stock, catalog)
   @catalog = catalog
   @marked.clear()
   @dialog = none
+  @drop_closed_picks()
 }

@@ -43,7 +43,7 @@ pub const blank_label = "(none)"
 pub fn Stock.renamed(self, names: Names) -> Stock {
   glossary = Glossary(names)
   items = @items.map(item => item.renamed(glossary))
-  Stock { attributes: @attributes, items, spellings: @spellings, names }
+  Stock { attributes: copy @attributes, items, spellings: copy @spellings, names }
 }
 
 fn Item.renamed(self, glossary: Glossary) -> Item {

@@ -1,4 +1,5 @@
 // A Session runs the view with no terminal.
+import json
 import extra/tui { Frame }
 import ./catalog { Catalog }
 import ./proposal
@@ -940,4 +941,173 @@ test "a count of missing combinations is shown whole, on its line or by i" {
   missing = "{"9".repeat(columns - 1)}0"
   expect worker.words("g").contains("Tee new 10 {missing} 0") == (columns == 9)
   expect worker.press("i").contains("Missing combinations: {missing}.")
+}
+
+// The keys that rename the option in this row of the preview.
+fn rename(row: Int, name: Str) -> Text { "{home_key}{down.repeat(row)}r\x15{name}\r" }
+
+// Reads the options that the preview offers, from the screen.
+fn Worker.options(edit self) -> List<Text> {
+  @press("").lines().filter_map(line => {
+    row = try line.cut_text("││").1
+    name = row.trim_prefix("✗").trim_prefix("!").trim().cut_text("  ").0
+    if name == "│" { none } else { copy name }
+  })
+}
+
+fn Worker.saved_text(self) -> Text { saved.encode(@app.stock, @app.catalog) }
+
+// Saves the catalog, and opens it again with this supplier's file.
+fn Worker.reopened(self, file: Str) -> Worker {
+  stock = Stock.from_csv(file)
+  opened = saved.decode(stock, @saved_text())
+  var worker = Worker { app: App.new(stock, opened.catalog), session: ui.Session.new((80, 24)) }
+  _ = worker.render()
+  worker
+}
+
+// Returns the picks of each SKU in the saved catalog.
+fn Worker.saved_picks(self) -> Map<Text, List<Text>> {
+  document = json.parse(@saved_text())
+  var picks = Map<Text, List<Text>>()
+  for page in document.at("pages").items() {
+    for item in page.at("for_sale").items().list() + page.at("flagged").items().list() {
+      picks[item.at("sku").text()] = item.at("picks").decode<List<Text>>()
+    }
+  }
+
+  picks
+}
+
+fn Worker.saved_count(self, pick: Str) -> Int {
+  @saved_picks().count((_, picks) => picks.has(pick))
+}
+
+fn Worker.pages_offering(self, color: Str) -> List<Text> {
+  List
+    .filled_by(@app.reports.size, page => Size(page))
+    .filter(page => @app.reports[page].survey.choices.any(choice => choice.options.has(color)))
+    .map(page => copy @app.title_of(page))
+}
+
+const navy_pages: List<Text> = ["Everyday Tee", "Oxford Shirt", "Pique Polo", "Henley Shirt"]
+
+test "Navy is renamed on every page, in searches and in the saved catalog, and one undo is enough" {
+  var worker = Worker.reading(sample_file)
+  expect worker.press("g\r{select(0)}p").contains("r rename")
+  (pages, before) = (worker.pages(), worker.saved_text())
+  worker.app.note_saved()
+
+  expect worker.press(rename(2, "Midnight")).contains("not saved") and worker.app.notice == ""
+  expect worker.options() == ["White", "Black", "Midnight", "Heather", "Olive", "Red", "Mustard"]
+  expect worker.pages_offering("Midnight") == navy_pages and worker.pages() == pages
+  expect worker.saved_count("Midnight") == 37 and worker.saved_count("Navy") == 0
+
+  _ = worker.press(escape)
+  expect worker.find("midnight").size == 11 and worker.find("navy") == worker.find("midnight")
+
+  expect not worker.press("u").contains("not saved")
+  expect worker.pages_offering("Navy") == navy_pages and worker.saved_text() == before
+  expect worker.find("midnight") == []
+}
+
+test "a name covers each spelling, is offered after reopening, and goes when it's left blank" {
+  var first = Worker.reading(sample_file)
+  _ = first.press("g\r{select(1)}p")
+  row = first.options().find("Sky") else panic("Oxford Shirt has it")
+  before = first.saved_text()
+  _ = first.press(rename(row, "  Sky   Blue "))
+  expect first.saved_count("Sky Blue") == 17 and first.saved_picks()["OXF-019"].has("Sky Blue")
+
+  var worker = first.reopened(sample_file)
+  _ = worker.press("{select(1)}p{down.repeat(row)}")
+  expect worker.press("r!").contains("│ Sky Blue! ")
+  expect not worker.press(escape).contains("not saved") and worker.app.history.is_empty()
+
+  _ = worker.press("r\x15\r")
+  expect worker.options()[row] == "Sky" and worker.saved_text() == before
+}
+
+const polos = """
+  sku,name,color,size,trim
+  P1,Polo - NVY / LRG,NVY,LRG,NVY
+  P2,Polo - NVY / SML,NVY,SML,WHT
+  P3,Polo - WHT / MED,WHT,MED,NVY
+  P4,Polo - WHT / SML,WHT,SML,
+  """
+
+// Ends in the preview, with Navy picked. Each size that's named moves ahead of those that aren't.
+fn Worker.with_named_polos() -> Worker {
+  var worker = Worker.reading(polos)
+  sizes = rename(0, "Large") + rename(1, "Small") + rename(2, "Medium")
+  _ = worker.press("g\r{select(0)}p{rename(0, "Navy")}\r{sizes}")
+  worker
+}
+
+test "options are ordered by their names, and the same text under another attribute stays" {
+  var worker = Worker.with_named_polos()
+  expect worker.options() == ["Small", "Medium", "Large"]
+  expect ui.highlighted_text(worker.render()).contains("Medium")
+
+  _ = worker.press("{down}\r")
+  expect worker.options() == ["NVY", "WHT", "(none)"]
+  expect worker.press("{down}{down}r").contains("A blank option can't be renamed.")
+  expect worker.app.dialog is none
+
+  basket = worker.press("{home_key}\r")
+  expect ["SKU    P1", "Polo - NVY / LRG", "Navy · Large · NVY"].all(text => basket.contains(text))
+  _ = worker.press(left.repeat(3))
+  expect worker.options() == ["Navy", "WHT"] and worker.app.title_of(0) == "Polo"
+}
+
+test "the lists of items and the grid show the names" {
+  var worker = Worker.with_named_polos()
+  expect worker.press(escape).contains("Navy · Small · WHT")
+  expect worker.read_all().contains("size: Large")
+  grid = worker.press("\r")
+  expect grid.contains("Navy › Small") and grid.contains("Small, Medium, Large")
+  expect not grid.contains("SML") and not grid.contains("LRG")
+}
+
+test "a later delivery's item joins its page, with the names" {
+  var worker = Worker.with_named_polos().reopened("{polos}\nP5,Polo - nvy / MED,nvy,MED,NVY")
+  expect worker.words("gi").contains("P5 Polo - nvy / MED Navy · Medium · NVY")
+  _ = worker.press("{escape}\r")
+  expect worker.pages() == ["Polo: P1 P2 P3 P4 P5"]
+  expect worker.saved_picks()["P5"] == ["Navy", "Medium", "NVY"]
+}
+
+test "a later item that's spelled as the name is that option, and takes nothing off sale" {
+  more = "P5,Polo - NAVY / large,NAVY,large,NVY\nP6,Polo - NAVY / MED,NAVY,MED,NVY"
+  var worker = Worker.with_named_polos().reopened("{polos}\n{more}")
+  expect worker.press("gl").contains("because it matches P1")
+  _ = worker.press("{escape}\r{select(0)}")
+  expect worker.saved_picks()["P6"] == ["Navy", "Medium", "NVY"]
+  expect worker.app.reports[0].flagged == [] and worker.find("lrg") == ["P1"]
+  expect worker.find("nvy medium") == ["P3", "P6"]
+}
+
+test "a name that another option has makes them one, and the worker is told what that flags" {
+  var worker = Worker.listing("sku,color,size\nA,Red,S\nB,Red,M\nC,Blue,L\n")
+  screen = worker.words("p\r{rename(0, "m")}")
+  expect screen.contains("Another size has that name, so the two are now one option.")
+  expect screen.contains("That flags 2 more items.")
+
+  // Nothing that's red is for sale now, so that pick is taken back.
+  expect worker.options() == ["Red", "Blue"] and worker.app.reports[0].flagged == [0, 1]
+  expect worker.saved_picks()["B"] == ["Red", "m"]
+}
+
+test "a name that changes nothing isn't a step" {
+  var worker = Worker.listing(polos)
+  _ = worker.press("p{rename(0, each("NVY", " NVY ", "", "(none)"))}")
+  expect worker.app.dialog is none and worker.app.history.is_empty()
+}
+
+test "a split's new titles use the names, and a later rename leaves them alone" {
+  stock = stock_from_table("name,cloth,size,fit Tee,WL,S,Slim Tee,WL,M,Slim Tee,SK,L,Wide")
+  var worker = Worker.of(stock, one_page(stock, "Tee"))
+  _ = worker.press("{select(0)}p{rename(0, "Wool")}{escape}x\r")
+  worker.app.rename_option("cloth", "SK", "Silk")
+  expect worker.pages() == ["Tee - Wool: 1 2", "Tee - SK: 3"]
 }

@@ -10,6 +10,7 @@ pub fn show(edit app: App, dialog: Dialog) {
   match dialog {
     :new_page(title) => new_page(edit app, title)
     :rename(page, title) => rename(edit app, page, title)
+    :rename_option(attribute, option, name) => rename_option(edit app, attribute, option, name)
     :move(row) => move(edit app, row)
     :split(page, offer) => split(edit app, page, offer)
     :group_by(row) => group_by(edit app, row)
@@ -43,6 +44,15 @@ fn rename(edit app: App, page: Size, take title: Text) {
 // Returns true when Enter is pressed, unless the title is blank.
 fn title_input(edit title: Text) -> Bool {
   ui.text_input("title", edit title, placeholder: "Type a title") and not tidy(title).is_empty()
+}
+
+fn rename_option(edit app: App, attribute: Str, option: Str, take name: Text) {
+  ui.dialog("rename option", "Rename this {attribute} on every page", () => {
+    is_accepted = ui.text_input("name", edit name, placeholder: "The supplier's spelling")
+    app.dialog = :rename_option(attribute, option, name)
+    if is_accepted { app.rename_option(attribute, option, name) }
+    cancel_key(edit app)
+  })
 }
 
 fn move(edit app: App, selected: Size) {

@@ -75,6 +75,10 @@ fn options(edit app: App, page: Size, picks: [Text], choice: Choice) {
       :dead_end => app.notice = "Dead end: no item is {path_name(next)}."
     }
   }
+
+  if ui.is_pressed(:char('r'), help: "rename") {
+    app.ask_for_option_name(choice.attribute, choice.options[app.option_row])
+  }
 }
 
 fn option_row(report: Report, picks: [Text], option: Str) {
