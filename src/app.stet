@@ -415,6 +415,10 @@ fn App.drop_closed_picks(edit self) {
   }
 }
 
+pub fn App.is_last_change_a_name(self) -> Bool {
+  @history.last() is some(version) and version.catalog.names != @catalog.names
+}
+
 pub fn App.undo(edit self) {
   claim if (old @history).last() is some(version) {
     identical(@catalog, version.catalog)

@@ -461,3 +461,33 @@ test "an export and a catalog that have every part of their formats are read" wi
       and not text.contains("P-9")
   })
 }
+
+test "a name is saved or rescued like any change, and the supplier's file is left alone"
+    with scenarios {
+  scenarios.run(main, autostart: false, () => {
+    write_file("items.csv", tees)
+    first = open_program()
+    press(first, "g\rs", "Saved 1 page.")
+    press(first, "\x1b[D\x1b[Bpr\x15Cherry\r", "not saved")
+    first.type_text("\x03")
+    expect first.wait_for_exit(1s) == 130
+
+    second = start_command("items.csv unsaved-catalog.json", has_terminal: true)
+    press(second, "\x1b[D\x1b[Bp", "Cherry")
+    expect not screen(second).contains("not saved")
+    second.type_text("r Pink\rqy")
+    expect second.wait_for_exit(1s) == 0 and read_file("items.csv") == tees
+    expect read_file("unsaved-catalog.json") is some(text) and text.count(`"Cherry Pink"`) == 3
+  })
+}
+
+test "a catalog from before options had names opens with nothing to save" with scenarios {
+  scenarios.run(main, autostart: false, () => {
+    write_file("items.csv", tees)
+    write_file(
+      "catalog.json",
+      "\{\n  \"pages\": [],\n  \"not_on_a_page\": [\n    \"T-1\",\n    \"T-2\"\n  ]\n}\n",
+    )
+    expect not screen(open_program()).contains("not saved")
+  })
+}

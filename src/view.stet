@@ -34,8 +34,9 @@ fn screen(edit app: App) {
 fn shortcuts(edit app: App) {
   // A proposal isn't in the catalog yet, so these keys wouldn't act on what's on the screen.
   if app.gathering is none {
-    // An undo could take away an option that the preview has picked.
-    if app.screen is not :preview(_, _) and ui.is_pressed(:char('u'), help: "undo") { app.undo() }
+    // The preview undoes only the kind of change that's made there.
+    can_undo = app.screen is not :preview(_, _) or app.is_last_change_a_name()
+    if can_undo and ui.is_pressed(:char('u'), help: "undo") { app.undo() }
     if ui.is_pressed(:char('s'), help: "save") { app.save_request = SaveRequest {} }
   }
 

@@ -6,6 +6,7 @@ import ./proposal
 import ./report { Report }
 import ./samples { Place, Row, Setup, Shop, attributes, one_page, sample_file, stock_from_table }
 import ./saved
+import ./shop { prospect }
 import ./stock { Stock }
 
 const down = "\x1b[B"
@@ -1110,4 +1111,72 @@ test "a split's new titles use the names, and a later rename leaves them alone" 
   _ = worker.press("{select(0)}p{rename(0, "Wool")}{escape}x\r")
   worker.app.rename_option("cloth", "SK", "Silk")
   expect worker.pages() == ["Tee - Wool: 1 2", "Tee - SK: 3"]
+}
+
+test "u undoes a rename in the preview, even one that's picked, and no other change" {
+  var worker = Worker.reading(polos)
+  expect not worker.press("g\r{select(0)}p").contains("u undo")
+  screen = worker.press("{rename(0, "Navy")}\r{rename(0, "Large")}")
+  expect screen.contains("u undo") and worker.press("u").contains("✓ color: Navy")
+  expect worker.options() == ["LRG", "SML", "MED"]
+
+  expect worker.press("u").contains("Choose color") and worker.options() == ["NVY", "WHT"]
+  expect worker.press("u").contains("4 of 4 items on 1 page")
+}
+
+table Name | typed: Str {
+  blank    | ""
+  taken    | "green"
+  alike    | "RED"
+  fresh    | "Teal"
+  size     | "XL"
+}
+
+type PreviewStep = pick(row: Place) | unpick | next_page | undo | rename(row: Place, name: Name)
+
+fn check_preview_steps(shop: Shop, steps: [PreviewStep]) {
+  var worker = Worker.of(shop.stock(), shop.catalog())
+  for step in steps {
+    if worker.app.screen is :sorting { _ = worker.press("{select(0)}p") }
+    :preview(page, picks) = copy worker.app.screen else panic("it's the preview")
+    _ = worker.press(match step {
+      :pick(row) => "{home_key}{down.repeat(row)}\r"
+      :unpick => left
+      :next_page => "]"
+      :undo => "u"
+      :rename(row, _) => "{home_key}{down.repeat(row)}r"
+    })
+
+    if step is :rename(row, name) and worker.app.dialog is not none {
+      was = copy worker.app.stock
+      choice = copy worker.app.reports[page].survey.choices[picks.size]
+      option = choice.options[min(row, choice.options.size - 1)]
+      _ = worker.press("\x15{name.typed}\r")
+      for id, item in worker.app.stock.items {
+        had_option = was.items[id].value(choice.attribute) == option
+        expect name is :blank or not had_option or item.value(choice.attribute) == name.typed
+      }
+    }
+
+    app = worker.app
+    expect app.catalog.homes == shop.catalog().homes and app.catalog.pages == shop.catalog().pages
+    if app.screen is :preview(now, path) {
+      expect path.is_empty() or prospect(app.reports[now].survey, path) is :open(_)
+    }
+
+    // Someone who opens the saved catalog sees and finds just what the worker does.
+    other = App.new(shop.stock(), saved.decode(shop.stock(), worker.saved_text()).catalog)
+    expect other.reports == app.reports and other.search_texts == app.search_texts
+  }
+
+  while not worker.app.history.is_empty() { worker.app.undo() }
+  expect worker.app.stock.value == shop.stock()
+}
+
+test "any renames, picks and undos move no item, and leave what's shown and saved alike" (
+  shop: Shop,
+  seed: u64?,
+  steps: List<PreviewStep>,
+) {
+  check_preview_steps(if seed is some(scatter) { Shop.crowded(scatter) } else { shop }, steps)
 }
