@@ -131,8 +131,8 @@ def write_tees(colors):
             file.write(f"{n}-{color}-{size},Tee No{n} - {color} / {size},{color},{size}\n")
 
 
-def gather_tees(catalog, steps):
-    """Types each step's keys, and times how long its text takes to appear. Then it saves."""
+def time_steps(catalog, steps):
+    """Types each step's keys, and times how long its text takes to appear. Returns what's saved."""
     program, keyboard = start(catalog)
     for keys, text in steps:
         began = time.monotonic()
@@ -148,7 +148,11 @@ def gather_tees(catalog, steps):
     os.close(keyboard)
 
     with open(catalog) as file:
-        pages = json.load(file)["pages"]
+        return json.load(file)["pages"]
+
+
+def gather_tees(catalog, steps):
+    pages = time_steps(catalog, steps)
     assert [page["title"] for page in pages] == [f"Tee No{n}" for n in range(5000)]
     for n, page in enumerate(pages):
         assert [len(choice["options"]) for choice in page["choices"]] == [2, 5]
@@ -169,6 +173,19 @@ assert len(play("half.json", "g\rsq")) == 5000
 write_tees(["Navy", "Red"])
 gather_tees("new.json", [("g", "5,000 new pages, 0 joined"), *SETTINGS, ("\r", "Gathered")])
 gather_tees("half.json", [("g", "0 new pages, 5,000 joined"), *SETTINGS, ("\r", "Gathered")])
+
+# A name reaches all 5,000 pages, and is still there when they're opened again.
+PREVIEW = ("\x1b[D\x1b[Bp", "Choose")
+RENAME = ("r\x15Midnight\r", "not saved")
+time_steps("new.json", [PREVIEW, RENAME, ("u", "Undid"), RENAME])
+pages = time_steps("new.json", [PREVIEW, ("\rr\x15XXL\r", "not saved")])
+assert len(pages) == 5000
+for page in pages:
+    colors, sizes = [choice["options"] for choice in page["choices"]]
+    assert colors == ["Midnight", "Red"] and sizes == ["S", "M", "L", "XL", "XXL"]
+    assert len(page["for_sale"]) == 10
+    for item in page["for_sale"]:
+        assert item["picks"] == item["sku"].replace("Navy", "Midnight").replace("XS", "XXL").split("-")[1:]
 
 # Closing the terminal mustn't lose work that wasn't saved.
 items = write_items(400)
