@@ -1,12 +1,13 @@
 // The state of the interface, and what the worker can do to it. Nothing here uses a port.
 import ./catalog { Catalog, Page }
 import ./gathering { Gathering, all_stay_on_sale }
+import ./names { name_from }
 import ./product { Settings }
 import ./proposal { Proposal, missing_on }
 import ./report { Report }
 import ./search
 import ./shop
-import ./stock { ItemId, Stock, tidy }
+import ./stock { ItemId, Stock }
 
 pub type Dialog =
   | new_page(title: Text)
@@ -68,6 +69,8 @@ pub type App {
   // Every page has each of the supplier's attributes once, even after an undo.
   claim @catalog.fits(@stock)
   claim every version in @history { version.catalog.fits(@stock) }
+  // The screens and a save have the catalog's names, even after an undo.
+  claim @stock.names == @catalog.names
   // A proposal that's on the screen is for the catalog as it stands.
   claim if @gathering is some(offer) { offer.is_right_for(@stock, @catalog) }
 
@@ -89,6 +92,7 @@ fn reports_on(stock: Stock, catalog: Catalog) -> List<Frozen<Report>> {
 
 pub fn App.new(take stock: Stock, take catalog: Catalog) -> App {
   proved require catalog.fits(stock)
+  claim identical(result.catalog.value, old catalog) and result.stock.has_items_of(old stock)
 
   if stock.names != catalog.names { stock = stock.renamed(catalog.names) }
   start = Frozen.of(catalog)
@@ -364,13 +368,31 @@ pub fn App.ask_for_option_name(edit self, attribute: Str, option: Str) {
 
 // Renames the option that shoppers see as `present`, on every page.
 pub fn App.rename_option(edit self, attribute: Str, present: Str, typed: Str) {
+  // No item moves, no page changes, and each item keeps all that the supplier says of it.
+  claim @catalog.homes == (old @catalog).homes and identical(@catalog.pages, (old @catalog).pages)
+  claim @stock.has_items_of(old @stock)
+
+  // Every item that had the option now has the name.
+  claim if not present.is_empty() and name_from(typed) is some(name) {
+    @stock.has_renamed(old @stock, attribute, present, name)
+  }
+
   @dialog = none
-  if tidy(typed) == present { return }
+  if name_from(typed) == present { return }
 
   (was, flagged_before) = (copy @stock, @flagged_count())
   var catalog = @catalog.value
   catalog.names = @stock.names_after(attribute, present, typed)
+  spec renamed = catalog.names
   @change_to(catalog)
+  prove if not present.is_empty() and name_from(typed) is some(name) {
+    @stock.has_renamed(was, attribute, present, name)
+  } by {
+    if name_from(typed) is some(name) {
+      stock.name_is_shown(@stock, was, renamed, attribute, present, name)
+    }
+  }
+
   @follow_option(was, attribute, present)
 
   if not has_joined_another(was, @stock, attribute, present) { return }
@@ -450,6 +472,7 @@ fn App.edit_page(edit self, page: Size, change: fn(edit Page)) {
 fn App.change_to(edit self, take catalog: Catalog) {
   proved require catalog.fits(@stock)
   claim identical(@catalog.value, old catalog)
+  claim @stock.has_items_of(old @stock)
   claim if (old catalog).names == (old @stock).names { identical(@stock, old @stock) }
   claim if old catalog == old @catalog.value {
     identical(@history, old @history)

@@ -30,6 +30,8 @@ pub fn CatalogFile.decode(self, stock: Stock) -> Opened {
 
 // Returns true if saving would change the file, as it does once the supplier has changed a price.
 pub fn CatalogFile.is_out_of_date(self, stock: Stock, catalog: Catalog) -> Bool {
+  proved require stock.names == catalog.names
+
   @contents is some(bytes) and bytes.value != saved.encode(stock, catalog).bytes
 }
 
@@ -41,6 +43,7 @@ fn CatalogFile.is_own(self, bytes: [u8]) -> Bool {
 
 // Replaces the file in one step, so a crash or a full disk leaves the earlier catalog whole.
 pub fn CatalogFile.save(edit self, stock: Stock, catalog: Catalog, overwrites_others: Bool) {
+  proved require stock.names == catalog.names
   claim never uses files except [files.read, io.update]
 
   claim if fails ChangedElsewhere {} { identical(self, old self) }

@@ -33,6 +33,7 @@ pub type Gathering {
 // item that has joined one of them matches one that was there.
 pub spec fn only_adds_to(catalog: Catalog, stock: Stock, before: Catalog) -> Bool {
   catalog.homes.size == before.homes.size
+    and identical(catalog.names, before.names)
     and catalog.pages.size >= before.pages.size
     and (every at, page in before.pages { identical(catalog.pages[at], page) })
     and every item, home in before.homes {

@@ -37,10 +37,11 @@ spec fn Document.placed_skus(self) -> [Text] { @pages.flat_map(page => copy page
 
 spec fn Document.skus(self) -> [Text] { @placed_skus() + @not_on_a_page }
 
-// The file has every item exactly once and no others, and each page as the catalog has it.
+// The file has every item exactly once and no others, and the catalog's names and pages.
 spec fn Document.records(self, stock: Stock, catalog: Catalog) -> Bool {
   stock.items.all(item => @skus().count_of(item.sku) == 1)
     and @skus().all(sku => stock.items.any(item => item.sku == sku))
+    and @names() == catalog.names
     and @pages.size == catalog.pages.size
     and every at, page in @pages { page.records(stock, catalog, at) }
 }
@@ -169,9 +170,11 @@ pub RepeatedSku is Shown {
 // `lost_skus` were on a page, but aren't among the supplier's items any more.
 pub data Opened { catalog: Catalog, lost_skus: List<Text> }
 
-// The catalog has the file's pages, and each of the supplier's items is on the page that lists it.
+// The catalog has the file's names and pages, and each of the supplier's items is on the page that
+// lists it.
 spec fn Document.opens_as(self, stock: Stock, catalog: Catalog) -> Bool {
   catalog.homes.size == stock.items.size
+    and catalog.names == @names()
     and catalog.pages.size == @pages.size
     and (every at, page in @pages { page.opens_as(stock, catalog.pages[at]) })
     and every id, item in stock.items {
@@ -203,22 +206,33 @@ pub fn decode(stock: Stock, bytes: [u8]) -> Opened {
   restore(stock, json.decode_saved<Document>(bytes))
 }
 
+// The file records a catalog of the supplier's items, whose options were as `shown` has them.
+spec fn Document.was_saved_from(self, stock: Stock, shown: Stock, catalog: Catalog) -> Bool {
+  shown.has_items_of(stock) and catalog.fits(shown) and @records(shown, catalog)
+}
+
 fn restore(stock: Stock, document: Document) -> Opened {
   // A file is refused exactly when it has an item twice.
   claim succeeds == document.skus().all_distinct(sku => sku)
   claim if succeeds { document.opens_as(stock, result.catalog) }
   claim if succeeds { result.lost_skus == document.lost_skus(stock) }
 
-  claim every original: Catalog {
-    if original.fits(stock) and document.records(stock, original) {
-      succeeds and result.catalog == original and result.lost_skus.is_empty()
+  claim every shown: Stock {
+    every original: Catalog {
+      if document.was_saved_from(stock, shown, original) {
+        succeeds and result.catalog == original and result.lost_skus.is_empty()
+      }
     }
   }
 
-  prove every original: Catalog {
-    if document.records(stock, original) { document.skus().all_distinct(sku => sku) }
+  prove every shown: Stock {
+    every original: Catalog {
+      if document.was_saved_from(stock, shown, original) {
+        document.skus().all_distinct(sku => sku) and document.lost_skus(stock).is_empty()
+      }
+    }
   } by {
-    has_no_repeats(document, stock, original)
+    has_no_repeats(document, shown, original)
   }
 
   placed = document.pages.flat_map(page => skus_on(page))
@@ -244,10 +258,12 @@ fn restore(stock: Stock, document: Document) -> Opened {
   }
 
   catalog.names = document.names()
-  prove every original: Catalog {
-    if original.fits(stock) and document.records(stock, original) { catalog == original }
+  prove every shown: Stock {
+    every original: Catalog {
+      if document.was_saved_from(stock, shown, original) { catalog == original }
+    }
   } by {
-    opens_as_recorded(document, stock, original, catalog)
+    opens_as_recorded(document, shown, original, catalog)
   }
 
   prove every sku in placed { ids.has(sku) == stock.items.any(item => item.sku == sku) }

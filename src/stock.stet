@@ -1,7 +1,9 @@
 // The supplier's items, and how they're read from CSV.
+part proofs/stock
+
 import csv
 import unicode
-import ./names { Glossary, Names }
+import ./names { Glossary, Names, name_from }
 
 // An item's position in the supplier's list.
 pub type ItemId = Size
@@ -27,6 +29,32 @@ pub type Stock {
   // No attribute is named twice, and a SKU identifies one item.
   claim @attributes.all_distinct(attribute => attribute)
   claim @items.all_distinct(item => item.sku)
+  // Every option goes by the name that it was given.
+  claim go_by(@items, @names)
+
+spec fn go_by(items: [Item], names: Names) -> Bool {
+  opaque
+  every item in items { item.goes_by(names) }
+}
+
+spec fn Item.goes_by(self, names: Names) -> Bool {
+  every attribute, shown in @values { names.shows(attribute, @supplied(attribute), shown) }
+}
+
+// The two differ only in what their options are called.
+pub spec fn Stock.has_items_of(self, other: Stock) -> Bool {
+  @attributes == other.attributes
+    and @items.size == other.items.size
+    and every id, item in @items { item.is_same_as(other.items[id]) }
+}
+
+spec fn Item.is_same_as(self, other: Item) -> Bool {
+  (@sku, @name, @price) == (other.sku, other.name, other.price)
+    and (every attribute, _ in @values { other.values.has(attribute) })
+    and every attribute, _ in other.values {
+      @values.has(attribute) and @supplied(attribute) == other.supplied(attribute)
+    }
+}
 
 // An attribute that the supplier left blank, such as a pan's sleeve length, has the value "".
 pub fn Item.value(self, attribute: Str) -> Str { @values.get(attribute) else "" }
@@ -41,14 +69,27 @@ pub const blank_label = "(none)"
 
 // Returns the same items, with these names in place of any that their options had.
 pub fn Stock.renamed(self, names: Names) -> Stock {
+  claim identical(result.names, names) and result.has_items_of(self)
+
   glossary = Glossary(names)
   items = @items.map(item => item.renamed(glossary))
   Stock { attributes: copy @attributes, items, spellings: copy @spellings, names }
 }
 
 fn Item.renamed(self, glossary: Glossary) -> Item {
+  claim result.is_same_as(self) and result.goes_by(glossary.names)
+
   var item = Item { sku: @sku, name: @name, price: @price }
   for attribute, _ in @values {
+    invariant every done, shown in item.values {
+      @values.has(done)
+        and not _rest.has(done)
+        and item.supplied(done) == @supplied(done)
+        and glossary.names.shows(done, @supplied(done), shown)
+    }
+
+    invariant every done, _ in item.replaced { item.values.has(done) }
+
     option = @supplied(attribute)
     name = glossary.name_of(attribute, option)
     if name != option { item.replaced[attribute] = option }
@@ -58,13 +99,31 @@ fn Item.renamed(self, glossary: Glossary) -> Item {
   item
 }
 
+// Each item that had the option `present` in `was` has this name in its place.
+pub spec fn Stock.has_renamed(self, was: Stock, attribute: Str, present: Str, name: Str) -> Bool {
+  @items.size == was.items.size and every id, item in was.items {
+    if item.value(attribute) == present { @items[id].value(attribute) == name }
+  }
+}
+
 // Returns the names as they'd be once the option that shoppers see as `present` was renamed.
 pub fn Stock.names_after(self, attribute: Str, present: Str, typed: Str) -> Names {
-  supplied = @items.filter_map(item => if item.value(attribute) == present {
-    copy item.supplied(attribute)
-  } else {
-    none
-  })
+  claim if name_from(typed) is some(name) {
+    every item in @items {
+      if item.value(attribute) == present {
+        result.name_for(attribute, item.supplied(attribute)) == name
+      }
+    }
+  }
+
+  var supplied = List<Text>()
+  for at, item in @items {
+    invariant every done in @items[..at] {
+      if done.value(attribute) == present { supplied.has(done.supplied(attribute)) }
+    }
+
+    if item.value(attribute) == present { supplied.push(item.supplied(attribute)) }
+  }
 
   var names = copy @names
   names.rename(attribute, present, supplied, typed)
@@ -122,7 +181,7 @@ pub fn Stock.from_csv(text: Str) -> Stock {
   var items = List<Item>(), sku_lines = Map<Text, Size>(), spellings = Spellings {}
   while reader.next() {
     invariant items.all_distinct(item => item.sku)
-    invariant every item in items { sku_lines.has(item.sku) }
+    invariant every item in items { sku_lines.has(item.sku) and item.replaced.is_empty() }
 
     if reader.row.all(cell => tidy(cell).is_empty()) { continue }
 

@@ -1180,3 +1180,10 @@ test "any renames, picks and undos move no item, and leave what's shown and save
 ) {
   check_preview_steps(if seed is some(scatter) { Shop.crowded(scatter) } else { shop }, steps)
 }
+
+test "the names outlast any other change, even removing the only page" {
+  var worker = Worker.with_named_polos()
+  before = copy worker.app.catalog.names
+  _ = worker.press(escape + each("m\r", "nOther\r", "r Shirt\r", "\r] ", "x\r", "dg\r"))
+  expect worker.app.history.size > 5 and worker.app.catalog.names == before
+}

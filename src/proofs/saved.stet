@@ -111,6 +111,7 @@ proof fn has_each_item_once(document: Document, stock: Stock, catalog: Catalog) 
   require catalog.homes.size == stock.items.size and document.pages.size == catalog.pages.size
   require every at, page in document.pages { page.records(stock, catalog, at) }
   require are_skus_on(document.not_on_a_page, stock, catalog, none)
+  require document.names() == catalog.names
   claim document.records(stock, catalog)
 
   prove every id, item in stock.items { document.skus().count_of(item.sku) == 1 } by {
