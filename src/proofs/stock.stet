@@ -24,7 +24,6 @@ pub proof fn name_is_shown(
       now.items[id].value(attribute) == name
     }
   } by {
-    prove now.items[id].goes_by(now.names)
     prove now.names.shows(attribute, item.supplied(attribute), now.items[id].value(attribute))
   }
 }
