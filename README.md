@@ -25,7 +25,7 @@ change, `s` saves and `q` quits. A proposal has to be accepted or canceled befor
 | Pages and items | `g` gather, `/` find, `i` show the whole item, Space mark, `a` mark all that are listed, `n` move to a new page, `m` move to another page or off this one, `r` rename, `d` remove the page and keep its items, `x` split |
 | Proposal (`g`) | Space skip a line or take it back, `i` show its items, `l` show the items that are left out, `b` group by name or an attribute, `a` switch attributes off or on, Enter accept, Esc cancel |
 | Choices (Enter) | `[` and `]` ask earlier or later, Space switch a choice off or on, Tab go to the grid of combinations, `i` show its row in full, with every clash |
-| Preview (`p`) | Enter pick, Backspace unpick, `[` and `]` previous or next page |
+| Preview (`p`) | Enter pick, Backspace unpick, `r` rename the option, `u` undo a rename, `[` and `]` previous or next page |
 
 Beside a page, ○ means that some combinations are missing, ○○ that most are, and ! that it has
 flagged items.
@@ -52,6 +52,15 @@ are one product if they have the same short name, or the same option of an attri
   stays in the name of a size M.
 - An option stays if its attribute is switched off in the proposal.
 
+## Renaming an option
+In the preview, `r` gives the option under the cursor a name for shoppers, such as Navy for NVY. The
+name holds for that attribute on every page and in later deliveries. It's shown, ordered and saved
+in place of the supplier's spelling, and a search finds both. A blank name puts the supplier's back.
+Items' names, their short names and pages' titles stay as they were.
+
+If another option of the attribute already reads as that name, the two become one, and items that
+then have the same choices are flagged. The screen says so, and `u` takes it back.
+
 ## Files
 **The supplier's file** is CSV in UTF-8, and is never changed. Its first row names the columns. `sku`
 is required and has to be unique, `name` and `price` are optional, and every other column is an
@@ -60,7 +69,9 @@ proposal.
 
 **The catalog** is JSON. Each of its `pages` has a `title`, its `choices` in order, and its items
 `for_sale`, whose `picks` have an option for each choice. Items that are `flagged` are listed apart,
-and aren't for sale. `not_on_a_page` has the SKUs that are left.
+and aren't for sale. `not_on_a_page` has the SKUs that are left. If options were renamed,
+`option_names` has each attribute's names, under the supplier's spelling in lower case and without
+spaces, apart from one between two digits.
 
 After Ctrl-C or a closed terminal, unsaved work goes to unsaved-catalog.json in the working folder.
 If that name is taken, it goes to the first free one of unsaved-catalog-2.json, -3 and so on. To
@@ -113,11 +124,19 @@ list is proved for every input, of the calls that return. Each entry says where 
   no page, and so does any item that's in no line. An open proposal's lines are right for the
   catalog as it stands. Short names, the settings, which items are placed and on which page, the new
   pages' titles and switches, the totals and drawing the proposal are only tested.
+- **Names.** A rename moves no item, changes no page, and keeps each item's SKU, name, price and
+  supplier's options. Unless the name is blank, every item that had the option then has the name.
+  The items that the screens and a save use always go by the catalog's names, after an undo or a
+  reopening too. An option that has no name is the supplier's, apart from case, spacing and
+  invisible characters. It's only tested that a name is tidied, that a blank one restores the
+  spelling, that a rename leaves other options alone, that other changes keep the names, that names
+  which look alike are one option, and that the keys rename the option under the cursor.
 - **The saved catalog.** Its text lists every item exactly once, on its own page or on none. An item
   on a page has its own name, price and picks, and is for sale exactly when it isn't flagged. With
-  the same supplier's items, that text reads back as the same catalog. With changed ones, each item
-  is on the page that lists its SKU, and those that are gone from a page are found. A well-formed
-  catalog is refused exactly when it has an item twice, and any other file is refused.
+  the same supplier's items, that text reads back as the same catalog. With changed ones, the
+  options' names are all kept, each item is on the page that lists its SKU, and those that are gone
+  from a page are found. A well-formed catalog is refused exactly when it has an item twice, and any
+  other file is refused.
 - **The disk.** Nothing but a save replaces a file, and it does so only through the library's call
   that replaces one whole. Whether it works or fails, a save adds nothing but its own text to what
   the program takes for its own. The rest is only tested: that the text gets there, that a kill, a
@@ -132,6 +151,7 @@ attributes that exist is checked at run time, and so is that the items to gather
 | In src/ | What it has |
 |-|-|
 | stock, catalog | The supplier's items, and the page that each is on |
+| names | The names that options have been given |
 | search | The words that find an item |
 | survey, option_order, holes, grid, report | A page's choices, flags, missing combinations and dead ends |
 | cut, split, proposal | Finding a split |
@@ -142,5 +162,5 @@ attributes that exist is checked at run time, and so is that the items to gather
 | proofs/ | Lemmas for the modules of the same names, which are never built |
 
 test/play.py types into the built program with 400 and 10,000 items. It checks what's saved, and
-that the longest clash can be read to its end. It also gathers 50,000 items into 5,000 pages, and
-times each step.
+that the longest clash can be read to its end. It also gathers 50,000 items into 5,000 pages,
+renames their options, and times each step.
