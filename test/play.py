@@ -185,7 +185,8 @@ for page in pages:
     assert colors == ["Midnight", "Red"] and sizes == ["S", "M", "L", "XL", "XXL"]
     assert len(page["for_sale"]) == 10
     for item in page["for_sale"]:
-        assert item["picks"] == item["sku"].replace("Navy", "Midnight").replace("XS", "XXL").split("-")[1:]
+        renamed = item["sku"].replace("Navy", "Midnight").replace("XS", "XXL")
+        assert item["picks"] == renamed.split("-")[1:]
 
 # Closing the terminal mustn't lose work that wasn't saved.
 items = write_items(400)
