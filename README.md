@@ -91,60 +91,62 @@ order.
 - A point never groups thousands, so `1.000` is 1. Units are ignored, so `1 l` comes before `750 ml`.
 
 ## What's proved
-An item can't be on two pages, because the catalog stores one page for each item. The rest of this
-list is proved for every input, of the calls that return. Each entry says where its proof stops.
+An item can't be on two pages, because the catalog stores one page for each item. The rules below
+are proved for every input, with these limits on all of them:
+
+- What the screens draw, and which item, page or option a key acts on, are only tested.
+- Which spellings count as one option, and which as a blank, is only tested.
+- It isn't proved that the program never panics or hangs. Some things are checked as it runs: that
+  a change names items, pages and attributes that exist, and that items to gather are on no page.
+
+Each entry says where else its proof stops.
 
 - **Items.** No two items that were read have one SKU, and no attribute is named twice. That they're
-  the CSV's rows, which spellings count as one option, and what a search finds are only tested.
+  the CSV's rows, and what a search finds, are only tested.
 - **Moves.** Moving items changes the page of those items and no others. Removing or splitting a
-  page leaves every other page its items. Undo brings back the last catalog that was recorded. Which
-  items and page the keys pick, and that each change is recorded, is only tested.
-- **Order.** Every page has each of the supplier's attributes once, through any swap, split, undo or
-  reopening. A swap or a switch changes only the attributes that it names, and a split's pages keep
-  the original's order and switches.
+  page leaves every other page its items. Undo brings back the last catalog that was recorded. That
+  each change is recorded is only tested.
+- **Order.** Every page has each of the supplier's attributes once, through any reordering, split,
+  undo or reopening. Reordering or switching choices changes only those choices, and a split's pages
+  keep the original's order and switches.
 - **Choices.** A page's choices are exactly the attributes that are switched on and vary among its
   own items, in the page's order. A choice's options are exactly those items' values, each once.
   The order of the options, and "not needed", are only tested.
 - **Flags and holes.** An item is flagged exactly when another on its page has the same picks. The
   counts of combinations and of missing ones are exact, and so is "mostly holes". The choices, flags
-  and counts that the screens keep are never out of date. Drawing them, and the grid of dead ends,
-  are only tested.
+  and counts that the screens draw from are never out of date. The grid of dead ends is only tested.
 - **Shopping.** A complete set of choices buys an item exactly when it describes that item and no
   other on the page. Each item that's for sale can be reached, a pick at a time, and a path is a
-  dead end exactly when no item is behind it. The preview's screen and keys are only tested.
+  dead end exactly when no item is behind it.
 - **Splits.** A split is offered exactly when a page is mostly holes, and it has each item once. If
   it's accepted as it was offered, each new page has the items and the missing combinations that
   were promised, none is mostly holes, and together they miss fewer than the page did. It's only
-  tested that the search for a split ends, that no new page is empty, and that the dialog accepts
-  the offer for the page as it stands. The cuts come from a heuristic, so there may be more pages
-  than are needed.
+  tested how the new pages are titled, that none is empty, and that the dialog accepts the offer for
+  the page as it stands. There may be more pages than are needed.
 - **Gathering.** Accepting a proposal moves no item that's on a page, takes none off sale, and keeps
   each page's title, order and switches. Each accepted line's page has exactly the items, the count
-  of missing combinations and the flagged items that the line holds. A skipped line's items stay on
-  no page, and so does any item that's in no line. An open proposal's lines are right for the
-  catalog as it stands. Short names, the settings, which items are placed and on which page, the new
-  pages' titles and switches, the totals and drawing the proposal are only tested.
-- **Names.** A rename moves no item, changes no page, and keeps each item's SKU, name, price and
-  supplier's options. Unless the name is blank, every item that had the option then has the name.
-  The items that the screens and a save use always go by the catalog's names, after an undo or a
-  reopening too. An option that has no name is the supplier's, apart from case, spacing and
-  invisible characters. It's only tested that a name is tidied, that a blank one restores the
-  spelling, that a rename leaves other options alone, that other changes keep the names, that names
-  which look alike are one option, and that the keys rename the option under the cursor.
+  of missing combinations and the flagged items that were proposed. Every other item that was on no
+  page stays on none. An open proposal is never out of date. Short names, the settings, which items
+  are placed and on which page, the new pages' titles and switches, and the totals are only tested.
+- **Names.** A rename moves no item, and keeps each page's title, order and switches, and all that
+  the supplier says of each item. It can still take items off sale, by making two options one.
+  Unless the name is blank, every item that had the option then has the name. The screens and a save
+  are always given the catalog's names, after an undo or a reopening too. It's only tested that a
+  name is what was typed with its spaces tidied, that a blank one restores the supplier's spelling,
+  that names which look alike are one option, that a rename leaves other options alone, and that
+  other changes keep the names.
 - **The saved catalog.** Its text lists every item exactly once, on its own page or on none. An item
   on a page has its own name, price and picks, and is for sale exactly when it isn't flagged. With
-  the same supplier's items, that text reads back as the same catalog. With changed ones, the
-  options' names are all kept, each item is on the page that lists its SKU, and those that are gone
-  from a page are found. A well-formed catalog is refused exactly when it has an item twice, and any
-  other file is refused.
-- **The disk.** Nothing but a save replaces a file, and it does so only through the library's call
-  that replaces one whole. Whether it works or fails, a save adds nothing but its own text to what
-  the program takes for its own. The rest is only tested: that the text gets there, that a kill, a
-  power cut or a failing disk leaves the old catalog or the new one, when it asks about someone
-  else's changes, and keeping unsaved work after an interruption.
+  the same supplier's items, that text reads back as the same catalog. With a new delivery, the
+  titles and the options' names are kept, each item is on the page that lists its SKU, and those
+  that are gone from a page are found. Switches are kept only for the attributes that the delivery
+  has. Text is refused exactly when it isn't a catalog, or has an item twice.
+- **The disk.** Only a save replaces a file, and it replaces the whole file at once. No save, even a
+  failed one, records someone else's version of the file as the program's own. The rest is only
+  tested: that the text gets there and is read at the next start, that a kill, a power cut or a
+  failing disk leaves the old catalog or the new one, that a save asks before replacing someone
+  else's changes, and that unsaved work is kept after an interruption.
 
-Nothing is proved never to panic. That a move, a split, a swap or a switch names items, pages and
-attributes that exist is checked at run time, and so is that the items to gather are on no page.
 `stet prove --list-claims` prints every claim.
 
 ## The code
