@@ -12,6 +12,7 @@ import os
 import pty
 import random
 import select
+import signal
 import struct
 import subprocess
 import termios
@@ -40,11 +41,17 @@ def write_items(count):
     return {row["sku"]: row for row in rows[:count]}
 
 
-def start(catalog):
+def take_control():
+    """Makes the terminal the program's own, as a shell does, so that closing it sends SIGHUP."""
+    os.setsid()
+    fcntl.ioctl(0, termios.TIOCSCTTY, 0)
+
+
+def start(catalog, prepare=None):
     keyboard, terminal = pty.openpty()
     fcntl.ioctl(terminal, termios.TIOCSWINSZ, struct.pack("4H", 24, 80, 0, 0))
     command = [os.environ["PROGRAM"], "items.csv", catalog]
-    program = subprocess.Popen(command, stdin=terminal, stdout=terminal)
+    program = subprocess.Popen(command, stdin=terminal, stdout=terminal, preexec_fn=prepare)
     os.close(terminal)
     wait_for(keyboard, b"Grouper")
     return program, keyboard
@@ -198,3 +205,39 @@ program.wait(30)
 assert not os.path.exists("closed.json")
 with open("unsaved-catalog.json") as file:
     check(json.load(file)["pages"], items)
+
+
+def write_slow_items():
+    """Writes 50,000 items that take some 10 s to split, and 1 s to put on a page."""
+    with open("items.csv", "w") as file:
+        file.write("sku,name," + ",".join(f"a{n}" for n in range(20)) + "\n")
+        for product in range(5000):
+            rng = random.Random(product)
+            shared = ",".join(str(rng.randrange(9)) for _ in range(19))
+            file.writelines(f"S{product}-{n},P{product},{n},{shared}\n" for n in range(10))
+
+
+def interrupt(keys, closes):
+    """Makes a page of every item, types the keys, and closes the terminal or sends SIGTERM."""
+    os.remove("unsaved-catalog.json")
+    program, keyboard = start("slow.json", take_control)
+    os.write(keyboard, GROUP_EVERYTHING.encode())
+    wait_for(keyboard, b"to All")
+    os.write(keyboard, keys.encode())
+    time.sleep(0.5)
+    if not closes:
+        program.terminate()
+        while read(keyboard):
+            pass
+    os.close(keyboard)
+    assert program.wait(60) == -(signal.SIGHUP if closes else signal.SIGTERM)
+
+    with open("unsaved-catalog.json") as file:
+        [page] = json.load(file)["pages"]
+    assert len(page["for_sale"]) == 50_000
+
+
+# Nor must closing it during a slow split, or SIGTERM.
+write_slow_items()
+interrupt("\x1b[D\x1b[Bx", closes=True)
+interrupt("\x1b[D\x1b[Bx", closes=False)
