@@ -339,6 +339,29 @@ test "however it's interrupted, no later request to stop loses the work" with sc
   })
 }
 
+// A disk that hangs holds up the program as a long computation does, in a save or in the rescue.
+test "an interruption keeps the work, whatever is going on and however long it takes"
+    with scenarios {
+  keys = each("", "s", "qy", "g", "n", "\x1b[D\x1b[Bpr")
+  (first, is_repeated) = (each<SignalKind?>(none, :int, :term, :hup, :quit), each(false, true))
+  scenarios.run(main, autostart: false, () => {
+    write_file("items.csv", tees)
+    program = open_program()
+    press(program, "n\r", "not saved")
+    set_disk_fault(:stalled("."))
+    program.type_text(keys)
+    wait(500ms)
+    interrupt(program, first)
+    wait(1s)
+    if is_repeated { program.signal(:int) }
+    wait(1h)
+
+    set_disk_fault(:ok)
+    expect program.wait_for_exit(1m) is not none
+    expect has_page("unsaved-catalog.json", "Tee") or has_page("catalog.json", "Tee")
+  })
+}
+
 test "undoing a change whose save failed at the last step leaves work to save" with scenarios {
   scenarios.run(main, autostart: false, () => {
     write_file("items.csv", tees)

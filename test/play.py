@@ -241,3 +241,6 @@ def interrupt(keys, closes):
 write_slow_items()
 interrupt("\x1b[D\x1b[Bx", closes=True)
 interrupt("\x1b[D\x1b[Bx", closes=False)
+
+# A key that was typed ahead for the split's dialog mustn't remove the page instead.
+interrupt("\x1b[D\x1b[Bxd", closes=False)
