@@ -12,7 +12,8 @@
 4. An item is flagged exactly when another on its page has the same choices.
 5. A proposed split keeps every item, and leaves fewer missing combinations.
 6. The catalog that I saved is the one that I get back, and a failed save doesn't damage it.
-7. An interruption keeps my unsaved work, and replaces no file to do so.
+7. An interruption keeps my unsaved work, whatever the program is doing, and replaces no file to do
+   so.
 8. A search for any of the supplier's spellings of an option finds every item in the list that has
    that option.
 9. I can read in full which item I'm about to move, and which items clash.
@@ -93,3 +94,7 @@
   even be read after that failure, it doesn't ask about the version from before it either.
 - After a save that fails or is called off, the catalog is "not saved" until one succeeds.
 - Rescued work goes to the first free name of unsaved-catalog.json, unsaved-catalog-2.json and so on.
+- A signal, such as a closed terminal's, drops a split or a gathering that's still being worked out,
+  with any keys typed behind it. Ctrl-C is a key, so it waits for that step.
+- An interruption waits for a change that has begun, and the program doesn't end until the work is
+  written, however long that takes. A disk or a terminal that hangs holds it up too.

@@ -73,9 +73,9 @@ and aren't for sale. `not_on_a_page` has the SKUs that are left. If options were
 `option_names` has each attribute's names, under the supplier's spelling in lower case and without
 spaces, apart from one between two digits.
 
-After Ctrl-C or a closed terminal, unsaved work goes to unsaved-catalog.json in the working folder.
-If that name is taken, it goes to the first free one of unsaved-catalog-2.json, -3 and so on. To
-keep that work, rename the file to your catalog's name.
+After Ctrl-C, a closed terminal or a signal such as SIGTERM, unsaved work goes to
+unsaved-catalog.json in the working folder. If that name is taken, it goes to the first free one of
+unsaved-catalog-2.json, -3 and so on. To keep that work, rename the file to your catalog's name.
 
 ## The order of options
 Clothing sizes from XXS to 6XL come first, and XX-Small to XXX-Large rank as their letters do. Then

@@ -5,7 +5,10 @@ import cli
 import io
 import screen_io { ScreenIo }
 import sockets
+import system
+import tasks
 import terminal
+import unix { SignalKind }
 import extra/term_ui as ui
 import ./app { App }
 import ./catalog_file { CatalogFile, ChangedElsewhere }
@@ -19,8 +22,10 @@ data Options { items: cli.File, catalog: cli.File }
 
 Options is cli.Cli { items as "ITEMS", catalog as "CATALOG" }
 
-// How long the program has to finish after a signal such as SIGTERM.
+// How long the program has to give the terminal back after a signal, once the work is safe.
 const time_to_stop = 5s
+
+const stop_signals: List<SignalKind> = [:int, :term, :hup, :quit]
 
 type Failure { message: LogLine }
 
@@ -81,22 +86,31 @@ fn save_under_free_name(text: Str) -> Text {
   }
 }
 
-// Takes over the terminal, runs the view until it ends, and then puts the terminal back.
-fn run_on_screen(edit state: State) -> ui.Ending {
-  (ending, received) = terminal.full_screen(time_to_stop, screen => with ScreenIo = screen.io() {
-    // No shortcut uses Alt, so Esc and a quick second key are two keys.
-    options = ui.Options { uses_alt: false }
-    ui.run(edit state, options, (edit draft, edit provider) => with ui.View = edit provider {
-      view.show(edit draft.app)
-      save_if_asked(edit draft)
-    })
-  }) catch e {
-    fail Failure { message: "can't use the terminal: {e}" }
-  }
+fn run_view(edit state: State) -> ui.Ending {
+  // No shortcut uses Alt, so Esc and a quick second key are two keys.
+  options = ui.Options { uses_alt: false }
+  ui.run(edit state, options, (edit draft, edit provider) => with ui.View = edit provider {
+    view.show(edit draft.app)
+    save_if_asked(edit draft)
+  })
+}
 
-  // This takes effect when main returns.
-  if received is some(signal) { Signals.exit_with_signal(signal) }
-  ending
+// A signal that reached `terminal.full_screen` would start its countdown, and no time is long
+// enough for every step or rescue. So signals are kept from it, and read here, until the work is
+// safe.
+fn run_and_rescue(edit state: State) -> ui.Ending {
+  sockets.ignore_signals(stop_signals, () => {
+    (ending, received) = sockets.receive_signals(stop_signals, signals => {
+      tasks.race(() => run_view(edit state), () => signals.next())
+    })
+
+    is_interrupted = ending is :interrupted or received is not none
+    if is_interrupted and state.app.has_unsaved_changes() { rescue(state.app) }
+
+    // This takes effect when main returns.
+    if received is some(signal) { Signals.exit_with_signal(signal) }
+    ending
+  })
 }
 
 fn run(options: Options) -> ui.Ending {
@@ -105,12 +119,18 @@ fn run(options: Options) -> ui.Ending {
     fail Failure { message: "can't open the catalog: {e}" }
   }
 
-  // The screen still gets these signals. Once it has closed, another mustn't cut the rescue short.
-  sockets.ignore_signals([:int, :term, :hup, :quit], () => {
-    ending = run_on_screen(edit state)
-    if ending is :interrupted and state.app.has_unsaved_changes() { rescue(state.app) }
-    ending
-  })
+  (ending, received) = terminal.full_screen(time_to_stop, screen => with ScreenIo = screen.io() {
+    run_and_rescue(edit state)
+  }) catch e {
+    fail match e {
+      Failure(failure) => failure
+      terminal.NoTerminal(reason) => Failure { message: "can't use the terminal: {reason}" }
+      system.FsError(reason) => Failure { message: "can't use the terminal: {reason}" }
+    }
+  }
+
+  if received is some(signal) { Signals.exit_with_signal(signal) }
+  ending
 }
 
 fn main() -> u8 {

@@ -3,6 +3,7 @@ import extra/term_ui as ui
 import /src/app { App, GridCursor }
 import /src/report { Report }
 import ./combinations
+import ./slow
 import ./styles
 import ./summary
 
@@ -46,7 +47,10 @@ pub fn show(edit app: App, page: Size, selected: Size, take cursor: GridCursor) 
   }
 
   if ui.is_pressed(:char('p'), help: "preview") { app.show_preview(page) }
-  if ui.is_pressed(:char('x'), help: "split") { app.offer_split(page) }
+  if ui.is_pressed(:char('x'), help: "split") {
+    slow.propose(edit app, (edit next) => next.offer_split(page))
+  }
+
   if ui.is_pressed(:escape, help: "back") { app.screen = :sorting }
 }
 

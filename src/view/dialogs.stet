@@ -3,6 +3,7 @@ import extra/term_ui as ui
 import /src/app { App, Dialog, SaveRequest }
 import /src/proposal { Proposal }
 import /src/stock { tidy }
+import ./slow
 
 const max_list_rows = 12
 
@@ -106,7 +107,7 @@ fn group_by(edit app: App, selected: Size) {
     row = ui.list("columns", names.size, selected, height: height, row => ui.text(names[row]))
     app.dialog = :group_by(row)
     if ui.is_pressed(:enter, help: "group by this") {
-      app.group_by(if row == 0 { none } else { names[row] })
+      slow.propose(edit app, (edit next) => next.group_by(if row == 0 { none } else { names[row] }))
       app.dialog = none
     }
 
@@ -116,7 +117,7 @@ fn group_by(edit app: App, selected: Size) {
 
 fn switch_attributes(edit app: App, selected: Size) {
   ui.dialog("switch attributes", "Attributes", () => {
-    attributes = app.stock.attributes
+    attributes = copy app.stock.attributes
     if attributes.is_empty() { ui.text("The supplier's file has no attributes.") }
 
     height: ui.Length = :fixed(min(attributes.size, max_list_rows))
@@ -127,7 +128,7 @@ fn switch_attributes(edit app: App, selected: Size) {
 
     app.dialog = :switch_attributes(row)
     if row < attributes.size and ui.is_pressed(:char(' '), help: "switch on/off") {
-      app.toggle_setting(attributes[row])
+      slow.propose(edit app, (edit next) => next.toggle_setting(attributes[row]))
     }
 
     if ui.is_pressed(:escape, help: "close") or ui.is_pressed(:enter) { app.dialog = none }

@@ -3,6 +3,7 @@ import unicode
 import extra/term_ui as ui
 import /src/app { App, GridCursor }
 import /src/stock { ItemId }
+import ./slow
 import ./styles
 import ./summary
 
@@ -41,7 +42,10 @@ fn shortcuts(edit app: App) {
   if ui.is_pressed(:char('a'), help: "mark all") { app.toggle_all_marks() }
   if ui.is_pressed(:char('n'), help: "new page") { app.ask_for_new_page() }
   if ui.is_pressed(:char('m'), help: "move to") { app.ask_where_to_move() }
-  if ui.is_pressed(:char('g'), help: "gather") { app.offer_gathering() }
+  if ui.is_pressed(:char('g'), help: "gather") {
+    slow.propose(edit app, (edit next) => next.offer_gathering())
+  }
+
   if ui.is_pressed(:escape) {
     if app.query.is_empty() { app.marked.clear() } else { app.query.clear() }
   }
@@ -49,7 +53,10 @@ fn shortcuts(edit app: App) {
   page = app.page else return
   if ui.is_pressed(:enter, help: "choices") { app.screen = :choices(page, 0, GridCursor {}) }
   if ui.is_pressed(:char('p'), help: "preview") { app.show_preview(page) }
-  if ui.is_pressed(:char('x'), help: "split") { app.offer_split(page) }
+  if ui.is_pressed(:char('x'), help: "split") {
+    slow.propose(edit app, (edit next) => next.offer_split(page))
+  }
+
   if ui.is_pressed(:char('r'), help: "rename") { app.dialog = :rename(page, app.title_of(page)) }
   if ui.is_pressed(:char('d'), help: "remove page") { app.remove_page(page) }
 }

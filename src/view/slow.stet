@@ -1,0 +1,14 @@
+// Working out a proposal can take minutes, and an interruption shouldn't have to wait for it.
+import cores
+import extra/term_ui as ui
+import /src/app { App }
+
+// Takes a step that leaves the catalog alone. After a signal, the step is dropped and the screen
+// closes, since keys that were typed ahead were meant for the proposal.
+pub fn propose(edit app: App, step: pure fn(edit App)) {
+  app = cores.compute(() => {
+    var next = copy app
+    step(edit next)
+    next
+  }) else return ui.quit()
+}
