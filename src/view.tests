@@ -1187,3 +1187,21 @@ test "the names outlast any other change, even removing the only page" {
   _ = worker.press(escape + each("m\r", "nOther\r", "r Shirt\r", "\r] ", "x\r", "dg\r"))
   expect worker.app.history.size > 5 and worker.app.catalog.names == before
 }
+
+test "a name that made two colors one can be taken back after reopening, with or without a choice" {
+  count = each(4, 2)
+  rows = ["A,Tee,NVY,S", "B,Tee,BLK,S", "C,Tee,NVY,M", "D,Tee,BLK,M"]
+  file = "sku,name,color,size\n{rows[..count].join("\n")}"
+  var first = Worker.reading(file)
+  _ = first.press("g\r{select(0)}p{rename(0, "BLK")}")
+
+  var worker = first.reopened(file)
+  expect worker.words("{select(0)}p").contains("o rename other")
+  expect worker.press("o").contains("color: BLK") and worker.listed_keys().contains("enter rename")
+  _ = worker.press("\r\x15\r")
+  expect worker.options() == ["NVY", "BLK"]
+  expect worker.saved_picks().size == count and worker.saved_text().contains(`"flagged": []`)
+
+  _ = worker.press("u")
+  expect worker.saved_text() == first.saved_text() and worker.app.reports[0].flagged.size == count
+}
