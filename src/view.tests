@@ -1205,3 +1205,59 @@ test "a name that made two colors one can be taken back after reopening, with or
   _ = worker.press("u")
   expect worker.saved_text() == first.saved_text() and worker.app.reports[0].flagged.size == count
 }
+
+// Reads down the dialog of other options, and gives this one a blank name.
+fn Worker.blank_other(edit self, attribute: Str, option: Str) {
+  _ = @press("o")
+  var seen = Set<Text>()
+  while not ui.highlighted_text(@render()).contains("{attribute}: {option} ") {
+    expect seen.add(ui.highlighted_text(@render()))
+    _ = @press(down)
+  }
+
+  _ = @press("\r\x15\r")
+}
+
+// A stock's item, one of its attributes, and the name that its option is given.
+type Naming = (u8, Place, Name)
+
+fn check_names_come_off(shop: Shop, namings: [Naming]) {
+  if shop.placed.is_empty() { return }
+
+  var first = Worker.of(shop.stock(), shop.catalog())
+  for (item, at, name) in namings {
+    option = copy first.app.stock.items[item % shop.placed.size].value(attributes[at])
+    if not option.is_empty() { first.app.rename_option(attributes[at], option, name.typed) }
+  }
+
+  // She has nothing to undo, as after a reopening.
+  supplied = shop.stock()
+  var worker = Worker.of(supplied, first.app.catalog.value)
+  for id, (_, place) in shop.placed {
+    page = place else continue
+    for attribute in attributes {
+      // The supplier's spelling may itself be another option's name, which takes a second blank.
+      for _ in 0..2 {
+        shown = copy worker.app.stock.items[id].value(attribute)
+        if shown == supplied.items[id].value(attribute) { break }
+
+        _ = worker.press("{select(page)}p")
+        worker.blank_other(attribute, shown)
+        _ = worker.press(escape)
+      }
+
+      expect worker.app.stock.items[id].value(attribute) == supplied.items[id].value(attribute)
+    }
+  }
+
+  expect worker.app.catalog.pages == shop.catalog().pages
+}
+
+test "after any renames, the preview can give each item on a page the supplier's spelling back" (
+  shop: Shop,
+  seed: u64,
+  namings: List<Naming>,
+) {
+  check_names_come_off(shop, namings)
+  check_names_come_off(Shop.crowded(seed), namings)
+}
