@@ -1,9 +1,7 @@
 # Notes
 
 ## Open questions about the spec
-- **Should two options that get one name become one option?** They do, since a shopper couldn't tell
-  them apart, and a later delivery can bring a "Navy" after NVY was given that name. Items that then
-  have the same choices are flagged. A rename says when it has done that, and `u` takes it back.
+None.
 
 ## Rules that must always hold
 1. No item is on two pages, and moving some items never moves or loses another.
@@ -24,6 +22,8 @@
 13. The name that I gave an option is the one that shoppers see, also after I save and open the
     catalog again.
 14. Renaming an option moves no item, and never changes the supplier's file.
+15. While an item that has a renamed option is on a page, I can get the supplier's spelling back
+    without leaving the program.
 
 ## Other rules
 - The supplier's file is CSV, and the catalog is JSON.
@@ -45,7 +45,8 @@
   option renames them all, and a blank name gives each the supplier's spelling again.
 - A rename changes no title. One that a later split or gathering makes from an option uses its name.
 - In the preview, `u` works only while the last change is an option's name. After that undo or a
-  rename, picks that no longer lead to an item for sale are taken back.
+  rename, picks are taken back if they no longer lead to an item for sale, or if a choice has
+  appeared before them.
 - Options are ordered by their names: as clothing sizes, then by a leading number whatever its unit,
   and then as the supplier lists them. Equal numbers keep the supplier's order. A number may have
   quarters or a half, a decimal comma, and commas that group thousands, within README.md's limits.

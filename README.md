@@ -25,7 +25,7 @@ change, `s` saves and `q` quits. A proposal has to be accepted or canceled befor
 | Pages and items | `g` gather, `/` find, `i` show the whole item, Space mark, `a` mark all that are listed, `n` move to a new page, `m` move to another page or off this one, `r` rename, `d` remove the page and keep its items, `x` split |
 | Proposal (`g`) | Space skip a line or take it back, `i` show its items, `l` show the items that are left out, `b` group by name or an attribute, `a` switch attributes off or on, Enter accept, Esc cancel |
 | Choices (Enter) | `[` and `]` ask earlier or later, Space switch a choice off or on, Tab go to the grid of combinations, `i` show its row in full, with every clash |
-| Preview (`p`) | Enter pick, Backspace unpick, `r` rename the option, `u` undo a rename, `[` and `]` previous or next page |
+| Preview (`p`) | Enter pick, Backspace unpick, `r` rename the option, `o` rename another, `u` undo a rename, `[` and `]` previous or next page |
 
 Beside a page, ○ means that some combinations are missing, ○○ that most are, and ! that it has
 flagged items.
@@ -58,8 +58,12 @@ name holds for that attribute on every page and in later deliveries. It's shown,
 in place of the supplier's spelling, and a search finds both. A blank name puts the supplier's back.
 Items' names, their short names and pages' titles stay as they were.
 
+`o` lists the options under the page's title, which all of its items share, and every other option
+on the page that has a name. Enter renames one of those in the same way.
+
 If another option of the attribute already reads as that name, the two become one, and items that
-then have the same choices are flagged. The screen says so, and `u` takes it back.
+then have the same choices are flagged. The screen says so. `u` takes it back, and a blank name
+parts them at any later time.
 
 ## Files
 **The supplier's file** is CSV in UTF-8, and is never changed. Its first row names the columns. `sku`
@@ -131,10 +135,11 @@ Each entry says where else its proof stops.
 - **Names.** A rename moves no item, and keeps each page's title, order and switches, and all that
   the supplier says of each item. It can still take items off sale, by making two options one.
   Unless the name is blank, every item that had the option then has the name. The screens and a save
-  are always given the catalog's names, after an undo or a reopening too. It's only tested that a
-  name is what was typed with its spaces tidied, that a blank one restores the supplier's spelling,
-  that names which look alike are one option, that a rename leaves other options alone, and that
-  other changes keep the names.
+  are always given the catalog's names, after an undo or a reopening too. The list for `o` has every
+  option on the page that isn't spelled as the supplier's. It's only tested that it has those under
+  the title, that a name is what was typed with its spaces tidied, that a blank one restores the
+  supplier's spelling, that names which look alike are one option, that a rename leaves other
+  options alone, and that other changes keep the names.
 - **The saved catalog.** Its text lists every item exactly once, on its own page or on none. An item
   on a page has its own name, price and picks, and is for sale exactly when it isn't flagged. With
   the same supplier's items, that text reads back as the same catalog. With a new delivery, the

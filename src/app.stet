@@ -8,10 +8,12 @@ import ./report { Report }
 import ./search
 import ./shop
 import ./stock { ItemId, Stock }
+import ./survey { Survey }
 
 pub type Dialog =
   | new_page(title: Text)
   | rename(page: Size, title: Text)
+  | other_options(options: Frozen<List<(Text, Text)>>, row: Size)
   | rename_option(attribute: Text, option: Text, name: Text)
   | move(row: Size)
   | split(page: Size, offer: Frozen<Proposal>)
@@ -358,6 +360,40 @@ pub fn App.unpick(edit self, page: Size, take picks: List<Text>) {
   @option_row = row
 }
 
+pub fn App.ask_which_option(edit self, page: Size) {
+  options = other_options(@stock, @reports[page])
+  if options.is_empty() {
+    @notice = "This page has no other option to rename."
+  } else {
+    @dialog = :other_options(Frozen.of(options), 0)
+  }
+}
+
+// Returns the options that picking may never lead to, each after its attribute. They're those that
+// the whole page shares, and those with names, since a name can hold back all that's before it.
+fn other_options(stock: Stock, report: Report) -> List<(Text, Text)> {
+  require report.items.all(id => id < stock.items.size)
+
+  // No name on the page is out of reach.
+  claim every attribute in stock.attributes {
+    every id in report.items {
+      option = stock.items[id].value(attribute)
+      option == stock.items[id].supplied(attribute) or result.has((copy attribute, copy option))
+    }
+  }
+
+  stock.attributes.flat_map(attribute => {
+    is_shared = not report.varying.has(attribute)
+    options = report.items.filter_map(id => {
+      option = stock.items[id].value(attribute)
+      is_named = option != stock.items[id].supplied(attribute)
+      if is_named or (is_shared and not option.is_empty()) { copy option } else { none }
+    })
+
+    Set.of(options).into_list().map(option => (copy attribute, copy option))
+  })
+}
+
 pub fn App.ask_for_option_name(edit self, attribute: Str, option: Str) {
   if option.is_empty() {
     @notice = "A blank option can't be renamed."
@@ -428,13 +464,19 @@ fn App.follow_option(edit self, was: Stock, attribute: Str, option: Str) {
   }
 }
 
-// A change of names can take away an option that the preview has picked, or flag all behind it.
-fn App.drop_closed_picks(edit self) {
+// A change of names can take away an option that the preview has picked, flag all behind it, or put
+// another choice before it.
+fn App.drop_closed_picks(edit self, before: [Frozen<Report>]) {
   while @screen is :preview(page, picks)
       and not picks.is_empty()
-      and shop.prospect(@reports[page].survey, picks) is not :open(_) {
+      and not picks_still_hold(picks, before[page].survey, @reports[page].survey) {
     @show_preview(page, copy picks[..picks.size - 1])
   }
+}
+
+fn picks_still_hold(picks: [Text], was: Survey, now: Survey) -> Bool {
+  shop.prospect(now, picks) is :open(_)
+    and every at in 0..picks.size { now.choices[at].attribute == was.choices[at].attribute }
 }
 
 pub fn App.is_last_change_a_name(self) -> Bool {
@@ -493,9 +535,9 @@ fn App.show_catalog(edit self, take catalog: Frozen<Catalog>) {
     @search_texts = Frozen.of(search.item_texts(@stock))
   }
 
-  @reports = reports_on(@stock, catalog)
+  before = replace(edit @reports, reports_on(@stock, catalog))
   @catalog = catalog
   @marked.clear()
   @dialog = none
-  @drop_closed_picks()
+  @drop_closed_picks(before)
 }

@@ -1210,7 +1210,7 @@ test "a name that made two colors one can be taken back after reopening, with or
 fn Worker.blank_other(edit self, attribute: Str, option: Str) {
   _ = @press("o")
   var seen = Set<Text>()
-  while not ui.highlighted_text(@render()).contains("{attribute}: {option} ") {
+  while ui.highlighted_text(@render()) != "{attribute}: {option}" {
     expect seen.add(ui.highlighted_text(@render()))
     _ = @press(down)
   }
@@ -1260,4 +1260,19 @@ test "after any renames, the preview can give each item on a page the supplier's
 ) {
   check_names_come_off(shop, namings)
   check_names_come_off(Shop.crowded(seed), namings)
+}
+
+test "an option under the title is renamed on every page, and a blank one isn't offered" {
+  var worker = Worker.reading("sku,name,color,fit,lid\nA,Tee,NVY,Slim,\nB,Cap,NVY,,\nC,Cap,RED,,")
+  screen = worker.press("g\r{select(0)}po")
+  expect screen.contains("color: NVY") and screen.contains("fit: Slim")
+  expect not screen.contains("lid") and worker.press("\r\x15Navy\r").contains("Navy · Slim")
+  expect worker.press("]").contains("Choose color") and worker.options() == ["Navy", "RED"]
+  expect worker.press("{rename(0, "")}o").contains("This page has no other option to rename.")
+}
+
+test "a pick isn't taken for one of the choice that a rename puts before it" {
+  var worker = Worker.listing("sku,color,trim\nA,NVY,NVY\nB,BLK,WHT\n")
+  expect worker.press("p{rename(0, "BLK")}\r").contains("✓ trim: NVY")
+  expect not worker.press(each("o\r\x15\r", "u")).contains("✓")
 }

@@ -11,6 +11,7 @@ pub fn show(edit app: App, dialog: Dialog) {
   match dialog {
     :new_page(title) => new_page(edit app, title)
     :rename(page, title) => rename(edit app, page, title)
+    :other_options(options, row) => other_options(edit app, options, row)
     :rename_option(attribute, option, name) => rename_option(edit app, attribute, option, name)
     :move(row) => move(edit app, row)
     :split(page, offer) => split(edit app, page, offer)
@@ -45,6 +46,21 @@ fn rename(edit app: App, page: Size, take title: Text) {
 // Returns true when Enter is pressed, unless the title is blank.
 fn title_input(edit title: Text) -> Bool {
   ui.text_input("title", edit title, placeholder: "Type a title") and not tidy(title).is_empty()
+}
+
+fn other_options(edit app: App, options: Frozen<List<(Text, Text)>>, selected: Size) {
+  ui.dialog("other options", "Rename which option?", () => {
+    row = ui.list("others", options.size, selected, height: :at_most(max_list_rows), row => {
+      ui.text("{options[row].0}: {options[row].1}")
+    })
+
+    app.dialog = :other_options(options, row)
+    if ui.is_pressed(:enter, help: "rename") {
+      app.ask_for_option_name(options[row].0, options[row].1)
+    }
+
+    cancel_key(edit app)
+  })
 }
 
 fn rename_option(edit app: App, attribute: Str, option: Str, take name: Text) {

@@ -29,6 +29,7 @@ pub fn show(edit app: App, page: Size, picks: [Text]) {
     }
   })
 
+  if ui.is_pressed(:char('o'), help: "rename other option") { app.ask_which_option(page) }
   if not picks.is_empty() and (ui.is_pressed(:backspace, help: "unpick") or ui.is_pressed(:left)) {
     app.unpick(page, picks)
   }
