@@ -1276,3 +1276,17 @@ test "a pick isn't taken for one of the choice that a rename puts before it" {
   expect worker.press("p{rename(0, "BLK")}\r").contains("✓ trim: NVY")
   expect not worker.press(each("o\r\x15\r", "u")).contains("✓")
 }
+
+test "a size S that follows the word Shirt isn't read as the category Shirts" {
+  var worker = Worker.reading("""
+    sku,name,category,color,size
+    A,Oxford Shirt S,Shirts,,S
+    B,Oxford Shirt M,Shirts,,M
+    C,Oxford Shirt L,Shirts,,L
+    D,Oxford Pan S,Pans,,S
+    E,Tee Light Blue,Shirts,LightBlue,
+    F,Frying Pan 24 cm,Pans,,24cm
+    """)
+  _ = worker.press("g\r")
+  expect worker.pages() == ["Oxford Shirt: A B C", "Oxford Pan: D", "Tee: E", "Frying Pan: F"]
+}
