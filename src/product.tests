@@ -54,3 +54,10 @@ test "a rename changes no short name, but an option that's grouped by goes by it
   expect products(Settings { by: "style" }, stock) == ["1 3", "2"]
   expect Settings { by: "style" }.new_page(stock, stock.items[2]).title == "st-1"
 }
+
+test "an option keeps its space, even if the supplier first wrote it without" {
+  rows = ["1,Tee Navy Blue,Navy Blue,Blue", "2,Tee Navy Blue,NavyBlue,Red"]
+  ordered = if each(false, true) { rows.reversed() } else { rows[..].list() }
+  stock = stock_from_csv("sku,name,color,trim\n{ordered.join("\n")}")
+  expect stock.items.all(item => Settings {}.new_page(stock, item).title == "Tee")
+}

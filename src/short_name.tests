@@ -123,3 +123,12 @@ test "no name is shortened to nothing, or to more than it was" (name: Text, endi
   found = shorten(whole, [name, ending, "-"])
   expect option_key(found).is_empty() == option_key(whole).is_empty() and found.size <= whole.size
 }
+
+test "an ending isn't joined to the word before it, even if the two spell another option" {
+  word = each("Shirt", "Café", "Cafe\u{301}", "鍋", "टोपी", "T-Shirt")
+  option = each(Option.all.filter(option => not option.written[0].is_digit()))
+  (ending, joined) = (option.written, "{word}{option.cell}")
+  options = if each(false, true) { [option.cell, joined] } else { [joined, option.cell] }
+  expect shorten("Oxford {word} {ending}{each("", " - Green")}", options + ["Green"])
+    == "Oxford {word}"
+}
