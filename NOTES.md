@@ -75,9 +75,11 @@ None.
   line is skipped.
 - Short names are compared as options are, and a name is blank when an option would be.
 - A short name loses each attribute's option once at most, and only as the supplier writes it.
-- The longest option at a name's end is dropped first. If that's the whole name, a shorter one may
-  still go. A bracket that closes one of the short name's own stays, so "Tee (Kids, Navy)" is
-  "Tee (Kids)".
+- The longest option at a name's end is dropped first, unless it gives way for ignoring a space. If
+  that's the whole name, a shorter one may still go. A bracket that closes one of the short name's
+  own stays, so "Tee (Kids, Navy)" is "Tee (Kids)".
+- No option gives way to one that's switched off, already dropped, or ignores a space too. An
+  option's own spaces are those of the supplier's spelling that has the most.
 - Gathering judges pages by the items that they had before the proposal, and not by their titles.
   Only the attributes that a page has on count toward an item's new options.
 - An incoming item is left out if it matches an item on any page of its product, in every attribute

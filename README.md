@@ -50,6 +50,9 @@ are one product if they have the same short name, or the same option of an attri
   of `- / , ( ) [ ] { }`. A colon or a long dash stays in the name.
 - The name has to write the option as its column does, apart from case and spacing. So "Medium"
   stays in the name of a size M.
+- An option that matches only if a space between two letters of the name is ignored gives way to any
+  other that can be dropped there. So "Oxford Shirt S" loses its size S, and not the category
+  Shirts. But a LightBlue "Tee Light Blue" whose trim is Blue is "Tee Light".
 - An option stays if its attribute is switched off in the proposal.
 
 ## Renaming an option

@@ -87,7 +87,7 @@ pub fn Gathering.new(
     invariant every _, page in new_pages { page >= before.pages.size }
 
     item = stock.items[id]
-    product = settings.product_of(item) else {
+    product = settings.product_of(stock, item) else {
       blank.push(id)
       continue
     }

@@ -27,7 +27,7 @@ pub fn PageFinder.new(stock: Stock, catalog: Catalog, settings: Settings) -> Pag
     finder.attribute_counts.push(attributes.size)
     for id in items {
       item = stock.items[id]
-      if settings.product_of(item) is some(product) {
+      if settings.product_of(stock, item) is some(product) {
         add_page(edit finder.pages_by_product.get_or_insert(product, []), page)
         finder.attributes_by_product.get_or_insert(product, Set()).add(attributes)
       }

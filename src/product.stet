@@ -7,31 +7,41 @@ import ./stock { Item, Stock, blank_label, option_key }
 pub data Settings { by: Text? = none, switched_off: Set<Text> = Set() }
 
 // Returns a key that the items of one product share, or none if what they're grouped by is blank.
-pub fn Settings.product_of(self, item: Item) -> Text? {
-  key = if @by is some(attribute) { copy item.value(attribute) } else { @name_key(item) }
+pub fn Settings.product_of(self, stock: Stock, item: Item) -> Text? {
+  key = if @by is some(attribute) { copy item.value(attribute) } else { @name_key(stock, item) }
   if key.is_empty() { none } else { key }
 }
 
 pub fn Settings.new_page(self, stock: Stock, first: Item) -> Page {
-  title = if @by is some(attribute) and @name_key(first).is_empty() {
+  title = if @by is some(attribute) and @name_key(stock, first).is_empty() {
     copy first.value(attribute)
   } else {
-    @short_name(first)
+    @short_name(stock, first)
   }
 
   Page.restored(stock, title, stock.attributes, @switched_off.keys())
 }
 
-fn Settings.short_name(self, item: Item) -> Text {
+fn Settings.short_name(self, stock: Stock, item: Item) -> Text {
   options = item.values.filter_map((attribute, _) => {
-    if @switched_off.has(attribute) { none } else { item.supplied(attribute) }
+    if @switched_off.has(attribute) { none } else { most_spaced(stock, item, attribute) }
   })
 
   short_name.shorten(item.name, options)
 }
 
+// An option's own spaces count in a short name, and its first spelling may have left them out.
+fn most_spaced(stock: Stock, item: Item, attribute: Str) -> Str {
+  var best = item.supplied(attribute)
+  for spelling in stock.spellings[(attribute, item.supplied(attribute))] {
+    if spelling.count(" ") > best.count(" ") { best = spelling }
+  }
+
+  best
+}
+
 // It's empty for a name that would be a blank if it were an option.
-fn Settings.name_key(self, item: Item) -> Text {
-  key = option_key(@short_name(item))
+fn Settings.name_key(self, stock: Stock, item: Item) -> Text {
+  key = option_key(@short_name(stock, item))
   if key == blank_label { "" } else { key }
 }

@@ -4,7 +4,7 @@ fn stock_from(rows: Str) -> Stock { stock_from_csv("sku,name,style,size\n{rows}"
 
 // Returns the SKUs of each product, and of the items that have none.
 fn products(settings: Settings, stock: Stock) -> List<Text> {
-  stock.items.group_by(item => settings.product_of(item)).map((product, items) => {
+  stock.items.group_by(item => settings.product_of(stock, item)).map((product, items) => {
     "{if product is none { "blank: " } else { "" }}{items.map(item => item.sku).join(" ")}"
   })
 }

@@ -11,20 +11,23 @@ const closing_brackets = ascii_set(")]}")
 // option could start, and where that is in the name.
 type Words { key: Text = "", starts: Map<Int, Size> = Map() }
 
+// An option that may be dropped.
+data Candidate { key: Text, spelling: Str }
+
 // Drops these options from the end of the name, with what sets them off. Each goes once at most, so
 // one that two attributes have is listed twice.
 pub fn shorten(name: Str, options: [Str]) -> Text {
   words = Words.of(name)
-  var keys = options.map(option => {
-    key = option_key(option)
-    if key.is_empty() { copy blank_label } else { key }
+  var left = options.map(spelling => {
+    key = option_key(spelling)
+    Candidate { key: if key.is_empty() { copy blank_label } else { key }, spelling }
   })
 
   // The separators stay until the last, since the next option may end in one, as "A-" does.
   var end = words.key.size
-  while words.last_option(end, keys) is some((start, option)) {
+  while words.last_option(end, left) is some((start, option)) {
     end = start
-    _ = keys.remove(option)
+    _ = left.remove(option)
   }
 
   if end == words.key.size { return name }
@@ -56,22 +59,41 @@ fn is_set_off(name: Str, start: Size) -> Bool {
 }
 
 // Looks at the key up to `limit`, for the longest option that has a word before it and none after
-// it. Returns where it starts, and its position among the options.
-fn Words.last_option(self, limit: Int, options: [Text]) -> (Int, Size)? {
+// it. One that joins words comes last. Returns where it starts, and its position among the options.
+fn Words.last_option(self, limit: Int, options: [Candidate]) -> (Int, Size)? {
   key = @key.bytes[..limit]
   first_word = key.skip(0, separators)
   last_word = try key.find_last_where(byte => not separators.has(byte))
   var found = List<(Int, Size)>()
   for end in last_word + 1..=limit {
     for at, option in options {
-      start = end - option.size
-      if start > first_word and @starts.has(start) and key[start..end] == option.bytes {
+      start = end - option.key.size
+      if start > first_word and @starts.has(start) and key[start..end] == option.key.bytes {
         found.push((start, at))
       }
     }
   }
 
-  found.min_by(((start, at)) => (start, -options[at].size))
+  found.min_by(((start, at)) => (@joins_words(start, options[at]), start, -options[at].key.size))
+}
+
+// Returns true if the option only matches here because a space between two of the name's letters is
+// ignored, as "Shirts" matches "Shirt S".
+fn Words.joins_words(self, start: Int, option: Candidate) -> Bool {
+  own = Words.of(option.spelling)
+  any at in 1..option.key.size {
+    @starts.has(start + at) and not own.starts.has(at) and is_between_letters(option.key, at)
+  }
+}
+
+fn is_between_letters(text: Str, at: Size) -> Bool {
+  not unicode.split_suffix_where(text[..at], c => is_letter(c)).1.is_empty()
+    and not unicode.split_prefix_where(text[at..], c => is_letter(c)).0.is_empty()
+}
+
+// An accent or a vowel sign counts as part of its letter.
+fn is_letter(c: Char) -> Bool {
+  unicode.is_letter(c) or unicode.category(c) is :nonspacing_mark | :spacing_mark
 }
 
 // A closing bracket belongs to the words before it. So does an invisible character that touches

@@ -83,7 +83,8 @@ table Base  | text: Str {
 table Option | written: Str | cell: Str {
   size       | "s"          | "S"
   color      | "NAVY"       | "Navy"
-  two_words  | "Deep Navy"  | "DeepNavy"
+  two_words  | "Deep Navy"  | "deep navy"
+  joined     | "Sky Blue"   | "SkyBlue"
   hyphenated | "X-S"        | "x - s"
   measure    | "24cm"       | "24 cm"
   bracketed  | "Red (Dark)" | "Red(dark)"
@@ -126,9 +127,20 @@ test "no name is shortened to nothing, or to more than it was" (name: Text, endi
 
 test "an ending isn't joined to the word before it, even if the two spell another option" {
   word = each("Shirt", "Café", "Cafe\u{301}", "鍋", "टोपी", "T-Shirt")
-  option = each(Option.all.filter(option => not option.written[0].is_digit()))
+
+  // The rule is for an ending that starts with a letter, and ignores no space itself.
+  option = each(Option.all.filter(option => option is not :measure | :joined))
   (ending, joined) = (option.written, "{word}{option.cell}")
   options = if each(false, true) { [option.cell, joined] } else { [joined, option.cell] }
   expect shorten("Oxford {word} {ending}{each("", " - Green")}", options + ["Green"])
     == "Oxford {word}"
+}
+
+test "only a space between letters makes an option give way, and only to one that can go" {
+  expect short("Tee Light Blue", "LightBlue|Blue") == "Tee Light"
+  expect short("Tee Light Blue - Blue", "LightBlue|Blue") == "Tee"
+  expect short("Tee Very Light Blue", "LightBlue|VeryLightBlue") == "Tee"
+  expect short("Tee Very Light Blue", "Very LightBlue|Light Blue") == "Tee Very"
+  expect short("Pan 24 cm", "cm|24cm") == "Pan" and short("Pan No 7", "7|No7") == "Pan"
+  expect short("Tee X - Large", "Large|X-Large") == "Tee"
 }
