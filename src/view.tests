@@ -1290,3 +1290,18 @@ test "a size S that follows the word Shirt isn't read as the category Shirts" {
   _ = worker.press("g\r")
   expect worker.pages() == ["Oxford Shirt: A B C", "Oxford Pan: D", "Tee: E", "Frying Pan: F"]
 }
+
+test "two flagged items can be told apart by their prices" {
+  file = "sku,name,price,color\nA,Tee,9.99,Red\nB,Tee,24.99,Red\nC,Tee,,Blue\n"
+  var worker = Worker.reading(file)
+  _ = worker.press("g\r{select(0)}")
+  for price in ["9.99", "24.99"] {
+    expect worker.press("").contains("Price {price}")
+    expect worker.press("i").contains("price: {price}")
+    _ = worker.press(escape + down)
+  }
+
+  seen = worker.read_all().lower_ascii()
+  expect seen.contains("sku: c") and not seen.contains("price") and not seen.contains(".99")
+  expect worker.app.reports[0].flagged == [0, 1]
+}
