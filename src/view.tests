@@ -1305,3 +1305,15 @@ test "two flagged items can be told apart by their prices" {
   expect seen.contains("sku: c") and not seen.contains("price") and not seen.contains(".99")
   expect worker.app.reports[0].flagged == [0, 1]
 }
+
+test "each cell of an item's row can be read, and its price is below the list whatever is long" {
+  columns = ["sku", "name", "price", "color", "size"]
+  (long, length) = (each(0..columns.size), each(6, 400))
+  row = List.filled_by(columns.size, at => {
+    distinct_text(wide + 400 * at, if at == long { length } else { 6 })
+  })
+
+  var worker = Worker.listing("{columns.join(",")}\n{row.join(",")}")
+  expect worker.press("").contains(row[2].first_bytes(18))
+  expect Set.of(worker.read_all().char_list()).has_all(Set.of(row.join("").char_list()))
+}
