@@ -19,18 +19,34 @@ pub fn show(edit app: App) {
   if under_cursor is some(item) { current_item(edit app, item) }
 }
 
+// A longer price wraps, to leave room for the rest of the item.
+const max_price_width = 24
+
 // The list may have had to cut this item short. If it's too long here as well, a key shows it all.
 fn current_item(edit app: App, id: ItemId) {
   (item, attributes) = (app.stock.items[id], app.stock.attributes)
-  ui.column(height: :at_most(4), () => {
-    ui.text("{item.sku}  {item.name}", style: styles.strong)
-    ui.text(summary.describe(item, attributes))
+  has_price = not item.price.is_empty()
+
+  // The price has a column of its own, so that a long name can't push it out of sight.
+  ui.row(height: :at_most(4), gap: 2, () => {
+    ui.column(width: :fill, () => {
+      ui.text("{item.sku}  {item.name}", style: styles.strong)
+      ui.text(summary.describe(item, attributes))
+    })
+
+    if has_price {
+      ui.text("Price {item.price}", width: :at_most(max_price_width))
+    }
   })
 
   if not app.is_searching and ui.is_pressed(:char('i'), help: "show whole item") {
-    values =
-      attributes.map(attribute => "{attribute}: {summary.option_name(item.value(attribute))}")
-    app.dialog = :details("Item", Frozen.of(["sku: {item.sku}", "name: {item.name}"] + values))
+    var lines: List<Text> = ["sku: {item.sku}", "name: {item.name}"]
+    if has_price { lines.push("price: {item.price}") }
+    for attribute in attributes {
+      lines.push("{attribute}: {summary.option_name(item.value(attribute))}")
+    }
+
+    app.dialog = :details("Item", Frozen.of(lines))
   }
 }
 
