@@ -1317,3 +1317,16 @@ test "each cell of an item's row can be read, and its price is below the list wh
   expect worker.press("").contains(row[2].first_bytes(18))
   expect Set.of(worker.read_all().char_list()).has_all(Set.of(row.join("").char_list()))
 }
+
+// Returns the text in the preview's right panel, without its spaces or the ends of its lines.
+fn Worker.basket(edit self) -> Text {
+  rows = @press("").lines().filter_map(line => line.cut_text("││").1)
+  rows.join("").replace("│", "").replace(" ", "")
+}
+
+test "the basket shows a long SKU to its last digit, and the price" {
+  sku = "ACME-NORTH-2027-SPRING-OXFORD-LONGSLEEVE-NAVY-0001"
+  var worker = Worker.listing("sku,name,price,color\n{sku},Oxford,39.99,Navy\nB,Oxford,39.99,Red\n")
+  _ = worker.press("p\r")
+  expect worker.basket() == "OxfordNavySKU{sku}Price39.99"
+}
