@@ -1330,3 +1330,15 @@ test "the basket shows a long SKU to its last digit, and the price" {
   _ = worker.press("p\r")
   expect worker.basket() == "OxfordNavySKU{sku}Price39.99"
 }
+
+test "the basket cuts nothing while it has room, and a long name doesn't cut the SKU" {
+  name = distinct_text(wide, each(3, 60, 1000))
+  color = distinct_text(wide + 1000, each(3, 60))
+  sku = distinct_text(narrow, each(3, 33, 34, 120))
+  price = distinct_text(narrow + 200, each(3, 50))
+  var worker = Worker.listing("sku,name,price,color\n{sku},{name},{price},{color}\n")
+  _ = worker.press("p")
+  basket = worker.basket()
+  expect basket.ends_with("SKU{sku}Price{price}")
+  expect basket.starts_with(name + color) or name.char_count() == 1000
+}
