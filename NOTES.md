@@ -55,9 +55,9 @@ None.
 - A new page asks its choices in the order of the file's columns.
 - A choice is marked "not needed" if the others would tell the same items apart without it. So
   switching off just that one flags no more items.
-- The preview shows each option whole. The list of items cuts text only when the rows in view don't
-  fit. The item under the cursor is written out below it with any price, in up to four lines, and `i`
-  shows it all.
+- The preview shows each option whole, and the basket wraps a long SKU or price. The list of items
+  cuts text only when the rows in view don't fit. The item under the cursor is written out below it
+  with any price, in up to four lines, and `i` shows it all.
 - The grid shows whole columns, with ‹ or › where there are more. Its rows' labels give way to the
   first heading, which is cut only if its column alone wouldn't fit.
 - A row of the grid that has flagged combinations says how many are held back from sale, and never

@@ -1,5 +1,6 @@
 // The screen on which the worker shops a page, one choice after another.
 import extra/term_ui as ui
+import extra/tui
 import /src/app { App }
 import /src/report { Report }
 import /src/shop
@@ -105,9 +106,20 @@ fn basket(stock: Stock, report: Report, picks: [Text]) {
   }
 
   item = stock.items[chosen]
-  ui.text(item.name, style: styles.strong)
-  ui.text(summary.describe(item, stock.attributes))
-  ui.label("")
-  ui.label("SKU    {item.sku}")
-  if not item.price.is_empty() { ui.label("Price  {item.price}") }
+  ui.with_size((width, _) => {
+    ui.text(item.name, style: styles.strong)
+    ui.text(summary.describe(item, stock.attributes))
+    ui.label("")
+    field("SKU    ", item.sku, width)
+    if not item.price.is_empty() { field("Price  ", item.price, width) }
+  })
+}
+
+// The value wraps beside its heading. Its height is fixed, so a long name gives way to it.
+fn field(heading: Str, value: Str, width: Size) {
+  rows = tui.wrap([tui.Run { text: value }], max(width - heading.size, 1))
+  ui.row(height: :fixed(rows.size), () => {
+    ui.label(heading, width: :fixed(heading.size))
+    ui.text(value, width: :fill)
+  })
 }
