@@ -1342,3 +1342,43 @@ test "the basket cuts nothing while it has room, and a long name doesn't cut the
   expect basket.ends_with("SKU{sku}Price{price}")
   expect basket.starts_with(name + color) or name.char_count() == 1000
 }
+
+test "names that are set off by long dashes, bars or colons gather into their products" {
+  var worker = Worker.reading("""
+    sku,name,color,size
+    A,Tee – Navy – M,Navy,M
+    B,Tee — Red — M,Red,M
+    C,Polo | Navy | M,Navy,M
+    D,Polo | Red | M,Red,M
+    E,Cap: Navy,Navy,
+    F,Cap: Red,Red,
+    """)
+  _ = worker.press("g\r")
+  expect worker.pages() == ["Tee: A B", "Polo: C D", "Cap: E F"]
+  for page in 0..3 {
+    _ = worker.press("{select(page)}p")
+    expect worker.options() == ["Navy", "Red"]
+    _ = worker.press(escape)
+  }
+}
+
+// Six tees are named by this form. Checks the titles that n offers for the navy ones, and that a
+// split of all six saves.
+fn check_tee_titles(form: Str, navy_title: Str) {
+  colors = ["NVY", "NVY", "RED", "RED", "WHT", "WHT"]
+  sizes = ["XS", "S", "M", "L", "XL", "XXL"]
+  rows = List.filled_by(6, at => {
+    name = form.replace("COLOR", colors[at]).replace("SIZE", sizes[at])
+    "{"ABCDEF"[at..at + 1]},\"{name}\",{colors[at]},{sizes[at]}"
+  })
+
+  file = "sku,name,color,size\n{rows.join("\n")}"
+  var worker = Worker.reading(file)
+  expect worker.words("  n").contains("│ {navy_title} │")
+  _ = worker.press("{escape}{escape}g\r{select(0)}x\r")
+  expect worker.reopened(file).pages() == ["{navy_title}: A B", "Tee: C D E F"]
+}
+
+test "n and x leave no long dash at a title's end" {
+  check_tee_titles("Tee – COLOR – SIZE", "Tee – NVY")
+}
