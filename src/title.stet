@@ -1,0 +1,1 @@
+// The titles that the program makes from the start of a name.
