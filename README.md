@@ -47,7 +47,7 @@ are one product if they have the same short name, or the same option of an attri
 - Options are dropped only from the end, so "Navy Tee" and "Tee" are different products.
 - Each attribute's option is dropped once at most, so a red "Big Red - Red" is Big Red.
 - Only whole words are dropped, and never the whole name. They have to be set off by a space or one
-  of `- / , ( ) [ ] { }`. A colon or a long dash stays in the name.
+  of `- – — / , : | ( ) [ ] { }`. Any other sign, such as a semicolon, stays in the name.
 - The name has to write the option as its column does, apart from case and spacing. So "Medium"
   stays in the name of a size M.
 - An option that matches only if a space between two letters of the name is ignored gives way to any
@@ -165,6 +165,7 @@ Each entry says where else its proof stops.
 | search | The words that find an item |
 | survey, option_order, holes, grid, report | A page's choices, flags, missing combinations and dead ends |
 | cut, split, proposal | Finding a split |
+| title | Cutting a name down to a title |
 | short_name, product, page_finder, gathering | Proposing pages for a delivery |
 | shop | What a shopper can buy |
 | saved, catalog_file | The catalog's format and file |

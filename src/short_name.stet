@@ -1,11 +1,7 @@
 // An item's name without the options at its end, so that "Tee - Navy / M" is "Tee".
 import unicode
-import ./stock { add_to_key, blank_label, is_invisible, option_key }
-
-// What may set an option off from the rest of a name. A name's whitespace is all plain spaces.
-const separators = ascii_set(" -/,()[]\{}")
-const opening_brackets = ascii_set("([\{")
-const closing_brackets = ascii_set(")]}")
+import ./stock { add_to_key, blank_label, option_key }
+import ./title { is_opening, is_separator }
 
 // A name in the form in which options are compared. `starts` has each position in `key` at which an
 // option could start, and where that is in the name.
@@ -30,17 +26,12 @@ pub fn shorten(name: Str, options: [Str]) -> Text {
     _ = left.remove(option)
   }
 
-  if end == words.key.size { return name }
-
-  kept = trim_separators(name[..words.starts[end]])
-  kept + brackets_left_open(name, kept.size)
+  if end == words.key.size { name } else { title.cut(name, words.starts[end]) }
 }
 
 fn Words.of(name: Str) -> Words {
   var words = Words {}, start: Size = 0
-  for end in 1..=name.size {
-    if end < name.size and not is_set_off(name, end) { continue }
-
+  for end in piece_ends(name) {
     piece = option_key(name[start..end])
     if not piece.is_empty() {
       add_to_key(edit words.key, piece)
@@ -53,22 +44,30 @@ fn Words.of(name: Str) -> Words {
   words
 }
 
-// An option may bring its own bracket, as "(none)" does.
-fn is_set_off(name: Str, start: Size) -> Bool {
-  separators.has(name[start - 1]) or opening_brackets.has(name[start])
+// A piece ends after a separator. It also ends before a bracket, since an option may bring its own,
+// as "(none)" does.
+fn piece_ends(name: Str) -> List<Size> {
+  var ends = List<Size>()
+  for (at, c) in unicode.char_indices(name) {
+    if is_opening(c) { ends.push(at) }
+    if is_separator(c) { ends.push(at + c.utf8_size()) }
+  }
+
+  ends.push(name.size)
+  ends
 }
 
 // Looks at the key up to `limit`, for the longest option that has a word before it and none after
 // it. One that joins words comes last. Returns where it starts, and its position among the options.
 fn Words.last_option(self, limit: Int, options: [Candidate]) -> (Int, Size)? {
-  key = @key.bytes[..limit]
-  first_word = key.skip(0, separators)
-  last_word = try key.find_last_where(byte => not separators.has(byte))
+  key = @key[..limit]
+  first_word = unicode.split_prefix_where(key, c => is_separator(c)).0.size
+  words_end = unicode.split_suffix_where(key, c => is_separator(c)).0.size
   var found = List<(Int, Size)>()
-  for end in last_word + 1..=limit {
+  for end in words_end..=limit {
     for at, option in options {
       start = end - option.key.size
-      if start > first_word and @starts.has(start) and key[start..end] == option.key.bytes {
+      if start > first_word and @starts.has(start) and key.bytes[start..end] == option.key.bytes {
         found.push((start, at))
       }
     }
@@ -94,28 +93,4 @@ fn is_between_letters(text: Str, at: Size) -> Bool {
 // An accent or a vowel sign counts as part of its letter.
 fn is_letter(c: Char) -> Bool {
   unicode.is_letter(c) or unicode.category(c) is :nonspacing_mark | :spacing_mark
-}
-
-// A closing bracket belongs to the words before it. So does an invisible character that touches
-// them, such as the one that gives an emoji its color.
-fn trim_separators(text: Str) -> Text {
-  (words, rest) = unicode.split_suffix_where(text, c => {
-    byte = u8.of(Int(c)) else return is_invisible(c)
-    is_invisible(c) or (separators.has(byte) and not closing_brackets.has(byte))
-  })
-
-  "{words}{unicode.split_prefix_where(rest, c => is_invisible(c)).0}"
-}
-
-// Returns the brackets after `end` that close one before it, as in "Tee (Kids, Navy)".
-fn brackets_left_open(name: Str, end: Size) -> Text {
-  var open = List<Size>(), closing = ""
-  for at, byte in name.bytes {
-    if opening_brackets.has(byte) { open.push(at) }
-    if closing_brackets.has(byte) and open.pop() is some(opened) and opened < end <= at {
-      closing.push_char(Char(byte))
-    }
-  }
-
-  closing
 }

@@ -4,6 +4,7 @@ part proofs/stock
 import csv
 import unicode
 import ./names { Glossary, Names, name_from }
+import ./title
 
 // An item's position in the supplier's list.
 pub type ItemId = Size
@@ -132,23 +133,8 @@ pub fn Stock.names_after(self, attribute: Str, present: Str, typed: Str) -> Name
 
 // Returns the words that all of these items' names begin with, as a title for their page.
 pub fn Stock.shared_name(self, items: [ItemId]) -> Text {
-  first = items.first() else return ""
-  var shared_words = unicode.words(@items[first].name)
-  for item in items {
-    words = unicode.words(@items[item].name)
-    var count = 0
-    while count < min(words.size, shared_words.size)
-        and unicode.equals_no_case(words[count], shared_words[count]) {
-      count += 1
-    }
-
-    shared_words.truncate(count)
-  }
-
-  shared_words.join(" ").trim_chars(name_separators)
+  title.shared_by(items.map(item => @items[item].name[..]))
 }
-
-const name_separators = ascii_set(" ,-/:")
 
 pub type Problem =
   | no_sku_column
