@@ -1382,3 +1382,7 @@ fn check_tee_titles(form: Str, navy_title: Str) {
 test "n and x leave no long dash at a title's end" {
   check_tee_titles("Tee – COLOR – SIZE", "Tee – NVY")
 }
+
+test "n and x close the bracket that a title is cut inside" {
+  check_tee_titles("Tee (COLOR, SIZE)", "Tee (NVY)")
+}
