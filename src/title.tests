@@ -35,3 +35,49 @@ test "each mark does just what a hyphen does, wherever it is" {
   expect titles(start.replace("-", mark), end.replace("-", mark))
     == (short.replace("-", mark), shared.replace("-", mark))
 }
+
+table Bracket | opening: Str | closing: Str {
+  round       | "("          | ")"
+  square      | "["          | "]"
+  curly       | "\{"         | "}"
+}
+
+// What comes before the next word of a name. It may close the last bracket, and open others.
+data Joint { closes: Bool, mark: Mark?, opens: List<Bracket>, is_padded: Bool }
+
+// A name in the making, and the brackets that it has yet to close.
+type Draft { text: Text = "Tee", unclosed: Text = "" }
+
+fn Draft.join(edit self, joint: Joint) {
+  if joint.closes and not @unclosed.is_empty() {
+    @text.add(@unclosed[..1])
+    @unclosed = @unclosed[1..]
+  }
+
+  @text.add("{joint.mark?.written else ""} ")
+  for bracket in joint.opens {
+    @text.add(bracket.opening + if joint.is_padded { " " } else { "" })
+    @unclosed = bracket.closing + @unclosed
+  }
+}
+
+test "wherever a name is cut, its title is the words before with their brackets closed" (
+  joints: List<Joint>,
+  last: Joint,
+) {
+  var draft = Draft {}
+  for joint in joints {
+    draft.join(joint)
+    draft.text.add("Kids")
+  }
+
+  expected = draft.text + draft.unclosed
+  draft.join(last)
+  expect titles(draft.text, draft.unclosed) == (expected, expected)
+}
+
+test "a shared title closes a bracket that any of the names closes, and no other" {
+  names = ["Tee (NVY, XS", "TEE (nvy, S)"]
+  expect shared_by(names) == "Tee (NVY)" and shared_by(names.reversed()) == "TEE (nvy)"
+  expect shared_by(["Tee (NVY, XS", "Tee (NVY, S"]) == "Tee (NVY"
+}
