@@ -1,7 +1,9 @@
 # Notes
 
 ## Open questions about the spec
-None.
+- **Which signs are the marks and brackets of rule 16?** I took them to be those that README.md lists
+  for a short name. Others, such as `;`, `·` and `【`, are read as part of a word, so "Tee; Navy" is
+  still titled "Tee;".
 
 ## Rules that must always hold
 1. No item is on two pages, and moving some items never moves or loses another.
@@ -24,6 +26,8 @@ None.
 14. Renaming an option moves no item, and never changes the supplier's file.
 15. While an item that has a renamed option is on a page, I can get the supplier's spelling back
     without leaving the program.
+16. No title that the program makes ends in a mark that only set off words that it dropped, or leaves
+    open a bracket that the name closes.
 
 ## Other rules
 - The supplier's file is CSV, and the catalog is JSON.
@@ -64,6 +68,8 @@ None.
   that it has no dead end. `i` shows each of its clashes with all of their SKUs.
 - A split looks only at attributes, so a new page may mix products. Titles that come from the items'
   names may repeat.
+- `n` and `x` title a page by the words, between spaces, that all of its items' names begin with.
+  Marks at either end go, and a bracket is closed if any of those names closes it.
 - A split's pages keep the original's order of choices, and those that it had switched off.
 - A search finds the items that have a word starting with each word typed. An item's words are those
   of its SKU, its name, its options' names and every spelling that the file has for those options.

@@ -17,7 +17,7 @@ pub fn cut(name: Str, end: Size) -> Text {
   kept + brackets_left_open(name, kept.size)
 }
 
-// Returns the words that all of these names begin with.
+// Returns the words that all of these names begin with, cut as a title.
 pub fn shared_by(names: [Str]) -> Text {
   first = names.first() else return ""
   var shared_words = unicode.words(first)
@@ -32,7 +32,14 @@ pub fn shared_by(names: [Str]) -> Text {
     shared_words.truncate(count)
   }
 
-  unicode.trim_where(shared_words.join(" "), c => is_mark(c))
+  // Each name has its own ending, and the one that closes the most brackets counts.
+  start = shared_words.join(" ")
+  titles = names.map(name => {
+    cut("{start} {unicode.words(name)[shared_words.size..].join(" ")}", start.size)
+  })
+
+  longest = titles.max_by(each => each.size) else panic("there's a name")
+  unicode.split_prefix_where(longest, c => is_mark(c)).1
 }
 
 // A closing bracket belongs to the words before it. So does an invisible character that touches
