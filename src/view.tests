@@ -739,6 +739,11 @@ test "fractions and commas are ordered by their value" {
   check_sizes(["1,000 ml", "750 ml"], ["750 ml", "1,000 ml"])
 }
 
+test "a comma after a leading 0 is a decimal point, even before three digits" {
+  check_sizes(["1 l", "0,750 l", "0,5 l", "0,125 l"], ["0,125 l", "0,5 l", "0,750 l", "1 l"])
+  check_sizes(["1,000 ml", "750 ml", "10,500 ml"], ["750 ml", "1,000 ml", "10,500 ml"])
+}
+
 test "any other slash ends a number, and equal numbers keep the supplier's order" {
   check_sizes(["11/2", "6/8", "6", "1/25", "1"], ["1/25", "1", "6/8", "6", "11/2"])
 }
