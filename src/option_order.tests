@@ -92,3 +92,19 @@ test "each name of a clothing size has that size's place, before any number" {
   steps = if each(false, true) { ladder.map(names => names.reversed()) } else { ladder }
   expect sorted(steps.reversed().flat_map(names => names)) == steps.flat_map(names => names)
 }
+
+type Thousandths = Int where 0 <= it <= 999
+
+test "amounts below 1 are in order of value, with a point or a comma and any count of decimals" (
+  amounts: List<(Thousandths, Bool, u8)>,
+) {
+  written = amounts.map(((thousandths, has_comma, zeros)) => {
+    decimals = thousandths.zero_pad(3) + "0".repeat(zeros % 2)
+    (thousandths, "0{if has_comma { "," } else { "." }}{decimals} l")
+  })
+
+  // Any other digit before a comma still makes it group thousands.
+  larger: List<Text> = ["1 l", "00,002 l", "1,000 l", "10,000 l"]
+  expect sorted(larger.reversed() + written.map(each => each.1))
+    == written.sorted_by(each => each.0).map(each => each.1) + larger
+}
