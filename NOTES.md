@@ -55,7 +55,7 @@
   and then as the supplier lists them. Equal numbers keep the supplier's order. A number may have
   quarters or a half, a decimal comma, and commas that group thousands, within README.md's limits.
 - A comma followed by a space is punctuation. An option that's first spelled `1, 5 l` is ordered as
-  1, even if later rows have `1,5 l`.
+  1, even if later rows have `1,5 l`, and `0, 750 l` is ordered as 0.
 - A new page asks its choices in the order of the file's columns.
 - A choice is marked "not needed" if the others would tell the same items apart without it. So
   switching off just that one flags no more items.

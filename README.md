@@ -94,7 +94,8 @@ order.
 - No other fraction is read. Any other slash ends the number, so `1/3` is 1, `6/8` is 6 and `11/2`
   is 11. `1 ⅓` is 1, and `⅓` alone isn't a number.
 - A comma between digits is a decimal point, unless exactly three digits follow it, when it groups
-  thousands. So `1,25` is 1.25, but `0,125` is 125. A comma with a space after it ends the number.
+  thousands. So `1,25` is 1.25, but `1,250` is 1250. After a lone 0 it's always a decimal point, so
+  `0,750` is 0.75. A comma with a space after it ends the number.
 - A point never groups thousands, so `1.000` is 1. Units are ignored, so `1 l` comes before `750 ml`.
 
 ## What's proved

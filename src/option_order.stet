@@ -41,7 +41,7 @@ fn leading_number(key: Str) -> F64? {
   var whole: Text = leading(key, digits), rest = key[whole.size..]
   while not whole.is_empty() and rest.strip_prefix(",") is some(after) {
     group = leading(after, digits)
-    if group.size != 3 { return "{whole}.{group}".to_float() }
+    if group.size != 3 or whole == "0" { return "{whole}.{group}".to_float() }
     whole.add(group)
     rest = after[3..]
   }
