@@ -175,4 +175,5 @@ Each entry says where else its proof stops.
 
 test/play.py types into the built program with 400 and 10,000 items. It checks what's saved, and
 that the longest clash can be read to its end. It also gathers 50,000 items into 5,000 pages,
-renames their options, and times each step.
+renames their options, and times each step. Last, it closes the terminal and sends SIGTERM during a
+slow split, and checks the rescued work.
