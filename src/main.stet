@@ -5,7 +5,6 @@ import cli
 import io
 import screen_io { ScreenIo }
 import sockets
-import system
 import tasks
 import terminal
 import unix { SignalKind }
@@ -67,12 +66,15 @@ fn save_if_asked(edit state: State) {
 }
 
 // Nobody can be asked after Ctrl-C or a hangup, so the work is kept without replacing the catalog.
-fn rescue(app: App) {
+// Returns false if it couldn't be.
+fn rescue(app: App) -> Bool {
   name = save_under_free_name(saved.encode(app.stock, app.catalog)) catch e {
-    fail Failure { message: "your unsaved changes are lost: {e}" }
+    Log.line("grouper: your unsaved changes are lost: {e}")
+    return false
   }
 
   Log.line("grouper: the catalog with your unsaved changes is in {name}")
+  true
 }
 
 // Returns the file's name. One that's taken may hold the only copy of someone's earlier work.
@@ -95,42 +97,39 @@ fn run_view(edit state: State) -> ui.Ending {
   })
 }
 
-// A signal that reached `terminal.full_screen` would start its countdown, and no time is long
-// enough for every step or rescue. So signals are kept from it, and read here, until the work is
+// Returns the exit code. A signal that reached `terminal.full_screen` would start its countdown,
+// and no time is long enough for every step or rescue. So signals are read here until the work is
 // safe.
-fn run_and_rescue(edit state: State) -> ui.Ending {
+fn run_and_rescue(edit state: State) -> u8 {
   sockets.ignore_signals(stop_signals, () => {
     (ending, received) = sockets.receive_signals(stop_signals, signals => {
       tasks.race(() => run_view(edit state), () => signals.next())
     })
 
-    is_interrupted = ending is :interrupted or received is not none
-    if is_interrupted and state.app.has_unsaved_changes() { rescue(state.app) }
+    if ending is :quit and received is none { return 0 }
+
+    is_safe = not state.app.has_unsaved_changes() or rescue(state.app)
 
     // This takes effect when main returns.
     if received is some(signal) { Signals.exit_with_signal(signal) }
-    ending
+    if is_safe { 130 } else { 1 }  // A shell reports Ctrl-C as 130.
   })
 }
 
-fn run(options: Options) -> ui.Ending {
+fn run(options: Options) -> u8 {
   stock = read_stock(options.items.path())
   var state = open_catalog(stock, options.catalog.path()) catch e {
     fail Failure { message: "can't open the catalog: {e}" }
   }
 
-  (ending, received) = terminal.full_screen(time_to_stop, screen => with ScreenIo = screen.io() {
+  (code, received) = terminal.full_screen(time_to_stop, screen => with ScreenIo = screen.io() {
     run_and_rescue(edit state)
   }) catch e {
-    fail match e {
-      Failure(failure) => failure
-      terminal.NoTerminal(reason) => Failure { message: "can't use the terminal: {reason}" }
-      system.FsError(reason) => Failure { message: "can't use the terminal: {reason}" }
-    }
+    fail Failure { message: "can't use the terminal: {e}" }
   }
 
   if received is some(signal) { Signals.exit_with_signal(signal) }
-  ending
+  code
 }
 
 fn main() -> u8 {
@@ -138,9 +137,5 @@ fn main() -> u8 {
   claim never uses files except [files.read, io.save_new, CatalogFile.save]
 
   options = cli.read<Options>("grouper") catch e { return cli.report(e) }
-  ending = run(options) catch failure { return io.report(1, "grouper: {failure.message}") }
-  match ending {
-    :quit => 0
-    :interrupted => 130  // as a shell reports Ctrl-C
-  }
+  run(options) catch failure { io.report(1, "grouper: {failure.message}") }
 }

@@ -213,6 +213,19 @@ test "Ctrl-C or a hangup keeps unsaved work in a file of its own" with scenarios
   })
 }
 
+test "a rescue that fails says that the work is lost" with scenarios {
+  scenarios.run(main, autostart: false, () => {
+    write_file("items.csv", tees)
+    program = open_program()
+    press(program, "an\r", "not saved")
+    set_disk_fault(:full)
+    signal = each<SignalKind?>(none, :term)
+    interrupt(program, signal)
+    expect program.wait_for_exit(1m) == if signal is none { 1 } else { 143 }
+    expect program.stderr().starts_with("grouper: your unsaved changes are lost: ")
+  })
+}
+
 test "workers who are cut off at once each keep their work, and are told where" with scenarios {
   scenarios.run(main, autostart: false, () => {
     write_file("items.csv", tees)
