@@ -1,9 +1,9 @@
 # Notes
 
 ## Open questions about the spec
-- **Which signs are the marks and brackets of rule 16?** I took them to be those that README.md lists
-  for a short name. Others, such as `;`, `·` and `【`, are read as part of a word, so "Tee; Navy" is
-  still titled "Tee;".
+- **Which signs are the marks and brackets of rule 16?** I took them to be those that README.md
+  lists for a short name. Others, such as `;`, `·` and `【`, are read as part of a word, so
+  "Tee; Navy" is still titled "Tee;".
 
 ## Rules that must always hold
 1. No item is on two pages, and moving some items never moves or loses another.
@@ -26,8 +26,8 @@
 14. Renaming an option moves no item, and never changes the supplier's file.
 15. While an item that has a renamed option is on a page, I can get the supplier's spelling back
     without leaving the program.
-16. No title that the program makes ends in a mark that only set off words that it dropped, or leaves
-    open a bracket that the name closes.
+16. No title that the program makes ends in a mark that only set off words that it dropped, or
+    leaves open a bracket that the name closes.
 
 ## Other rules
 - The supplier's file is CSV, and the catalog is JSON.
