@@ -1,10 +1,5 @@
 # Notes
 
-## Open questions about the spec
-- **Which signs are the marks and brackets of rule 16?** I took them to be those that README.md
-  lists for a short name. Others, such as `;`, `·` and `【`, are read as part of a word, so
-  "Tee; Navy" is still titled "Tee;".
-
 ## Rules that must always hold
 1. No item is on two pages, and moving some items never moves or loses another.
 2. A page asks shoppers only about attributes that really vary among its items.
@@ -27,84 +22,85 @@
 15. While an item that has a renamed option is on a page, I can get the supplier's spelling back
     without leaving the program.
 16. No title that the program makes ends in a mark that only set off words that it dropped, or
-    leaves open a bracket that the name closes.
+    leaves open a bracket that the name closes. The marks and brackets are those that README.md
+    lists.
 
 ## Other rules
-- The supplier's file is CSV, and the catalog is JSON.
-- Flagged items stay on their page, and are held back from sale until a choice tells them apart or
-  all but one are moved.
-- A page is "mostly holes" when more than half of its combinations have no item. A combination that
-  has only flagged items isn't counted as missing.
-- Values that a shopper can't tell apart are one option, spelled as it first appears. They're those
-  that differ only in case, spacing or invisible characters, as `24cm` and `24 CM` do. Only a space
-  between two digits counts, so `1 1/2` isn't `11/2`.
+These are the rules that neither SPEC.md nor README.md gives.
+
+### Items and options
 - SKUs are compared exactly, apart from spaces at their ends.
+- Values that differ only in case, spacing or invisible characters, as `24cm` and `24 CM` do, are one
+  option. Only a space between two digits counts, so `1 1/2` isn't `11/2`. The option is spelled and
+  ordered as it first appears.
 - A blank value is an option of its own, shown as "(none)" and saved as "". A value that reads
   "(none)", or that can't be seen at all, is a blank. "None", "N/A" and "-" are options of their own.
-- An option's name holds for that attribute alone, on every page and however the supplier spells the
-  option. It's kept through a delivery that doesn't have the option, or the attribute.
-- A name is tidied as a value is. One that would be a blank value, such as "(none)", puts back the
-  supplier's spelling. Accepting the name that was offered changes nothing.
-- Options whose names a shopper can't tell apart are one, spelled as I last typed it. Renaming that
-  option renames them all, and a blank name gives each the supplier's spelling again.
-- A rename changes no title. One that a later split or gathering makes from an option uses its name.
-- In the preview, `u` works only while the last change is an option's name. After that undo or a
-  rename, picks are taken back if they no longer lead to an item for sale, or if a choice has
-  appeared before them.
-- Options are ordered by their names: as clothing sizes, then by a leading number whatever its unit,
-  and then as the supplier lists them. Equal numbers keep the supplier's order. A number may have
-  quarters or a half, a decimal comma, and commas that group thousands, within README.md's limits.
-- A comma followed by a space is punctuation. An option that's first spelled `1, 5 l` is ordered as
-  1, even if later rows have `1,5 l`, and `0, 750 l` is ordered as 0.
-- A new page asks its choices in the order of the file's columns.
-- A choice is marked "not needed" if the others would tell the same items apart without it. So
-  switching off just that one flags no more items.
-- The preview shows each option whole, and the basket wraps a long SKU or price. The list of items
-  cuts text only when the rows in view don't fit. The item under the cursor is written out below it
-  with any price, in up to four lines, and `i` shows it all.
-- The grid shows whole columns, with ‹ or › where there are more. Its rows' labels give way to the
-  first heading, which is cut only if its column alone wouldn't fit.
-- A row of the grid that has flagged combinations says how many are held back from sale, and never
-  that it has no dead end. `i` shows each of its clashes with all of their SKUs.
-- A split looks only at attributes, so a new page may mix products. Titles that come from the items'
-  names may repeat.
-- `n` and `x` title a page by the words, between spaces, that all of its items' names begin with.
-  Marks at either end go, and a bracket is closed if any of those names closes it.
-- A split's pages keep the original's order of choices, and those that it had switched off.
+- Short names, and the names that I give to options, are compared as values are, and are blank when a
+  value would be.
 - A search finds the items that have a word starting with each word typed. An item's words are those
   of its SKU, its name, its options' names and every spelling that the file has for those options.
   A word also starts after a hyphen, a slash or an underscore.
-- Marks last from one search to the next, but not to another page. With nothing marked, the item
-  under the cursor moves.
-- A search alone doesn't narrow a gathering, and nor do marks on a page's items. Gathering never
-  splits a page or saves, and one undo takes all of it back.
+
+### Pages
+- A page is "mostly holes" when more than half of its combinations have no item. A combination that
+  has only flagged items isn't counted as missing.
+- Flagged items stay on their page, and are held back from sale until a choice tells them apart or
+  all but one are moved.
+- A new page asks its choices in the order of the file's columns, unless a split made it.
+- A choice is marked "not needed" if the others would tell the same items apart without it.
+- A split looks only at attributes, so a new page may mix products.
+- Two pages may have one title, and a page stays when its last item leaves.
+- `n` and `x` title a page by the words, between spaces, that all of its items' names begin with.
+  Marks at either end go, and a bracket is closed if any of those names closes it.
+- A gathered page is titled by its first item's short name, or if that's blank, by the option that I
+  grouped by. Any title that's made from an option uses the name that I gave it.
+
+### Gathering
+- Only marks on items that are on no page narrow a gathering, and a search alone doesn't. Gathering
+  never splits a page or saves, and one undo takes all of it back.
 - Its settings last until I quit, through Esc and undo. A change makes a fresh proposal, in which no
   line is skipped.
-- Short names are compared as options are, and a name is blank when an option would be.
-- A short name loses each attribute's option once at most, and only as the supplier writes it.
-- The longest option at a name's end is dropped first, unless it gives way for ignoring a space. If
-  that's the whole name, a shorter one may still go. A bracket that closes one of the short name's
-  own stays, so "Tee (Kids, Navy)" is "Tee (Kids)".
+- It judges pages by the items that they had before the proposal, and not by their titles. Only the
+  attributes that a page has on count toward an item's new options. For an item that's left out, the
+  proposal names the first page where it matches.
+- The proposal lists the pages that are joined, in their order, and then the new ones, which go last
+  in the supplier's order of their first items. Skipping a line changes no other, and its items are
+  counted apart from those placed and those left out.
+- A short name loses the longest option at its end first, as the supplier writes it. If that's the
+  whole name, a shorter one may still go. A bracket that closes one of the short name's own stays,
+  so "Tee (Kids, Navy)" is "Tee (Kids)".
 - No option gives way to one that's switched off, already dropped, or ignores a space too. An
   option's own spaces are those of the supplier's spelling that has the most.
-- Gathering judges pages by the items that they had before the proposal, and not by their titles.
-  Only the attributes that a page has on count toward an item's new options.
-- An incoming item is left out if it matches an item on any page of its product, in every attribute
-  that's on for that page. The proposal names the first such page.
-- New pages go last, in the supplier's order of their first items. Each is titled by that item's
-  short name, or by the option that I grouped by if it has no name.
-- The proposal lists the pages that are joined, in their order, and then the new ones. Skipping a
-  line changes no other, and its items are counted apart from those placed and those left out.
-- Two pages may have one title, and a page stays when its last item leaves.
-- Opening a catalog matches its items to the supplier's by SKU. New items start on no page. Those
-  that are gone leave the file at the next save, and are named at the start if they were on a page.
+
+### Renaming an option
+- A name is tidied as a value is, and accepting the name that was offered changes nothing. It holds
+  however the supplier spells the option, and is kept through a delivery that doesn't have the
+  option, or the attribute.
+- Options that a name has made one are spelled as I last typed it. Renaming that option renames them
+  all.
+- In the preview, `u` works only while the last change is an option's name. After that undo or a
+  rename, picks are taken back if they no longer lead to an item for sale, or if a choice has
+  appeared before them.
+
+### The screens
+- Marks last from one search to the next, but not to another page. With nothing marked, the item
+  under the cursor moves.
+- The preview shows each option whole, and the basket wraps a long SKU or price. The list of items
+  cuts text only when the rows in view don't fit. The item under the cursor is written out below it
+  with any price, in up to four lines.
+- The grid shows whole columns, with ‹ or › where there are more. Its rows' labels give way to the
+  first heading, which is cut only if its column alone wouldn't fit.
+- A row of the grid that has flagged combinations says how many are held back from sale, and never
+  that it has no dead end.
+
+### Opening, saving and interruptions
+- Items that are gone from a delivery leave the catalog's file at the next save, and are named at
+  the start if they were on a page. New items start on no page.
 - A catalog that can't be read, or has an item twice, is refused and left alone.
-- If the catalog's file has changed since it was opened or saved, a save asks before replacing it.
-  It doesn't ask if the file holds exactly what a failed save of its own wrote. If the disk couldn't
+- After a save that fails or is called off, the catalog is "not saved" until one succeeds. The next
+  save doesn't take exactly what a failed one wrote for someone else's changes. If the disk couldn't
   even be read after that failure, it doesn't ask about the version from before it either.
-- After a save that fails or is called off, the catalog is "not saved" until one succeeds.
-- Rescued work goes to the first free name of unsaved-catalog.json, unsaved-catalog-2.json and so on.
 - A signal, such as a closed terminal's, drops a split or a gathering that's still being worked out,
-  with any keys typed behind it. Ctrl-C is a key, so it waits for that step.
-- An interruption waits for a change that has begun, and the program doesn't end until the work is
-  written, however long that takes. A disk or a terminal that hangs holds it up too.
+  with any keys typed behind it, but Ctrl-C waits for that step. Either waits for a change that has
+  begun, and the program doesn't end until the work is written. A disk or a terminal that hangs
+  holds it up too.
