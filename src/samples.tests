@@ -19,7 +19,7 @@ pub fn stock_of(rows: [Row]) -> Stock {
     text.add("S-{index},{body.option()},{trim.option()},{logo.option()}\n")
   }
 
-  Stock.from_csv(text) catch _ { panic("the file is valid") }
+  stock_from_csv(text)
 }
 
 // The 400 shirts and pans.
@@ -41,7 +41,7 @@ pub fn stock_from_table(table: Str) -> Stock {
     text.add(if index == 0 { "sku,{row}\n" } else { "{index},{row}\n" })
   }
 
-  Stock.from_csv(text) catch _ { panic("the table is valid") }
+  stock_from_csv(text)
 }
 
 pub fn survey_table(table: Str) -> Survey { survey_all(stock_from_table(table)) }

@@ -1,3 +1,5 @@
+import ./samples { stock_from_csv }
+
 test "each column but sku, name and price is an attribute" {
   stock = Stock.from_csv("Color, SKU ,Name,Price,Size\nRed,T-1,Tee,9.50,\n")
   expect stock.attributes == ["color", "size"]
@@ -14,7 +16,7 @@ test "values that differ only in case or spacing are one value" {
 
 fn options_read(values: [Text]) -> List<Text> {
   rows = List.filled_by(values.size, at => "{at},{values[at]}\n").join("")
-  stock = Stock.from_csv("sku,size\n{rows}") catch _ { panic("the file is valid") }
+  stock = stock_from_csv("sku,size\n{rows}")
   stock.items.map(item => copy item.value("size"))
 }
 

@@ -1,4 +1,4 @@
-import ./samples { Row, attributes, stock_of, survey_all, survey_table }
+import ./samples { Row, attributes, stock_from_csv, stock_of, survey_all, survey_table }
 
 test "only the attributes that vary are choices, and a blank is an option" {
   page = survey_table("color,material,size Red,Cotton,L Red,Cotton,S ,Cotton,S")
@@ -70,7 +70,7 @@ test "a size keeps its place if the supplier first writes it with a space" {
 // Returns the rows of a stock that has these sizes, in the order that shoppers see them.
 fn rows_by_option(sizes: [Text]) -> List<Size?> {
   rows = List.filled_by(sizes.size, at => "{at},{sizes[at]}\n").join("")
-  stock = Stock.from_csv("sku,size\n{rows}") catch _ { panic("the file is valid") }
+  stock = stock_from_csv("sku,size\n{rows}")
   survey_all(stock).choices[0].options
     .map(option => stock.items.find_where(item => item.value("size") == option))
 }

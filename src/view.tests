@@ -1,68 +1,17 @@
-// A Session runs the view with no terminal.
 import json
-import extra/tui { Frame }
-import ./catalog { Catalog }
 import ./proposal
 import ./report { Report }
-import ./samples { Place, Row, Setup, Shop, attributes, one_page, sample_file, stock_from_table }
+import ./samples {
+  Place, Row, Setup, Shop, attributes, one_page, sample_file, stock_from_csv, stock_from_table,
+}
 import ./saved
 import ./shop { prospect }
-import ./stock { Stock }
-
-const down = "\x1b[B"
-const home_key = "\x1b[H"
-const page_down = "\x1b[6~"
-const right = "\x1b[C"
-const left = "\x1b[D"
-const escape = "\x1b"
-
-const supplier_file = """
-  sku,name,price,color,size,material
-  T-1,Tee Red S,9.00,Red,S,Cotton
-  T-2,Tee Red M,9.00,Red,M,Cotton
-  T-3,Tee Blue M,9.50,Blue,M,Cotton
-  P-1,Pan,30.00,,24 cm,Steel
-  P-2,Pan,35.00,,28 cm,Steel
-  P-3,Pan,36.00,,28 cm,Steel
-  """
-
-// These keys make a page of the three tees, and one of the three pans.
-const group_tees = "/tee\ran\r"
-const group_pans = "/pan\ran\r"
-
-type Worker { app: App, session: ui.Session }
-
-fn Worker.new(keys: Str = "", size: (Int, Int) = (80, 24)) -> Worker {
-  stock = Stock.from_csv(supplier_file) catch _ { panic("the file is valid") }
-  var worker = Worker {
-    app: App.new(stock, Catalog.new(stock.items.size)),
-    session: ui.Session.new(size),
-  }
-
-  _ = worker.press(keys)
-  worker
-}
-
-fn Worker.render(edit self) -> Frame {
-  @session.render((edit provider) => with ui.View = edit provider { show(edit @app) })
-}
-
-// Types the keys, and returns the text on the screen.
-fn Worker.press(edit self, keys: Str) -> Text {
-  @session.send_keys(keys, uses_alt: false)
-  @render().text()
-}
-
-// Returns each page's title and SKUs.
-fn Worker.pages(self) -> List<Text> {
-  List.filled_by(@app.catalog.pages.size, page => {
-    skus = @app.catalog.items_on(page).map(item => @app.stock.items[item].sku)
-    "{@app.title_of(page)}: {skus.join(" ")}"
-  })
+import ./view/worker {
+  Worker, down, escape, group_pans, group_tees, home_key, left, right, select, tees_and_pans,
 }
 
 test "the items that a search finds can be put on a page that's named after them" {
-  var worker = Worker(group_tees)
+  var worker = Worker(tees_and_pans).after(group_tees)
   expect worker.pages() == ["Tee: T-1 T-2 T-3"]
 
   screen = worker.press("")
@@ -71,46 +20,46 @@ test "the items that a search finds can be put on a page that's named after them
 }
 
 test "a search needs every word, in any field, and its letters aren't shortcuts" {
-  var worker = Worker("/STEEL 28")
+  var worker = Worker(tees_and_pans).after("/STEEL 28")
   expect worker.app.listed_items() == [4, 5]
   _ = worker.press("q{escape}")
   expect worker.app.listed_items().size == 6 and not worker.session.has_quit()
 }
 
 test "marks add up over several searches" {
-  expect Worker("/blue\r {escape}/24\r nMixed\r").pages() == ["Mixed: T-3 P-1"]
+  expect Worker(tees_and_pans).after("/blue\r {escape}/24\r nMixed\r").pages() == ["Mixed: T-3 P-1"]
 }
 
 test "unmarking all that a search lists keeps the other marks" {
-  expect Worker("a/pan\ran\r").pages() == ["Tee: T-1 T-2 T-3"]
+  expect Worker(tees_and_pans).after("a/pan\ran\r").pages() == ["Tee: T-1 T-2 T-3"]
 }
 
 test "with nothing marked, the item under the cursor is moved" {
-  var worker = Worker("{group_tees}{down}m\r")
+  var worker = Worker(tees_and_pans).after("{group_tees}{down}m\r")
   expect worker.pages() == ["Tee: T-1 T-2 T-3 P-2"]
   expect worker.press("{left}{down}{right}m\r").contains("Took 1 item off the page.")
   expect worker.pages() == ["Tee: T-2 T-3 P-2"]
 }
 
 test "marks are dropped when another page is listed" {
-  expect Worker("{group_tees}a{left}{down}").app.marked.is_empty()
+  expect Worker(tees_and_pans).after("{group_tees}a{left}{down}").app.marked.is_empty()
 }
 
 test "a page needs a title and an item" {
-  expect Worker("an \r{escape}").pages() == []
-  expect Worker("/nothing\r").press("n").contains("There's no item to move.")
-  expect Worker().press("m\r").contains("There are no pages yet.")
+  expect Worker(tees_and_pans).after("an \r{escape}").pages() == []
+  expect Worker(tees_and_pans).after("/nothing\r").press("n").contains("There's no item to move.")
+  expect Worker(tees_and_pans).press("m\r").contains("There are no pages yet.")
 }
 
 test "a page can be renamed, and removed without losing its items" {
-  var worker = Worker("{group_tees}{group_pans}{left}{down}r  Shirt \r")
+  var worker = Worker(tees_and_pans).after("{group_tees}{group_pans}{left}{down}r  Shirt \r")
   expect worker.pages() == ["Tee Shirt: T-1 T-2 T-3", "Pan: P-1 P-2 P-3"]
   expect worker.press("d").contains("Removed Tee Shirt")
   expect worker.pages() == ["Pan: P-1 P-2 P-3"] and worker.app.listed_items() == [0, 1, 2]
 }
 
 test "undo goes back a change at a time, and shows the page that was changed" {
-  var worker = Worker("{group_tees}{group_pans}{left}{down}r\rdu")
+  var worker = Worker(tees_and_pans).after("{group_tees}{group_pans}{left}{down}r\rdu")
   expect worker.pages() == ["Tee: T-1 T-2 T-3", "Pan: P-1 P-2 P-3"] and worker.app.page == 0
 
   // A rename that changed nothing isn't a step.
@@ -120,19 +69,15 @@ test "undo goes back a change at a time, and shows the page that was changed" {
 }
 
 test "whatever is pressed, undo can bring back the start" (choices: List<u8>) {
-  var worker = Worker("{group_tees}{group_pans}")
-  for choice in choices {
-    events = worker.session.active_events()
-    worker.session.send_event(events[choice % events.size])
-    _ = worker.render()
-  }
+  var worker = Worker(tees_and_pans).after("{group_tees}{group_pans}")
+  for choice in choices { worker.do_any(choice) }
 
   while not worker.app.history.is_empty() { worker.app.undo() }
   expect worker.pages() == [] and worker.app.catalog.items_on(none).size == 6
 }
 
 test "a page shows its choices, its holes and its flagged items" {
-  var worker = Worker("{group_tees}{group_pans}")
+  var worker = Worker(tees_and_pans).after("{group_tees}{group_pans}")
   tees = worker.press("{left}{down}")
   expect tees.contains("Choices: color (2) › size (2)")
   expect tees.contains("○ 1 of 4 combinations missing") and not tees.contains("can't tell")
@@ -143,30 +88,30 @@ test "a page shows its choices, its holes and its flagged items" {
 }
 
 test "moving one of two flagged items away clears the flag, and undo brings it back" {
-  var worker = Worker("{group_pans}{left}{down}{right}{down}")
+  var worker = Worker(tees_and_pans).after("{group_pans}{left}{down}{right}{down}")
   expect not worker.press("m\r").contains("can't tell")
   expect worker.press("u").contains("can't tell 2 items apart")
 }
 
 test "choices can be reordered, past an attribute that doesn't vary" {
-  var worker = Worker("{group_tees}/24\rm\r{escape}{left}{down}\r")
+  var worker = Worker(tees_and_pans).after("{group_tees}/24\rm\r{escape}{left}{down}\r")
   expect worker.press("").contains("3. material")
   expect worker.press("]]]{escape}").contains("size (3) › material (2) › color (3)")
 
-  worker = Worker("{group_tees}{left}{down}\r")
+  worker = Worker(tees_and_pans).after("{group_tees}{left}{down}\r")
   expect worker.press("[]]{escape}").contains("size (2) › color (2)")
   expect worker.press("u").contains("color (2) › size (2)")
 }
 
 test "switching a choice off flags the items that it told apart" {
-  var worker = Worker("{group_tees}{left}{down}\r")
+  var worker = Worker(tees_and_pans).after("{group_tees}{left}{down}\r")
   screen = worker.press(" ")
   expect screen.contains("color (off)") and screen.contains("can't tell 2 items apart")
   expect not worker.press(" ").contains("can't tell")
 }
 
 test "the choice under the cursor is the one that's switched off, and a spare one is named" {
-  var worker = Worker("anAll\r{left}{down}\r", size: (100, 30))
+  var worker = Worker(tees_and_pans).resized(100, 30).after("anAll\r{left}{down}\r")
   screen = worker.press("")
   expect screen.contains("material (not needed)") and screen.contains("Red, Blue, (none)")
   expect not screen.contains("color (not needed)") and not screen.contains("size (not needed)")
@@ -176,22 +121,22 @@ test "the choice under the cursor is the one that's switched off, and a spare on
 }
 
 test "the list of pages marks those that have holes or flagged items" {
-  words = Worker("{group_tees}{group_pans}").press("").words().list().join(" ")
+  words = Worker(tees_and_pans).words("{group_tees}{group_pans}")
   expect words.contains("Tee ○ 3") and words.contains("Pan ! 3")
-  expect Worker("anAll\r").press("").words().list().join(" ").contains("All ! ○○ 6")
+  expect Worker(tees_and_pans).words("anAll\r").contains("All ! ○○ 6")
 }
 
 test "the grid marks a flagged combination apart from one that's for sale" {
-  screen = Worker("{group_pans}{left}{down}\r").press("")
+  screen = Worker(tees_and_pans).press("{group_pans}{left}{down}\r")
   expect screen.contains("24 cm  28 cm") and screen.contains("  ●      !")
 }
 
 test "undoing a page's creation leaves its screen" {
-  expect Worker("{group_tees}{left}{down}\ru").app.screen is :sorting
+  expect Worker(tees_and_pans).after("{group_tees}{left}{down}\ru").app.screen is :sorting
 }
 
 test "the grid shows which combinations are missing, and which items clash" {
-  var worker = Worker("{group_tees}{group_pans}{left}{down}\r")
+  var worker = Worker(tees_and_pans).after("{group_tees}{group_pans}{left}{down}\r")
   screen = worker.press("\t{down}")
   expect screen.contains("      S  M") and screen.contains("Red   ●  ●")
   expect screen.contains("Blue  ·  ●") and screen.contains("Dead end after Blue, at size: S")
@@ -200,7 +145,7 @@ test "the grid shows which combinations are missing, and which items clash" {
 }
 
 test "a page that's mostly holes is offered a split, which can be declined, taken and undone" {
-  var worker = Worker("anAll\r{left}{down}")
+  var worker = Worker(tees_and_pans).after("anAll\r{left}{down}")
   expect worker.press("").contains("Press x to split it.")
   expect worker.press("x").contains("All 6 items are kept, on 2 pages.")
   expect worker.press("").contains("from 19 to 1.")
@@ -216,12 +161,12 @@ test "a page that's mostly holes is offered a split, which can be declined, take
 
 test "a split's offer gives the missing combinations of all of its pages together" {
   stock = stock_from_table("color,size Red,S Red,M Blue,M Gray,20 Gray,24 Tan,24")
-  var worker = Worker.of(stock, one_page(stock, "All"))
+  var worker = Worker.with_catalog(stock, one_page(stock, "All")).resized(100, 30)
   expect worker.press("{select(0)}x").contains("from 10 to 2.")
 }
 
 test "the preview stops at a dead end, and sells the item that's chosen" {
-  var worker = Worker("{group_tees}{left}{down}p{down}\r")
+  var worker = Worker(tees_and_pans).after("{group_tees}{left}{down}p{down}\r")
   expect worker.press("").contains("✓ color: Blue") and worker.press("").contains("✗ S")
   expect worker.press("\r").contains("Dead end: no item is Blue › S.")
 
@@ -232,15 +177,17 @@ test "the preview stops at a dead end, and sells the item that's chosen" {
 }
 
 test "the preview goes from page to page, and doesn't sell a flagged item" {
-  var worker = Worker("{group_tees}{group_pans}{left}{down}p]")
+  var worker = Worker(tees_and_pans).after("{group_tees}{group_pans}{left}{down}p]")
   expect worker.press("{down}\r").contains("Held back: every item that's 28 cm is flagged.")
   expect worker.press("]").contains("Preview 1 of 2")
   expect worker.press("[{escape}").contains("P-1")
 }
 
 test "a page with no choices sells its one item, or nothing if it has two" {
-  expect Worker("/24\rn\r{left}{down}p").press("").contains("SKU    P-1")
-  expect Worker("/28\ran\r{left}{down}p").press("").contains("Nothing tells these apart: P-2, P-3")
+  expect Worker(tees_and_pans).press("/24\rn\r{left}{down}p").contains("SKU    P-1")
+  expect Worker(tees_and_pans)
+    .press("/28\ran\r{left}{down}p")
+    .contains("Nothing tells these apart: P-2, P-3")
 }
 
 test "no keys on any screen, at any size, leave a report out of date" (
@@ -249,13 +196,11 @@ test "no keys on any screen, at any size, leave a report out of date" (
   size: (u8, u8),
 ) {
   keys = if screen.0 { "anAll\r" } else { group_tees + group_pans }
-  var worker = Worker("{keys}{left}{down}{if screen.1 { "\r" } else { "p" }}")
-  worker.session.resize((size.0 % 100, size.1 % 30))
-  _ = worker.render()
+  var worker = Worker(tees_and_pans)
+    .after("{keys}{left}{down}{if screen.1 { "\r" } else { "p" }}")
+    .resized(size.0 % 100, size.1 % 30)
   for choice in choices {
-    events = worker.session.active_events()
-    worker.session.send_event(events[choice % events.size])
-    _ = worker.render()
+    worker.do_any(choice)
 
     app = worker.app
     fresh = List.filled_by(app.catalog.pages.size, page => Report(app.stock, app.catalog, page))
@@ -270,26 +215,14 @@ test "no keys on any screen, at any size, leave a report out of date" (
 }
 
 test "a supplier's file with no items can be browsed" {
-  app = App.new(Stock.from_csv("sku\n"), Catalog.new(0))
-  var worker = Worker { app, session: ui.Session.new((80, 24)) }
-  expect worker.press(" a\r{down}m").contains("There's no item to move.")
-}
-
-fn Worker.of(take stock: Stock, take catalog: Catalog) -> Worker {
-  var worker = Worker { app: App.new(stock, catalog), session: ui.Session.new((100, 30)) }
-  _ = worker.render()
-  worker
-}
-
-// The keys that list a page's items, or with none, those that aren't on a page.
-fn select(page: Size?) -> Text {
-  "{left}{home_key}{down.repeat(if page is some(at) { at + 1 } else { 0 })}{right}"
+  expect Worker("sku\n").press(" a\r{down}m").contains("There's no item to move.")
 }
 
 data Move { from: Place?, rows: Set<Place>, to: Place? }
 
 fn check_moves(shop: Shop, moves: [Move]) {
-  var worker = Worker.of(shop.stock(), shop.catalog()), homes = shop.placed.map(entry => entry.1)
+  var worker = Worker.with_catalog(shop.stock(), shop.catalog()).resized(100, 30)
+  var homes = shop.placed.map(entry => entry.1)
   for move in moves {
     listed = List.filled_by(homes.size, item => item).filter(item => homes[item] == move.from)
     rows = move.rows.keys().filter(row => row < listed.size)
@@ -319,7 +252,7 @@ test "items can be moved from any list to any other" {
 }
 
 fn check_shopping(shop: Shop) {
-  var worker = Worker.of(shop.stock(), shop.catalog())
+  var worker = Worker.with_catalog(shop.stock(), shop.catalog()).resized(100, 30)
   stock = shop.stock()
   for id, (_, place) in shop.placed {
     page = place else continue
@@ -337,11 +270,8 @@ fn check_shopping(shop: Shop) {
       })
     })
 
-    // The basket is the last panel. The one before it has the title, which could be any text.
-    basket = worker.press("")
-      .lines()
-      .filter_map(line => line.split_text("││").list()[1..].last())
-      .join("\n")
+    // The other panel has the title, which could be any text.
+    basket = worker.right_panel().join("\n")
     if twins == 0 {
       expect basket.contains("SKU    {item.sku} ")
     } else {
@@ -364,13 +294,9 @@ test "twins aren't sold on a page whose title looks like the basket" {
 
 test "every item of a crowded shop is bought or held back" { check_shopping(Shop.crowded(1)) }
 
-// Makes a page of pans with these lids, and opens its preview.
-fn Worker.previewing(lids: [Text]) -> Worker {
-  rows = List.filled_by(lids.size, at => "P-{at},Pan,{lids[at]}\n").join("")
-  stock = Stock.from_csv("sku,name,lid\n{rows}") catch _ { panic("the file is valid") }
-  var worker = Worker.of(stock, one_page(stock, "Pan"))
-  _ = worker.press("{select(0)}p")
-  worker
+fn pans_with(lids: [Text]) -> Text {
+  rows = List.filled_by(lids.size, at => "P-{at},Pan,{lids[at]}\n")
+  "sku,name,lid\n{rows.join("")}"
 }
 
 test "pans whose lids look the same to a shopper are flagged" {
@@ -379,12 +305,12 @@ test "pans whose lids look the same to a shopper are flagged" {
     ["Steel", "Gla\u{200b}ss", "Glass"],
     ["Steel", "\u{feff}", ""],
   )
-  expect Worker.previewing(lids).app.reports[0].flagged == [1, 2]
+  expect Worker.with_one_page(pans_with(lids)).app.reports[0].flagged == [1, 2]
 }
 
 test "a search finds an option whose first spelling has an invisible character" {
-  var worker = Worker.previewing(["Gla\u{ad}ss", "Glass", "Steel"])
-  _ = worker.press("{escape}/glass")
+  var worker = Worker.with_one_page(pans_with(["Gla\u{ad}ss", "Glass", "Steel"]))
+  _ = worker.press("/glass")
   expect worker.app.listed_items() == [0, 1]
 }
 
@@ -412,7 +338,8 @@ fn Worker.option_seen(edit self) -> Text {
 test "the preview has one option for each value that a shopper can tell from the others" {
   pairs = Piece.all.flat_map(first => Piece.all.map(second => (first, second)))
   values = if each(false, true) { pairs.reversed() } else { pairs }
-  var worker = Worker.previewing(values.map(((first, second)) => "{first.written}{second.written}"))
+  file = pans_with(values.map(((first, second)) => "{first.written}{second.written}"))
+  var worker = Worker.with_one_page(file).resized(100, 30).after("p")
   var shown = List<Text>()
   for _ in 0..worker.app.reports[0].survey.choices[0].options.size {
     shown.push(worker.option_seen())
@@ -426,28 +353,9 @@ test "the preview has one option for each value that a shopper can tell from the
 
 test "the preview shows where two long options differ" {
   start = "Tempered glass with a steam vent and a stay-cool knob in"
-  screen = Worker.previewing(["{start} black", "{start} white"]).press("")
+  file = pans_with(["{start} black", "{start} white"])
+  screen = Worker.with_one_page(file).resized(100, 30).press("p")
   expect screen.contains("black") and screen.contains("white")
-}
-
-// Opens a supplier's file at 80 by 24, with nothing on a page.
-fn Worker.reading(file: Str) -> Worker {
-  stock = Stock.from_csv(file) catch _ { panic("the file is valid") }
-  var worker = Worker {
-    app: App.new(stock, Catalog.new(stock.items.size)),
-    session: ui.Session.new((80, 24)),
-  }
-
-  _ = worker.render()
-  worker
-}
-
-// Returns the SKUs that a search lists, and then ends the search.
-fn Worker.find(edit self, query: Str) -> List<Text> {
-  _ = @press("/{query}")
-  skus = @app.listed_items().map(item => copy @app.stock.items[item].sku)
-  _ = @press(escape)
-  skus
 }
 
 const respelled_file = """
@@ -460,7 +368,7 @@ const respelled_file = """
   """
 
 test "each of the supplier's spellings of an option finds all of its items" {
-  var worker = Worker.reading(respelled_file)
+  var worker = Worker(respelled_file)
   for query in ["24 cm", "24cm"] { expect worker.find(query) == ["PAN-024", "PAN-025"] }
   for query in ["28cm", "28 cm"] { expect worker.find(query) == ["PAN-028", "PAN-029"] }
   for query in ["navyblue", "navy blue"] { expect worker.find(query) == ["PAN-024", "PAN-028"] }
@@ -468,7 +376,7 @@ test "each of the supplier's spellings of an option finds all of its items" {
 }
 
 test "a word also starts after a hyphen, a slash or an underscore" {
-  var worker = Worker.reading(respelled_file)
+  var worker = Worker(respelled_file)
   for query in ["024", "pan-024"] { expect worker.find(query) == ["PAN-024"] }
   for query in ["shirt", "t-shirt", "white", "1"] { expect worker.find(query) == ["TS_1"] }
   expect worker.find("hirt") == []
@@ -493,7 +401,7 @@ fn has_word_starting(text: Str, typed: Str) -> Bool {
 fn check_searches(rows: [[Spelling; 2]]) {
   lines =
     List.filled_by(rows.size, at => "P-{at},Pan/Wok,{rows[at][0].written},{rows[at][1].written}")
-  var worker = Worker.reading("sku,name,size,lid\n{lines.join("\n")}")
+  var worker = Worker("sku,name,size,lid\n{lines.join("\n")}")
   texts = List.filled_by(rows.size, at => {
     spellings = [0, 1].flat_map(column => {
       rows.map(row => row[column]).filter(other => other.option == rows[at][column].option)
@@ -524,24 +432,15 @@ test "two spellings find each other's items only if they're one option in one co
   check_searches([[first, :soft], [second, :soft], [:soft, second]])
 }
 
-// Opens a supplier's file with all of its items on one page, and lists them.
-fn Worker.listing(file: Str, size: (Int, Int) = (80, 24)) -> Worker {
-  stock = Stock.from_csv(file) catch _ { panic("the file is valid") }
-  var worker = Worker.of(stock, one_page(stock, "All"))
-  worker.session.resize(size)
-  _ = worker.press(select(0))
-  worker
-}
-
 const oxford_skus: List<Text> = ["NORTHWIND-OXFORD-NAVY-M-2026", "NORTHWIND-OXFORD-NAVY-M-2027"]
 
 test "two flagged items whose long SKUs differ only at the end can be told apart" {
   file = "sku,name,color,size\n{oxford_skus.map(sku => "{sku},Oxford Shirt,Navy,M\n").join("")}"
-  var worker = Worker.listing(file)
+  var worker = Worker.with_one_page(file)
   expect worker.press("").contains(oxford_skus[0]) and worker.press(down).contains(oxford_skus[1])
   expect worker.find("2026") == [oxford_skus[0]]
 
-  screen = Worker.listing(file, (200, 24)).press("")
+  screen = Worker.with_one_page(file).resized(200, 24).press("")
   for sku in oxford_skus { expect screen.contains("!{sku} Oxford Shirt Navy · M") }
 }
 
@@ -552,27 +451,9 @@ test "the grid heads two long colors in full" {
     T-2,Tee,S,Heather Charcoal Dark
     T-3,Tee,M,Heather Charcoal Dark
     """
-  screen = Worker.listing(file, (each(80, 200), 24)).press("\r")
+  screen = Worker.with_one_page(file).resized(each(80, 200), 24).press("\r")
   expect screen.contains("Heather Charcoal Light  Heather Charcoal Dark")
 }
-
-// Returns what's on the screen, and all that the keys at the bottom bring up in the way of details.
-fn Worker.read_all(edit self, key: Str = "i") -> Text {
-  var seen = @press("")
-  if not @listed_keys().contains("  {key} ") { return seen }
-
-  var screen = @press(key)
-  expect @listed_keys().contains("pagedown")
-  while not seen.ends_with(screen) {
-    seen.add(screen)
-    screen = @press(page_down)
-  }
-
-  _ = @press(escape)
-  seen
-}
-
-fn Worker.listed_keys(edit self) -> Text { "  " + @press("").lines().last_items(2).join("  ") }
 
 // No character is in two places, so it's plain whether each one was shown, however the text wraps.
 fn distinct_text(first: Int, length: Int) -> Text {
@@ -589,17 +470,12 @@ test "at 80 by 24, all of the item under the cursor can be read, however long it
   sku = distinct_text(narrow, each(5, 28, 200))
   name = distinct_text(narrow + 200, each(0, 30, 200))
   color = distinct_text(wide, each(2, 30, 1500))
-  var worker = Worker.listing("sku,name,color,size\nA,Tee,Red,S\n{sku},{name},{color},Petite\n")
+  var worker =
+    Worker.with_one_page("sku,name,color,size\nA,Tee,Red,S\n{sku},{name},{color},Petite\n")
   _ = worker.press(down)
   seen = worker.read_all()
   expect Set.of(seen.char_list()).has_all(Set.of((sku + name + color).char_list()))
   expect seen.contains("Petite")
-}
-
-// The columns inside the panel on the right.
-fn Worker.panel_width(edit self) -> Int {
-  top = @press("").lines()[1].cut_text("╮").1 else panic("there are two panels")
-  top.char_count() - 2
 }
 
 test "the list cuts a row only if it has no room for it" (
@@ -610,7 +486,7 @@ test "the list cuts a row only if it has no room for it" (
   (sku, name, color) =
     ("S".repeat(lengths.0 % 60 + 1), "n".repeat(lengths.1 % 60), "c".repeat(lengths.2 % 60))
   file = "sku,name,color\n{"X".repeat(90)},{"x".repeat(90)},x\n{sku},{name},{color}\n"
-  var worker = Worker.listing(file, (80 + Int(width), 24))
+  var worker = Worker.with_one_page(file).resized(80 + Int(width), 24)
   if not has_seen_longer { _ = worker.press("m\r") }
   _ = worker.press("/s\r")
 
@@ -627,10 +503,11 @@ test "the grid cuts a heading only if its column alone wouldn't fit" {
   lengths = each<List<Int>>([15, 15, 15, 15], [30, 2, 47], [48, 10, 90])
   colors = List.filled_by(lengths.size, at => "{"c".repeat(lengths[at] - 1)}{at}")
   rows = colors.map(color => "{color},{label},{color}\n").join("")
-  var worker = Worker.listing("sku,size,color\n{rows}other,S,{colors[0]}\n", (each(80, 120), 24))
+  var worker =
+    Worker.with_one_page("sku,size,color\n{rows}other,S,{colors[0]}\n").resized(each(80, 120), 24)
   _ = worker.press("\r\t")
   for color in colors {
-    headings = worker.press("").lines()[2].cut_text("││").1 else panic("there are two panels")
+    headings = worker.right_panel()[0]
 
     // A column has a gap of two before it, and the scrollbar is after it.
     fits = color.size + 3 <= worker.panel_width()
@@ -643,7 +520,7 @@ test "a row whose sizes are all flagged says so, and names all of its items" {
   sizes = ["XS", "S", "M", "L", "XL", "XXL"]
   reds = sizes.flat_map(size => [1, 2].map(number => ("RED-{size}-{number}", size)))
   rows = reds.map(((sku, size)) => "{sku},Red,{size}") + sizes.map(size => "B-{size},Blue,{size}")
-  var worker = Worker.listing("sku,color,size\n{rows.join("\n")}")
+  var worker = Worker.with_one_page("sku,color,size\n{rows.join("\n")}")
   _ = worker.press("\r")
   red = worker.read_all()
   expect red.contains("6 combinations are held back from sale") and not red.contains("No dead end")
@@ -678,8 +555,7 @@ fn check_grid(table: [[Crowd; 3]]) {
   sizes = [0, 1, 2].filter(size => table.any(row => row[size] != :missing))
   if sizes.size < 2 { return }
 
-  var worker = Worker.listing(file)
-  _ = worker.press("\r\t")
+  var worker = Worker.with_one_page(file).after("\r\t")
   for color, row in table {
     if row.all(crowd => crowd == :missing) { continue }
 
@@ -709,7 +585,7 @@ test "all that clash can be read on a page that has one choice, or none" {
   check_grid([[:crowd, :single, :crowd]])
 
   skus = [0, 1, 2].flat_map(size => skus_in(0, size, :crowd))
-  var worker = Worker.listing("sku\n{skus.join("\n")}")
+  var worker = Worker.with_one_page("sku\n{skus.join("\n")}")
   _ = worker.press("\r")
   seen = worker.read_all()
   expect skus.all(sku => seen.contains(sku))
@@ -718,14 +594,14 @@ test "all that clash can be read on a page that has one choice, or none" {
 // Checks a page's sizes as the preview shows them, and as the catalog saves them.
 fn check_sizes(supplied: [Str], expected: [Str]) {
   rows = List.filled_by(supplied.size, at => "P-{at},\"{supplied[at]}\"\n").join("")
-  var worker = Worker.listing("sku,size\n{rows}")
+  var worker = Worker.with_one_page("sku,size\n{rows}")
   _ = worker.press("p")
   for size in expected {
     expect ui.highlighted_text(worker.render()).trim().trim_suffix("1 item").trim() == size
     _ = worker.press(down)
   }
 
-  text = saved.encode(worker.app.stock, worker.app.catalog).words().list().join(" ")
+  text = worker.saved_text().words().list().join(" ")
   expect text.contains("\"options\": [ \"{expected.join("\", \"")}\" ]")
 }
 
@@ -755,11 +631,8 @@ test "the smallest and largest clothing sizes are in order" {
   )
 }
 
-// Types the keys, and returns the screen's words with one space between them.
-fn Worker.words(edit self, keys: Str = "") -> Text { @press(keys).words().list().join(" ") }
-
 test "g proposes the sample's 13 pages, Enter makes them, and one undo takes them all back" {
-  var worker = Worker.reading(sample_file)
+  var worker = Worker(sample_file)
   screen = worker.words("g")
   expect screen.contains("13 new pages, 0 joined · 400 items placed, 0 left out")
   expect screen.contains(
@@ -777,13 +650,12 @@ test "g proposes the sample's 13 pages, Enter makes them, and one undo takes the
 }
 
 test "a proposal that's canceled, or all skipped, leaves nothing to undo" {
-  var worker = Worker.reading(sample_file)
-  _ = worker.press("g" + each(escape, " {down}".repeat(13) + "\r"))
+  var worker = Worker(sample_file).after("g" + each(escape, " {down}".repeat(13) + "\r"))
   expect worker.press("u").contains("There's nothing to undo.") and worker.pages() == []
 }
 
 test "a skipped line's items stay on no page, and Space takes a skip back" {
-  var worker = Worker.reading(sample_file)
+  var worker = Worker(sample_file)
   screen = worker.words("g {down}{down} {home_key} ")
   expect screen.contains("12 new pages, 0 joined · 379 items placed, 0 left out, 21 skipped")
   expect screen.contains("skip Resort Shirt new") and screen.contains("✓ Everyday Tee")
@@ -792,7 +664,7 @@ test "a skipped line's items stay on no page, and Space takes a skip back" {
 }
 
 test "only marked items are gathered, if any that's on no page is marked" {
-  var worker = Worker.reading(sample_file)
+  var worker = Worker(sample_file)
   expect worker.press("/wok\rg").contains("400 items placed")
   screen = worker.words("{escape}ag")
   expect screen.contains("1 new page, 0 joined") and screen.contains("Wok new 13 0 2")
@@ -801,13 +673,13 @@ test "only marked items are gathered, if any that's on no page is marked" {
 }
 
 test "a proposal can't be saved, or undone from under the worker" {
-  var worker = Worker("{group_tees}gus")
+  var worker = Worker(tees_and_pans).after("{group_tees}gus")
   expect worker.pages() == ["Tee: T-1 T-2 T-3"] and worker.app.save_request is none
   expect worker.press("q").contains("Save before quitting?")
 }
 
 test "every key of a selected page is listed at 80 by 24" {
-  keys = Worker("{group_tees}{select(0)}").press("")
+  keys = Worker(tees_and_pans).press("{group_tees}{select(0)}")
   expect ["/ find", "g gather", "d remove page", "q quit"].all(key => keys.contains(key))
 }
 
@@ -819,7 +691,7 @@ fn barcoded_tees() -> Text {
 const switch_barcode = "a{down}{down} {escape}"
 
 test "an attribute that's switched off in the proposal is off on its new pages" {
-  var worker = Worker.reading(barcoded_tees())
+  var worker = Worker(barcoded_tees())
   expect worker.words("g").contains("Tee new 9 72 0")
   screen = worker.words(switch_barcode)
   expect screen.contains("Tee new 9 0 0") and screen.contains("switched off: barcode")
@@ -829,7 +701,7 @@ test "an attribute that's switched off in the proposal is off on its new pages" 
 }
 
 test "the settings last through Esc and undo, and only a change of one drops the skips" {
-  var worker = Worker.reading(barcoded_tees())
+  var worker = Worker(barcoded_tees())
   expect worker.press("g {switch_barcode}").contains("9 items placed")
   expect worker.words("b{down}\r").contains("3 new pages")
   expect worker.words(" b\rb{down}{escape}").contains("3 skipped")
@@ -842,11 +714,13 @@ test "the settings last through Esc and undo, and only a change of one drops the
 }
 
 test "a change of setting proposes pages for the same marked items" {
-  expect Worker("/tee\ragb{down}\r").words().contains("2 new pages, 0 joined · 3 items placed")
+  expect Worker(tees_and_pans)
+    .words("/tee\ragb{down}\r")
+    .contains("2 new pages, 0 joined · 3 items placed")
 }
 
 test "items that have no attributes can be gathered" {
-  var worker = Worker.reading("sku,name\n1,Tee\n2,Tee\n")
+  var worker = Worker("sku,name\n1,Tee\n2,Tee\n")
   expect worker.press("ga ").contains("has no attributes")
   expect worker.words("\rb{down}\r").contains("Tee new 2 0 2")
 }
@@ -859,11 +733,8 @@ const next_delivery = """
   """
 
 test "the next delivery joins pages that were split and renamed, and a repeat is left out" {
-  var first = Worker.reading(sample_file)
-  _ = first.press("g\r{select(2)}x\r{select(3)}r\x15Evening\r")
-  stock = Stock.from_csv("{sample_file}{next_delivery}")
-  opened = saved.decode(stock, saved.encode(first.app.stock, first.app.catalog))
-  var worker = Worker { app: App.new(stock, opened.catalog), session: ui.Session.new((80, 24)) }
+  var worker = Worker(sample_file).after("g\r{select(2)}x\r{select(3)}r\x15Evening\r")
+  worker.reopen_with("{sample_file}{next_delivery}")
 
   screen = worker.words("g")
   expect screen.contains("1 new page, 2 joined · 3 items placed, 1 left out")
@@ -884,14 +755,14 @@ test "the next delivery joins pages that were split and renamed, and a repeat is
 }
 
 test "an item that's left out for a blank is shown with what it lacks" {
-  var worker = Worker.reading("sku,name,style\nG1,,ST-1\nJ5,Jacket,\n")
+  var worker = Worker("sku,name,style\nG1,,ST-1\nJ5,Jacket,\n")
   expect worker.words("gl").contains("with no name to group by: │ │ G1 ST-1 │")
   expect worker.words("{escape}b{down}\rl").contains("with no style to group by: │ │ J5 Jacket │")
-  expect Worker("gl").press("").contains("No item is left out.")
+  expect Worker(tees_and_pans).press("gl").contains("No item is left out.")
 }
 
 test "a proposal that places nothing says why, and accepting it changes nothing" {
-  var worker = Worker.reading("sku\nG1\n")
+  var worker = Worker("sku\nG1\n")
   expect worker.press("g i").contains("0 items placed, 1 left out")
   expect worker.press("\ru").contains("There's nothing to undo.")
 }
@@ -900,10 +771,10 @@ test "at 80 by 24, all of a line and all that's left out can be read, however lo
   title = distinct_text(narrow, each(5, 400))
   (kept, gained, repeated) = (skus_in(0, 0, :crowd), skus_in(0, 1, :crowd), skus_in(1, 0, :crowd))
   rows = (kept + repeated).map(sku => "{sku},Tee,S") + gained.map(sku => "{sku},Tee,M")
-  stock = Stock.from_csv("sku,name,size\n{rows.join("\n")}")
+  stock = stock_from_csv("sku,name,size\n{rows.join("\n")}")
   var catalog = one_page(stock, title)
   catalog.move(catalog.items_on(0)[kept.size..], none)
-  var worker = Worker { app: App.new(stock, catalog), session: ui.Session.new((80, 24)) }
+  var worker = Worker.with_catalog(stock, catalog)
   _ = worker.press("g")
 
   items = worker.read_all()
@@ -918,15 +789,11 @@ test "whatever is pressed in a proposal, at any size, Enter gives the pages that
   choices: List<u8>,
   size: (u8, u8),
 ) {
-  var worker = Worker("/24\rn\rg")
-  worker.session.resize((size.0 % 100, size.1 % 30))
-  _ = worker.render()
+  var worker = Worker(tees_and_pans).after("/24\rn\rg").resized(size.0 % 100, size.1 % 30)
   for choice in choices {
     offer = copy worker.app.gathering else break
     skipped = copy worker.app.skipped_lines
-    events = worker.session.active_events()
-    worker.session.send_event(events[choice % events.size])
-    _ = worker.render()
+    worker.do_any(choice)
 
     app = worker.app
     expect app.catalog.homes[3] == 0 and not app.reports[0].flagged.has(3)
@@ -943,7 +810,7 @@ test "whatever is pressed in a proposal, at any size, Enter gives the pages that
 test "a count of missing combinations is shown whole, on its line or by i" {
   columns = each(9, 30)
   rows = List.filled_by(10, at => "{at},Tee{",{at}".repeat(columns)}")
-  var worker = Worker.reading("sku,name{",".repeat(columns)}\n{rows.join("\n")}")
+  var worker = Worker("sku,name{",".repeat(columns)}\n{rows.join("\n")}")
   missing = "{"9".repeat(columns - 1)}0"
   expect worker.words("g").contains("Tee new 10 {missing} 0") == (columns == 9)
   expect worker.press("i").contains("Missing combinations: {missing}.")
@@ -951,26 +818,6 @@ test "a count of missing combinations is shown whole, on its line or by i" {
 
 // The keys that rename the option in this row of the preview.
 fn rename(row: Int, name: Str) -> Text { "{home_key}{down.repeat(row)}r\x15{name}\r" }
-
-// Reads the options that the preview offers, from the screen.
-fn Worker.options(edit self) -> List<Text> {
-  @press("").lines().filter_map(line => {
-    row = try line.cut_text("││").1
-    name = row.trim_prefix("✗").trim_prefix("!").trim().cut_text("  ").0
-    if name == "│" { none } else { copy name }
-  })
-}
-
-fn Worker.saved_text(self) -> Text { saved.encode(@app.stock, @app.catalog) }
-
-// Saves the catalog, and opens it again with this supplier's file.
-fn Worker.reopened(self, file: Str) -> Worker {
-  stock = Stock.from_csv(file)
-  opened = saved.decode(stock, @saved_text())
-  var worker = Worker { app: App.new(stock, opened.catalog), session: ui.Session.new((80, 24)) }
-  _ = worker.render()
-  worker
-}
 
 // Returns the picks of each SKU in the saved catalog.
 fn Worker.saved_picks(self) -> Map<Text, List<Text>> {
@@ -999,7 +846,7 @@ fn Worker.pages_offering(self, color: Str) -> List<Text> {
 const navy_pages: List<Text> = ["Everyday Tee", "Oxford Shirt", "Pique Polo", "Henley Shirt"]
 
 test "Navy is renamed on every page, in searches and in the saved catalog, and one undo is enough" {
-  var worker = Worker.reading(sample_file)
+  var worker = Worker(sample_file)
   expect worker.press("g\r{select(0)}p").contains("r rename")
   (pages, before) = (worker.pages(), worker.saved_text())
   worker.app.note_saved()
@@ -1018,14 +865,13 @@ test "Navy is renamed on every page, in searches and in the saved catalog, and o
 }
 
 test "a name covers each spelling, is offered after reopening, and goes when it's left blank" {
-  var first = Worker.reading(sample_file)
-  _ = first.press("g\r{select(1)}p")
-  row = first.options().find("Sky") else panic("Oxford Shirt has it")
-  before = first.saved_text()
-  _ = first.press(rename(row, "  Sky   Blue "))
-  expect first.saved_count("Sky Blue") == 17 and first.saved_picks()["OXF-019"].has("Sky Blue")
+  var worker = Worker(sample_file).after("g\r{select(1)}p")
+  row = worker.options().find("Sky") else panic("Oxford Shirt has it")
+  before = worker.saved_text()
+  _ = worker.press(rename(row, "  Sky   Blue "))
+  expect worker.saved_count("Sky Blue") == 17 and worker.saved_picks()["OXF-019"].has("Sky Blue")
 
-  var worker = first.reopened(sample_file)
+  worker.reopen_with(sample_file)
   _ = worker.press("{select(1)}p{down.repeat(row)}")
   expect worker.press("r!").contains("│ Sky Blue! ")
   expect not worker.press(escape).contains("not saved") and worker.app.history.is_empty()
@@ -1042,16 +888,14 @@ const polos = """
   P4,Polo - WHT / SML,WHT,SML,
   """
 
-// Ends in the preview, with Navy picked. Each size that's named moves ahead of those that aren't.
-fn Worker.with_named_polos() -> Worker {
-  var worker = Worker.reading(polos)
+// These keys end in the preview, with Navy picked. Each size that's named moves ahead of the rest.
+fn name_the_polos() -> Text {
   sizes = rename(0, "Large") + rename(1, "Small") + rename(2, "Medium")
-  _ = worker.press("g\r{select(0)}p{rename(0, "Navy")}\r{sizes}")
-  worker
+  "g\r{select(0)}p{rename(0, "Navy")}\r{sizes}"
 }
 
 test "options are ordered by their names, and the same text under another attribute stays" {
-  var worker = Worker.with_named_polos()
+  var worker = Worker(polos).after(name_the_polos())
   expect worker.options() == ["Small", "Medium", "Large"]
   expect ui.highlighted_text(worker.render()).contains("Medium")
 
@@ -1067,7 +911,7 @@ test "options are ordered by their names, and the same text under another attrib
 }
 
 test "the lists of items and the grid show the names" {
-  var worker = Worker.with_named_polos()
+  var worker = Worker(polos).after(name_the_polos())
   expect worker.press(escape).contains("Navy · Small · WHT")
   expect worker.read_all().contains("size: Large")
   grid = worker.press("\r")
@@ -1076,7 +920,8 @@ test "the lists of items and the grid show the names" {
 }
 
 test "a later delivery's item joins its page, with the names" {
-  var worker = Worker.with_named_polos().reopened("{polos}\nP5,Polo - nvy / MED,nvy,MED,NVY")
+  var worker = Worker(polos).after(name_the_polos())
+  worker.reopen_with("{polos}\nP5,Polo - nvy / MED,nvy,MED,NVY")
   expect worker.words("gi").contains("P5 Polo - nvy / MED Navy · Medium · NVY")
   _ = worker.press("{escape}\r")
   expect worker.pages() == ["Polo: P1 P2 P3 P4 P5"]
@@ -1085,7 +930,8 @@ test "a later delivery's item joins its page, with the names" {
 
 test "a later item that's spelled as the name is that option, and takes nothing off sale" {
   more = "P5,Polo - NAVY / large,NAVY,large,NVY\nP6,Polo - NAVY / MED,NAVY,MED,NVY"
-  var worker = Worker.with_named_polos().reopened("{polos}\n{more}")
+  var worker = Worker(polos).after(name_the_polos())
+  worker.reopen_with("{polos}\n{more}")
   expect worker.press("gl").contains("because it matches P1")
   _ = worker.press("{escape}\r{select(0)}")
   expect worker.saved_picks()["P6"] == ["Navy", "Medium", "NVY"]
@@ -1094,7 +940,7 @@ test "a later item that's spelled as the name is that option, and takes nothing 
 }
 
 test "a name that another option has makes them one, and the worker is told what that flags" {
-  var worker = Worker.listing("sku,color,size\nA,Red,S\nB,Red,M\nC,Blue,L\n")
+  var worker = Worker.with_one_page("sku,color,size\nA,Red,S\nB,Red,M\nC,Blue,L\n")
   screen = worker.words("p\r{rename(0, "m")}")
   expect screen.contains("Another size has that name, so the two are now one option.")
   expect screen.contains("That flags 2 more items.")
@@ -1105,21 +951,20 @@ test "a name that another option has makes them one, and the worker is told what
 }
 
 test "a name that changes nothing isn't a step" {
-  var worker = Worker.listing(polos)
-  _ = worker.press("p{rename(0, each("NVY", " NVY ", "", "(none)"))}")
+  var worker = Worker.with_one_page(polos).after("p{rename(0, each("NVY", " NVY ", "", "(none)"))}")
   expect worker.app.dialog is none and worker.app.history.is_empty()
 }
 
 test "a split's new titles use the names, and a later rename leaves them alone" {
   stock = stock_from_table("name,cloth,size,fit Tee,WL,S,Slim Tee,WL,M,Slim Tee,SK,L,Wide")
-  var worker = Worker.of(stock, one_page(stock, "Tee"))
+  var worker = Worker.with_catalog(stock, one_page(stock, "Tee")).resized(100, 30)
   _ = worker.press("{select(0)}p{rename(0, "Wool")}{escape}x\r")
   worker.app.rename_option("cloth", "SK", "Silk")
   expect worker.pages() == ["Tee - Wool: 1 2", "Tee - SK: 3"]
 }
 
 test "u undoes a rename in the preview, even one that's picked, and no other change" {
-  var worker = Worker.reading(polos)
+  var worker = Worker(polos)
   expect not worker.press("g\r{select(0)}p").contains("u undo")
   screen = worker.press("{rename(0, "Navy")}\r{rename(0, "Large")}")
   expect screen.contains("u undo") and worker.press("u").contains("✓ color: Navy")
@@ -1140,7 +985,7 @@ table Name | typed: Str {
 type PreviewStep = pick(row: Place) | unpick | next_page | undo | rename(row: Place, name: Name)
 
 fn check_preview_steps(shop: Shop, steps: [PreviewStep]) {
-  var worker = Worker.of(shop.stock(), shop.catalog())
+  var worker = Worker.with_catalog(shop.stock(), shop.catalog()).resized(100, 30)
   for step in steps {
     if worker.app.screen is :sorting { _ = worker.press("{select(0)}p") }
     :preview(page, picks) = copy worker.app.screen else panic("it's the preview")
@@ -1187,7 +1032,7 @@ test "any renames, picks and undos move no item, and leave what's shown and save
 }
 
 test "the names outlast any other change, even removing the only page" {
-  var worker = Worker.with_named_polos()
+  var worker = Worker(polos).after(name_the_polos())
   before = copy worker.app.catalog.names
   _ = worker.press(escape + each("m\r", "nOther\r", "r Shirt\r", "\r] ", "x\r", "dg\r"))
   expect worker.app.history.size > 5 and worker.app.catalog.names == before
@@ -1197,10 +1042,10 @@ test "a name that made two colors one can be taken back after reopening, with or
   count = each(4, 2)
   rows = ["A,Tee,NVY,S", "B,Tee,BLK,S", "C,Tee,NVY,M", "D,Tee,BLK,M"]
   file = "sku,name,color,size\n{rows[..count].join("\n")}"
-  var first = Worker.reading(file)
-  _ = first.press("g\r{select(0)}p{rename(0, "BLK")}")
+  var worker = Worker(file).after("g\r{select(0)}p{rename(0, "BLK")}")
+  joined = worker.saved_text()
 
-  var worker = first.reopened(file)
+  worker.reopen_with(file)
   expect worker.words("{select(0)}p").contains("o rename other")
   expect worker.press("o").contains("color: BLK") and worker.listed_keys().contains("enter rename")
   _ = worker.press("\r\x15\r")
@@ -1208,7 +1053,7 @@ test "a name that made two colors one can be taken back after reopening, with or
   expect worker.saved_picks().size == count and worker.saved_text().contains(`"flagged": []`)
 
   _ = worker.press("u")
-  expect worker.saved_text() == first.saved_text() and worker.app.reports[0].flagged.size == count
+  expect worker.saved_text() == joined and worker.app.reports[0].flagged.size == count
 }
 
 // Reads down the dialog of other options, and gives this one a blank name.
@@ -1229,7 +1074,7 @@ type Naming = (u8, Place, Name)
 fn check_names_come_off(shop: Shop, namings: [Naming]) {
   if shop.placed.is_empty() { return }
 
-  var first = Worker.of(shop.stock(), shop.catalog())
+  var first = Worker.with_catalog(shop.stock(), shop.catalog()).resized(100, 30)
   for (item, at, name) in namings {
     option = copy first.app.stock.items[item % shop.placed.size].value(attributes[at])
     if not option.is_empty() { first.app.rename_option(attributes[at], option, name.typed) }
@@ -1237,7 +1082,7 @@ fn check_names_come_off(shop: Shop, namings: [Naming]) {
 
   // She has nothing to undo, as after a reopening.
   supplied = shop.stock()
-  var worker = Worker.of(supplied, first.app.catalog.value)
+  var worker = Worker.with_catalog(supplied, first.app.catalog.value).resized(100, 30)
   for id, (_, place) in shop.placed {
     page = place else continue
     for attribute in attributes {
@@ -1268,7 +1113,7 @@ test "after any renames, the preview can give each item on a page the supplier's
 }
 
 test "an option under the title is renamed on every page, and a blank one isn't offered" {
-  var worker = Worker.reading("sku,name,color,fit,lid\nA,Tee,NVY,Slim,\nB,Cap,NVY,,\nC,Cap,RED,,")
+  var worker = Worker("sku,name,color,fit,lid\nA,Tee,NVY,Slim,\nB,Cap,NVY,,\nC,Cap,RED,,")
   screen = worker.press("g\r{select(0)}po")
   expect screen.contains("color: NVY") and screen.contains("fit: Slim")
   expect not screen.contains("lid") and worker.press("\r\x15Navy\r").contains("Navy · Slim")
@@ -1277,13 +1122,13 @@ test "an option under the title is renamed on every page, and a blank one isn't 
 }
 
 test "a pick isn't taken for one of the choice that a rename puts before it" {
-  var worker = Worker.listing("sku,color,trim\nA,NVY,NVY\nB,BLK,WHT\n")
+  var worker = Worker.with_one_page("sku,color,trim\nA,NVY,NVY\nB,BLK,WHT\n")
   expect worker.press("p{rename(0, "BLK")}\r").contains("✓ trim: NVY")
   expect not worker.press(each("o\r\x15\r", "u")).contains("✓")
 }
 
 test "a size S that follows the word Shirt isn't read as the category Shirts" {
-  var worker = Worker.reading("""
+  var worker = Worker("""
     sku,name,category,color,size
     A,Oxford Shirt S,Shirts,,S
     B,Oxford Shirt M,Shirts,,M
@@ -1298,8 +1143,7 @@ test "a size S that follows the word Shirt isn't read as the category Shirts" {
 
 test "two flagged items can be told apart by their prices" {
   file = "sku,name,price,color\nA,Tee,9.99,Red\nB,Tee,24.99,Red\nC,Tee,,Blue\n"
-  var worker = Worker.reading(file)
-  _ = worker.press("g\r{select(0)}")
+  var worker = Worker(file).after("g\r{select(0)}")
   for price in ["9.99", "24.99"] {
     expect worker.press("").contains("Price {price}")
     expect worker.press("i").contains("price: {price}")
@@ -1318,20 +1162,18 @@ test "each cell of an item's row can be read, and its price is below the list wh
     distinct_text(wide + 400 * at, if at == long { length } else { 6 })
   })
 
-  var worker = Worker.listing("{columns.join(",")}\n{row.join(",")}")
+  var worker = Worker.with_one_page("{columns.join(",")}\n{row.join(",")}")
   expect worker.press("").contains(row[2].first_bytes(18))
   expect Set.of(worker.read_all().char_list()).has_all(Set.of(row.join("").char_list()))
 }
 
 // Returns the text in the preview's right panel, without its spaces or the ends of its lines.
-fn Worker.basket(edit self) -> Text {
-  rows = @press("").lines().filter_map(line => line.cut_text("││").1)
-  rows.join("").replace("│", "").replace(" ", "")
-}
+fn Worker.basket(edit self) -> Text { @right_panel().join("").replace("│", "").replace(" ", "") }
 
 test "the basket shows a long SKU to its last digit, and the price" {
   sku = "ACME-NORTH-2027-SPRING-OXFORD-LONGSLEEVE-NAVY-0001"
-  var worker = Worker.listing("sku,name,price,color\n{sku},Oxford,39.99,Navy\nB,Oxford,39.99,Red\n")
+  var worker =
+    Worker.with_one_page("sku,name,price,color\n{sku},Oxford,39.99,Navy\nB,Oxford,39.99,Red\n")
   _ = worker.press("p\r")
   expect worker.basket() == "OxfordNavySKU{sku}Price39.99"
 }
@@ -1341,7 +1183,7 @@ test "the basket cuts nothing while it has room, and a long name doesn't cut the
   color = distinct_text(wide + 1000, each(3, 60))
   sku = distinct_text(narrow, each(3, 33, 34, 120))
   price = distinct_text(narrow + 200, each(3, 50))
-  var worker = Worker.listing("sku,name,price,color\n{sku},{name},{price},{color}\n")
+  var worker = Worker.with_one_page("sku,name,price,color\n{sku},{name},{price},{color}\n")
   _ = worker.press("p")
   basket = worker.basket()
   expect basket.ends_with("SKU{sku}Price{price}")
@@ -1349,7 +1191,7 @@ test "the basket cuts nothing while it has room, and a long name doesn't cut the
 }
 
 test "names that are set off by long dashes, bars or colons gather into their products" {
-  var worker = Worker.reading("""
+  var worker = Worker("""
     sku,name,color,size
     A,Tee – Navy – M,Navy,M
     B,Tee — Red — M,Red,M
@@ -1378,10 +1220,11 @@ fn check_tee_titles(form: Str, navy_title: Str) {
   })
 
   file = "sku,name,color,size\n{rows.join("\n")}"
-  var worker = Worker.reading(file)
+  var worker = Worker(file)
   expect worker.words("  n").contains("│ {navy_title} │")
   _ = worker.press("{escape}{escape}g\r{select(0)}x\r")
-  expect worker.reopened(file).pages() == ["{navy_title}: A B", "Tee: C D E F"]
+  worker.reopen_with(file)
+  expect worker.pages() == ["{navy_title}: A B", "Tee: C D E F"]
 }
 
 test "n and x leave no long dash at a title's end" {
