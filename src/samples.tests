@@ -93,3 +93,31 @@ pub fn Shop.crowded(seed: u64) -> Shop {
   ]
   Shop { setups, placed }
 }
+
+pub fn pans_with(lids: [Text]) -> Text {
+  rows = List.filled_by(lids.size, at => "P-{at},Pan,{lids[at]}\n")
+  "sku,name,lid\n{rows.join("")}"
+}
+
+// No character is in two places, so it's plain whether each one was shown, however the text wraps.
+pub fn distinct_text(first: Int, length: Int) -> Text {
+  var text = ""
+  for code in first..first + length { text.push_char(Char.of(u32(code)) else panic("it's valid")) }
+  text
+}
+
+// Where runs of letters begin that are one column wide, and two.
+pub const narrow = 0x1401
+pub const wide = 0x4e00
+
+// How many items a combination has.
+pub table Crowd | count: Int {
+  missing       | 0
+  single        | 1
+  pair          | 2
+  crowd         | 30
+}
+
+pub fn skus_in(color: Int, size: Int, crowd: Crowd) -> List<Text> {
+  List.filled_by(crowd.count, at => "NORTHWIND-OXFORD-C{color}-S{size}-{at}-2027")
+}

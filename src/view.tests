@@ -1,8 +1,10 @@
+// What holds on every screen. Each screen has its own tests in view/.
 import json
 import ./proposal
 import ./report { Report }
 import ./samples {
-  Place, Row, Setup, Shop, attributes, one_page, sample_file, stock_from_csv, stock_from_table,
+  Crowd, Place, Row, Setup, Shop, attributes, distinct_text, narrow, one_page, pans_with,
+  sample_file, skus_in, stock_from_csv, stock_from_table, wide,
 }
 import ./saved
 import ./shop { prospect }
@@ -17,13 +19,6 @@ test "the items that a search finds can be put on a page that's named after them
   screen = worker.press("")
   expect screen.contains("Moved 3 items to Tee.") and screen.contains("3 of 6 items on 1 page")
   expect screen.contains("P-1") and not screen.contains("T-1")
-}
-
-test "a search needs every word, in any field, and its letters aren't shortcuts" {
-  var worker = Worker(tees_and_pans).after("/STEEL 28")
-  expect worker.app.listed_items() == [4, 5]
-  _ = worker.press("q{escape}")
-  expect worker.app.listed_items().size == 6 and not worker.session.has_quit()
 }
 
 test "marks add up over several searches" {
@@ -294,11 +289,6 @@ test "twins aren't sold on a page whose title looks like the basket" {
 
 test "every item of a crowded shop is bought or held back" { check_shopping(Shop.crowded(1)) }
 
-fn pans_with(lids: [Text]) -> Text {
-  rows = List.filled_by(lids.size, at => "P-{at},Pan,{lids[at]}\n")
-  "sku,name,lid\n{rows.join("")}"
-}
-
 test "pans whose lids look the same to a shopper are flagged" {
   lids = each<List<Text>>(
     ["Steel", "(none)", ""],
@@ -306,12 +296,6 @@ test "pans whose lids look the same to a shopper are flagged" {
     ["Steel", "\u{feff}", ""],
   )
   expect Worker.with_one_page(pans_with(lids)).app.reports[0].flagged == [1, 2]
-}
-
-test "a search finds an option whose first spelling has an invisible character" {
-  var worker = Worker.with_one_page(pans_with(["Gla\u{ad}ss", "Glass", "Steel"]))
-  _ = worker.press("/glass")
-  expect worker.app.listed_items() == [0, 1]
 }
 
 table Piece        | written: Str                            | seen: Str {
@@ -358,80 +342,6 @@ test "the preview shows where two long options differ" {
   expect screen.contains("black") and screen.contains("white")
 }
 
-const respelled_file = """
-  sku,name,size,color
-  PAN-024,Pan,24cm,Navy Blue
-  PAN-025,Pan,24 cm,Red
-  PAN-028,Pan,28 cm,NavyBlue
-  PAN-029,Pan,28cm,Red
-  TS_1,V-Neck T-Shirt,M,Black/White
-  """
-
-test "each of the supplier's spellings of an option finds all of its items" {
-  var worker = Worker(respelled_file)
-  for query in ["24 cm", "24cm"] { expect worker.find(query) == ["PAN-024", "PAN-025"] }
-  for query in ["28cm", "28 cm"] { expect worker.find(query) == ["PAN-028", "PAN-029"] }
-  for query in ["navyblue", "navy blue"] { expect worker.find(query) == ["PAN-024", "PAN-028"] }
-  expect worker.find("28cm red") == ["PAN-029"]
-}
-
-test "a word also starts after a hyphen, a slash or an underscore" {
-  var worker = Worker(respelled_file)
-  for query in ["024", "pan-024"] { expect worker.find(query) == ["PAN-024"] }
-  for query in ["shirt", "t-shirt", "white", "1"] { expect worker.find(query) == ["TS_1"] }
-  expect worker.find("hirt") == []
-}
-
-// Values as a supplier might write them. Those with the same `option` are one option.
-table Spelling | written: Str       | readable: Str      | option: Str {
-  closed       | "24cm"             | "24cm"             | "24"
-  spaced       | "24 cm"            | "24 cm"            | "24"
-  odd          | "24\u{a0}C M"      | "24 c m"           | "24"
-  hyphenated   | "Off-White/Red_1"  | "off-white/red_1"  | "white"
-  loose        | "Off- White/Red_1" | "off- white/red_1" | "white"
-  soft         | "Ré\u{ad}d"        | "réd"              | "red"
-  empty        | ""                 | ""                 | ""
-  called_none  | "(None)"           | "(none)"           | ""
-}
-
-fn has_word_starting(text: Str, typed: Str) -> Bool {
-  [" ", "-", "/", "_"].any(before => " {text}".contains("{before}{typed}"))
-}
-
-fn check_searches(rows: [[Spelling; 2]]) {
-  lines =
-    List.filled_by(rows.size, at => "P-{at},Pan/Wok,{rows[at][0].written},{rows[at][1].written}")
-  var worker = Worker("sku,name,size,lid\n{lines.join("\n")}")
-  texts = List.filled_by(rows.size, at => {
-    spellings = [0, 1].flat_map(column => {
-      rows.map(row => row[column]).filter(other => other.option == rows[at][column].option)
-    })
-
-    "p-{at} pan/wok {spellings.map(spelling => spelling.readable).join(" ")}"
-  })
-
-  others = ["wok 1", "p-1", "white/r", "red_1", "off-", "hite", "4cm", "m", "-white", "white-red"]
-  queries = Spelling.all.map(spelling => (spelling.written, spelling.readable))
-    + others.map(query => (query, query))
-  for (typed, readable) in queries {
-    expected = List
-      .filled_by(rows.size, at => at)
-      .filter(at => readable.words().all(word => has_word_starting(texts[at], word)))
-    expect worker.find(typed) == expected.map(at => "P-{at}")
-  }
-}
-
-test "a search lists exactly the items that have its words, however an option was spelled" (
-  rows: List<[Spelling; 2]>,
-) {
-  check_searches(rows)
-}
-
-test "two spellings find each other's items only if they're one option in one column" {
-  (first, second) = (each(Spelling.all), each(Spelling.all))
-  check_searches([[first, :soft], [second, :soft], [:soft, second]])
-}
-
 const oxford_skus: List<Text> = ["NORTHWIND-OXFORD-NAVY-M-2026", "NORTHWIND-OXFORD-NAVY-M-2027"]
 
 test "two flagged items whose long SKUs differ only at the end can be told apart" {
@@ -454,17 +364,6 @@ test "the grid heads two long colors in full" {
   screen = Worker.with_one_page(file).resized(each(80, 200), 24).press("\r")
   expect screen.contains("Heather Charcoal Light  Heather Charcoal Dark")
 }
-
-// No character is in two places, so it's plain whether each one was shown, however the text wraps.
-fn distinct_text(first: Int, length: Int) -> Text {
-  var text = ""
-  for code in first..first + length { text.push_char(Char.of(u32(code)) else panic("it's valid")) }
-  text
-}
-
-// Where runs of letters begin that are one column wide, and two.
-const narrow = 0x1401
-const wide = 0x4e00
 
 test "at 80 by 24, all of the item under the cursor can be read, however long it is" {
   sku = distinct_text(narrow, each(5, 28, 200))
@@ -529,18 +428,6 @@ test "a row whose sizes are all flagged says so, and names all of its items" {
   blue = worker.press("\t{down}")
   expect blue.contains("No dead end in this row.") and not blue.contains("held back")
   expect blue.contains("No combination is missing.")
-}
-
-// How many items a combination has.
-table Crowd | count: Int {
-  missing   | 0
-  single    | 1
-  pair      | 2
-  crowd     | 30
-}
-
-fn skus_in(color: Int, size: Int, crowd: Crowd) -> List<Text> {
-  List.filled_by(crowd.count, at => "NORTHWIND-OXFORD-C{color}-S{size}-{at}-2027")
 }
 
 // The table has a row for each color, and a column for each size.
