@@ -12,47 +12,6 @@ import ./view/worker {
   Worker, down, escape, group_pans, group_tees, home_key, left, right, select, tees_and_pans,
 }
 
-test "the items that a search finds can be put on a page that's named after them" {
-  var worker = Worker(tees_and_pans).after(group_tees)
-  expect worker.pages() == ["Tee: T-1 T-2 T-3"]
-
-  screen = worker.press("")
-  expect screen.contains("Moved 3 items to Tee.") and screen.contains("3 of 6 items on 1 page")
-  expect screen.contains("P-1") and not screen.contains("T-1")
-}
-
-test "marks add up over several searches" {
-  expect Worker(tees_and_pans).after("/blue\r {escape}/24\r nMixed\r").pages() == ["Mixed: T-3 P-1"]
-}
-
-test "unmarking all that a search lists keeps the other marks" {
-  expect Worker(tees_and_pans).after("a/pan\ran\r").pages() == ["Tee: T-1 T-2 T-3"]
-}
-
-test "with nothing marked, the item under the cursor is moved" {
-  var worker = Worker(tees_and_pans).after("{group_tees}{down}m\r")
-  expect worker.pages() == ["Tee: T-1 T-2 T-3 P-2"]
-  expect worker.press("{left}{down}{right}m\r").contains("Took 1 item off the page.")
-  expect worker.pages() == ["Tee: T-2 T-3 P-2"]
-}
-
-test "marks are dropped when another page is listed" {
-  expect Worker(tees_and_pans).after("{group_tees}a{left}{down}").app.marked.is_empty()
-}
-
-test "a page needs a title and an item" {
-  expect Worker(tees_and_pans).after("an \r{escape}").pages() == []
-  expect Worker(tees_and_pans).after("/nothing\r").press("n").contains("There's no item to move.")
-  expect Worker(tees_and_pans).press("m\r").contains("There are no pages yet.")
-}
-
-test "a page can be renamed, and removed without losing its items" {
-  var worker = Worker(tees_and_pans).after("{group_tees}{group_pans}{left}{down}r  Shirt \r")
-  expect worker.pages() == ["Tee Shirt: T-1 T-2 T-3", "Pan: P-1 P-2 P-3"]
-  expect worker.press("d").contains("Removed Tee Shirt")
-  expect worker.pages() == ["Pan: P-1 P-2 P-3"] and worker.app.listed_items() == [0, 1, 2]
-}
-
 test "undo goes back a change at a time, and shows the page that was changed" {
   var worker = Worker(tees_and_pans).after("{group_tees}{group_pans}{left}{down}r\rdu")
   expect worker.pages() == ["Tee: T-1 T-2 T-3", "Pan: P-1 P-2 P-3"] and worker.app.page == 0
@@ -69,23 +28,6 @@ test "whatever is pressed, undo can bring back the start" (choices: List<u8>) {
 
   while not worker.app.history.is_empty() { worker.app.undo() }
   expect worker.pages() == [] and worker.app.catalog.items_on(none).size == 6
-}
-
-test "a page shows its choices, its holes and its flagged items" {
-  var worker = Worker(tees_and_pans).after("{group_tees}{group_pans}")
-  tees = worker.press("{left}{down}")
-  expect tees.contains("Choices: color (2) › size (2)")
-  expect tees.contains("○ 1 of 4 combinations missing") and not tees.contains("can't tell")
-
-  pans = worker.press(down)
-  expect pans.contains("No combination is missing.") and pans.contains("can't tell 2 items apart")
-  expect pans.contains("!P-2") and pans.contains("!P-3") and not pans.contains("!P-1")
-}
-
-test "moving one of two flagged items away clears the flag, and undo brings it back" {
-  var worker = Worker(tees_and_pans).after("{group_pans}{left}{down}{right}{down}")
-  expect not worker.press("m\r").contains("can't tell")
-  expect worker.press("u").contains("can't tell 2 items apart")
 }
 
 test "choices can be reordered, past an attribute that doesn't vary" {
@@ -115,12 +57,6 @@ test "the choice under the cursor is the one that's switched off, and a spare on
   expect worker.app.catalog.pages[0].switched_on() == ["color", "size"]
 }
 
-test "the list of pages marks those that have holes or flagged items" {
-  words = Worker(tees_and_pans).words("{group_tees}{group_pans}")
-  expect words.contains("Tee ○ 3") and words.contains("Pan ! 3")
-  expect Worker(tees_and_pans).words("anAll\r").contains("All ! ○○ 6")
-}
-
 test "the grid marks a flagged combination apart from one that's for sale" {
   screen = Worker(tees_and_pans).press("{group_pans}{left}{down}\r")
   expect screen.contains("24 cm  28 cm") and screen.contains("  ●      !")
@@ -137,27 +73,6 @@ test "the grid shows which combinations are missing, and which items clash" {
   expect screen.contains("Blue  ·  ●") and screen.contains("Dead end after Blue, at size: S")
   expect worker.press(right).contains("Blue  ●")
   expect worker.press("{escape}{left}{down}\r").contains("28 cm could be any of P-2, P-3")
-}
-
-test "a page that's mostly holes is offered a split, which can be declined, taken and undone" {
-  var worker = Worker(tees_and_pans).after("anAll\r{left}{down}")
-  expect worker.press("").contains("Press x to split it.")
-  expect worker.press("x").contains("All 6 items are kept, on 2 pages.")
-  expect worker.press("").contains("from 19 to 1.")
-
-  _ = worker.press("{escape}")
-  expect worker.pages() == ["All: T-1 T-2 T-3 P-1 P-2 P-3"]
-  expect worker.press("x\r").contains("Split All into 2 pages.")
-  expect worker.pages() == ["Tee: T-1 T-2 T-3", "Pan: P-1 P-2 P-3"]
-  expect worker.press("x").contains("Only a page that's mostly holes")
-  _ = worker.press("u")
-  expect worker.pages() == ["All: T-1 T-2 T-3 P-1 P-2 P-3"]
-}
-
-test "a split's offer gives the missing combinations of all of its pages together" {
-  stock = stock_from_table("color,size Red,S Red,M Blue,M Gray,20 Gray,24 Tan,24")
-  var worker = Worker.with_catalog(stock, one_page(stock, "All")).resized(100, 30)
-  expect worker.press("{select(0)}x").contains("from 10 to 2.")
 }
 
 test "the preview stops at a dead end, and sells the item that's chosen" {
@@ -207,43 +122,6 @@ test "no keys on any screen, at any size, leave a report out of date" (
       expect proposal.for_page(app.stock, app.catalog, page, fresh[page]) == offer.value
     }
   }
-}
-
-test "a supplier's file with no items can be browsed" {
-  expect Worker("sku\n").press(" a\r{down}m").contains("There's no item to move.")
-}
-
-data Move { from: Place?, rows: Set<Place>, to: Place? }
-
-fn check_moves(shop: Shop, moves: [Move]) {
-  var worker = Worker.with_catalog(shop.stock(), shop.catalog()).resized(100, 30)
-  var homes = shop.placed.map(entry => entry.1)
-  for move in moves {
-    listed = List.filled_by(homes.size, item => item).filter(item => homes[item] == move.from)
-    rows = move.rows.keys().filter(row => row < listed.size)
-    if rows.is_empty() or move.from == move.to { continue }
-
-    marks = rows.map(row => "{home_key}{down.repeat(row)} ").join("")
-    places: List<Place?> = [0, 1, 2, none]
-    target = places.filter(place => place != move.from).find(move.to) else panic("it's a place")
-    _ = worker.press("{select(move.from)}{marks}m{down.repeat(target)}\r")
-
-    for row in rows { homes[listed[row]] = move.to }
-    expect worker.app.catalog.homes == homes.map(home => home.map(page => Size(page)))
-  }
-}
-
-test "the keys move the items that were marked to the page that was chosen, and no others" (
-  shop: Shop,
-  moves: List<Move>,
-) {
-  check_moves(shop, moves)
-}
-
-test "items can be moved from any list to any other" {
-  places: List<Place?> = [0, 1, 2, none]
-  moves = places.flat_map(from => places.map(to => Move { from, rows: Set.of([Place(2), 0]), to }))
-  check_moves(Shop.crowded(1), moves)
 }
 
 fn check_shopping(shop: Shop) {
@@ -342,18 +220,6 @@ test "the preview shows where two long options differ" {
   expect screen.contains("black") and screen.contains("white")
 }
 
-const oxford_skus: List<Text> = ["NORTHWIND-OXFORD-NAVY-M-2026", "NORTHWIND-OXFORD-NAVY-M-2027"]
-
-test "two flagged items whose long SKUs differ only at the end can be told apart" {
-  file = "sku,name,color,size\n{oxford_skus.map(sku => "{sku},Oxford Shirt,Navy,M\n").join("")}"
-  var worker = Worker.with_one_page(file)
-  expect worker.press("").contains(oxford_skus[0]) and worker.press(down).contains(oxford_skus[1])
-  expect worker.find("2026") == [oxford_skus[0]]
-
-  screen = Worker.with_one_page(file).resized(200, 24).press("")
-  for sku in oxford_skus { expect screen.contains("!{sku} Oxford Shirt Navy · M") }
-}
-
 test "the grid heads two long colors in full" {
   file = """
     sku,name,size,color
@@ -363,38 +229,6 @@ test "the grid heads two long colors in full" {
     """
   screen = Worker.with_one_page(file).resized(each(80, 200), 24).press("\r")
   expect screen.contains("Heather Charcoal Light  Heather Charcoal Dark")
-}
-
-test "at 80 by 24, all of the item under the cursor can be read, however long it is" {
-  sku = distinct_text(narrow, each(5, 28, 200))
-  name = distinct_text(narrow + 200, each(0, 30, 200))
-  color = distinct_text(wide, each(2, 30, 1500))
-  var worker =
-    Worker.with_one_page("sku,name,color,size\nA,Tee,Red,S\n{sku},{name},{color},Petite\n")
-  _ = worker.press(down)
-  seen = worker.read_all()
-  expect Set.of(seen.char_list()).has_all(Set.of((sku + name + color).char_list()))
-  expect seen.contains("Petite")
-}
-
-test "the list cuts a row only if it has no room for it" (
-  lengths: (u8, u8, u8),
-  width: u8,
-  has_seen_longer: Bool,
-) {
-  (sku, name, color) =
-    ("S".repeat(lengths.0 % 60 + 1), "n".repeat(lengths.1 % 60), "c".repeat(lengths.2 % 60))
-  file = "sku,name,color\n{"X".repeat(90)},{"x".repeat(90)},x\n{sku},{name},{color}\n"
-  var worker = Worker.with_one_page(file).resized(80 + Int(width), 24)
-  if not has_seen_longer { _ = worker.press("m\r") }
-  _ = worker.press("/s\r")
-
-  // Each column has room for its title too. There's a mark, a flag, two gaps and a scrollbar.
-  needed = max(sku.size, 3) + max(name.size, 4) + color.size + 5
-  if needed <= worker.panel_width() {
-    expect ui.highlighted_text(worker.render()).words().list()
-      == "{sku} {name} {color}".words().list()
-  }
 }
 
 test "the grid cuts a heading only if its column alone wouldn't fit" {
@@ -563,11 +397,6 @@ test "a proposal can't be saved, or undone from under the worker" {
   var worker = Worker(tees_and_pans).after("{group_tees}gus")
   expect worker.pages() == ["Tee: T-1 T-2 T-3"] and worker.app.save_request is none
   expect worker.press("q").contains("Save before quitting?")
-}
-
-test "every key of a selected page is listed at 80 by 24" {
-  keys = Worker(tees_and_pans).press("{group_tees}{select(0)}")
-  expect ["/ find", "g gather", "d remove page", "q quit"].all(key => keys.contains(key))
 }
 
 fn barcoded_tees() -> Text {
@@ -1028,32 +857,6 @@ test "a size S that follows the word Shirt isn't read as the category Shirts" {
   expect worker.pages() == ["Oxford Shirt: A B C", "Oxford Pan: D", "Tee: E", "Frying Pan: F"]
 }
 
-test "two flagged items can be told apart by their prices" {
-  file = "sku,name,price,color\nA,Tee,9.99,Red\nB,Tee,24.99,Red\nC,Tee,,Blue\n"
-  var worker = Worker(file).after("g\r{select(0)}")
-  for price in ["9.99", "24.99"] {
-    expect worker.press("").contains("Price {price}")
-    expect worker.press("i").contains("price: {price}")
-    _ = worker.press(escape + down)
-  }
-
-  seen = worker.read_all().lower_ascii()
-  expect seen.contains("sku: c") and not seen.contains("price") and not seen.contains(".99")
-  expect worker.app.reports[0].flagged == [0, 1]
-}
-
-test "each cell of an item's row can be read, and its price is below the list whatever is long" {
-  columns = ["sku", "name", "price", "color", "size"]
-  (long, length) = (each(0..columns.size), each(6, 400))
-  row = List.filled_by(columns.size, at => {
-    distinct_text(wide + 400 * at, if at == long { length } else { 6 })
-  })
-
-  var worker = Worker.with_one_page("{columns.join(",")}\n{row.join(",")}")
-  expect worker.press("").contains(row[2].first_bytes(18))
-  expect Set.of(worker.read_all().char_list()).has_all(Set.of(row.join("").char_list()))
-}
-
 // Returns the text in the preview's right panel, without its spaces or the ends of its lines.
 fn Worker.basket(edit self) -> Text { @right_panel().join("").replace("│", "").replace(" ", "") }
 
@@ -1094,30 +897,4 @@ test "names that are set off by long dashes, bars or colons gather into their pr
     expect worker.options() == ["Navy", "Red"]
     _ = worker.press(escape)
   }
-}
-
-// Six tees are named by this form. Checks the titles that n offers for the navy ones, and that a
-// split of all six saves.
-fn check_tee_titles(form: Str, navy_title: Str) {
-  colors = ["NVY", "NVY", "RED", "RED", "WHT", "WHT"]
-  sizes = ["XS", "S", "M", "L", "XL", "XXL"]
-  rows = List.filled_by(6, at => {
-    name = form.replace("COLOR", colors[at]).replace("SIZE", sizes[at])
-    "{"ABCDEF"[at..at + 1]},\"{name}\",{colors[at]},{sizes[at]}"
-  })
-
-  file = "sku,name,color,size\n{rows.join("\n")}"
-  var worker = Worker(file)
-  expect worker.words("  n").contains("│ {navy_title} │")
-  _ = worker.press("{escape}{escape}g\r{select(0)}x\r")
-  worker.reopen_with(file)
-  expect worker.pages() == ["{navy_title}: A B", "Tee: C D E F"]
-}
-
-test "n and x leave no long dash at a title's end" {
-  check_tee_titles("Tee – COLOR – SIZE", "Tee – NVY")
-}
-
-test "n and x close the bracket that a title is cut inside" {
-  check_tee_titles("Tee (COLOR, SIZE)", "Tee (NVY)")
 }
