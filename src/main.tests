@@ -1,4 +1,5 @@
 // These tests run the real main on a simulated machine.
+import json
 import unix { SignalKind }
 import extra/tui
 import server/scenarios {
@@ -450,7 +451,27 @@ test "after any trouble with a save, the screen says so if the file differs" wit
 
 const sample: [u8] = embed "../examples/supplier.csv"
 
-test "the sample can be grouped, split, shopped and saved as README.md says" with scenarios {
+test "the sample can be gathered, split, shopped and saved as README.md says" with scenarios {
+  scenarios.run(main, autostart: false, () => {
+    write_file("items.csv", sample)
+    program = open_program()
+    press(program, "g", "13 new pages")
+    press(program, "\r", "400 of 400 items on 13 pages")
+    press(program, "\x1b[D\x1b[B\x1b[B\x1b[B\r", "99 of 120 combinations missing")
+    press(program, "x", "from 99 to 0.")
+    press(program, "\rp\r\r", "SKU    RES-001")
+    expect screen(program).contains("Price  51.99")
+    press(program, "s", "Saved 14 pages. 6 flagged items are held back from sale.")
+    program.type_text("q")
+    expect program.wait_for_exit(1s) == 0
+
+    document = json.parse(read_file("catalog.json") else panic("it was saved"))
+    titles = document.at("pages").items().map(page => copy page.at("title").text())
+    expect titles[2..4] == ["Resort Shirt - Linen", "Resort Shirt - Silk"]
+  })
+}
+
+test "a page of the sample can be made by hand, split, shopped and saved" with scenarios {
   scenarios.run(main, autostart: false, () => {
     write_file("items.csv", sample)
     program = open_program()

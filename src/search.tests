@@ -39,6 +39,17 @@ test "a word also starts after a hyphen, a slash or an underscore" {
   expect worker.find("hirt") == []
 }
 
+test "no word starts just after a bracket or a comma" {
+  var worker = Worker("""
+    sku,name,color
+    A,Kids Tee,Navy
+    B,Tee (Kids),Blue (Navy)
+    C,"Tee,Kids",Red
+    """)
+  expect worker.find("kids") == ["A"] and worker.find("navy") == ["A"]
+  expect worker.find("(kids") == ["B"]
+}
+
 // Values as a supplier might write them. Those with the same `option` are one option.
 table Spelling | written: Str       | readable: Str      | option: Str {
   closed       | "24cm"             | "24cm"             | "24"

@@ -1,10 +1,38 @@
 import /src/samples { one_page, stock_from_table }
-import ./worker { Worker, down, escape, left, select, tees_and_pans }
+import ./worker { Worker, down, end_key, escape, home_key, left, select, tees_and_pans }
 
 test "a page needs a title and an item" {
   expect Worker(tees_and_pans).after("an \r{escape}").pages() == []
   expect Worker(tees_and_pans).after("/nothing\r").press("n").contains("There's no item to move.")
   expect Worker(tees_and_pans).press("m\r").contains("There are no pages yet.")
+}
+
+test "a long list of pages to move to shows 12, and scrolls to the rest" {
+  rows = List.filled_by(16, at => "S{at + 1},P{at + 1}")
+  var worker = Worker("sku,name\n{rows.join("\n")}").after("g{end_key} \r")
+  expect worker.app.catalog.items_on(none) == [15]
+
+  screen = worker.words("m")
+  expect (every at in 1..=12 { screen.contains("│ P{at} ") }) and not screen.contains("│ P13 ")
+  expect screen.contains("│ P1 ┃ │")
+  expect worker.press("{end_key}\r").contains("Moved 1 item to P15.")
+}
+
+test "each long list of attributes scrolls, and acts on the row that's selected" {
+  columns = List.filled_by(15, at => "a{at + 1}").join(",")
+  shared = "x,".repeat(14)
+  var worker = Worker("sku,name,{columns}\nA,Tee,{shared}Red\nB,Tee,{shared}Blue\n")
+  grouped = worker.press("gb{end_key}\r")
+  expect grouped.contains("Grouped by a15") and grouped.contains("2 new pages")
+  expect worker.press("b{home_key}\r").contains("Grouped by name")
+
+  switched = worker.words("a{end_key} \r")
+  expect switched.contains("switched off: a15") and switched.contains("1 new page,")
+  expect switched.contains("Tee new 2 0 2")
+
+  others = worker.press("\r{select(0)}po")
+  expect (every at in 1..=12 { others.contains("a{at}: x") }) and not others.contains("a13")
+  expect worker.press("{end_key}\r").contains("Rename this a14 on every page")
 }
 
 test "a page that's mostly holes is offered a split, which can be declined, taken and undone" {

@@ -1,6 +1,4 @@
-import /src/samples {
-  attributes, distinct_text, narrow, one_page, sample_file, skus_in, stock_from_csv,
-}
+import /src/samples { distinct_text, narrow, one_page, sample_file, skus_in, stock_from_csv }
 import ./worker { Worker, down, escape, group_tees, home_key, left, select, tees_and_pans }
 
 test "g proposes the sample's 13 pages, Enter makes them, and one undo takes them all back" {
@@ -143,6 +141,16 @@ test "the next delivery joins pages that were split and renamed, and a repeat is
   expect worker.app.catalog.items_on(none) == [402] and worker.app.reports[2].flagged == []
 }
 
+test "a save with a delivery that lacks a column loses that column's switches" {
+  file = "sku,name,size,barcode\nA,Tee,S,1\nB,Tee,M,2\n"
+  var worker = Worker(file).after("ga{down} {escape}\r")
+  expect worker.press(select(0)).contains("Choices: size (2)  ")
+
+  worker.reopen_with("sku,name,size\nA,Tee,S\nB,Tee,M\n")
+  worker.reopen_with(file)
+  expect worker.press(select(0)).contains("Choices: size (2) › barcode (2)")
+}
+
 test "an item that's left out for a blank is shown with what it lacks" {
   var worker = Worker("sku,name,style\nG1,,ST-1\nJ5,Jacket,\n")
   expect worker.words("gl").contains("with no name to group by: │ │ G1 ST-1 │")
@@ -214,4 +222,16 @@ test "names that are set off by long dashes, bars or colons gather into their pr
     expect worker.options() == ["Navy", "Red"]
     _ = worker.press(escape)
   }
+}
+
+test "a type leaves a title, a repeated header is an item, and a semicolon stays in a title" {
+  var worker = Worker("""
+    sku,name,type,color
+    A,Frying Pan,Pan,
+    sku,name,type,color
+    B,Tee; Navy,,Navy
+    C,Tee; Red,,Red
+    """)
+  _ = worker.press("g\r")
+  expect worker.pages() == ["Frying: A", "name: sku", "Tee;: B C"]
 }

@@ -165,6 +165,13 @@ test "the smallest and largest clothing sizes are in order" {
   )
 }
 
+test "other spellings of clothing sizes are ordered as numbers or words" {
+  check_sizes(
+    ["X Small", "XXXS", "Large", "1XL", "6XL", "Small"],
+    ["Small", "Large", "6XL", "1XL", "X Small", "XXXS"],
+  )
+}
+
 // Returns the text in the preview's right panel, without its spaces or the ends of its lines.
 fn Worker.basket(edit self) -> Text { @right_panel().join("").replace("│", "").replace(" ", "") }
 

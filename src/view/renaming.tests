@@ -130,6 +130,16 @@ test "a later item that's spelled as the name is that option, and takes nothing 
   expect worker.find("nvy medium") == ["P3", "P6"]
 }
 
+test "a new heading doesn't get the old one's names, which are there when it comes back" {
+  rows = "A,Tee,NVY\nB,Tee,Red\n"
+  var worker = Worker("sku,name,color\n{rows}").after("g\r{select(0)}p{rename(0, "Navy")}")
+  worker.reopen_with("sku,name,colour\n{rows}")
+  expect worker.saved_picks().values() == [["NVY"], ["Red"]]
+
+  worker.reopen_with("sku,name,color\n{rows}")
+  expect worker.saved_picks().values() == [["Navy"], ["Red"]]
+}
+
 test "a name that another option has makes them one, and the worker is told what that flags" {
   var worker = Worker.with_one_page("sku,color,size\nA,Red,S\nB,Red,M\nC,Blue,L\n")
   screen = worker.words("p\r{rename(0, "m")}")

@@ -10,6 +10,7 @@ import /src/view
 
 pub const down = "\x1b[B"
 pub const home_key = "\x1b[H"
+pub const end_key = "\x1b[F"
 pub const page_down = "\x1b[6~"
 pub const right = "\x1b[C"
 pub const left = "\x1b[D"
