@@ -1,5 +1,5 @@
 // The names that the worker has given to options, for shoppers to see in place of the supplier's.
-import ./stock { is_blank_key, option_key, tidy }
+import ./text_rules { is_blank_key, option_key, tidy }
 
 // For each attribute, the name for each option's key. A key holds for a later delivery that spells
 // the option another way.

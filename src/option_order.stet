@@ -1,5 +1,5 @@
 // The order in which a shopper expects to see a choice's options.
-import ./stock { option_key }
+import ./text_rules { option_key }
 
 // Clothing sizes come first, then numbers, then words in the supplier's order, and last a blank.
 pub fn sorted(take options: List<Text>) -> List<Text> {
@@ -14,6 +14,7 @@ fn rank(option: Str) -> (Int, F64) {
 
   // A key has lost the space that tells "6, 250 ml" from 6,250 ml.
   if leading_number(option_key(option.cut_text(", ").0)) is some(number) { return (1, number) }
+
   (if key.is_empty() { 3 } else { 2 }, 0.0)
 }
 

@@ -1,7 +1,8 @@
 // Which product an item belongs to, and the page that a new product gets.
 import ./catalog { Page }
 import ./short_name
-import ./stock { Item, Stock, blank_label, option_key }
+import ./stock { Item, Stock }
+import ./text_rules { blank_label, option_key }
 
 // Items are grouped `by` an attribute, or with none, by name.
 pub data Settings { by: Text? = none, switched_off: Set<Text> = Set() }

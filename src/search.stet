@@ -1,7 +1,8 @@
 // An item matches a search if its text contains each of the search's words, in the form made here.
 import unicode
 import ./names { Glossary }
-import ./stock { Stock, visible_key }
+import ./stock { Stock }
+import ./text_rules { visible_key }
 
 // Returns each different word in lower case, with a space at every place where a match may start.
 // So "T-Shirt" becomes " t- shirt", which contains " shirt" but not " hirt".

@@ -1,3 +1,5 @@
+import ./text_rules { option_key, tidy }
+
 fn short(name: Str, options: Str) -> Text { shorten(name, options.split('|').list()) }
 
 // Options go from the end, with what sets them off.
@@ -120,7 +122,7 @@ test "a name that repeats an option loses it once for each attribute that has it
 }
 
 test "no name is shortened to nothing, or to more than it was" (name: Text, ending: Text) {
-  whole = stock.tidy("{name} {ending}")
+  whole = tidy("{name} {ending}")
   found = shorten(whole, [name, ending, "-"])
   expect option_key(found).is_empty() == option_key(whole).is_empty() and found.size <= whole.size
 }

@@ -5,6 +5,7 @@ import csv
 import unicode
 import ./names { Glossary, Names, name_from }
 import ./title
+import ./text_rules { is_blank_key, option_key, tidy }
 
 // An item's position in the supplier's list.
 pub type ItemId = Size
@@ -64,9 +65,6 @@ pub fn Item.value(self, attribute: Str) -> Str { @values.get(attribute) else "" 
 pub fn Item.supplied(self, attribute: Str) -> Str {
   @replaced.get(attribute) else @value(attribute)
 }
-
-// What a shopper sees for a blank value.
-pub const blank_label = "(none)"
 
 // Returns the same items, with these names in place of any that their options had.
 pub fn Stock.renamed(self, names: Names) -> Stock {
@@ -213,24 +211,6 @@ fn read_item(columns: [Text], row: [Text], edit spellings: Spellings) -> Item {
   item
 }
 
-// Trims the text, and turns each run of whitespace into one space.
-pub fn tidy(text: Str) -> Text { unicode.words(text).join(" ") }
-
-// A soft hyphen is one such character.
-pub fn is_invisible(c: Char) -> Bool {
-  (unicode.category(c) is :control and not c.is_space()) or unicode.is_default_ignorable(c)
-}
-
-// Returns the text in lower case, and without invisible characters.
-pub fn visible_key(text: Str) -> Text {
-  var visible = ""
-  for c in text.chars {
-    if not is_invisible(c) { visible.push_char(c) }
-  }
-
-  unicode.name_key(visible)
-}
-
 // A shopper would take "Navy" and "NAVY" for one color, so each value keeps its first spelling.
 type Spellings {
   by_key: Map<(Text, Text), Text> = Map(),
@@ -240,23 +220,7 @@ type Spellings {
 fn Spellings.first_of(edit self, attribute: Str, value: Str) -> Text {
   key = option_key(value)
   option: Text = if is_blank_key(key) { "" } else { @by_key.get_or_insert((attribute, key), value) }
+
   @by_option.get_or_insert((attribute, option), Set()).add(value)
   option
-}
-
-// Values with the same key are one option. It leaves out case and spaces, apart from a space
-// between two digits, since someone who picks "1 1/2" mustn't be sent "11/2".
-pub fn option_key(value: Str) -> Text {
-  lowered = visible_key(value)
-  var key = ""
-  for word in unicode.words(lowered) { add_to_key(edit key, word) }
-  key
-}
-
-pub fn is_blank_key(key: Str) -> Bool { key.is_empty() or key == blank_label }
-
-// The word is in lower case, and isn't empty.
-pub fn add_to_key(edit key: Text, word: Str) {
-  if key.bytes.last() is some(last) and last.is_digit() and word[0].is_digit() { key.push(' ') }
-  key.add(word)
 }

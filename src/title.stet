@@ -1,6 +1,6 @@
 // The titles that the program makes from the start of a name.
 import unicode
-import ./stock { is_invisible }
+import ./text_rules { is_invisible }
 
 // What may set words off from each other. A name's whitespace is all plain spaces.
 pub fn is_separator(c: Char) -> Bool { is_mark(c) or is_opening(c) or is_closing(c) }

@@ -2,8 +2,8 @@
 import extra/term_ui as ui
 import /src/app { App, Dialog, SaveRequest }
 import /src/proposal { Proposal }
-import /src/stock { tidy }
 import ./slow
+import /src/text_rules { tidy }
 
 const max_list_rows = 12
 

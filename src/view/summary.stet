@@ -2,9 +2,10 @@
 import unicode
 import extra/term_ui as ui
 import /src/report { Report }
-import /src/stock { Item, ItemId, Stock, blank_label }
+import /src/stock { Item, ItemId, Stock }
 import /src/survey { Cell }
 import ./styles
+import /src/text_rules { blank_label }
 
 pub fn badges(report: Report) {
   if not report.flagged.is_empty() { ui.label("!", style: styles.flagged) }
