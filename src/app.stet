@@ -9,6 +9,7 @@ import ./search
 import ./shop
 import ./stock { ItemId, Stock }
 import ./survey { Survey }
+import ./title { shared_name }
 
 pub type Dialog =
   | new_page(title: Text)
@@ -168,7 +169,7 @@ pub fn App.ask_for_new_page(edit self) {
   if items.is_empty() {
     @notice = "There's no item to move."
   } else {
-    @dialog = :new_page(@stock.shared_name(items))
+    @dialog = :new_page(shared_name(@stock, items))
   }
 }
 

@@ -13,6 +13,7 @@ import ./app { App }
 import ./catalog_file { CatalogFile, ChangedElsewhere }
 import ./saved
 import ./stock { Stock }
+import ./supplier_file
 import ./view
 
 // Gathers the items in the CSV file ITEMS into product pages, and saves them as JSON in CATALOG.
@@ -31,7 +32,7 @@ type Failure { message: LogLine }
 type State { app: App, file: CatalogFile }
 
 fn read_stock(path: Path) -> Stock {
-  Stock.from_csv(io.read_text(path)) catch e {
+  supplier_file.parse(io.read_text(path)) catch e {
     fail Failure { message: "can't read the items: {e}" }
   }
 }

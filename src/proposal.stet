@@ -9,6 +9,7 @@ import ./report { Report }
 import ./split
 import ./stock { ItemId, Stock }
 import ./survey { Cell, Choice, Survey, has_exact_cells, items_in }
+import ./title { shared_name }
 
 // A title names a part's options only if it has this few.
 const max_options_in_title = 3
@@ -82,9 +83,9 @@ pub fn for_page(stock: Stock, catalog: Catalog, page: Size, report: Report) -> P
 
 // A part whose items have a name of their own goes by that, and any other by the page's title.
 fn titles_for(stock: Stock, title: Str, page: Survey, groups: [List<Cell>]) -> List<Text> {
-  page_name = stock.shared_name(page.cells.flat_map(cell => cell.items))
+  page_name = shared_name(stock, page.cells.flat_map(cell => cell.items))
   var titles = groups.map(cells => {
-    name = stock.shared_name(cells.flat_map(cell => cell.items))
+    name = shared_name(stock, cells.flat_map(cell => cell.items))
     if unicode.equals_no_case(name, page_name) { copy title } else { name }
   })
 

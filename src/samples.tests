@@ -2,6 +2,7 @@
 import random
 import ./catalog { Catalog, Page }
 import ./stock { Stock }
+import ./supplier_file
 import ./survey { Survey }
 
 pub type Value = red | green | blue | blank
@@ -26,7 +27,7 @@ pub fn stock_of(rows: [Row]) -> Stock {
 pub const sample_file: Str = embed "../examples/supplier.csv"
 
 pub fn stock_from_csv(file: Str) -> Stock {
-  Stock.from_csv(file) catch _ { panic("the file is valid") }
+  supplier_file.parse(file) catch _ { panic("the file is valid") }
 }
 
 // Surveys a page that has the whole stock.

@@ -1,10 +1,10 @@
-import ./samples { Place, Row, Shop, Value, attributes, stock_of }
+import ./samples { Place, Row, Shop, Value, attributes, stock_of, stock_from_csv }
 
 const first_delivery =
   "sku,name,price,color,size\nA,Tee,9,Red,S\nB,Tee,9,Red,M\nC,Tee,8,Red,M\nD,Pan,,,\n"
 
 fn saved_tees() -> Text {
-  stock = Stock.from_csv(first_delivery)
+  stock = stock_from_csv(first_delivery)
   var catalog = Catalog.new(4)
   catalog.move([0, 1, 2], catalog.add_page(Page.restored(stock, "Tee", ["size", "color"], [])))
   encode(stock, catalog)
@@ -22,14 +22,14 @@ test "the file lists what's for sale, what's flagged and what's left" {
 }
 
 test "pages keep their items when the supplier sends a changed list" {
-  stock = Stock.from_csv("sku,fit,color,size\nE,Slim,Red,L\nC,Wide,Red,M\nB,Slim,Red,M\n")
+  stock = stock_from_csv("sku,fit,color,size\nE,Slim,Red,L\nC,Wide,Red,M\nB,Slim,Red,M\n")
   opened = decode(stock, saved_tees())
   expect opened.lost_skus == ["A"] and opened.catalog.homes == [none, some(0), some(0)]
   expect opened.catalog.pages[0].order == ["size", "color", "fit"]
 }
 
 test "a file that has an item twice, or isn't a catalog, is refused" {
-  stock = Stock.from_csv(first_delivery)
+  stock = stock_from_csv(first_delivery)
   expect decode(stock, saved_tees().replace(`"C"`, `"A"`)) fails RepeatedSku { sku: "A" }
   expect decode(stock, saved_tees().replace(`"D"`, `"B"`)) fails RepeatedSku { sku: "B" }
   expect decode(stock, saved_tees().replace("title", "label")) fails json.Error { .. }
@@ -59,7 +59,7 @@ test "pages with their own titles, orders and switches read back the same" (shop
 }
 
 test "options are saved by their names, and so are the names" {
-  supplied = Stock.from_csv(first_delivery)
+  supplied = stock_from_csv(first_delivery)
   var catalog = decode(supplied, saved_tees()).catalog
   catalog.names = supplied.names_after("size", "S", "XL")
   text = encode(supplied.renamed(catalog.names), catalog).words().list().join("")
@@ -79,7 +79,7 @@ test "any names read back the same, even from a delivery that doesn't have their
   catalog.names = stock.names
   expect reads_back(shop.stock(), catalog)
 
-  other = Stock.from_csv("sku\nX\n")
+  other = stock_from_csv("sku\nX\n")
   between = decode(other, encode(stock, catalog)).catalog
   expect decode(shop.stock(), encode(other.renamed(between.names), between)).catalog.names
     == stock.names

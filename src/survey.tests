@@ -15,7 +15,7 @@ test "items with the same choices are flagged, even if the page has no choices" 
 }
 
 test "pans that differ only in the spacing of their size are flagged" {
-  page = survey_all(Stock.from_csv("sku,size\nA,24 cm\nB,28cm\nC,24cm\n"))
+  page = survey_all(stock_from_csv("sku,size\nA,24 cm\nB,28cm\nC,24cm\n"))
   expect page.choices[0].options == ["24 cm", "28cm"] and page.flagged_items() == [0, 2]
 }
 
@@ -63,7 +63,7 @@ test "a choice is redundant exactly when no two items differ in it alone" (rows:
 }
 
 test "a size keeps its place if the supplier first writes it with a space" {
-  page = survey_all(Stock.from_csv("sku,size\nA,2 XL\nB,XL\nC,2XL\nD,3XL\n"))
+  page = survey_all(stock_from_csv("sku,size\nA,2 XL\nB,XL\nC,2XL\nD,3XL\n"))
   expect page.choices[0].options == ["XL", "2 XL", "3XL"]
 }
 

@@ -1,5 +1,6 @@
 // The titles that the program makes from the start of a name.
 import unicode
+import ./stock { ItemId, Stock }
 import ./text_rules { is_invisible }
 
 // What may set words off from each other. A name's whitespace is all plain spaces.
@@ -17,8 +18,13 @@ pub fn cut(name: Str, end: Size) -> Text {
   kept + brackets_left_open(name, kept.size)
 }
 
+// Returns the words that all of these items' names begin with, as a title for their page.
+pub fn shared_name(stock: Stock, items: [ItemId]) -> Text {
+  shared_by(items.map(item => stock.items[item].name[..]))
+}
+
 // Returns the words that all of these names begin with, cut as a title.
-pub fn shared_by(names: [Str]) -> Text {
+fn shared_by(names: [Str]) -> Text {
   first = names.first() else return ""
   var shared_words = unicode.words(first)
   for name in names {

@@ -5,7 +5,7 @@ import ./short_name { shorten }
 fn titles(start: Str, end: Str) -> (Text, Text) {
   names = ["Navy", "Red"].map(color => "{start}{color}{end}")
   stock = stock_from_csv("sku,name\n1,\"{names[0]}\"\n2,\"{names[1]}\"")
-  (shorten(stock.items[0].name, ["Navy"]), stock.shared_name([0, 1]))
+  (shorten(stock.items[0].name, ["Navy"]), shared_name(stock, [0, 1]))
 }
 
 table Mark | written: Str {
@@ -80,4 +80,10 @@ test "a shared title closes a bracket that any of the names closes, and no other
   names = ["Tee (NVY, XS", "TEE (nvy, S)"]
   expect shared_by(names) == "Tee (NVY)" and shared_by(names.reversed()) == "TEE (nvy)"
   expect shared_by(["Tee (NVY, XS", "Tee (NVY, S"]) == "Tee (NVY"
+}
+
+test "a title is the words that the names begin with" {
+  stock = stock_from_csv("sku,name\n1,Oxford Shirt - Red\n2,OXFORD shirt - Rose\n3,Wok\n")
+  expect shared_name(stock, [0, 1]) == "Oxford Shirt"
+  expect shared_name(stock, [0, 2]) == "" and shared_name(stock, []) == ""
 }

@@ -1,7 +1,7 @@
 import ./samples { stock_from_csv }
 
 test "each column but sku, name and price is an attribute" {
-  stock = Stock.from_csv("Color, SKU ,Name,Price,Size\nRed,T-1,Tee,9.50,\n")
+  stock = parse("Color, SKU ,Name,Price,Size\nRed,T-1,Tee,9.50,\n")
   expect stock.attributes == ["color", "size"]
   [item] = stock.items else panic("there's one row")
   expect (item.sku, item.name, item.price) == ("T-1", "Tee", "9.50")
@@ -9,7 +9,7 @@ test "each column but sku, name and price is an attribute" {
 }
 
 test "values that differ only in case or spacing are one value" {
-  stock = Stock.from_csv("sku,color,trim\n1,Navy Blue,NAVY BLUE\n2, navy  blue ,Navy Blue\n")
+  stock = parse("sku,color,trim\n1,Navy Blue,NAVY BLUE\n2, navy  blue ,Navy Blue\n")
   expect stock.items.all(item => item.value("color") == "Navy Blue")
   expect stock.items.all(item => item.value("trim") == "NAVY BLUE")
 }
@@ -67,27 +67,27 @@ test "two values are one option exactly when they differ only in case or spacing
 }
 
 test "a spreadsheet's export is read, with its mark, semicolons, inches and empty rows" {
-  stock = Stock.from_csv("\u{feff}sku;size;\r\nP-1;12\";new\r\n;;\r\n")
+  stock = parse("\u{feff}sku;size;\r\nP-1;12\";new\r\n;;\r\n")
   expect stock.attributes == ["size", "column 3"]
   expect stock.items.size == 1 and stock.items[0].value("size") == `12"`
 }
 
 test "a file whose items can't be identified is refused" {
-  expect Stock.from_csv("") fails Problem.no_sku_column
-  expect Stock.from_csv("name,color\nTee,Red\n") fails Problem.no_sku_column
-  expect Stock.from_csv("sku,Color,color\n") fails Problem.repeated_column("color")
-  expect Stock.from_csv("sku,color\n1,Red\n ,Blue\n") fails Problem.blank_sku(3)
-  expect Stock.from_csv("sku,color\n1,Red\n2,Red\n1 ,Blue\n") fails Problem.repeated_sku("1", 4, 2)
-  expect Stock.from_csv("sku,color\n1,Red,Blue\n") fails csv.ParseError { line: 2, .. }
+  expect parse("") fails Problem.no_sku_column
+  expect parse("name,color\nTee,Red\n") fails Problem.no_sku_column
+  expect parse("sku,Color,color\n") fails Problem.repeated_column("color")
+  expect parse("sku,color\n1,Red\n ,Blue\n") fails Problem.blank_sku(3)
+  expect parse("sku,color\n1,Red\n2,Red\n1 ,Blue\n") fails Problem.repeated_sku("1", 4, 2)
+  expect parse("sku,color\n1,Red,Blue\n") fails csv.ParseError { line: 2, .. }
 }
 
 test "any text is either refused or gives each item its own SKU" (rows: Text) {
-  stock = Stock.from_csv("sku,color\n{rows}") catch _ { return }
+  stock = parse("sku,color\n{rows}") catch _ { return }
   expect Set.of(stock.items.map(item => item.sku)).size == stock.items.size
 }
 
 test "SKUs that differ in case or inner spacing are different items" {
-  stock = Stock.from_csv("sku\n a 1\nA 1\na  1\na1\n")
+  stock = parse("sku\n a 1\nA 1\na  1\na1\n")
   expect stock.items.map(item => item.sku) == ["a 1", "A 1", "a  1", "a1"]
 }
 
@@ -113,17 +113,11 @@ test "each row that a spreadsheet writes is an item, with its own values" (
     lines.push(cells.map(cell => "\"{cell.replace(`"`, `""`)}\"").join(separator))
   }
 
-  stock = Stock.from_csv(lines.join(if uses_crlf { "\r\n" } else { "\n" }))
+  stock = parse(lines.join(if uses_crlf { "\r\n" } else { "\n" }))
   expect stock.attributes == ["size", "color"] and stock.items.size == rows.size
   for at, (name, size, price, color) in rows {
     item = stock.items[at]
     expect item.sku == "S-{at}" and item.name == name.cell and item.price == price.cell
     expect item.value("size") == size.cell and item.value("color") == color.cell
   }
-}
-
-test "a title is the words that the names begin with" {
-  stock = Stock.from_csv("sku,name\n1,Oxford Shirt - Red\n2,OXFORD shirt - Rose\n3,Wok\n")
-  expect stock.shared_name([0, 1]) == "Oxford Shirt"
-  expect stock.shared_name([0, 2]) == "" and stock.shared_name([]) == ""
 }
