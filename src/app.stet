@@ -4,6 +4,7 @@ import ./gathering { Gathering, all_stay_on_sale }
 import ./names { name_from }
 import ./product { Settings }
 import ./proposal { Proposal, missing_on }
+import ./renaming { has_renamed }
 import ./report { Report }
 import ./search
 import ./shop
@@ -97,7 +98,7 @@ pub fn App.new(take stock: Stock, take catalog: Catalog) -> App {
   proved require catalog.fits(stock)
   claim identical(result.catalog.value, old catalog) and result.stock.has_items_of(old stock)
 
-  if stock.names != catalog.names { stock = stock.renamed(catalog.names) }
+  if stock.names != catalog.names { stock = renaming.with_names(stock, catalog.names) }
   start = Frozen.of(catalog)
   var app = App {
     search_texts: Frozen.of(search.item_texts(stock)),
@@ -362,37 +363,12 @@ pub fn App.unpick(edit self, page: Size, take picks: List<Text>) {
 }
 
 pub fn App.ask_which_option(edit self, page: Size) {
-  options = other_options(@stock, @reports[page])
+  options = renaming.other_options(@stock, @reports[page])
   if options.is_empty() {
     @notice = "This page has no other option to rename."
   } else {
     @dialog = :other_options(Frozen.of(options), 0)
   }
-}
-
-// Returns the options that picking may never lead to, each after its attribute. They're those that
-// the whole page shares, and those with names, since a name can hold back all that's before it.
-fn other_options(stock: Stock, report: Report) -> List<(Text, Text)> {
-  require report.items.all(id => id < stock.items.size)
-
-  // No name on the page is out of reach.
-  claim every attribute in stock.attributes {
-    every id in report.items {
-      option = stock.items[id].value(attribute)
-      option == stock.items[id].supplied(attribute) or result.has((copy attribute, copy option))
-    }
-  }
-
-  stock.attributes.flat_map(attribute => {
-    is_shared = not report.varying.has(attribute)
-    options = report.items.filter_map(id => {
-      option = stock.items[id].value(attribute)
-      is_named = option != stock.items[id].supplied(attribute)
-      if is_named or (is_shared and not option.is_empty()) { copy option } else { none }
-    })
-
-    Set.of(options).into_list().map(option => (copy attribute, copy option))
-  })
 }
 
 pub fn App.ask_for_option_name(edit self, attribute: Str, option: Str) {
@@ -411,7 +387,7 @@ pub fn App.rename_option(edit self, attribute: Str, present: Str, typed: Str) {
 
   // Every item that had the option now has the name.
   claim if not present.is_empty() and name_from(typed) is some(name) {
-    @stock.has_renamed(old @stock, attribute, present, name)
+    has_renamed(@stock, old @stock, attribute, present, name)
   }
 
   @dialog = none
@@ -419,37 +395,26 @@ pub fn App.rename_option(edit self, attribute: Str, present: Str, typed: Str) {
 
   (was, flagged_before) = (copy @stock, @flagged_count())
   var catalog = @catalog.value
-  catalog.names = @stock.names_after(attribute, present, typed)
+  catalog.names = renaming.names_after(@stock, attribute, present, typed)
   spec renamed = catalog.names
   @change_to(catalog)
   prove if not present.is_empty() and name_from(typed) is some(name) {
-    @stock.has_renamed(was, attribute, present, name)
+    has_renamed(@stock, was, attribute, present, name)
   } by {
     if name_from(typed) is some(name) {
-      stock.name_is_shown(@stock, was, renamed, attribute, present, name)
+      renaming.name_is_shown(@stock, was, renamed, attribute, present, name)
     }
   }
 
   @follow_option(was, attribute, present)
 
-  if not has_joined_another(was, @stock, attribute, present) { return }
+  if not renaming.has_joined_another(was, @stock, attribute, present) { return }
 
   @notice = "Another {attribute} has that name, so the two are now one option."
   newly_flagged = @flagged_count() - flagged_before
   if newly_flagged > 0 {
     @notice.add(" That flags {newly_flagged.with_noun("more item", "more items")}.")
   }
-}
-
-// Returns true if an item that had this option now shares one with an item that didn't.
-fn has_joined_another(was: Stock, now: Stock, attribute: Str, option: Str) -> Bool {
-  var ours = Set<Text>(), others = Set<Text>()
-  for id, item in now.items {
-    edit side = if was.items[id].value(attribute) == option { ours } else { others }
-    side.add(item.value(attribute))
-  }
-
-  ours.has_any(others)
 }
 
 // Keeps the preview's cursor on an option, whose name has changed and perhaps its place.
@@ -532,7 +497,7 @@ fn App.show_catalog(edit self, take catalog: Frozen<Catalog>) {
 
   @gathering = none
   if @stock.names != catalog.names {
-    @stock = Frozen.of(@stock.renamed(catalog.names))
+    @stock = Frozen.of(renaming.with_names(@stock, catalog.names))
     @search_texts = Frozen.of(search.item_texts(@stock))
   }
 

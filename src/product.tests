@@ -1,3 +1,4 @@
+import ./renaming { names_after, with_names }
 import ./samples { stock_from_csv }
 
 fn stock_from(rows: Str) -> Stock { stock_from_csv("sku,name,style,size\n{rows}") }
@@ -46,11 +47,11 @@ test "a page is titled by its first item's short name, or else by the option" {
 
 test "a rename changes no short name, but an option that's grouped by goes by its name" {
   supplied = stock_from("1,Polo - LRG,ST-1,LRG\n2,Polo - Large,ST-2,LRG\n3,,ST-3,SML")
-  large = supplied.renamed(supplied.names_after("size", "LRG", "Large"))
+  large = with_names(supplied, names_after(supplied, "size", "LRG", "Large"))
   expect large.items[..2].map(item => Settings {}.new_page(large, item).title)
     == ["Polo", "Polo - Large"]
 
-  stock = large.renamed(large.names_after("style", "ST-3", "st-1"))
+  stock = with_names(large, names_after(large, "style", "ST-3", "st-1"))
   expect products(Settings { by: "style" }, stock) == ["1 3", "2"]
   expect Settings { by: "style" }.new_page(stock, stock.items[2]).title == "st-1"
 }

@@ -4,6 +4,7 @@ part proofs/saved
 import json { Json }
 import ./catalog { Catalog, Page }
 import ./names { Names }
+import ./renaming
 import ./report { Report }
 import ./shop
 import ./stock { Item, ItemId, Stock }
@@ -299,5 +300,6 @@ fn ids_by_sku(stock: Stock) -> Map<Text, ItemId> {
 pub fn reads_back(stock: Stock, catalog: Catalog) -> Bool {
   claim if catalog.fits(stock) { succeeds and result }
 
-  decode(stock, encode(stock.renamed(catalog.names), catalog)) == Opened { catalog, lost_skus: [] }
+  decode(stock, encode(renaming.with_names(stock, catalog.names), catalog))
+    == Opened { catalog, lost_skus: [] }
 }

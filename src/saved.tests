@@ -1,3 +1,4 @@
+import ./renaming { names_after, with_names }
 import ./samples { Place, Row, Shop, Value, attributes, stock_of, stock_from_csv }
 
 const first_delivery =
@@ -61,8 +62,8 @@ test "pages with their own titles, orders and switches read back the same" (shop
 test "options are saved by their names, and so are the names" {
   supplied = stock_from_csv(first_delivery)
   var catalog = decode(supplied, saved_tees()).catalog
-  catalog.names = supplied.names_after("size", "S", "XL")
-  text = encode(supplied.renamed(catalog.names), catalog).words().list().join("")
+  catalog.names = names_after(supplied, "size", "S", "XL")
+  text = encode(with_names(supplied, catalog.names), catalog).words().list().join("")
   expect text.contains(`"options":["M","XL"]`) and text.contains(`"price":"9","picks":["XL"]`)
   expect text.ends_with(`"option_names":{"size":{"s":"XL"}}}`)
 }
@@ -73,7 +74,7 @@ test "any names read back the same, even from a delivery that doesn't have their
 ) {
   var stock = shop.stock(), catalog = shop.catalog()
   for (at, value, name) in renames {
-    stock = stock.renamed(stock.names_after(attributes[at], value.name, name))
+    stock = with_names(stock, names_after(stock, attributes[at], value.name, name))
   }
 
   catalog.names = stock.names
@@ -81,6 +82,6 @@ test "any names read back the same, even from a delivery that doesn't have their
 
   other = stock_from_csv("sku\nX\n")
   between = decode(other, encode(stock, catalog)).catalog
-  expect decode(shop.stock(), encode(other.renamed(between.names), between)).catalog.names
+  expect decode(shop.stock(), encode(with_names(other, between.names), between)).catalog.names
     == stock.names
 }

@@ -1,7 +1,5 @@
 // The supplier's items.
-part proofs/stock
-
-import ./names { Glossary, Names, name_from }
+import ./names { Names }
 
 // An item's position in the supplier's list.
 pub type ItemId = Size
@@ -47,7 +45,7 @@ pub spec fn go_by(items: [Item], names: Names) -> Bool {
   every item in items { item.goes_by(names) }
 }
 
-spec fn Item.goes_by(self, names: Names) -> Bool {
+pub spec fn Item.goes_by(self, names: Names) -> Bool {
   every attribute, shown in @values { names.shows(attribute, @supplied(attribute), shown) }
 }
 
@@ -58,7 +56,7 @@ pub spec fn Stock.has_items_of(self, other: Stock) -> Bool {
     and every id, item in @items { item.is_same_as(other.items[id]) }
 }
 
-spec fn Item.is_same_as(self, other: Item) -> Bool {
+pub spec fn Item.is_same_as(self, other: Item) -> Bool {
   (@sku, @name, @price) == (other.sku, other.name, other.price)
     and (every attribute, _ in @values { other.values.has(attribute) })
     and every attribute, _ in other.values {
@@ -72,67 +70,4 @@ pub fn Item.value(self, attribute: Str) -> Str { @values.get(attribute) else "" 
 // Returns the option as the supplier has it, whatever name it has been given.
 pub fn Item.supplied(self, attribute: Str) -> Str {
   @replaced.get(attribute) else @value(attribute)
-}
-
-// Returns the same items, with these names in place of any that their options had.
-pub fn Stock.renamed(self, names: Names) -> Stock {
-  claim identical(result.names, names) and result.has_items_of(self)
-
-  glossary = Glossary(names)
-  items = @items.map(item => item.renamed(glossary))
-  Stock { attributes: copy @attributes, items, spellings: copy @spellings, names }
-}
-
-fn Item.renamed(self, glossary: Glossary) -> Item {
-  claim result.is_same_as(self) and result.goes_by(glossary.names)
-
-  var item = Item { sku: @sku, name: @name, price: @price }
-  for attribute, _ in @values {
-    invariant every done, shown in item.values {
-      @values.has(done)
-        and not _rest.has(done)
-        and item.supplied(done) == @supplied(done)
-        and glossary.names.shows(done, @supplied(done), shown)
-    }
-
-    invariant every done, _ in item.replaced { item.values.has(done) }
-
-    option = @supplied(attribute)
-    name = glossary.name_of(attribute, option)
-    if name != option { item.replaced[attribute] = option }
-    item.values[attribute] = name
-  }
-
-  item
-}
-
-// Each item that had the option `present` in `was` has this name in its place.
-pub spec fn Stock.has_renamed(self, was: Stock, attribute: Str, present: Str, name: Str) -> Bool {
-  @items.size == was.items.size and every id, item in was.items {
-    if item.value(attribute) == present { @items[id].value(attribute) == name }
-  }
-}
-
-// Returns the names as they'd be once the option that shoppers see as `present` was renamed.
-pub fn Stock.names_after(self, attribute: Str, present: Str, typed: Str) -> Names {
-  claim if name_from(typed) is some(name) {
-    every item in @items {
-      if item.value(attribute) == present {
-        result.name_for(attribute, item.supplied(attribute)) == name
-      }
-    }
-  }
-
-  var supplied = List<Text>()
-  for at, item in @items {
-    invariant every done in @items[..at] {
-      if done.value(attribute) == present { supplied.has(done.supplied(attribute)) }
-    }
-
-    if item.value(attribute) == present { supplied.push(item.supplied(attribute)) }
-  }
-
-  var names = copy @names
-  names.rename(attribute, present, supplied, typed)
-  names
 }

@@ -1,8 +1,7 @@
 import ./samples { stock_from_table }
-import ./stock { Stock }
 
 fn Stock.after(self, option: Str, name: Str) -> Stock {
-  @renamed(@names_after("color", option, name))
+  with_names(self, names_after(self, "color", option, name))
 }
 
 fn Stock.colors(self) -> List<Text> { @items.map(item => copy item.value("color")) }
@@ -31,7 +30,7 @@ test "options whose names look alike are one, until a blank name parts them" {
 
 test "a name that was corrected doesn't catch a later option that's spelled as it was" {
   names = stock_from_table("color NVY").after("NVY", "Black").after("Black", "Navy").names
-  expect stock_from_table("color Black nvy").renamed(names).colors() == ["Black", "Navy"]
+  expect with_names(stock_from_table("color Black nvy"), names).colors() == ["Black", "Navy"]
 }
 
 // The rest compares renaming with a slow model. Words of one `kind` look alike.
@@ -93,7 +92,7 @@ test "through any renames and deliveries, the options are those of the model" (
       }
       :deliver(next) => {
         model.colors = next
-        stock = model.delivery().renamed(stock.names)
+        stock = with_names(model.delivery(), stock.names)
       }
     }
 

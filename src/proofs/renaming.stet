@@ -1,5 +1,5 @@
 // Why a name that's given is the one that the items show.
-part of stock
+part of renaming
 
 pub proof fn name_is_shown(
   now: Stock,
@@ -17,7 +17,7 @@ pub proof fn name_is_shown(
     }
   }
 
-  claim now.has_renamed(was, attribute, present, name)
+  claim has_renamed(now, was, attribute, present, name)
 
   prove every id, item in was.items {
     if item.values.has(attribute) and names.name_for(attribute, item.supplied(attribute)) == name {
