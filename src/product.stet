@@ -2,7 +2,7 @@
 import ./catalog { Page }
 import ./short_name
 import ./stock { Item, Stock }
-import ./text_rules { blank_label, option_key }
+import ./text_rules { is_blank_key, option_key }
 
 // Items are grouped `by` an attribute, or with none, by name.
 pub data Settings { by: Text? = none, switched_off: Set<Text> = Set() }
@@ -24,25 +24,11 @@ pub fn Settings.new_page(self, stock: Stock, first: Item) -> Page {
 }
 
 fn Settings.short_name(self, stock: Stock, item: Item) -> Text {
-  options = item.values.filter_map((attribute, _) => {
-    if @switched_off.has(attribute) { none } else { most_spaced(stock, item, attribute) }
-  })
-
-  short_name.shorten(item.name, options)
-}
-
-// An option's own spaces count in a short name, and its first spelling may have left them out.
-fn most_spaced(stock: Stock, item: Item, attribute: Str) -> Str {
-  var best = item.supplied(attribute)
-  for spelling in stock.spellings[(attribute, item.supplied(attribute))] {
-    if spelling.count(" ") > best.count(" ") { best = spelling }
-  }
-
-  best
+  short_name.of(stock, item, @switched_off)
 }
 
 // It's empty for a name that would be a blank if it were an option.
 fn Settings.name_key(self, stock: Stock, item: Item) -> Text {
   key = option_key(@short_name(stock, item))
-  if key == blank_label { "" } else { key }
+  if is_blank_key(key) { "" } else { key }
 }

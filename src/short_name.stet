@@ -1,6 +1,7 @@
 // An item's name without the options at its end, so that "Tee - Navy / M" is "Tee".
 import unicode
 import ./title { is_opening, is_separator }
+import ./stock { Item, Stock }
 import ./text_rules { add_to_key, blank_label, option_key }
 
 // A name in the form in which options are compared. `starts` has each position in `key` at which an
@@ -9,6 +10,25 @@ type Words { key: Text = "", starts: Map<Int, Size> = Map() }
 
 // An option that may be dropped.
 data Candidate { key: Text, spelling: Str }
+
+// The option of an attribute that's switched off stays in the name.
+pub fn of(stock: Stock, item: Item, switched_off: Set<Text>) -> Text {
+  options = item.values.filter_map((attribute, _) => {
+    if switched_off.has(attribute) { none } else { most_spaced(stock, item, attribute) }
+  })
+
+  shorten(item.name, options)
+}
+
+// An option's own spaces count in a short name, and its first spelling may have left them out.
+fn most_spaced(stock: Stock, item: Item, attribute: Str) -> Str {
+  var best = item.supplied(attribute)
+  for spelling in stock.spellings[(attribute, item.supplied(attribute))] {
+    if spelling.count(" ") > best.count(" ") { best = spelling }
+  }
+
+  best
+}
 
 // Drops these options from the end of the name, with what sets them off. Each goes once at most, so
 // one that two attributes have is listed twice.
