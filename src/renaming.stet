@@ -11,7 +11,7 @@ pub fn with_names(stock: Stock, names: Names) -> Stock {
 
   glossary = Glossary(names)
   items = stock.items.map(item => renamed_item(item, glossary))
-  Stock(stock.attributes, items, stock.spellings, names)
+  Stock(copy stock.attributes, items, copy stock.spellings, names)
 }
 
 fn renamed_item(original: Item, glossary: Glossary) -> Item {
