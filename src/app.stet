@@ -3,7 +3,7 @@ import ./catalog { Catalog, Page }
 import ./gathering { Gathering, all_stay_on_sale }
 import ./names { name_from }
 import ./product { Settings }
-import ./proposal { Proposal, missing_on }
+import ./split_offer { SplitOffer, missing_on }
 import ./renaming { has_renamed }
 import ./report { Report }
 import ./search
@@ -18,7 +18,7 @@ pub type Dialog =
   | other_options(options: Frozen<List<(Text, Text)>>, row: Size)
   | rename_option(attribute: Text, option: Text, name: Text)
   | move(row: Size)
-  | split(page: Size, offer: Frozen<Proposal>)
+  | split(page: Size, offer: Frozen<SplitOffer>)
   | group_by(row: Size)
   | switch_attributes(row: Size)
   | details(title: Text, lines: Frozen<List<Text>>)
@@ -76,7 +76,7 @@ pub type App {
   // The screens and a save have the catalog's names, even after an undo.
   claim @stock.names == @catalog.names
   // A proposal that's on the screen is for the catalog as it stands.
-  claim if @gathering is some(offer) { offer.is_right_for(@stock, @catalog) }
+  claim if @gathering is some(proposal) { proposal.is_right_for(@stock, @catalog) }
 
 spec fn are_right_for(reports: [Frozen<Report>], stock: Stock, catalog: Catalog) -> Bool {
   opaque
@@ -233,7 +233,7 @@ pub fn App.toggle_choice(edit self, page: Size, attribute: Str) {
 }
 
 // The offer keeps every item of this page, and truly has fewer missing combinations.
-spec fn App.can_trust(self, page: Size, offer: Proposal) -> Bool {
+spec fn App.can_trust(self, page: Size, offer: SplitOffer) -> Bool {
   report = @reports.get(page) else return false
   settings = @catalog.pages.get(page) else return false
   offer.divides(@stock, report.items, settings.asked())
@@ -247,14 +247,14 @@ pub fn App.offer_split(edit self, page: Size) {
     identical(@dialog, old @dialog)
   }
 
-  if proposal.for_page(@stock, @catalog, page, @reports[page]) is some(offer) {
+  if split_offer.for_page(@stock, @catalog, page, @reports[page]) is some(offer) {
     @dialog = :split(page, Frozen.of(offer))
   } else {
     @notice = "Only a page that's mostly holes is worth splitting."
   }
 }
 
-pub fn App.accept_split(edit self, page: Size, offer: Proposal) {
+pub fn App.accept_split(edit self, page: Size, offer: SplitOffer) {
   // Each new page has the items and the holes that were promised, so there are fewer in all.
   claim if (old self).can_trust(page, offer) {
     offer.came_true(@reports[page..page + offer.parts.size])
@@ -272,7 +272,7 @@ pub fn App.accept_split(edit self, page: Size, offer: Proposal) {
     offer.came_true(@reports[page..page + offer.parts.size])
       and missing_on(@reports[page..page + offer.parts.size]) == offer.missing.value()
   } by {
-    proposal.split_comes_true(
+    split_offer.split_comes_true(
       offer,
       @stock,
       before.catalog,
@@ -285,7 +285,7 @@ pub fn App.accept_split(edit self, page: Size, offer: Proposal) {
 }
 
 // Proposes pages for the marked items that are on none, or if there are no such, for all that are.
-pub fn App.offer_gathering(edit self) {
+pub fn App.propose_gathering(edit self) {
   left = @catalog.items_on(none)
   if left.is_empty() {
     @notice = "There's nothing to gather, since every item is on a page."
@@ -302,12 +302,12 @@ pub fn App.offer_gathering(edit self) {
 pub fn App.group_by(edit self, attribute: Text?) {
   if attribute == @settings.by { return }
   @settings.by = attribute
-  @offer_gathering()
+  @propose_gathering()
 }
 
 pub fn App.toggle_setting(edit self, attribute: Str) {
   if not @settings.switched_off.swap_remove(attribute) { @settings.switched_off.add(attribute) }
-  @offer_gathering()
+  @propose_gathering()
 }
 
 pub fn App.toggle_skip(edit self) {
@@ -326,21 +326,21 @@ pub fn App.accept_gathering(edit self) {
   claim every at, page in (old @catalog).pages { identical(@catalog.pages[at], page) }
 
   // What the worker accepts is what she gets.
-  claim if old @gathering is some(offer) {
-    offer.came_true(old @skipped_lines, @catalog, @reports)
-      and offer.accounts_for(old @catalog, @catalog)
+  claim if old @gathering is some(proposal) {
+    proposal.came_true(old @skipped_lines, @catalog, @reports)
+      and proposal.accounts_for(old @catalog, @catalog)
   }
 
   spec before = self
-  offer = @gathering.take() else return
-  count = offer.placed_count(@skipped_lines)
+  proposal = @gathering.take() else return
+  count = proposal.placed_count(@skipped_lines)
   @notice = "Gathered {count.with_noun("item", "items")}."
-  @change_to(offer.accepted(@stock, @catalog, @skipped_lines))
+  @change_to(proposal.accepted(@stock, @catalog, @skipped_lines))
   proof gathering.adding_keeps_items_on_sale(
     @stock, before.catalog, before.reports, @catalog, @reports,
   )
   proof gathering.gathering_comes_true(
-    offer, @stock, before.catalog, before.skipped_lines, @catalog, @reports,
+    proposal, @stock, before.catalog, before.skipped_lines, @catalog, @reports,
   )
   if @listed_items().is_empty() { @query.clear() }
 }

@@ -1,4 +1,4 @@
-// A proposal of pages for items that are on none.
+// A gathering proposes pages for items that are on none. The screen calls it the proposal.
 part proofs/gathering
 
 import ./catalog { Catalog }

@@ -138,9 +138,9 @@ fn entries_for_sale(stock: Stock, page: Survey) -> List<SavedItem> {
   claim are_entries_for(result, stock, items_in(single_cells(page)), page.choices)
   claim result.all_distinct(entry => entry.picks)
 
-  offers = shop.offers(page)
-  prove offers.map(offer => offer.item) == items_in(single_cells(page))
-  offers.map(offer => saved_item(stock.items[offer.item], offer.picks))
+  for_sale = shop.items_for_sale(page)
+  prove for_sale.map(sale => sale.item) == items_in(single_cells(page))
+  for_sale.map(sale => saved_item(stock.items[sale.item], sale.picks))
 }
 
 fn flagged_entries(stock: Stock, page: Survey) -> List<SavedItem> {

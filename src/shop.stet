@@ -2,28 +2,28 @@
 import ./stock { ItemId, Stock }
 import ./survey { Cell, Survey, description, has_exact_cells, has_exact_options }
 
-pub data Offer { picks: List<Text>, item: ItemId }
+pub data ForSale { picks: List<Text>, item: ItemId }
 
 spec fn sells(page: Survey, picks: [Text], item: ItemId) -> Bool {
   any cell in page.cells { cell.picks == picks and cell.items == [item] }
 }
 
 // Flagged items are held back, since a shopper who ordered one might be sent another.
-pub fn offers(page: Survey) -> List<Offer> {
+pub fn items_for_sale(page: Survey) -> List<ForSale> {
   claim every i in 0..result.size {
     every j in 0..i { result[i].picks != result[j].picks }
   }
 
-  claim every offer in result { sells(page, offer.picks, offer.item) }
+  claim every sale in result { sells(page, sale.picks, sale.item) }
   claim every cell in page.cells {
     if cell.items.size == 1 {
-      any offer in result { offer.picks == cell.picks }
+      any sale in result { sale.picks == cell.picks }
     }
   }
 
   page.cells
     .filter(cell => not cell.is_flagged())
-    .map(cell => Offer { picks: cell.picks, item: cell.items[0] })
+    .map(cell => ForSale { picks: cell.picks, item: cell.items[0] })
 }
 
 // Where a shopper stands after making these first picks.

@@ -5,7 +5,7 @@ test "an option is open, held back or a dead end" {
   expect prospect(page, ["Red"]) == :open(1) and prospect(page, ["Blue"]) == :held_back
   expect prospect(page, ["Blue", "S"]) == :dead_end
   expect item_for(page, ["Red", "S"]) == 0 and item_for(page, ["Red", "M"]) is none
-  expect offers(page) == [Offer { picks: ["Red", "S"], item: 0 }]
+  expect items_for_sale(page) == [ForSale { picks: ["Red", "S"], item: 0 }]
 }
 
 // Follows every open option to the end, and returns the items that are bought.
@@ -21,5 +21,5 @@ test "a shopper can reach each item that has no twin, by exactly one path" (rows
   everything = List.filled_by(rows.size, item => Size(item))
   without_twin = everything.filter(item => rows.count(row => row == rows[item]) == 1)
   expect buy_everything(page, []).sorted() == without_twin
-  expect offers(page).map(offer => offer.item).sorted() == without_twin
+  expect items_for_sale(page).map(sale => sale.item).sorted() == without_twin
 }

@@ -16,7 +16,7 @@ pub fn show(edit app: App) {
   })
 
   heading(app)
-  if app.gathering is some(offer) { gather.show(edit app, offer) } else { screen(edit app) }
+  if app.gathering is some(proposal) { gather.show(edit app, proposal) } else { screen(edit app) }
   if not app.is_searching { shortcuts(edit app) }
   ui.text(app.notice, style: styles.strong)
   ui.key_help()

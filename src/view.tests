@@ -1,5 +1,5 @@
 // What holds on every screen. Each screen has its own tests in view/.
-import ./proposal
+import ./split_offer
 import ./report { Report }
 import ./view/worker { Worker, down, group_pans, group_tees, left, tees_and_pans }
 
@@ -40,7 +40,7 @@ test "no keys on any screen, at any size, leave a report out of date" (
 
     // An offer is only on the screen while it's the one for the page as it stands.
     if app.dialog is some(:split(page, offer)) {
-      expect proposal.for_page(app.stock, app.catalog, page, fresh[page]) == offer.value
+      expect split_offer.for_page(app.stock, app.catalog, page, fresh[page]) == offer.value
     }
   }
 }

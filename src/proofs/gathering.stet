@@ -63,20 +63,20 @@ proof fn item_stays_on_sale(
 }
 
 pub proof fn gathering_comes_true(
-  offer: Gathering,
+  proposal: Gathering,
   stock: Stock,
   before: Catalog,
   skipped: Set<Size>,
   catalog: Catalog,
   reports: [Frozen<Report>],
 ) {
-  require offer.is_right_for(stock, before)
-    and offer.is_carried_out(skipped, offer.lines.size, catalog)
+  require proposal.is_right_for(stock, before)
+    and proposal.is_carried_out(skipped, proposal.lines.size, catalog)
   require reports.size == catalog.pages.size
   require every page, report in reports { report.is_right_for(stock, catalog, page) }
-  claim offer.came_true(skipped, catalog, reports)
+  claim proposal.came_true(skipped, catalog, reports)
 
-  prove every at, line in offer.lines {
+  prove every at, line in proposal.lines {
     if not skipped.has(at) and catalog.homes[line.gained[0]] is some(page) {
       say_the_same(reports[page], line.report)
     }
@@ -87,7 +87,7 @@ pub proof fn gathering_comes_true(
         catalog,
         page,
         reports[page],
-        offer.after,
+        proposal.after,
         line.page,
         line.report,
       )

@@ -48,7 +48,7 @@ pub fn show(edit app: App, page: Size, selected: Size, take cursor: GridCursor) 
 
   if ui.is_pressed(:char('p'), help: "preview") { app.show_preview(page) }
   if ui.is_pressed(:char('x'), help: "split") {
-    slow.propose(edit app, (edit next) => next.offer_split(page))
+    slow.work_out(edit app, (edit next) => next.offer_split(page))
   }
 
   if ui.is_pressed(:escape, help: "back") { app.screen = :sorting }

@@ -1,7 +1,7 @@
 // The questions that appear over a screen.
 import extra/term_ui as ui
 import /src/app { App, Dialog, SaveRequest }
-import /src/proposal { Proposal }
+import /src/split_offer { SplitOffer }
 import ./slow
 import /src/text_rules { tidy }
 
@@ -95,7 +95,7 @@ fn move(edit app: App, selected: Size) {
   })
 }
 
-fn split(edit app: App, page: Size, offer: Frozen<Proposal>) {
+fn split(edit app: App, page: Size, offer: Frozen<SplitOffer>) {
   ui.dialog("split", "Split {app.title_of(page)}?", width: :fixed(64), gap: 1, () => {
     before = app.reports[page].coverage.missing.decimal()
     item_count = offer.parts.sum(part => part.items.size)
@@ -123,7 +123,10 @@ fn group_by(edit app: App, selected: Size) {
     row = ui.list("columns", names.size, selected, height: height, row => ui.text(names[row]))
     app.dialog = :group_by(row)
     if ui.is_pressed(:enter, help: "group by this") {
-      slow.propose(edit app, (edit next) => next.group_by(if row == 0 { none } else { names[row] }))
+      slow.work_out(
+        edit app,
+        (edit next) => next.group_by(if row == 0 { none } else { names[row] }),
+      )
       app.dialog = none
     }
 
@@ -144,7 +147,7 @@ fn switch_attributes(edit app: App, selected: Size) {
 
     app.dialog = :switch_attributes(row)
     if row < attributes.size and ui.is_pressed(:char(' '), help: "switch on/off") {
-      slow.propose(edit app, (edit next) => next.toggle_setting(attributes[row]))
+      slow.work_out(edit app, (edit next) => next.toggle_setting(attributes[row]))
     }
 
     if ui.is_pressed(:escape, help: "close") or ui.is_pressed(:enter) { app.dialog = none }

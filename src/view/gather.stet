@@ -6,26 +6,26 @@ import /src/stock { ItemId, Stock }
 import ./styles
 import ./summary
 
-pub fn show(edit app: App, offer: Frozen<Gathering>) {
+pub fn show(edit app: App, proposal: Frozen<Gathering>) {
   ui.panel("Proposal", height: :fill, () => {
-    ui.text(totals(offer, app.skipped_lines), style: styles.strong)
+    ui.text(totals(proposal, app.skipped_lines), style: styles.strong)
     ui.label(settings_line(app))
-    line_table(edit app, offer)
+    line_table(edit app, proposal)
   })
 
   ui.autofocus("proposal")
-  if offer.lines.get(app.line_row) is some(line) {
-    current_line(app.stock, offer, line)
+  if proposal.lines.get(app.line_row) is some(line) {
+    current_line(app.stock, proposal, line)
     if ui.is_pressed(:char(' '), help: "skip/take back") { app.toggle_skip() }
     if ui.is_pressed(:char('i'), help: "show items") {
-      app.dialog = :details("Items", Frozen.of(line_details(app.stock, offer, line)))
+      app.dialog = :details("Items", Frozen.of(line_details(app.stock, proposal, line)))
     }
   }
 
   if ui.is_pressed(:enter, help: "accept") { app.accept_gathering() }
   if ui.is_pressed(:escape, help: "cancel") { app.cancel_gathering() }
   if ui.is_pressed(:char('l'), help: "show left out") {
-    app.dialog = :details("Left out", Frozen.of(left_out_details(app, offer)))
+    app.dialog = :details("Left out", Frozen.of(left_out_details(app, proposal)))
   }
 
   if ui.is_pressed(:char('b'), help: "group by") {
@@ -36,16 +36,16 @@ pub fn show(edit app: App, offer: Frozen<Gathering>) {
   if ui.is_pressed(:char('a'), help: "attributes on/off") { app.dialog = :switch_attributes(0) }
 }
 
-fn totals(offer: Gathering, skipped: Set<Size>) -> Text {
-  kept = List.filled_by(offer.lines.size, at => Size(at)).filter(at => not skipped.has(at))
-  new_count = kept.count(at => offer.lines[at].is_new)
+fn totals(proposal: Gathering, skipped: Set<Size>) -> Text {
+  kept = List.filled_by(proposal.lines.size, at => Size(at)).filter(at => not skipped.has(at))
+  new_count = kept.count(at => proposal.lines[at].is_new)
   joined = (kept.size - new_count).with_commas()
   pages = "{new_count.with_noun("new page", "new pages")}, {joined} joined"
 
-  (placed, left_out) = (offer.placed_count(skipped), offer.left_out_count())
+  (placed, left_out) = (proposal.placed_count(skipped), proposal.left_out_count())
   items = "{placed.with_noun("item", "items")} placed, {left_out.with_commas()} left out"
   if skipped.is_empty() { return "{pages} · {items}" }
-  "{pages} · {items}, {(offer.placed_count(Set()) - placed).with_commas()} skipped"
+  "{pages} · {items}, {(proposal.placed_count(Set()) - placed).with_commas()} skipped"
 }
 
 fn settings_line(app: App) -> Text {
@@ -57,7 +57,7 @@ fn settings_line(app: App) -> Text {
 // A longer count of missing combinations is cut, to leave room for the titles.
 const max_missing_width = 24
 
-fn line_table(edit app: App, offer: Gathering) {
+fn line_table(edit app: App, proposal: Gathering) {
   columns: List<ui.TableColumn> = [
     ui.TableColumn { title: "", width: :fixed(4) },
     ui.TableColumn { title: "Title" },
@@ -69,20 +69,20 @@ fn line_table(edit app: App, offer: Gathering) {
   app.line_row = ui.table_list(
     "proposal",
     columns,
-    offer.lines.size,
+    proposal.lines.size,
     app.line_row,
     (row, column) => {
       is_skipped = app.skipped_lines.has(row)
       style = if is_skipped { styles.muted } else { styles.plain }
-      ui.label(cells(offer, offer.lines[row], is_skipped)[column], style: style)
+      ui.label(cells(proposal, proposal.lines[row], is_skipped)[column], style: style)
     },
   )
 }
 
-fn cells(offer: Gathering, line: Line, is_skipped: Bool) -> List<Text> {
+fn cells(proposal: Gathering, line: Line, is_skipped: Bool) -> List<Text> {
   [
     if is_skipped { "skip" } else { "✓" },
-    offer.title_of(line),
+    proposal.title_of(line),
     if line.is_new { "new" } else { "existing" },
     "{line.gained.size}",
     line.report.coverage.missing.decimal(),
@@ -93,20 +93,20 @@ fn cells(offer: Gathering, line: Line, is_skipped: Bool) -> List<Text> {
 const max_skus_below = 4
 
 // The table may have cut the title short, and two pages may have the same one.
-fn current_line(stock: Stock, offer: Gathering, line: Line) {
+fn current_line(stock: Stock, proposal: Gathering, line: Line) {
   skus = line.gained.first_items(max_skus_below).map(item => stock.items[item].sku)
   more = if line.gained.size > skus.size { " and {line.gained.size - skus.size} more" } else { "" }
-  ui.label(offer.title_of(line), style: styles.strong)
+  ui.label(proposal.title_of(line), style: styles.strong)
   ui.label("Gains {skus.join(", ")}{more}")
 }
 
-fn line_details(stock: Stock, offer: Gathering, line: Line) -> List<Text> {
+fn line_details(stock: Stock, proposal: Gathering, line: Line) -> List<Text> {
   report = line.report
   (gained, flagged) = (Set.of(line.gained), Set.of(report.flagged))
   kept = report.items.filter(item => not gained.has(item))
   counts =
     "Missing combinations: {report.coverage.missing.decimal()}. Flagged items: {flagged.size}."
-  var lines: List<Text> = [offer.title_of(line), counts]
+  var lines: List<Text> = [proposal.title_of(line), counts]
   for (verb, items) in [("gains", line.gained), ("already has", kept)] {
     if items.is_empty() { continue }
 
@@ -119,14 +119,14 @@ fn line_details(stock: Stock, offer: Gathering, line: Line) -> List<Text> {
   lines
 }
 
-fn left_out_details(app: App, offer: Gathering) -> List<Text> {
+fn left_out_details(app: App, proposal: Gathering) -> List<Text> {
   var lines = List<Text>()
-  if not offer.blank.is_empty() {
+  if not proposal.blank.is_empty() {
     lines.push("Left out, with no {app.settings.by else "name"} to group by:")
-    for item in offer.blank { lines.push("  {item_line(app.stock, item)}") }
+    for item in proposal.blank { lines.push("  {item_line(app.stock, item)}") }
   }
 
-  for repeat in offer.repeats {
+  for repeat in proposal.repeats {
     if not lines.is_empty() { lines.push("") }
     lines.push("Left out of {app.title_of(repeat.page)}:")
     for item in repeat.items { lines.push("  {item_line(app.stock, item)}") }

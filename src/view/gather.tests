@@ -54,7 +54,7 @@ test "whatever is pressed in a proposal, at any size, Enter gives the pages that
 ) {
   var worker = Worker(tees_and_pans).after("/24\rn\rg").resized(size.0 % 100, size.1 % 30)
   for choice in choices {
-    offer = copy worker.app.gathering else break
+    proposal = copy worker.app.gathering else break
     skipped = copy worker.app.skipped_lines
     worker.do_any(choice)
 
@@ -62,7 +62,7 @@ test "whatever is pressed in a proposal, at any size, Enter gives the pages that
     expect app.catalog.homes[3] == 0 and not app.reports[0].flagged.has(3)
     if app.history.size == 1 { continue }
 
-    for at, line in offer.lines {
+    for at, line in proposal.lines {
       home = app.catalog.homes[line.gained[0]]
       expect (home is none) == skipped.has(at)
       if home is some(page) { expect app.reports[page].value == line.report }

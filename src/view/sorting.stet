@@ -59,7 +59,7 @@ fn shortcuts(edit app: App) {
   if ui.is_pressed(:char('n'), help: "new page") { app.ask_for_new_page() }
   if ui.is_pressed(:char('m'), help: "move to") { app.ask_where_to_move() }
   if ui.is_pressed(:char('g'), help: "gather") {
-    slow.propose(edit app, (edit next) => next.offer_gathering())
+    slow.work_out(edit app, (edit next) => next.propose_gathering())
   }
 
   if ui.is_pressed(:escape) {
@@ -70,7 +70,7 @@ fn shortcuts(edit app: App) {
   if ui.is_pressed(:enter, help: "choices") { app.screen = :choices(page, 0, GridCursor {}) }
   if ui.is_pressed(:char('p'), help: "preview") { app.show_preview(page) }
   if ui.is_pressed(:char('x'), help: "split") {
-    slow.propose(edit app, (edit next) => next.offer_split(page))
+    slow.work_out(edit app, (edit next) => next.offer_split(page))
   }
 
   if ui.is_pressed(:char('r'), help: "rename") { app.dialog = :rename(page, app.title_of(page)) }

@@ -1,16 +1,16 @@
 import ./samples { Row, Shop, one_page, stock_from_table, stock_of }
 
-fn offer_for(stock: Stock, catalog: Catalog, page: Size) -> Proposal? {
+fn offer_for(stock: Stock, catalog: Catalog, page: Size) -> SplitOffer? {
   for_page(stock, catalog, page, Report(stock, catalog, page))
 }
 
 fn titles(table: Str) -> List<Text>? {
   stock = stock_from_table(table)
-  proposal = try offer_for(stock, one_page(stock, "Mine"), 0)
-  proposal.parts.map(part => part.title)
+  offer = try offer_for(stock, one_page(stock, "Mine"), 0)
+  offer.parts.map(part => part.title)
 }
 
-test "only a page that's mostly holes gets a proposal" {
+test "only a page that's mostly holes gets an offer" {
   expect titles("color,size Red,S Blue,M") is none
 }
 

@@ -1,5 +1,5 @@
 // A split as it's offered to the worker, with a title and a count of holes for each new page.
-part proofs/proposal
+part proofs/split_offer
 
 import big { Integer }
 import unicode
@@ -15,11 +15,11 @@ import ./title { shared_name }
 const max_options_in_title = 3
 
 // `coverages` has one for each part, and `missing` is their total.
-pub data Proposal { parts: List<Part>, coverages: List<Coverage>, missing: Integer }
+pub data SplitOffer { parts: List<Part>, coverages: List<Coverage>, missing: Integer }
 
 // The parts have each of these items once. The counts are those that they'd have as pages which may
 // ask about these attributes, and none of them is mostly holes.
-pub spec fn Proposal.divides(self, stock: Stock, items: [ItemId], attributes: [Text]) -> Bool {
+pub spec fn SplitOffer.divides(self, stock: Stock, items: [ItemId], attributes: [Text]) -> Bool {
   is_permutation(@parts.flat_map(part => part.items), items)
     and @coverages.size == @parts.size
     and @missing.value() == @coverages.sum(coverage => coverage.missing.value())
@@ -29,7 +29,7 @@ pub spec fn Proposal.divides(self, stock: Stock, items: [ItemId], attributes: [T
 }
 
 // Each of these pages has its part's items and count of holes, and none is mostly holes.
-pub spec fn Proposal.came_true(self, pages: [Frozen<Report>]) -> Bool {
+pub spec fn SplitOffer.came_true(self, pages: [Frozen<Report>]) -> Bool {
   pages.size == @parts.size and pages.size == @coverages.size and every at, report in pages {
     have_same_items(report.items, @parts[at].items)
       and report.coverage.missing.value() == @coverages[at].missing.value()
@@ -41,13 +41,13 @@ pub spec fn missing_on(pages: [Frozen<Report>]) -> Int {
   pages.sum(report => report.coverage.missing.value())
 }
 
-pub fn for_page(stock: Stock, catalog: Catalog, page: Size, report: Report) -> Proposal? {
+pub fn for_page(stock: Stock, catalog: Catalog, page: Size, report: Report) -> SplitOffer? {
   proved require report.is_right_for(stock, catalog, page)
 
-  // A page gets a proposal exactly when it's mostly holes.
+  // A page gets an offer exactly when it's mostly holes.
   claim (result is not none) == report.coverage.is_mostly_holes
 
-  // The proposal has each of the page's items once, and fewer holes.
+  // The offer has each of the page's items once, and fewer holes.
   claim if result is some(offer) {
     offer.divides(stock, report.items, catalog.pages[page].asked())
   }
@@ -59,7 +59,7 @@ pub fn for_page(stock: Stock, catalog: Catalog, page: Size, report: Report) -> P
   found = report.survey
   groups = split.divide(found.cells, found.choices.size)
   titles = titles_for(stock, catalog.pages[page].title, found, groups)
-  var offer = Proposal { parts: [], coverages: [], missing: Integer.from_int(0) }
+  var offer = SplitOffer { parts: [], coverages: [], missing: Integer.from_int(0) }
   for at, cells in groups {
     // The groups so far each have their part.
     invariant offer.lists(groups[..at], found.choices.size)

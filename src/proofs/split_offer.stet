@@ -1,8 +1,8 @@
-// Why the groups that a page's cells are divided into make a true proposal.
-part of proposal
+// Why the groups that a page's cells are divided into make a true offer.
+part of split_offer
 
-// The proposal has a part for each group of cells, with that group's items and counts.
-spec fn Proposal.lists(self, groups: [List<Cell>], choice_count: Int) -> Bool {
+// The offer has a part for each group of cells, with that group's items and counts.
+spec fn SplitOffer.lists(self, groups: [List<Cell>], choice_count: Int) -> Bool {
   @parts.size == groups.size
     and @coverages.size == groups.size
     and @missing.value() == groups.sum(group => hole_count(group, choice_count))
@@ -12,7 +12,7 @@ spec fn Proposal.lists(self, groups: [List<Cell>], choice_count: Int) -> Bool {
 }
 
 proof fn groups_divide_the_page(
-  offer: Proposal,
+  offer: SplitOffer,
   groups: [List<Cell>],
   page: Survey,
   stock: Stock,
@@ -64,9 +64,9 @@ proof fn items_by_group(groups: [List<Cell>]) {
   claim groups.flat_map(group => copy items_in(group)) == items_in(groups.flat_map(group => group))
 }
 
-// Once a page has been split as proposed, the reports on the new pages say what the proposal did.
+// Once a page has been split as offered, the reports on the new pages say what the offer did.
 pub proof fn split_comes_true(
-  offer: Proposal,
+  offer: SplitOffer,
   stock: Stock,
   before: Catalog,
   page: Size,
