@@ -14,7 +14,7 @@ import ./title { shared_name }
 
 pub type Dialog =
   | new_page(title: Text)
-  | rename(page: Size, title: Text)
+  | rename_page(page: Size, title: Text)
   | other_options(options: Frozen<List<(Text, Text)>>, row: Size)
   | rename_option(attribute: Text, option: Text, name: Text)
   | move(row: Size)
@@ -207,7 +207,7 @@ fn App.move_within(edit self, take catalog: Catalog, home: Size?) {
   if @listed_items().is_empty() { @query.clear() }
 }
 
-pub fn App.rename(edit self, page: Size, title: Str) {
+pub fn App.rename_page(edit self, page: Size, title: Str) {
   @edit_page(page, (edit changed) => changed.title = title)
 }
 
@@ -235,8 +235,8 @@ pub fn App.toggle_choice(edit self, page: Size, attribute: Str) {
 // The offer keeps every item of this page, and truly has fewer missing combinations.
 spec fn App.can_trust(self, page: Size, offer: SplitOffer) -> Bool {
   report = @reports.get(page) else return false
-  settings = @catalog.pages.get(page) else return false
-  offer.divides(@stock, report.items, settings.asked())
+  own_page = @catalog.pages.get(page) else return false
+  offer.divides(@stock, report.items, own_page.asked())
     and offer.missing.value() < report.coverage.missing.value()
 }
 

@@ -22,7 +22,7 @@ pub fn Page.new(stock: Stock, title: Str) -> Page {
 }
 
 // The page has the supplier's attributes, and as much of this order and these switches as applies.
-pub spec fn Page.restores(
+pub spec fn Page.is_arranged_as(
   self,
   stock: Stock,
   title: Str,
@@ -38,20 +38,20 @@ pub spec fn Page.restores(
     }
 }
 
-// Makes a page from what was saved. An attribute that the supplier has dropped since is forgotten,
-// and a new one comes last.
-pub fn Page.restored(stock: Stock, title: Str, order: [Text], switched_off: [Text]) -> Page {
-  claim result.restores(stock, title, order, switched_off)
+// Makes a page with this order and these switches, which may be from an earlier delivery. An
+// attribute that the supplier doesn't have is forgotten, and one that `order` lacks comes last.
+pub fn Page.arranged(stock: Stock, title: Str, order: [Text], switched_off: [Text]) -> Page {
+  claim result.is_arranged_as(stock, title, order, switched_off)
 
   Page {
     title,
-    order: arranged(stock.attributes, order),
+    order: in_order(stock.attributes, order),
     switched_off: Set.of(switched_off).intersection(Set.of(stock.attributes)),
   }
 }
 
 // Returns the attributes, with those that `order` names first, and in its order.
-fn arranged(attributes: [Text], order: [Text]) -> List<Text> {
+fn in_order(attributes: [Text], order: [Text]) -> List<Text> {
   proved require attributes.all_distinct(attribute => attribute)
   claim is_permutation(result, attributes)
   claim if is_permutation(order, attributes) { result == order }

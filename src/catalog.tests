@@ -38,7 +38,7 @@ test "a split's pages take the place of the original, and the later pages keep t
 
 test "a restored page has each attribute once, whatever the file says" {
   stock = stock_from_table("color,size,fit,lid")
-  page = Page.restored(stock, "Tee", ["lid", "gone", "size", "lid"], ["gone", "fit", "fit"])
+  page = Page.arranged(stock, "Tee", ["lid", "gone", "size", "lid"], ["gone", "fit", "fit"])
   expect page.order == ["lid", "size", "color", "fit"] and page.switched_off.keys() == ["fit"]
 }
 

@@ -89,7 +89,7 @@ test "grouping by an attribute gives other pages than grouping by name" {
 fn catalog_of(stock: Stock, pages: [List<ItemId>], switched_off: [Text] = []) -> Catalog {
   var catalog = Catalog.new(stock.items.size)
   for at, items in pages {
-    catalog.move(items, catalog.add_page(Page.restored(stock, "Page {at}", [], switched_off)))
+    catalog.move(items, catalog.add_page(Page.arranged(stock, "Page {at}", [], switched_off)))
   }
 
   catalog
@@ -141,7 +141,7 @@ test "a match goes by the attributes that its own page has on, and only on the p
     "name,color,size Pan,Blue,S Tee,Red,S Tee,Blue,M Tee,Red,L Tee,Red,M Tee,Blue,S"
   )
   var catalog = catalog_of(stock, [[0], [1, 2]])
-  catalog.move([3], catalog.add_page(Page.restored(stock, "Any size", [], ["size"])))
+  catalog.move([3], catalog.add_page(Page.arranged(stock, "Any size", [], ["size"])))
   found = gather_all(stock, catalog)
   expect found.repeats == [Repeat { page: 2, items: [4], matched: [3] }]
   expect found.gains(stock) == ["Page 1: 6"]
@@ -268,7 +268,7 @@ fn Delivery.open(self) -> (Stock, Catalog) {
   stock = stock_from_csv(file)
   var catalog = Catalog.new(@entries.size)
   for at, off in @pages {
-    page = Page.restored(stock, "Page {at}", attributes.reversed(), names_of(off))
+    page = Page.arranged(stock, "Page {at}", attributes.reversed(), names_of(off))
     catalog.move(@items_on(at), catalog.add_page(page))
   }
 

@@ -20,7 +20,7 @@ pub fn Settings.new_page(self, stock: Stock, first: Item) -> Page {
     @short_name(stock, first)
   }
 
-  Page.restored(stock, title, stock.attributes, @switched_off.keys())
+  Page.arranged(stock, title, stock.attributes, @switched_off.keys())
 }
 
 fn Settings.short_name(self, stock: Stock, item: Item) -> Text {

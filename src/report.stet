@@ -19,13 +19,13 @@ pub data Report {
 
 // The report is about the page's own items, and exactly the attributes that are switched on.
 pub spec fn Report.is_right_for(self, stock: Stock, catalog: Catalog, page: Size) -> Bool {
-  settings = catalog.pages.get(page) else return false
+  own_page = catalog.pages.get(page) else return false
   catalog.has_exactly(page, @items)
-    and has_exact_choices(@survey, stock, @items, settings.asked())
+    and has_exact_choices(@survey, stock, @items, own_page.asked())
     and has_exact_cells(@survey, stock, @items)
-    and @coverage.is_right_for(stock, @items, settings.asked())
+    and @coverage.is_right_for(stock, @items, own_page.asked())
     and @coverage.counts(@survey.cells, @survey.choices.size)
-    and @varying == settings.order.filter(attribute => differ(stock, @items, attribute))
+    and @varying == own_page.order.filter(attribute => differ(stock, @items, attribute))
     and @has_exact_flags(stock)
 }
 

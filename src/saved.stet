@@ -188,7 +188,7 @@ spec fn Document.lost_skus(self, stock: Stock) -> [Text] {
 }
 
 spec fn SavedPage.opens_as(self, stock: Stock, page: Page) -> Bool {
-  page.restores(stock, @title, @attribute_order, @switched_off)
+  page.is_arranged_as(stock, @title, @attribute_order, @switched_off)
 }
 
 // Only the grouping and the names are read. The items may have changed since, so the rest is worked
@@ -252,7 +252,7 @@ fn restore(stock: Stock, document: Document) -> Opened {
     }
 
     home =
-      catalog.add_page(Page.restored(stock, page.title, page.attribute_order, page.switched_off))
+      catalog.add_page(Page.arranged(stock, page.title, page.attribute_order, page.switched_off))
     items = skus_on(page).filter_map(sku => ids.get(sku))
     prove every id, item in stock.items { items.has(id) == page.skus().has(item.sku) }
     catalog.move(items, home)

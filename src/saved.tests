@@ -7,7 +7,7 @@ const first_delivery =
 fn saved_tees() -> Text {
   stock = stock_from_csv(first_delivery)
   var catalog = Catalog.new(4)
-  catalog.move([0, 1, 2], catalog.add_page(Page.restored(stock, "Tee", ["size", "color"], [])))
+  catalog.move([0, 1, 2], catalog.add_page(Page.arranged(stock, "Tee", ["size", "color"], [])))
   encode(stock, catalog)
 }
 

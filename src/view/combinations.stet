@@ -8,7 +8,7 @@ import /src/report { Report }
 import /src/stock { Stock }
 import /src/survey { Cell }
 import ./styles
-import ./summary { option_list, option_name, path_name }
+import ./summary { option_list, option_label, path_label }
 
 const no_choices = "Shoppers have no choices to make on this page."
 
@@ -38,7 +38,7 @@ pub fn show(stock: Stock, report: Report, edit cursor: GridCursor) {
     room = width - 1
     options = last.options[cursor.first_column..]
     (label_width, columns) = lay_out(widest_label(report), options, room)
-    titles = columns.map(column => column_text(column, option_name(column.option))).join("")
+    titles = columns.map(column => column_text(column, option_label(column.option))).join("")
     heading = unicode.pad_end(" ".repeat(label_width) + titles, room)
     before = if cursor.first_column > 0 { "‹" } else { " " }
     after = if columns.size < options.size { "›" } else { "" }
@@ -60,11 +60,11 @@ pub fn show(stock: Stock, report: Report, edit cursor: GridCursor) {
 // A fork before the last choice gets one row for all of its dead ends.
 fn row_label(report: Report, fork: Fork) -> Text {
   choices = report.survey.choices
-  if fork.picks.size + 1 == choices.size { return path_name(fork.picks) }
+  if fork.picks.size + 1 == choices.size { return path_label(fork.picks) }
 
   absent = choices[fork.picks.size].options.size - fork.offered.size
   ending = if absent <= 2 { option_list(fork.dead_ends(choices)) } else { "{absent} others" }
-  "{path_name(fork.picks)} › {ending}"
+  "{path_label(fork.picks)} › {ending}"
 }
 
 fn widest_label(report: Report) -> Int {
@@ -76,7 +76,7 @@ fn widest_label(report: Report) -> Int {
 fn lay_out(label_need: Int, options: [Text], room: Int) -> (Int, List<Column>) {
   // No column is narrower than one cell, so this many fill the panel.
   columns = options.first_items(max(room, 1)).map(option => {
-    Column { option, width: unicode.display_width(option_name(option)) }
+    Column { option, width: unicode.display_width(option_label(option)) }
   })
 
   // The labels may take half of the room, or less if that lets the first heading be whole.
@@ -154,7 +154,7 @@ fn verdicts(report: Report, fork: Fork, held_back: Size) -> List<Run> {
   dead_ends = fork.dead_ends(choices)
   if not dead_ends.is_empty() {
     next = choices[fork.picks.size].attribute
-    text = "Dead end after {path_name(fork.picks)}, at {next}: {option_list(dead_ends)}"
+    text = "Dead end after {path_label(fork.picks)}, at {next}: {option_list(dead_ends)}"
     found.push(Run { text, style: styles.missing })
   }
 

@@ -10,7 +10,7 @@ const max_list_rows = 12
 pub fn show(edit app: App, dialog: Dialog) {
   match dialog {
     :new_page(title) => new_page(edit app, title)
-    :rename(page, title) => rename(edit app, page, title)
+    :rename_page(page, title) => rename(edit app, page, title)
     :other_options(options, row) => other_options(edit app, options, row)
     :rename_option(attribute, option, name) => rename_option(edit app, attribute, option, name)
     :move(row) => move(edit app, row)
@@ -37,8 +37,8 @@ fn new_page(edit app: App, take title: Text) {
 fn rename(edit app: App, page: Size, take title: Text) {
   ui.dialog("rename", "Rename the page", () => {
     is_accepted = title_input(edit title)
-    app.dialog = :rename(page, title)
-    if is_accepted { app.rename(page, tidy(title)) }
+    app.dialog = :rename_page(page, title)
+    if is_accepted { app.rename_page(page, tidy(title)) }
     cancel_key(edit app)
   })
 }

@@ -7,7 +7,7 @@ import /src/shop
 import /src/stock { Stock }
 import /src/survey { Choice }
 import ./styles
-import ./summary { option_name, path_name }
+import ./summary { option_label, path_label }
 
 pub fn show(edit app: App, page: Size, picks: [Text]) {
   report = copy app.reports[page]
@@ -54,7 +54,7 @@ fn product(stock: Stock, title: Str, report: Report, picks: [Text]) {
   ui.label("")
   for at, choice in report.survey.choices {
     if at < picks.size {
-      ui.text("✓ {choice.attribute}: {option_name(picks[at])}", style: styles.good)
+      ui.text("✓ {choice.attribute}: {option_label(picks[at])}", style: styles.good)
     } else if at == picks.size {
       ui.label("› {choice.attribute}", style: styles.strong)
     } else {
@@ -73,8 +73,8 @@ fn options(edit app: App, page: Size, picks: [Text], choice: Choice) {
     next = picks + [choice.options[app.option_row]]
     match shop.prospect(report.survey, next) {
       :open(_) => app.show_preview(page, next)
-      :held_back => app.notice = "Held back: every item that's {path_name(next)} is flagged."
-      :dead_end => app.notice = "Dead end: no item is {path_name(next)}."
+      :held_back => app.notice = "Held back: every item that's {path_label(next)} is flagged."
+      :dead_end => app.notice = "Dead end: no item is {path_label(next)}."
     }
   }
 
@@ -92,7 +92,7 @@ fn option_row(report: Report, picks: [Text], option: Str) {
 
   ui.row(gap: 1, style: style, () => {
     ui.label(sign)
-    ui.text(option_name(option), width: :fill)
+    ui.text(option_label(option), width: :fill)
     ui.label(remark)
   })
 }

@@ -43,7 +43,7 @@ fn current_item(edit app: App, id: ItemId) {
     var lines: List<Text> = ["sku: {item.sku}", "name: {item.name}"]
     if has_price { lines.push("price: {item.price}") }
     for attribute in attributes {
-      lines.push("{attribute}: {summary.option_name(item.value(attribute))}")
+      lines.push("{attribute}: {summary.option_label(item.value(attribute))}")
     }
 
     app.dialog = :details("Item", Frozen.of(lines))
@@ -73,7 +73,10 @@ fn shortcuts(edit app: App) {
     slow.work_out(edit app, (edit next) => next.offer_split(page))
   }
 
-  if ui.is_pressed(:char('r'), help: "rename") { app.dialog = :rename(page, app.title_of(page)) }
+  if ui.is_pressed(:char('r'), help: "rename") {
+    app.dialog = :rename_page(page, app.title_of(page))
+  }
+
   if ui.is_pressed(:char('d'), help: "remove page") { app.remove_page(page) }
 }
 

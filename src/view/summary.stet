@@ -46,15 +46,15 @@ pub fn health(report: Report) {
   }
 }
 
-pub fn option_name(option: Str) -> Str {
+pub fn option_label(option: Str) -> Str {
   if option.is_empty() { blank_label } else { option }
 }
 
 pub fn option_list(options: [Text]) -> Text {
-  options.map(option => option_name(option)).join(", ")
+  options.map(option => option_label(option)).join(", ")
 }
 
-pub fn path_name(picks: [Text]) -> Text { picks.map(option => option_name(option)).join(" › ") }
+pub fn path_label(picks: [Text]) -> Text { picks.map(option => option_label(option)).join(" › ") }
 
 // Says which items a flagged cell has, and what they have in common.
 pub fn clash(stock: Stock, cell: Cell) -> Text {
@@ -65,7 +65,7 @@ fn clash_start(cell: Cell) -> Text {
   if cell.picks.is_empty() {
     "Nothing tells these apart:"
   } else {
-    "{path_name(cell.picks)} could be any of"
+    "{path_label(cell.picks)} could be any of"
   }
 }
 
