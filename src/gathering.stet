@@ -3,11 +3,12 @@ part proofs/gathering
 
 import ./catalog { Catalog }
 import ./holes { have_same_items }
+import ./matches { Matches }
 import ./page_finder { PageFinder }
 import ./product { Settings }
 import ./report { Report }
 import ./stock { ItemId, Stock }
-import ./survey { agree, description, differ, has_twin, value_of }
+import ./survey { agree, description, differ, has_twin }
 
 // A page that would be made or joined, by its position if every line were accepted. The report is
 // on the page as it would then be.
@@ -16,9 +17,6 @@ pub data Line { page: Size, is_new: Bool, gained: List<ItemId>, report: Report }
 // Items that are left out of a page, because they match those that it has in every attribute that's
 // on. Adding them would take those off sale.
 pub data Repeat { page: Size, items: List<ItemId>, matched: List<ItemId> }
-
-// A page, and an option for each attribute that it has on.
-type Slot = (Size, List<Text>)
 
 pub type Gathering {
   // The catalog as it would be if every line were accepted.
@@ -79,9 +77,9 @@ pub fn Gathering.new(
   proved require before.fits(stock)
   claim result.is_right_for(stock, before)
 
-  (finder, filled) = (PageFinder(stock, before, settings), filled_slots(stock, before))
+  (finder, matches) = (PageFinder(stock, before, settings), Matches(stock, before))
   var after = copy before, new_pages = Map<Text, Size>()
-  var blank = List<ItemId>(), repeated = Map<Slot, List<ItemId>>()
+  var blank = List<ItemId>(), repeats_by_first_match = Map<ItemId, Repeat>()
   for id in incoming {
     invariant after.fits(stock) and only_adds_to(after, stock, before)
     invariant every _, page in new_pages { page >= before.pages.size }
@@ -92,10 +90,17 @@ pub fn Gathering.new(
       continue
     }
 
-    if finder.page_for(item, product) is some(page) {
-      slot = slot_of(stock, before, page, id)
-      if filled.has(slot) {
-        repeated.get_or_insert(slot, []).push(id)
+    if finder.page_for(stock, matches, id, product) is some(page) {
+      // This test alone decides whether the item joins, so the proof that nothing goes off sale
+      // holds whichever page the finder chose.
+      if matches.on_page(stock, before, page, id) is some(matched) {
+        edit repeat = repeats_by_first_match.get_or_insert_by(matched[0], () => Repeat {
+          page,
+          items: [],
+          matched,
+        })
+
+        repeat.items.push(id)
       } else {
         after.move([id], page)
       }
@@ -108,38 +113,8 @@ pub fn Gathering.new(
     }
   }
 
-  repeats = repeated.map((slot, items) => Repeat { page: slot.0, items, matched: filled[slot] })
+  repeats = repeats_by_first_match.values()
   Gathering { lines: lines_for(stock, before, after), after, blank, repeats }
-}
-
-spec fn options_of(stock: Stock, item: Int, attributes: [Text]) -> [Text] {
-  attributes.map(attribute => copy value_of(stock, item, attribute))
-}
-
-fn slot_of(stock: Stock, catalog: Catalog, page: Size, item: ItemId) -> Slot {
-  claim result.0 == page and result.1 == options_of(stock, item, catalog.pages[page].asked())
-
-  attributes = catalog.pages[page].switched_on()
-  (page, attributes.map(attribute => copy stock.items[item].value(attribute)))
-}
-
-fn filled_slots(stock: Stock, catalog: Catalog) -> Map<Slot, List<ItemId>> {
-  claim every item, home in catalog.homes {
-    if home is some(page) {
-      any slot, _ in result {
-        slot.0 == page and slot.1 == options_of(stock, item, catalog.pages[page].asked())
-      }
-    }
-  }
-
-  var filled = Map<Slot, List<ItemId>>()
-  for item, home in catalog.homes {
-    if home is some(page) {
-      filled.get_or_insert(slot_of(stock, catalog, page, item), []).push(item)
-    }
-  }
-
-  filled
 }
 
 fn lines_for(stock: Stock, before: Catalog, after: Catalog) -> List<Line> {
