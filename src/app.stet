@@ -5,11 +5,10 @@ import ./names { name_from }
 import ./product { Settings }
 import ./split_offer { SplitOffer, missing_on }
 import ./renaming { has_renamed }
-import ./report { Report }
+import ./report { Report, are_right_for, reports_on }
 import ./search
 import ./shop
 import ./stock { ItemId, Stock }
-import ./survey { Survey }
 import ./title { shared_name }
 
 pub type Dialog =
@@ -77,22 +76,6 @@ pub type App {
   claim @stock.names == @catalog.names
   // A proposal that's on the screen is for the catalog as it stands.
   claim if @gathering is some(proposal) { proposal.is_right_for(@stock, @catalog) }
-
-spec fn are_right_for(reports: [Frozen<Report>], stock: Stock, catalog: Catalog) -> Bool {
-  opaque
-  reports.size == catalog.pages.size
-    and every page, report in reports { report.is_right_for(stock, catalog, page) }
-}
-
-fn reports_on(stock: Stock, catalog: Catalog) -> List<Frozen<Report>> {
-  claim are_right_for(result, stock, catalog)
-
-  items = catalog.items_by_page()
-  List.filled_by(
-    items.size,
-    page => Frozen.of(Report.with_items(stock, catalog, page, items[page])),
-  )
-}
 
 pub fn App.new(take stock: Stock, take catalog: Catalog) -> App {
   proved require catalog.fits(stock)
@@ -435,14 +418,9 @@ fn App.follow_option(edit self, was: Stock, attribute: Str, option: Str) {
 fn App.drop_closed_picks(edit self, before: [Frozen<Report>]) {
   while @screen is :preview(page, picks)
       and not picks.is_empty()
-      and not picks_still_hold(picks, before[page].survey, @reports[page].survey) {
+      and not shop.picks_still_hold(picks, before[page].survey, @reports[page].survey) {
     @show_preview(page, copy picks[..picks.size - 1])
   }
-}
-
-fn picks_still_hold(picks: [Text], was: Survey, now: Survey) -> Bool {
-  shop.prospect(now, picks) is :open(_)
-    and every at in 0..picks.size { now.choices[at].attribute == was.choices[at].attribute }
 }
 
 pub fn App.is_last_change_a_name(self) -> Bool {

@@ -75,3 +75,20 @@ pub fn Report.with_items(stock: Stock, catalog: Catalog, page: Size, items: [Ite
     survey: found,
   }
 }
+
+pub spec fn are_right_for(reports: [Frozen<Report>], stock: Stock, catalog: Catalog) -> Bool {
+  opaque
+  reports.size == catalog.pages.size
+    and every page, report in reports { report.is_right_for(stock, catalog, page) }
+}
+
+// Returns a report on each page of the catalog.
+pub fn reports_on(stock: Stock, catalog: Catalog) -> List<Frozen<Report>> {
+  claim are_right_for(result, stock, catalog)
+
+  items = catalog.items_by_page()
+  List.filled_by(
+    items.size,
+    page => Frozen.of(Report.with_items(stock, catalog, page, items[page])),
+  )
+}

@@ -41,6 +41,12 @@ pub fn prospect(page: Survey, picks: [Text]) -> Prospect {
   if page.cells.any(cell => cell.picks.starts_with(picks)) { :held_back } else { :dead_end }
 }
 
+// Returns true if picks that were made on a page answer the same choices now, and are still open.
+pub fn picks_still_hold(picks: [Text], was: Survey, now: Survey) -> Bool {
+  prospect(now, picks) is :open(_)
+    and every at in 0..picks.size { now.choices[at].attribute == was.choices[at].attribute }
+}
+
 // Returns the item that a complete set of choices buys.
 pub fn item_for(page: Survey, picks: [Text]) -> ItemId? {
   claim every item: ItemId { (result == some(item)) == sells(page, picks, item) }
