@@ -6,11 +6,11 @@ import ./catalog { Catalog, Page }
 import ./gathering { Gathering, all_stay_on_sale }
 import ./names { name_from }
 import ./product { Settings }
-import ./split_offer { SplitOffer, missing_on }
 import ./renaming { has_renamed }
 import ./report { Report, are_right_for, reports_on }
 import ./search
 import ./shop
+import ./split_offer { SplitOffer, missing_on }
 import ./stock { ItemId, Stock }
 import ./title { shared_name }
 
@@ -31,11 +31,13 @@ pub type Dialog =
 // The view only asks for a save, and main carries it out.
 pub data SaveRequest { then_quits: Bool = false, overwrites_others: Bool = false }
 
-// The screens other than `sorting` are about one page, which is also the selected one.
+// Each screen holds what ends with it, such as the row that its cursor is on. A screen's `page` is
+// also the selected one.
 pub type Screen =
   | sorting
+  | proposal(gathering: Frozen<Gathering>, row: Size, skipped_lines: Set<Size>)
   | choices(page: Size, row: Size, cursor: GridCursor)
-  | preview(page: Size, picks: List<Text>)
+  | preview(page: Size, row: Size, picks: List<Text>)
 
 pub data GridCursor { row: Size = 0, first_column: Size = 0 }
 
@@ -54,19 +56,16 @@ pub type App {
   pub saved: Frozen<Catalog>?,
   pub save_request: SaveRequest? = none,
   pub readonly history: List<Version> = [],
-  // The page whose items are listed, or none for the items that aren't on a page.
+  pub readonly screen: Screen = :sorting,
+  // These outlast a proposal, so that the next one is made in the same way.
+  pub readonly settings: Settings = Settings {},
+  // The list of items keeps its place while another screen is shown. It has this page's items, or
+  // with none, those that aren't on a page.
   pub page: Size? = none,
   pub item_row: Size = 0,
-  pub option_row: Size = 0,
   pub marked: Set<ItemId> = Set(),
   pub query: Text = "",
   pub is_searching: Bool = false,
-  pub screen: Screen = :sorting,
-  // While there's a proposal for gathering items, it's shown in place of the screen.
-  pub readonly gathering: Frozen<Gathering>? = none,
-  pub readonly settings: Settings = Settings {},
-  pub line_row: Size = 0,
-  pub skipped_lines: Set<Size> = Set(),
   pub dialog: Dialog? = none,
   pub notice: Text = "",
 }
@@ -78,7 +77,7 @@ pub type App {
   // The screens and a save have the catalog's names, even after an undo.
   claim @stock.names == @catalog.names
   // A proposal that's on the screen is for the catalog as it stands.
-  claim if @gathering is some(proposal) { proposal.is_right_for(@stock, @catalog) }
+  claim if @screen is :proposal(proposal, _, _) { proposal.is_right_for(@stock, @catalog) }
 
 pub fn App.new(take stock: Stock, take catalog: Catalog) -> App {
   proved require catalog.fits(stock)
@@ -111,6 +110,20 @@ pub fn App.note_saved(edit self) {
   @notice = "Saved {@catalog.pages.size.with_noun("page", "pages")}."
   if flagged > 0 {
     @notice.add(" {flagged} flagged items are held back from sale.")
+  }
+}
+
+pub fn App.show_sorting(edit self) { @screen = :sorting }
+
+pub fn App.show_choices(edit self, page: Size, row: Size = 0, cursor: GridCursor = GridCursor {}) {
+  @screen = :choices(page, row, cursor)
+}
+
+// Moves the cursor of the screen that's shown.
+pub fn App.select_row(edit self, selected: Size) {
+  match edit @screen {
+    :sorting => @item_row = selected
+    :proposal(_, row, _) | :choices(_, row, _) | :preview(_, row, _) => row = selected
   }
 }
 

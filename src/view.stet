@@ -16,7 +16,7 @@ pub fn show(edit app: App) {
   })
 
   heading(app)
-  if app.gathering is some(proposal) { gather.show(edit app, proposal) } else { screen(edit app) }
+  screen(edit app)
   if not app.is_searching { shortcuts(edit app) }
   ui.text(app.notice, style: styles.strong)
   ui.key_help()
@@ -26,16 +26,17 @@ pub fn show(edit app: App) {
 fn screen(edit app: App) {
   match app.screen {
     :sorting => sorting.show(edit app)
+    :proposal(proposal, row, skipped) => gather.show(edit app, proposal, row, skipped)
     :choices(page, row, cursor) => choices.show(edit app, page, row, cursor)
-    :preview(page, picks) => preview.show(edit app, page, picks)
+    :preview(page, row, picks) => preview.show(edit app, page, row, picks)
   }
 }
 
 fn shortcuts(edit app: App) {
   // A proposal isn't in the catalog yet, so these keys wouldn't act on what's on the screen.
-  if app.gathering is none {
+  if app.screen is not :proposal(_, _, _) {
     // The preview undoes only the kind of change that's made there.
-    can_undo = app.screen is not :preview(_, _) or app.is_last_change_a_name()
+    can_undo = app.screen is not :preview(_, _, _) or app.is_last_change_a_name()
     if can_undo and ui.is_pressed(:char('u'), help: "undo") { app.undo() }
     if ui.is_pressed(:char('s'), help: "save") { app.save_request = SaveRequest {} }
   }

@@ -11,9 +11,7 @@ pub fn App.propose_gathering(edit self) {
 
   marked = left.filter(item => @marked.has(item))
   incoming = if marked.is_empty() { left } else { marked }
-  @gathering = Frozen.of(Gathering(@stock, @catalog, incoming, @settings))
-  @line_row = 0
-  @skipped_lines.clear()
+  @screen = :proposal(Frozen.of(Gathering(@stock, @catalog, incoming, @settings)), 0, Set())
 }
 
 pub fn App.group_by(edit self, attribute: Text?) {
@@ -28,7 +26,8 @@ pub fn App.toggle_setting(edit self, attribute: Str) {
 }
 
 pub fn App.toggle_skip(edit self) {
-  if not @skipped_lines.swap_remove(@line_row) { @skipped_lines.add(@line_row) }
+  :proposal(_, row, skipped) = edit @screen else return
+  if not skipped.swap_remove(row) { skipped.add(row) }
 }
 
 pub fn App.accept_gathering(edit self) {
@@ -43,23 +42,21 @@ pub fn App.accept_gathering(edit self) {
   claim every at, page in (old @catalog).pages { identical(@catalog.pages[at], page) }
 
   // What the worker accepts is what she gets.
-  claim if old @gathering is some(proposal) {
-    proposal.came_true(old @skipped_lines, @catalog, @reports)
+  claim if old @screen is :proposal(proposal, _, skipped) {
+    proposal.came_true(skipped, @catalog, @reports)
       and proposal.accounts_for(old @catalog, @catalog)
   }
 
   spec before = self
-  proposal = @gathering.take() else return
-  count = proposal.placed_count(@skipped_lines)
+  :proposal(proposal, _, skipped) = copy @screen else return
+  count = proposal.placed_count(skipped)
   @notice = "Gathered {count.with_noun("item", "items")}."
-  @change_to(proposal.accepted(@stock, @catalog, @skipped_lines))
+  @change_to(proposal.accepted(@stock, @catalog, skipped))
   proof gathering.adding_keeps_items_on_sale(
     @stock, before.catalog, before.reports, @catalog, @reports,
   )
   proof gathering.gathering_comes_true(
-    proposal, @stock, before.catalog, before.skipped_lines, @catalog, @reports,
+    proposal, @stock, before.catalog, skipped, @catalog, @reports,
   )
   if @listed_items().is_empty() { @query.clear() }
 }
-
-pub fn App.cancel_gathering(edit self) { @gathering = none }

@@ -20,7 +20,8 @@ fn App.change_to(edit self, take catalog: Catalog) {
 fn App.show_catalog(edit self, take catalog: Frozen<Catalog>) {
   proved require catalog.fits(@stock)
 
-  @gathering = none
+  // A proposal is for the catalog that it was made from.
+  if @screen is :proposal(_, _, _) { @screen = :sorting }
   if @stock.names != catalog.names {
     @stock = Frozen.of(renaming.with_names(@stock, catalog.names))
     @search_texts = Frozen.of(search.item_texts(@stock))

@@ -58,15 +58,17 @@ pub fn App.rename_option(edit self, attribute: Str, present: Str, typed: Str) {
 
 // Keeps the preview's cursor on an option, whose name has changed and perhaps its place.
 fn App.follow_option(edit self, was: Stock, attribute: Str, option: Str) {
-  :preview(page, picks) = @screen else return
+  :preview(page, _, picks) = @screen else return
   report = @reports[page]
   choice = report.survey.choices.get(picks.size) else return
   item = report.items.first_where(item => was.items[item].value(attribute) == option) else return
-  @option_row = if choice.attribute == attribute {
+  row = if choice.attribute == attribute {
     choice.options.find(@stock.items[item].value(attribute)) else panic("it's on the page")
   } else {
     0
   }
+
+  @select_row(row)
 }
 
 pub fn App.is_last_change_a_name(self) -> Bool {

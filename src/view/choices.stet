@@ -7,9 +7,9 @@ import ./slow
 import ./styles
 import ./summary
 
-pub fn show(edit app: App, page: Size, selected: Size, take cursor: GridCursor) {
+pub fn show(edit app: App, page: Size, selected: Size, in_grid: GridCursor) {
   report = app.reports[page]
-  var row = selected
+  var row = selected, cursor = in_grid
   ui.row(height: :fill, () => {
     ui.panel(app.title_of(page), width: :percent(35), () => {
       if report.varying.is_empty() { ui.text("No attribute varies.", style: styles.muted) }
@@ -34,7 +34,7 @@ pub fn show(edit app: App, page: Size, selected: Size, take cursor: GridCursor) 
     }
   }
 
-  app.screen = :choices(page, row, cursor)
+  app.show_choices(page, row, cursor)
 
   // Tab would move the focus anyway, but it wouldn't be listed.
   if not report.forks.is_empty() and ui.has_focus("choices") and ui.is_pressed(:tab, help: "grid") {
@@ -51,7 +51,7 @@ pub fn show(edit app: App, page: Size, selected: Size, take cursor: GridCursor) 
     slow.work_out(edit app, (edit next) => next.offer_split(page))
   }
 
-  if ui.is_pressed(:escape, help: "back") { app.screen = :sorting }
+  if ui.is_pressed(:escape, help: "back") { app.show_sorting() }
 }
 
 fn choice_row(report: Report, attribute: Str) {

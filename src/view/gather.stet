@@ -6,15 +6,17 @@ import /src/stock { ItemId, Stock }
 import ./styles
 import ./summary
 
-pub fn show(edit app: App, proposal: Frozen<Gathering>) {
+pub fn show(edit app: App, proposal: Frozen<Gathering>, selected: Size, skipped: Set<Size>) {
+  var row = selected
   ui.panel("Proposal", height: :fill, () => {
-    ui.text(totals(proposal, app.skipped_lines), style: styles.strong)
+    ui.text(totals(proposal, skipped), style: styles.strong)
     ui.label(settings_line(app))
-    line_table(edit app, proposal)
+    row = line_table(proposal, selected, skipped)
   })
 
+  app.select_row(row)
   ui.autofocus("proposal")
-  if proposal.lines.get(app.line_row) is some(line) {
+  if proposal.lines.get(row) is some(line) {
     current_line(app.stock, proposal, line)
     if ui.is_pressed(:char(' '), help: "skip/take back") { app.toggle_skip() }
     if ui.is_pressed(:char('i'), help: "show items") {
@@ -23,14 +25,14 @@ pub fn show(edit app: App, proposal: Frozen<Gathering>) {
   }
 
   if ui.is_pressed(:enter, help: "accept") { app.accept_gathering() }
-  if ui.is_pressed(:escape, help: "cancel") { app.cancel_gathering() }
+  if ui.is_pressed(:escape, help: "cancel") { app.show_sorting() }
   if ui.is_pressed(:char('l'), help: "show left out") {
     app.dialog = :details("Left out", Frozen.of(left_out_details(app, proposal)))
   }
 
   if ui.is_pressed(:char('b'), help: "group by") {
-    at = app.stock.attributes.find_where(attribute => app.settings.by == attribute)
-    app.dialog = :group_by(if at is some(row) { row + 1 } else { 0 })
+    found = app.stock.attributes.find_where(attribute => app.settings.by == attribute)
+    app.dialog = :group_by(if found is some(at) { at + 1 } else { 0 })
   }
 
   if ui.is_pressed(:char('a'), help: "attributes on/off") { app.dialog = :switch_attributes(0) }
@@ -57,7 +59,8 @@ fn settings_line(app: App) -> Text {
 // A longer count of missing combinations is cut, to leave room for the titles.
 const max_missing_width = 24
 
-fn line_table(edit app: App, proposal: Gathering) {
+// Returns the row that the cursor is on.
+fn line_table(proposal: Gathering, selected: Size, skipped: Set<Size>) -> Size {
   columns: List<ui.TableColumn> = [
     ui.TableColumn { title: "", width: :fixed(4) },
     ui.TableColumn { title: "Title" },
@@ -66,17 +69,11 @@ fn line_table(edit app: App, proposal: Gathering) {
     ui.TableColumn { title: "Missing", width: :at_most(max_missing_width) },
     ui.TableColumn { title: "Flagged", width: :fit },
   ]
-  app.line_row = ui.table_list(
-    "proposal",
-    columns,
-    proposal.lines.size,
-    app.line_row,
-    (row, column) => {
-      is_skipped = app.skipped_lines.has(row)
-      style = if is_skipped { styles.muted } else { styles.plain }
-      ui.label(cells(proposal, proposal.lines[row], is_skipped)[column], style: style)
-    },
-  )
+  ui.table_list("proposal", columns, proposal.lines.size, selected, (row, column) => {
+    is_skipped = skipped.has(row)
+    style = if is_skipped { styles.muted } else { styles.plain }
+    ui.label(cells(proposal, proposal.lines[row], is_skipped)[column], style: style)
+  })
 }
 
 fn cells(proposal: Gathering, line: Line, is_skipped: Bool) -> List<Text> {

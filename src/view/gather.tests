@@ -54,8 +54,7 @@ test "whatever is pressed in a proposal, at any size, Enter gives the pages that
 ) {
   var worker = Worker(tees_and_pans).after("/24\rn\rg").resized(size.0 % 100, size.1 % 30)
   for choice in choices {
-    proposal = copy worker.app.gathering else break
-    skipped = copy worker.app.skipped_lines
+    :proposal(proposal, _, skipped) = copy worker.app.screen else break
     worker.do_any(choice)
 
     app = worker.app

@@ -9,7 +9,7 @@ import /src/survey { Choice }
 import ./styles
 import ./summary { option_label, path_label }
 
-pub fn show(edit app: App, page: Size, picks: [Text]) {
+pub fn show(edit app: App, page: Size, selected: Size, picks: [Text]) {
   report = copy app.reports[page]
   ui.row(height: :fill, () => {
     ui.panel(
@@ -23,7 +23,7 @@ pub fn show(edit app: App, page: Size, picks: [Text]) {
       ui.panel(
         "Choose {choice.attribute}",
         width: :fill,
-        () => options(edit app, page, picks, choice),
+        () => options(edit app, page, selected, picks, choice),
       )
     } else {
       ui.panel("Basket", width: :fill, padding: (1, 0), () => basket(app.stock, report, picks))
@@ -41,7 +41,7 @@ pub fn show(edit app: App, page: Size, picks: [Text]) {
   }
 
   if ui.is_pressed(:char(']'), help: "next page") { app.show_preview((page + 1) % page_count) }
-  if ui.is_pressed(:escape, help: "back") { app.screen = :sorting }
+  if ui.is_pressed(:escape, help: "back") { app.show_sorting() }
 }
 
 fn product(stock: Stock, title: Str, report: Report, picks: [Text]) {
@@ -63,14 +63,15 @@ fn product(stock: Stock, title: Str, report: Report, picks: [Text]) {
   }
 }
 
-fn options(edit app: App, page: Size, picks: [Text], choice: Choice) {
+fn options(edit app: App, page: Size, selected: Size, picks: [Text], choice: Choice) {
   report = copy app.reports[page]
-  app.option_row = ui.list("options", choice.options.size, app.option_row, at => {
+  row = ui.list("options", choice.options.size, selected, at => {
     option_row(report, picks + [choice.options[at]], choice.options[at])
   })
 
+  app.select_row(row)
   if ui.is_pressed(:enter, help: "pick") or ui.is_pressed(:right) {
-    next = picks + [choice.options[app.option_row]]
+    next = picks + [choice.options[row]]
     match shop.prospect(report.survey, next) {
       :open(_) => app.show_preview(page, next)
       :held_back => app.notice = "Held back: every item that's {path_label(next)} is flagged."
@@ -79,7 +80,7 @@ fn options(edit app: App, page: Size, picks: [Text], choice: Choice) {
   }
 
   if ui.is_pressed(:char('r'), help: "rename") {
-    app.ask_for_option_name(choice.attribute, choice.options[app.option_row])
+    app.ask_for_option_name(choice.attribute, choice.options[row])
   }
 }
 

@@ -229,7 +229,7 @@ fn check_preview_steps(shop: Shop, steps: [PreviewStep]) {
   var worker = Worker.with_catalog(shop.stock(), shop.catalog()).resized(100, 30)
   for step in steps {
     if worker.app.screen is :sorting { _ = worker.press("{select(0)}p") }
-    :preview(page, picks) = copy worker.app.screen else panic("it's the preview")
+    :preview(page, _, picks) = copy worker.app.screen else panic("it's the preview")
     _ = worker.press(match step {
       :pick(row) => "{home_key}{down.repeat(row)}\r"
       :unpick => left
@@ -251,7 +251,7 @@ fn check_preview_steps(shop: Shop, steps: [PreviewStep]) {
 
     app = worker.app
     expect app.catalog.homes == shop.catalog().homes and app.catalog.pages == shop.catalog().pages
-    if app.screen is :preview(now, path) {
+    if app.screen is :preview(now, _, path) {
       expect path.is_empty() or prospect(app.reports[now].survey, path) is :open(_)
     }
 

@@ -1,7 +1,7 @@
 // The first screen, where the worker moves items onto pages.
 import unicode
 import extra/term_ui as ui
-import /src/app { App, GridCursor }
+import /src/app { App }
 import /src/stock { ItemId }
 import ./slow
 import ./styles
@@ -67,7 +67,7 @@ fn shortcuts(edit app: App) {
   }
 
   page = app.page else return
-  if ui.is_pressed(:enter, help: "choices") { app.screen = :choices(page, 0, GridCursor {}) }
+  if ui.is_pressed(:enter, help: "choices") { app.show_choices(page) }
   if ui.is_pressed(:char('p'), help: "preview") { app.show_preview(page) }
   if ui.is_pressed(:char('x'), help: "split") {
     slow.work_out(edit app, (edit next) => next.offer_split(page))
