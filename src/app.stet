@@ -15,8 +15,7 @@ import ./stock { ItemId, Stock }
 import ./title { shared_name }
 
 pub type Dialog =
-  | new_page(title: Text)
-  | rename_page(page: Size, title: Text)
+  | page_title(page: Size?, title: Text)  // With no page, it's for a new one.
   | other_options(options: Frozen<List<(Text, Text)>>, row: Size)
   | rename_option(attribute: Text, option: Text, name: Text)
   | move(row: Size)

@@ -30,7 +30,7 @@ pub fn App.ask_for_new_page(edit self) {
   if items.is_empty() {
     @notice = "There's no item to move."
   } else {
-    @dialog = :new_page(shared_name(@stock, items))
+    @dialog = :page_title(none, shared_name(@stock, items))
   }
 }
 

@@ -9,8 +9,7 @@ const max_list_rows = 12
 
 pub fn show(edit app: App, dialog: Dialog) {
   match dialog {
-    :new_page(title) => new_page(edit app, title)
-    :rename_page(page, title) => rename(edit app, page, title)
+    :page_title(page, title) => page_title(edit app, page, title)
     :other_options(options, row) => other_options(edit app, options, row)
     :rename_option(attribute, option, name) => rename_option(edit app, attribute, option, name)
     :move(row) => move(edit app, row)
@@ -24,29 +23,23 @@ pub fn show(edit app: App, dialog: Dialog) {
   }
 }
 
-fn new_page(edit app: App, take title: Text) {
-  count = app.items_to_move().size.with_noun("item", "items")
-  ui.dialog("new page", "New page for {count}", () => {
-    is_accepted = title_input(edit title)
-    app.dialog = :new_page(title)
-    if is_accepted { app.move_to_new_page(tidy(title)) }
+// Renames a page, or with none, makes one for the items that are to move.
+fn page_title(edit app: App, page: Size?, take title: Text) {
+  heading = if page is none { "New page for {moving_count(app)}" } else { "Rename the page" }
+  ui.dialog("page title", heading, () => {
+    is_accepted = ui.text_input("title", edit title, placeholder: "Type a title")
+    app.dialog = :page_title(page, title)
+
+    tidied = tidy(title)
+    if is_accepted and not tidied.is_empty() {
+      if page is some(at) { app.rename_page(at, tidied) } else { app.move_to_new_page(tidied) }
+    }
+
     cancel_key(edit app)
   })
 }
 
-fn rename(edit app: App, page: Size, take title: Text) {
-  ui.dialog("rename", "Rename the page", () => {
-    is_accepted = title_input(edit title)
-    app.dialog = :rename_page(page, title)
-    if is_accepted { app.rename_page(page, tidy(title)) }
-    cancel_key(edit app)
-  })
-}
-
-// Returns true when Enter is pressed, unless the title is blank.
-fn title_input(edit title: Text) -> Bool {
-  ui.text_input("title", edit title, placeholder: "Type a title") and not tidy(title).is_empty()
-}
+fn moving_count(app: App) -> Text { app.items_to_move().size.with_noun("item", "items") }
 
 fn other_options(edit app: App, options: Frozen<List<(Text, Text)>>, selected: Size) {
   ui.dialog("other options", "Rename which option?", () => {
@@ -78,8 +71,7 @@ fn move(edit app: App, selected: Size) {
   homes.push(none)
   homes.retain(home => home != app.page)
 
-  count = app.items_to_move().size.with_noun("item", "items")
-  ui.dialog("move", "Move {count} to", () => {
+  ui.dialog("move", "Move {moving_count(app)} to", () => {
     if homes.is_empty() {
       ui.text("There are no pages yet. Cancel, and press n to make one.")
     }

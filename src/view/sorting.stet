@@ -74,7 +74,7 @@ fn shortcuts(edit app: App) {
   }
 
   if ui.is_pressed(:char('r'), help: "rename") {
-    app.dialog = :rename_page(page, app.title_of(page))
+    app.dialog = :page_title(page, app.title_of(page))
   }
 
   if ui.is_pressed(:char('d'), help: "remove page") { app.remove_page(page) }
