@@ -2,10 +2,9 @@
 import extra/term_ui as ui
 import /src/app { App, Dialog, SaveRequest }
 import /src/split_offer { SplitOffer }
+import ./menu { Menu, list_height }
 import ./slow
 import /src/text_rules { tidy }
-
-const max_list_rows = 12
 
 pub fn show(edit app: App, dialog: Dialog) {
   match dialog {
@@ -43,15 +42,10 @@ fn moving_count(app: App) -> Text { app.items_to_move().size.with_noun("item", "
 
 fn other_options(edit app: App, options: Frozen<List<(Text, Text)>>, selected: Size) {
   ui.dialog("other options", "Rename which option?", () => {
-    row = ui.list("others", options.size, selected, height: :at_most(max_list_rows), row => {
-      ui.text("{options[row].0}: {options[row].1}")
-    })
-
+    menu = Menu { count: options.size, help: "rename", grows_for_long_rows: true }
+    (row, is_chosen) = menu.show(selected, at => ui.text("{options[at].0}: {options[at].1}"))
     app.dialog = :other_options(options, row)
-    if ui.is_pressed(:enter, help: "rename") {
-      app.ask_for_option_name(options[row].0, options[row].1)
-    }
-
+    if is_chosen { app.ask_for_option_name(options[row].0, options[row].1) }
     cancel_key(edit app)
   })
 }
@@ -76,13 +70,10 @@ fn move(edit app: App, selected: Size) {
       ui.text("There are no pages yet. Cancel, and press n to make one.")
     }
 
-    height: ui.Length = :fixed(min(homes.size, max_list_rows))
-    row = ui.list("homes", homes.size, selected, height: height, row => {
-      ui.label(app.title_of(homes[row]))
-    })
-
+    menu = Menu { count: homes.size, help: "move" }
+    (row, is_chosen) = menu.show(selected, at => ui.label(app.title_of(homes[at])))
     app.dialog = :move(row)
-    if row < homes.size and ui.is_pressed(:enter, help: "move") { app.move_to(homes[row]) }
+    if is_chosen { app.move_to(homes[row]) }
     cancel_key(edit app)
   })
 }
@@ -95,7 +86,7 @@ fn split(edit app: App, page: Size, offer: Frozen<SplitOffer>) {
       "All {item_count} items are kept, on {offer.parts.size} pages. Missing combinations go from {before} to {offer.missing.decimal()}."
     )
 
-    height: ui.Length = :fixed(min(offer.parts.size, max_list_rows))
+    height = list_height(offer.parts.size)
     ui.scroll_list("parts", offer.parts.size, height: height, at => ui.row(gap: 2, () => {
       ui.label(offer.parts[at].title, width: :fill)
       ui.label(offer.parts[at].items.size.with_noun("item", "items"))
@@ -111,10 +102,10 @@ fn split(edit app: App, page: Size, offer: Frozen<SplitOffer>) {
 fn group_by(edit app: App, selected: Size) {
   ui.dialog("group by", "Group by", () => {
     names = ["name"] + app.stock.attributes
-    height: ui.Length = :fixed(min(names.size, max_list_rows))
-    row = ui.list("columns", names.size, selected, height: height, row => ui.text(names[row]))
+    menu = Menu { count: names.size, help: "group by this" }
+    (row, is_chosen) = menu.show(selected, at => ui.text(names[at]))
     app.dialog = :group_by(row)
-    if ui.is_pressed(:enter, help: "group by this") {
+    if is_chosen {
       slow.work_out(
         edit app,
         (edit next) => next.group_by(if row == 0 { none } else { names[row] }),
@@ -131,14 +122,14 @@ fn switch_attributes(edit app: App, selected: Size) {
     attributes = copy app.stock.attributes
     if attributes.is_empty() { ui.text("The supplier's file has no attributes.") }
 
-    height: ui.Length = :fixed(min(attributes.size, max_list_rows))
-    row = ui.list("attributes", attributes.size, selected, height: height, row => {
-      state = if app.settings.switched_off.has(attributes[row]) { "off" } else { "on " }
-      ui.text("{state} {attributes[row]}")
+    menu = Menu { count: attributes.size, key: :char(' '), help: "switch on/off" }
+    (row, is_chosen) = menu.show(selected, at => {
+      state = if app.settings.switched_off.has(attributes[at]) { "off" } else { "on " }
+      ui.text("{state} {attributes[at]}")
     })
 
     app.dialog = :switch_attributes(row)
-    if row < attributes.size and ui.is_pressed(:char(' '), help: "switch on/off") {
+    if is_chosen {
       slow.work_out(edit app, (edit next) => next.toggle_setting(attributes[row]))
     }
 
