@@ -3,7 +3,7 @@ import extra/term_ui as ui
 import /src/app { App, GridCursor }
 import /src/report { Report }
 import ./combinations
-import ./slow
+import ./dialogs
 import ./styles
 import ./summary
 
@@ -47,10 +47,7 @@ pub fn show(edit app: App, page: Size, selected: Size, in_grid: GridCursor) {
   }
 
   if ui.is_pressed(:char('p'), help: "preview") { app.show_preview(page) }
-  if ui.is_pressed(:char('x'), help: "split") {
-    slow.work_out(edit app, (edit next) => next.offer_split(page))
-  }
-
+  dialogs.split_key(edit app, page)
   if ui.is_pressed(:escape, help: "back") { app.show_sorting() }
 }
 

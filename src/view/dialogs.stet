@@ -78,6 +78,13 @@ fn move(edit app: App, selected: Size) {
   })
 }
 
+// The key that asks for a split, on either screen that says to press it.
+pub fn split_key(edit app: App, page: Size) {
+  if ui.is_pressed(:char('x'), help: "split") {
+    slow.work_out(edit app, (edit next) => next.offer_split(page))
+  }
+}
+
 fn split(edit app: App, page: Size, offer: Frozen<SplitOffer>) {
   ui.dialog("split", "Split {app.title_of(page)}?", width: :fixed(64), gap: 1, () => {
     before = app.reports[page].coverage.missing.decimal()

@@ -3,6 +3,7 @@ import unicode
 import extra/term_ui as ui
 import /src/app { App }
 import /src/stock { ItemId }
+import ./dialogs
 import ./slow
 import ./styles
 import ./summary
@@ -69,10 +70,7 @@ fn shortcuts(edit app: App) {
   page = app.page else return
   if ui.is_pressed(:enter, help: "choices") { app.show_choices(page) }
   if ui.is_pressed(:char('p'), help: "preview") { app.show_preview(page) }
-  if ui.is_pressed(:char('x'), help: "split") {
-    slow.work_out(edit app, (edit next) => next.offer_split(page))
-  }
-
+  dialogs.split_key(edit app, page)
   if ui.is_pressed(:char('r'), help: "rename") {
     app.dialog = :page_title(page, app.title_of(page))
   }
