@@ -153,7 +153,7 @@ test "a page is judged by the items that it had, and not by its title or by thos
   expect found.gains(stock) == ["Page 0: 4", "Page 1: 3", "Page0: 5"]
 }
 
-// The rest compares gathering with a slow model of the ticket's words.
+// The rest compares gathering with a slow model of the rules in README.md and NOTES.md.
 table Name | base: Str | product: Str {
   tee      | "Tee"     | "tee"
   loud_tee | "TEE"     | "tee"

@@ -111,7 +111,8 @@ fn run_and_rescue(edit state: State) -> u8 {
 
     is_safe = not state.app.has_unsaved_changes() or rescue(state.app)
 
-    // This takes effect when main returns.
+    // This takes effect when main returns. It can't wait for `run`, because it also starts the time
+    // limit that ends the program if the terminal hangs while it's being given back.
     if received is some(signal) { Signals.exit_with_signal(signal) }
     if is_safe { 130 } else { 1 }  // A shell reports Ctrl-C as 130.
   })
@@ -129,6 +130,8 @@ fn run(options: Options) -> u8 {
     fail Failure { message: "can't use the terminal: {e}" }
   }
 
+  // `full_screen` only gets a signal that comes just before `run_and_rescue` or just after it, when
+  // there's no work to rescue. It has caught that one, so the program wouldn't otherwise end by it.
   if received is some(signal) { Signals.exit_with_signal(signal) }
   code
 }

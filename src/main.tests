@@ -324,7 +324,9 @@ test "pressing Ctrl-C again while the disk is slow doesn't lose the work" with s
     program.type_text("\x03")
     wait(250ms)
 
-    // The terminal is back in its usual mode, in which Ctrl-C sends a signal.
+    // The screen is still up during the rescue, so Ctrl-C is only a key. SIGINT can come as well,
+    // from another program.
+    program.type_text("\x03")
     program.signal(:int)
     expect program.wait_for_exit(1m) == 130 and has_page("unsaved-catalog.json", "Tee")
   })
