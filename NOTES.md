@@ -42,10 +42,6 @@ These are the rules that neither SPEC.md nor README.md gives.
   A word also starts after a hyphen, a slash or an underscore.
 
 ### Pages
-- A page is "mostly holes" when more than half of its combinations have no item. A combination that
-  has only flagged items isn't counted as missing.
-- Flagged items stay on their page, and are held back from sale until a choice tells them apart or
-  all but one are moved.
 - A new page asks its choices in the order of the file's columns, unless a split made it.
 - A choice is marked "not needed" if the others would tell the same items apart without it.
 - A split looks only at attributes, so a new page may mix products.
@@ -101,6 +97,6 @@ These are the rules that neither SPEC.md nor README.md gives.
   save doesn't take exactly what a failed one wrote for someone else's changes. If the disk couldn't
   even be read after that failure, it doesn't ask about the version from before it either.
 - A signal, such as a closed terminal's, drops a split or a gathering that's still being worked out,
-  with any keys typed behind it, but Ctrl-C waits for that step. Either waits for a change that has
-  begun, and the program doesn't end until the work is written. A disk or a terminal that hangs
-  holds it up too.
+  with any keys typed behind it. Ctrl-C is a key, so it waits its turn. Either waits for a change
+  that has begun, and the program doesn't end until the work is written. A disk or a terminal that
+  hangs holds it up too.
