@@ -32,7 +32,7 @@ shirts and pans, and these steps start with no catalog.json.
 
 You can also make a page by hand. In place of step 1, type `/resort` and Enter to find its items.
 Then press `a` to mark them, and `n` and Enter to put them on a new page. It's then the only page, so
-step 2 takes one ↓.
+step 2 takes one ↓, and step 5 saves 2 pages.
 
 ## Keys
 The keys that work are always listed at the bottom. Tab and the arrows move around, `u` undoes a

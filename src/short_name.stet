@@ -1,8 +1,8 @@
 // An item's name without the options at its end, so that "Tee - Navy / M" is "Tee".
 import unicode
-import ./title { is_opening, is_separator }
 import ./stock { Item, Stock }
 import ./text_rules { add_to_key, blank_label, option_key }
+import ./title { is_opening, is_separator }
 
 // A name in the form in which options are compared. `starts` has each position in `key` at which an
 // option could start, and where that is in the name.

@@ -1,6 +1,6 @@
 // What holds on every screen. Each screen has its own tests in view/.
-import ./split_offer
 import ./report { Report }
+import ./split_offer
 import ./view/worker { Worker, down, group_pans, group_tees, left, tees_and_pans }
 
 test "undo goes back a change at a time, and shows the page that was changed" {

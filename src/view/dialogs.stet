@@ -2,9 +2,9 @@
 import extra/term_ui as ui
 import /src/app { App, Dialog, SaveRequest }
 import /src/split_offer { SplitOffer }
+import /src/text_rules { tidy }
 import ./menu { Menu, list_height }
 import ./slow
-import /src/text_rules { tidy }
 
 pub fn show(edit app: App, dialog: Dialog) {
   match dialog {
@@ -113,10 +113,8 @@ fn group_by(edit app: App, selected: Size) {
     (row, is_chosen) = menu.show(selected, at => ui.text(names[at]))
     app.dialog = :group_by(row)
     if is_chosen {
-      slow.work_out(
-        edit app,
-        (edit next) => next.group_by(if row == 0 { none } else { names[row] }),
-      )
+      attribute: Text? = if row == 0 { none } else { names[row] }
+      slow.work_out(edit app, (edit next) => next.group_by(attribute))
       app.dialog = none
     }
 

@@ -1,5 +1,5 @@
 import /src/samples { distinct_text, narrow, one_page, sample_file, skus_in, stock_from_csv }
-import ./worker { Worker, down, escape, group_tees, home_key, left, select, tees_and_pans }
+import ./worker { Worker, down, escape, group_tees, home_key, select, tees_and_pans }
 
 test "g proposes the sample's 13 pages, Enter makes them, and one undo takes them all back" {
   var worker = Worker(sample_file)

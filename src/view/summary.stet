@@ -4,8 +4,8 @@ import extra/term_ui as ui
 import /src/report { Report }
 import /src/stock { Item, ItemId, Stock }
 import /src/survey { Cell }
-import ./styles
 import /src/text_rules { blank_label }
+import ./styles
 
 pub fn badges(report: Report) {
   if not report.flagged.is_empty() { ui.label("!", style: styles.flagged) }
