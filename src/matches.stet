@@ -1,6 +1,6 @@
 // An index of the items that are on pages. An item matches one of them if they have the same option
 // for every attribute that's on for that page.
-import ./catalog { Catalog, Page }
+import ./catalog { Catalog }
 import ./stock { ItemId, Stock }
 import ./survey { agree, value_of }
 
@@ -79,17 +79,10 @@ pub fn Matches.on_page(
     if agree(stock, other, item, catalog.pages[page].asked()) {
       options_of(stock, other, catalog.pages[page].switched_off) == combination
     }
-  } by {
-    matches_share_a_combination(stock, catalog.pages[page], other, item)
   }
 
   pages = try @by_combination.get(combination)
   pages.get(page)
-}
-
-proof fn matches_share_a_combination(stock: Stock, page: Page, a: Int, b: Int) {
-  require is_permutation(page.order, stock.attributes) and agree(stock, a, b, page.asked())
-  claim options_of(stock, a, page.switched_off) == options_of(stock, b, page.switched_off)
 }
 
 // Returns the first of these pages that has just these attributes off, and a match for the item.
